@@ -2,8 +2,8 @@
 
 pub type Cents = Int where it >= 0
 
-type TwoPlaces = Decimal(2)
-type FourPlaces = Decimal(4)
+pub type TwoPlaces = Decimal(2)
+pub type FourPlaces = Decimal(4)
 
 pub type Dollars = TwoPlaces where it >= 0
 pub type Percent = FourPlaces where 0 <= it <= 100
