@@ -1,0 +1,109 @@
+// One employee's contributions, and the rules for where their money may be sent.
+import time { Date }
+import ./contribution { BatchNumber, Contribution, Outcome, Payment }
+import ./funds { Bounce, Choice, Fund }
+import ./money { Earnings }
+
+// A pay period, by its first and last days.
+pub data Period { start: Date, end: Date }
+
+pub Period is Shown {
+  fn text(self) -> Text { "{@start} to {@end}" }
+}
+
+// Why an employee's unsent money has nowhere to go.
+pub type Obstacle = no_choice | closed(Fund) | bounced(Choice, Bounce)
+
+pub type Route = to(Choice) | stuck(Obstacle)
+
+pub type Employee {
+  pub readonly contributions: Map<Period, Contribution> = Map(),
+  pub readonly choices: List<Choice> = [],
+  pub readonly closed_funds: Set<Fund> = Set(),
+  pub readonly bounced_choices: Map<Choice, Bounce> = Map(),
+}
+  // A fund that has reported the account closed is never forgotten.
+  claim every method {
+    every fund in old @closed_funds { @closed_funds.has(fund) }
+  }
+
+pub fn Employee.new() -> Employee { Employee {} }
+
+// Replaces any choice that has the same date.
+pub fn Employee.choose(edit self, choice: Choice) {
+  @choices.retain(each => each.date != choice.date)
+  @choices.push(choice)
+}
+
+// Returns false, and changes nothing, if more than the new amount has already been sent.
+pub fn Employee.earn(edit self, period: Period, earnings: Earnings) -> Bool {
+  @contributions.get_or_insert(period, Contribution(earnings)).amend(earnings)
+}
+
+pub spec fn Employee.is_latest_choice(self, choice: Choice, today: Date) -> Bool {
+  @choices.has(choice)
+    and choice.date <= today
+    and every other in @choices { other.date <= choice.date or other.date > today }
+}
+
+// An older choice is never a fallback, since the employee has moved on from it.
+pub fn Employee.route(self, today: Date) -> Route {
+  claim match result {
+    :to(choice) => @is_latest_choice(choice, today)
+      and not @closed_funds.has(choice.fund)
+      and not @bounced_choices.has(choice)
+    :stuck(:no_choice) => every choice in @choices { choice.date > today }
+    :stuck(:closed(fund)) => @closed_funds.has(fund)
+      and any choice in @choices { choice.fund == fund and @is_latest_choice(choice, today) }
+    :stuck(:bounced(choice, _)) => @bounced_choices.has(choice) and @is_latest_choice(choice, today)
+  }
+
+  choice = @choices.filter(each => each.date <= today).max_by(each => each.date)
+    else return :stuck(:no_choice)
+  if @closed_funds.has(choice.fund) { return :stuck(:closed(choice.fund)) }
+  if @bounced_choices.get(choice) is some(bounce) { return :stuck(:bounced(choice, bounce)) }
+  :to(choice)
+}
+
+// Puts each period's unsent money in a payment of its own, unless it's stuck.
+pub fn Employee.send(edit self, batch: BatchNumber, today: Date) {
+  claim every period, was in old @contributions {
+    @contributions.get(period) is some(now)
+      and now.earnings == was.earnings
+      and if (old self).route(today) is :to(choice) and was.unsent > 0 {
+        now.payments
+          == was.payments + [Payment { batch, cents: was.unsent, choice, state: :pending }]
+      } else {
+        now == was
+      }
+  }
+
+  claim @contributions.size == old @contributions.size
+
+  :to(choice) = @route(today) else return
+  for _, edit each in @contributions {
+    if each.unsent > 0 { each.send(batch, choice) }
+  }
+}
+
+// Records what became of a period's payment at `index`. Returns false if that contradicts what's
+// known. A refusal counts at once, before the money is back, so that no more follows it there.
+pub fn Employee.record(edit self, period: Period, index: Size, outcome: Outcome) -> Bool {
+  require @contributions.has(period) and index < @contributions[period].payments.size
+  claim if outcome is :bounced(bounce) and bounce.reason is :account_closed {
+    @closed_funds.has((old @contributions)[period].payments[index].choice.fund)
+  }
+
+  // Money that comes back goes to the period that it came from, and to no other.
+  claim every other: Period {
+    other == period or @contributions.get(other) == (old @contributions).get(other)
+  }
+
+  if outcome is :bounced(bounce) {
+    choice = @contributions[period].payments[index].choice
+    if bounce.reason is :account_closed { @closed_funds.add(choice.fund) }
+    @bounced_choices[choice] = bounce
+  }
+
+  @contributions[period].record(index, outcome)
+}
