@@ -1,5 +1,6 @@
 // What one employee is owed for one pay period, and every payment that has been made toward it.
 // Only this module moves money between unsent, in transit and delivered.
+import json { Json }
 import ./funds { Bounce, Choice }
 import ./money { Cents, Earnings }
 
@@ -53,6 +54,8 @@ pub type Contribution {
 }
   // Every cent that's owed is either unsent, or in exactly one payment that hasn't come back.
   claim @earnings.owed() == @unsent + @payments.sum(payment => payment.cents_out())
+
+pub Contribution is Json
 
 pub fn Contribution.new(earnings: Earnings) -> Contribution {
   claim result.earnings == earnings and result.payments.is_empty()

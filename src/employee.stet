@@ -1,4 +1,5 @@
 // One employee's contributions, and the rules for where their money may be sent.
+import json { Json }
 import time { Date }
 import ./contribution { BatchNumber, Contribution, Outcome, Payment }
 import ./funds { Bounce, Choice, Fund }
@@ -6,6 +7,8 @@ import ./money { Earnings }
 
 // A pay period, by its first and last days.
 pub data Period { start: Date, end: Date }
+
+pub Period is Json
 
 pub Period is Shown {
   fn text(self) -> Text { "{@start} to {@end}" }
@@ -26,6 +29,8 @@ pub type Employee {
   claim every method {
     every fund in old @closed_funds { @closed_funds.has(fund) }
   }
+
+pub Employee is Json
 
 pub fn Employee.new() -> Employee { Employee {} }
 

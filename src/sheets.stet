@@ -1,0 +1,82 @@
+// Loads the clerk's CSV files into the books. A failure leaves the books partly changed, so the
+// caller mustn't save them.
+import csv
+import time { Date }
+import ./books { Books }
+import ./employee { Period }
+import ./money { Dollars, Earnings, Percent }
+
+pub data BadRow { line: Int, problem: Text }
+
+// How many rows of a file had each effect.
+pub data Tally { added: Int = 0, amended: Int = 0, unchanged: Int = 0 }
+
+type Name = Text where not it.is_empty(), "can't be blank"
+
+data PayRow is csv.Csv {
+  employee: Name,
+  period_start: Date,
+  period_end: Date,
+  deadline: Date,
+  pay: Dollars,
+  rate_percent: Percent,
+}
+
+// Passes on each row with its line number. Spreadsheets leave rows of empty cells, which are
+// skipped.
+fn each_row<Row: csv.Csv + Owned>(text: Str, handle: fn(Row, Int) fails BadRow) {
+  options = csv.RecordOptions { trim_cells: true }
+  var reader = csv.named_reader(text, ',')
+  var has_rows = false
+  while reader.next() {
+    if reader.row.all(cell => cell.is_blank()) { continue }
+    handle(reader.decode<Row>(options), reader.line)
+    has_rows = true
+  }
+
+  if not has_rows {
+    fail BadRow { line: reader.line, problem: "the file has no rows" }
+  }
+}
+
+pub fn load_pay(edit books: Books, text: Str, may_amend: Bool) -> Tally {
+  var tally = Tally {}, seen = Set<(Text, Period)>(), deadlines = Map<Period, Date>()
+  known_deadlines = copy books.deadlines
+  each_row<PayRow>(text, (row, line) => {
+    period = Period { start: row.period_start, end: row.period_end }
+    earnings = Earnings { pay: row.pay, rate: row.rate_percent }
+    if period.end < period.start {
+      fail BadRow { line, problem: "the period ends before it starts" }
+    }
+
+    if not seen.add((row.employee, period)) {
+      fail BadRow { line, problem: "{row.employee} has an earlier row for {period}" }
+    }
+
+    if deadlines.get_or_insert(period, row.deadline) != row.deadline {
+      fail BadRow { line, problem: "an earlier row gives {period} another deadline" }
+    }
+
+    known_deadline = known_deadlines.get(period) else row.deadline
+    if known_deadline != row.deadline and not may_amend {
+      fail conflict(line, "{period} is already due on {known_deadline}")
+    }
+
+    match books.earnings_of(row.employee, period) {
+      none => tally.added += 1
+      some(known) if known == earnings and known_deadline == row.deadline => tally.unchanged += 1
+      some(_) if may_amend => tally.amended += 1
+      some(_) => fail conflict(line, "{row.employee} already has another pay or rate for {period}")
+    }
+
+    if not books.earn(row.employee, period, row.deadline, earnings) {
+      fail BadRow { line, problem: "{row.employee} has already been sent more than that" }
+    }
+  })
+
+  tally
+}
+
+fn conflict(line: Int, problem: Str) -> BadRow {
+  BadRow { line, problem: "{problem}; use --amend to replace it" }
+}

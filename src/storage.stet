@@ -1,0 +1,29 @@
+// The folder that holds the books. They're one file, which is replaced whole or not at all.
+import io
+import json
+import ./books { Books }
+
+pub data NoBooks {}
+
+// Holds the folder's lock, so that only one run at a time changes the books or calls the service.
+pub unique type Storage { folder: Path, lock: io.Lock }
+
+pub fn open(folder: Path) -> Storage {
+  if not io.exists(folder) { fail NoBooks {} }
+  Storage { folder, lock: io.lock("{folder}/") }
+}
+
+pub fn open_or_create(folder: Path) -> Storage {
+  io.make_private_folders(folder)
+  open(folder)
+}
+
+// Needs no lock, since a save never leaves part of a file.
+pub fn read(folder: Path) -> Books {
+  saved = io.read("{folder}/books.json") catch io.Error { reason: :missing, .. } { fail NoBooks {} }
+  json.decode_saved<Books>(saved)
+}
+
+pub fn Storage.load(self) -> Books { read(@folder) }
+
+pub fn Storage.save(self, books: Books) { io.save("{@folder}/books.json", json.encode(books)) }
