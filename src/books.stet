@@ -2,6 +2,7 @@
 import json { Json }
 import time { Date }
 import ./employee { Employee, Period }
+import ./funds { Choice }
 import ./money { Earnings }
 
 pub type Books {
@@ -23,4 +24,13 @@ pub fn Books.earn(edit self, id: Str, period: Period, deadline: Date, earnings: 
 
 pub fn Books.earnings_of(self, id: Str, period: Period) -> Earnings? {
   (try @employees.get(id)).contributions.get(period)?.earnings
+}
+
+// Replaces any choice that the employee has on the same date.
+pub fn Books.choose(edit self, id: Str, choice: Choice) {
+  @employees.get_or_insert(id, Employee()).choose(choice)
+}
+
+pub fn Books.choice_dated(self, id: Str, date: Date) -> Choice? {
+  (try @employees.get(id)).choices.first_where(choice => choice.date == date)
 }

@@ -17,7 +17,8 @@ data Options {
 }
 
 type Command =
-  | pay(file: cli.File, Load)  // record pay, rates and deadlines from a CSV file
+  | pay(file: cli.File, Load)      // record pay, rates and deadlines from a CSV file
+  | choices(file: cli.File, Load)  // record employees' dated fund choices from a CSV file
 
 data Load is cli.Cli {
   amend: Bool,  // let rows replace what's already recorded
@@ -55,6 +56,9 @@ fn run(options: Options) {
   match options.command {
     :pay(file, load) => load_sheet(folder, file.path(), (edit books, text) => {
       sheets.load_pay(edit books, text, load.amend)
+    })
+    :choices(file, load) => load_sheet(folder, file.path(), (edit books, text) => {
+      sheets.load_choices(edit books, text, load.amend)
     })
   }
 }

@@ -18,6 +18,11 @@ fn load_pay(rows: Str, options: Str = "") -> CommandResult {
   run_command("pay rows.csv {options}")
 }
 
+fn load_choices(rows: Str, options: Str = "") -> CommandResult {
+  write_file("rows.csv", "employee,date,fund,account\n{rows}\n")
+  run_command("choices rows.csv {options}")
+}
+
 fn refusal(problem: Str) -> CommandResult {
   CommandResult { exit_code: 1, stderr: "resender: nothing was recorded: {problem}\n" }
 }
@@ -68,6 +73,31 @@ test "a spreadsheet's spaces and empty rows are ignored, but a file needs a row"
     expect load_pay(" ann , {february} , 1000 , 12\r\n,,,,,\r").exit_code == 0
     expect run_command("pay pay.csv").stdout == "1 added, 0 amended, 1 unchanged.\n"
     expect load_pay(",,,,,") == refusal("line 2: the file has no rows")
+  })
+}
+
+// ## Choices
+
+test "an employee has one choice for each date" {
+  with_tool(() => {
+    expect load_choices("ann,2027-01-01,A,1\nann,2027-02-01,B,2").stdout
+      == "2 added, 0 amended, 0 unchanged.\n"
+    expect load_choices("ann,2027-01-01,a,1").stdout == "0 added, 0 amended, 1 unchanged.\n"
+    expect load_choices("ann,2027-01-01,C,1") == refusal(
+      "line 2: ann already has another choice dated 2027-01-01; use --amend to replace it"
+    )
+    expect load_choices("ann,2027-01-01,C,1\nann,2027-01-01,D,1", "--amend")
+      == refusal("line 3: ann has an earlier row for 2027-01-01")
+    expect load_choices("ann,2027-01-01,C,1", "--amend").stdout
+      == "0 added, 1 amended, 0 unchanged.\n"
+    expect load_choices("ann,2027-01-01,C,1").stdout == "0 added, 0 amended, 1 unchanged.\n"
+  })
+}
+
+test "a choice needs a fund's identifier and an account" {
+  with_tool(() => {
+    row = each("ann,2027-01-01,,1", "ann,2027-01-01,A & B,1", "ann,2027-01-01,A,")
+    expect load_choices(row).exit_code == 1
   })
 }
 

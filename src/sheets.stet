@@ -4,6 +4,7 @@ import csv
 import time { Date }
 import ./books { Books }
 import ./employee { Period }
+import ./funds { Choice }
 import ./money { Dollars, Earnings, Percent }
 
 pub data BadRow { line: Int, problem: Text }
@@ -21,6 +22,8 @@ data PayRow is csv.Csv {
   pay: Dollars,
   rate_percent: Percent,
 }
+
+data ChoiceRow is csv.Csv { employee: Name, date: Date, fund: Text, account: Name }
 
 // Passes on each row with its line number. Spreadsheets leave rows of empty cells, which are
 // skipped.
@@ -72,6 +75,29 @@ pub fn load_pay(edit books: Books, text: Str, may_amend: Bool) -> Tally {
     if not books.earn(row.employee, period, row.deadline, earnings) {
       fail BadRow { line, problem: "{row.employee} has already been sent more than that" }
     }
+  })
+
+  tally
+}
+
+pub fn load_choices(edit books: Books, text: Str, may_amend: Bool) -> Tally {
+  var tally = Tally {}, seen = Set<(Text, Date)>()
+  each_row<ChoiceRow>(text, (row, line) => {
+    fund = funds.read_fund(row.fund)
+      else fail BadRow { line, problem: "a fund is an identifier made of letters and digits" }
+    if not seen.add((row.employee, row.date)) {
+      fail BadRow { line, problem: "{row.employee} has an earlier row for {row.date}" }
+    }
+
+    choice = Choice { date: row.date, fund, account: row.account }
+    match books.choice_dated(row.employee, row.date) {
+      none => tally.added += 1
+      some(known) if known == choice => tally.unchanged += 1
+      some(_) if may_amend => tally.amended += 1
+      some(_) => fail conflict(line, "{row.employee} already has another choice dated {row.date}")
+    }
+
+    books.choose(row.employee, choice)
   })
 
   tally
