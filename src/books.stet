@@ -1,13 +1,28 @@
 // Everything that one employer owes and has sent.
 import json { Json }
 import time { Date }
-import ./employee { Employee, Period }
+import ./contribution { BatchNumber, Outcome }
+import ./employee { Employee, Line, Period }
 import ./funds { Choice }
 import ./money { Earnings }
+
+// A batch is saved before it's sent, and is unconfirmed until the clearing service has said whether
+// it took it. Its lines are the payments that have its number.
+pub data Batch { date: Date, status: BatchStatus }
+pub type BatchStatus = unconfirmed | accepted | withdrawn
+
+pub data NewBatch { number: BatchNumber, lines: List<Line> }
+
+// What the clearing service says of a batch.
+pub type Statement = accepted(List<(Line, Outcome)>) | withdrawn
+
+// A statement that's about some other batch than the one in the books.
+pub data Mismatch {}
 
 pub type Books {
   pub readonly employees: Map<Text, Employee> = Map(),
   pub readonly deadlines: Map<Period, Date> = Map(),
+  pub readonly batches: List<Batch> = [],  // Batch 1 is first.
 }
 
 pub Books is Json { is_saved = true }
@@ -33,4 +48,85 @@ pub fn Books.choose(edit self, id: Str, choice: Choice) {
 
 pub fn Books.choice_dated(self, id: Str, date: Date) -> Choice? {
   (try @employees.get(id)).choices.first_where(choice => choice.date == date)
+}
+
+// ## Batches
+
+// Moves all the money that can be sent today into a new batch. Returns none if there isn't any.
+pub fn Books.start_batch(edit self, today: Date) -> NewBatch? {
+  claim if result is some(batch) {
+    every line in batch.lines {
+      (old @employees).get(line.employee) is some(payee) and payee.may_send(line, today)
+    }
+  }
+
+  number = @batches.size + 1
+  var lines = List<Line>()
+  for id, edit payee in @employees { lines.append(payee.send(id, number, today)) }
+  if lines.is_empty() { return none }
+
+  @batches.push(Batch { date: today, status: :unconfirmed })
+  NewBatch { number, lines }
+}
+
+pub fn Books.batch(self, number: BatchNumber) -> Batch { @batches[number - 1] }
+
+// The batches that still have money in transit, oldest first.
+pub fn Books.open_batches(self) -> List<BatchNumber> {
+  var open = Set<BatchNumber>()
+  for _, payee in @employees {
+    for _, each in payee.contributions {
+      for payment in each.payments {
+        if payment.state.is_in_transit() { open.add(payment.batch) }
+      }
+    }
+  }
+
+  open.keys().sorted()
+}
+
+// Maps each line of a batch to its payment's position among those for the same period.
+fn Books.lines_of(self, number: BatchNumber) -> Map<Line, Size> {
+  var lines = Map<Line, Size>()
+  for id, payee in @employees {
+    for period, each in payee.contributions {
+      for index, payment in each.payments {
+        if payment.batch == number {
+          lines[Line(id, period, payment.choice, payment.cents)] = index
+        }
+      }
+    }
+  }
+
+  lines
+}
+
+// Applies a statement, and returns the lines that were left alone because it contradicts an earlier
+// one. Fails, and changes nothing, unless it lists exactly the lines that were sent.
+pub fn Books.record(edit self, number: BatchNumber, statement: Statement) -> List<Line> {
+  claim if fails { identical(self, old self) }
+
+  sent = @lines_of(number)
+  (status, outcomes) = match statement {
+    :accepted(listed) => (BatchStatus.accepted, listed)
+    :withdrawn => (BatchStatus.withdrawn, sent.map((line, _) => (line, Outcome.withdrawn)))
+  }
+
+  known = @batch(number).status
+  if known is not :unconfirmed and known != status { fail Mismatch {} }
+
+  if outcomes.size != sent.size
+      or Set.of(outcomes.map(((line, _)) => line)) != Set.of(sent.keys()) {
+    fail Mismatch {}
+  }
+
+  var contradicted = List<Line>()
+  for (line, outcome) in outcomes {
+    if not @employees[line.employee].record(line.period, sent[line], outcome) {
+      contradicted.push(line)
+    }
+  }
+
+  @batches[number - 1].status = status
+  contradicted
 }

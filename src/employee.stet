@@ -3,7 +3,7 @@ import json { Json }
 import time { Date }
 import ./contribution { BatchNumber, Contribution, Outcome, Payment }
 import ./funds { Bounce, Choice, Fund }
-import ./money { Earnings }
+import ./money { Cents, Earnings }
 
 // A pay period, by its first and last days.
 pub data Period { start: Date, end: Date }
@@ -12,6 +12,13 @@ pub Period is Json
 
 pub Period is Shown {
   fn text(self) -> Text { "{@start} to {@end}" }
+}
+
+// A payment as the clearing service sees it.
+pub data Line { employee: Text, period: Period, fund: Fund, account: Text, cents: Cents }
+
+pub fn Line.new(employee: Str, period: Period, choice: Choice, cents: Cents) -> Line {
+  Line { employee, period, fund: choice.fund, account: choice.account, cents }
 }
 
 // Why an employee's unsent money has nowhere to go.
@@ -70,8 +77,20 @@ pub fn Employee.route(self, today: Date) -> Route {
   :to(choice)
 }
 
+// The line has just what's unsent for its period, and goes where the employee's money may go.
+pub spec fn Employee.may_send(self, line: Line, today: Date) -> Bool {
+  @contributions.get(line.period) is some(owing)
+    and 0 < line.cents == owing.unsent
+    and not @closed_funds.has(line.fund)
+    and any choice in @choices {
+      @is_latest_choice(choice, today)
+        and (line.fund, line.account) == (choice.fund, choice.account)
+    }
+}
+
 // Puts each period's unsent money in a payment of its own, unless it's stuck.
-pub fn Employee.send(edit self, batch: BatchNumber, today: Date) {
+pub fn Employee.send(edit self, id: Str, batch: BatchNumber, today: Date) -> List<Line> {
+  claim every line in result { line.employee == id and (old self).may_send(line, today) }
   claim every period, was in old @contributions {
     @contributions.get(period) is some(now)
       and now.earnings == was.earnings
@@ -85,10 +104,15 @@ pub fn Employee.send(edit self, batch: BatchNumber, today: Date) {
 
   claim @contributions.size == old @contributions.size
 
-  :to(choice) = @route(today) else return
-  for _, edit each in @contributions {
-    if each.unsent > 0 { each.send(batch, choice) }
+  :to(choice) = @route(today) else return []
+  var lines = List<Line>()
+  for period, edit each in @contributions {
+    if each.unsent == 0 { continue }
+    lines.push(Line(id, period, choice, each.unsent))
+    each.send(batch, choice)
   }
+
+  lines
 }
 
 // Records what became of a period's payment at `index`. Returns false if that contradicts what's
