@@ -54,6 +54,7 @@ pub fn Books.choice_dated(self, id: Str, date: Date) -> Choice? {
 
 // Moves all the money that can be sent today into a new batch. Returns none if there isn't any.
 pub fn Books.start_batch(edit self, today: Date) -> NewBatch? {
+  claim if result is some(batch) { batch.number == @batches.size == old @batches.size + 1 }
   claim if result is some(batch) {
     every line in batch.lines {
       (old @employees).get(line.employee) is some(payee) and payee.may_send(line, today)
@@ -70,6 +71,11 @@ pub fn Books.start_batch(edit self, today: Date) -> NewBatch? {
 }
 
 pub fn Books.batch(self, number: BatchNumber) -> Batch { @batches[number - 1] }
+
+// There's at most one, since no batch is started until the one before it is confirmed.
+pub fn Books.unconfirmed_batch(self) -> BatchNumber? {
+  (try @batches.find_where(batch => batch.status is :unconfirmed)) + 1
+}
 
 // The batches that still have money in transit, oldest first.
 pub fn Books.open_batches(self) -> List<BatchNumber> {
@@ -103,11 +109,11 @@ fn Books.lines_of(self, number: BatchNumber) -> Map<Line, Size> {
 
 // Applies a statement, and returns the lines that were left alone because it contradicts an earlier
 // one. Fails, and changes nothing, unless it lists exactly the lines that were sent.
-pub fn Books.record(edit self, number: BatchNumber, statement: Statement) -> List<Line> {
+pub fn Books.record(edit self, number: BatchNumber, take statement: Statement) -> List<Line> {
   claim if fails { identical(self, old self) }
 
   sent = @lines_of(number)
-  (status, outcomes) = match statement {
+  (status, outcomes) = match take statement {
     :accepted(listed) => (BatchStatus.accepted, listed)
     :withdrawn => (BatchStatus.withdrawn, sent.map((line, _) => (line, Outcome.withdrawn)))
   }

@@ -2,11 +2,16 @@
 //
 // Sends retirement contributions through a clearing service, and follows each amount that bounces.
 import cli
+import client
 import csv
 import io
 import json
 import system
+import time { Date }
+import zone
 import ./books { Books }
+import ./clearing { Clearing }
+import ./exchange
 import ./sheets { BadRow, Tally }
 import ./storage { NoBooks }
 
@@ -19,6 +24,7 @@ data Options {
 type Command =
   | pay(file: cli.File, Load)      // record pay, rates and deadlines from a CSV file
   | choices(file: cli.File, Load)  // record employees' dated fund choices from a CSV file
+  | send                           // send all the money that has a fund to go to
 
 data Load is cli.Cli {
   amend: Bool,  // let rows replace what's already recorded
@@ -51,7 +57,22 @@ fn load_sheet(
   Console.print("{tally.added} added, {tally.amended} amended, {tally.unchanged} unchanged.")
 }
 
-fn run(options: Options) {
+// A setting in the environment that's missing or wrong.
+data BadSetting { message: Text }
+
+// Australia's date is ahead of UTC's for much of the working day.
+fn local_date() -> Date {
+  here = zone.local(system.time_zone()) catch e { fail BadSetting { message: "{e}" } }
+  here.to_local(Clock.now()).date
+}
+
+// `work` returns false if it had trouble with the service.
+fn with_service<E>(work: fn(Clearing) -> Bool fails E) -> u8 {
+  service = clearing.from_env() catch e { fail BadSetting { message: "{e}" } }
+  if work(service) { 0 } else { 3 }
+}
+
+fn run(options: Options) -> u8 {
   folder: Path = options.books?.path() else "books"
   match options.command {
     :pay(file, load) => load_sheet(folder, file.path(), (edit books, text) => {
@@ -60,7 +81,11 @@ fn run(options: Options) {
     :choices(file, load) => load_sheet(folder, file.path(), (edit books, text) => {
       sheets.load_choices(edit books, text, load.amend)
     })
+    :send =>
+      return with_service(service => { exchange.send(storage.open(folder), service, local_date()) })
   }
+
+  0
 }
 
 fn complain(exit_code: u8, message: Str) -> u8 {
@@ -69,15 +94,16 @@ fn complain(exit_code: u8, message: Str) -> u8 {
 
 fn main() -> u8 {
   options = cli.read<Options>("resender") catch e { return cli.report(e) }
-  run(options) catch failure {
-    return match failure {
+
+  // The pool is quiet because each failed call is reported with its batch.
+  with Http = client.new_pool(quiet: true) { run(options) } catch failure {
+    match failure {
       Refused(refused) => complain(1, refused.message)
+      BadSetting(bad) => complain(2, bad.message)
       NoBooks(_) =>
         complain(2, "there are no books in that folder; load pay first, or check --books")
       json.Error(error) => complain(2, "the books are damaged: {error}")
       io.Error(error) => complain(2, "can't read or save the books: {error.unquoted()}")
     }
   }
-
-  0
 }

@@ -1,17 +1,33 @@
 // These tests run the real main on a simulated machine, where it's 2027-03-01 at 09:00 UTC.
+import tasks
 import server/scenarios {
-  CommandResult, check_all_or_nothing, check_concurrent, read_file, run_command, write_file,
+  Behavior, CommandResult, Peers, check_all_or_nothing, check_concurrent, peer_address, read_file,
+  run_command, set_peer, set_peer_behavior, wait, write_file,
 }
+import ./fake_clearing { FakeClearing }
 
 with scenarios
+with Peers = FakeClearing()
 
 const pay_header = "employee,period_start,period_end,deadline,pay,rate_percent\n"
 const february = "2027-02-01,2027-02-28,2027-03-09"
 
 fn with_tool(story: fn()) {
   pay = "{pay_header}ann,{february},1000,12\nbob,{february},2000.50,11.5\n"
-  scenarios.run(main, autostart: false, files: [("pay.csv", pay)], story)
+  settings: [Str] = ["CLEARING_URL={peer_address("clearing")}", "CLEARING_TOKEN=placeholder-token"]
+  scenarios.run(main, autostart: false, settings: settings, files: [("pay.csv", pay)], story)
 }
+
+// Ann is owed $120.00 and Bob $230.06, and both have chosen fund A.
+fn with_payroll(story: fn()) {
+  with_tool(() => {
+    expect run_command("pay pay.csv").exit_code == 0
+    expect load_choices("ann,2027-01-01,A,1\nbob,2027-01-01,A,2").exit_code == 0
+    story()
+  })
+}
+
+const first_lines: List<Text> = ["ann 2027-02-28 A 12000", "bob 2027-02-28 A 23006"]
 
 fn load_pay(rows: Str, options: Str = "") -> CommandResult {
   write_file("rows.csv", "{pay_header}{rows}\n")
@@ -98,6 +114,108 @@ test "a choice needs a fund's identifier and an account" {
   with_tool(() => {
     row = each("ann,2027-01-01,,1", "ann,2027-01-01,A & B,1", "ann,2027-01-01,A,")
     expect load_choices(row).exit_code == 1
+  })
+}
+
+// ## Sending
+
+test "what's owed is sent once, and an amendment sends only the difference" {
+  with_payroll(() => {
+    expect run_command("send") == CommandResult { stdout: "Sent batch 1 (2 lines, $350.06).\n" }
+    expect run_command("send") == CommandResult { stdout: "Nothing to send.\n" }
+    expect Peers.taken() == first_lines
+
+    expect load_pay("ann,{february},900,12", "--amend")
+      == refusal("line 2: ann has already been sent more than that")
+    _ = load_pay("ann,{february},1100,12", "--amend")
+    expect run_command("send").stdout == "Sent batch 2 (1 line, $12.00).\n"
+  })
+}
+
+test "a choice begins on the clerk's own date" {
+  with_payroll(() => {
+    _ = load_choices("ann,2027-03-02,B,1")
+    wait(5h)  // It's now 01:00 on the 2nd in Sydney, and still the 1st in UTC.
+    (time_zone, fund) = each(("AEDT-11", "B"), ("UTC", "A"))
+    expect run_command("TZ={time_zone} send").exit_code == 0
+    expect Peers.lines()[0].fund == fund
+  })
+}
+
+test "a batch whose replies are lost is found, and isn't sent again" {
+  with_payroll(() => {
+    set_peer("clearing", :slow(2m))
+    lost = run_command("send")
+    expect lost.exit_code == 3 and lost.stderr.contains("couldn't confirm batch 1")
+    expect run_command("send").stderr.contains("batch 1 has to be confirmed first")
+
+    set_peer("clearing", :ok)
+    expect run_command("send") == CommandResult { stdout: "Nothing to send.\n" }
+    expect Peers.taken() == first_lines
+  })
+}
+
+test "a batch that never arrived is withdrawn, and its money follows the newest choices" {
+  with_payroll(() => {
+    set_peer("clearing", each(:down, :status(401), :status(503)))
+    expect run_command("send").exit_code == 3
+    _ = load_choices("ann,2027-03-01,B,1")
+
+    set_peer("clearing", :ok)
+    expect run_command("send").stdout == "Sent batch 2 (2 lines, $350.06).\n"
+    expect Peers.taken() == ["ann 2027-02-28 B 12000", "bob 2027-02-28 A 23006"]
+  })
+}
+
+test "a reply that's unreadable, or about another batch, frees no money" {
+  with_payroll(() => {
+    body: Text =
+      each("<html>", `{"batch":2,"status":"withdrawn"}`, `{"batch":1,"status":"accepted"}`)
+    set_peer_behavior("clearing", Behavior { body })
+    expect run_command("send").stderr.contains("couldn't confirm batch 1")
+  })
+}
+
+test "books from an old backup can't pay the same money again" {
+  with_payroll(() => {
+    backup = read_file("books/books.json") else panic("the books were saved")
+    _ = run_command("send")
+    write_file("books/books.json", backup)
+    _ = load_choices("ann,2027-03-01,B,1")
+    for _ in 0..2 {
+      expect run_command("send").stderr.contains("differs from the books")
+    }
+
+    expect Peers.taken() == first_lines
+  })
+}
+
+test "sending needs books, an address and a token" {
+  with_tool(() => {
+    expect run_command("send").stderr.contains("there are no books")
+    _ = run_command("pay pay.csv")
+    expect run_command(each("CLEARING_URL= send", "CLEARING_TOKEN= send")).exit_code == 2
+  })
+}
+
+test "whatever fails, each amount is sent once" {
+  with_payroll(() => {
+    _ = simulate(() => run_command("send"))
+    expect run_command("send").exit_code == 0
+    wait(1m)
+    expect Peers.taken() == first_lines
+  })
+}
+
+test "two clerks can send at once" {
+  with_payroll(() => {
+    set_peer("clearing", :flaky(30))
+    _ = simulate(only: [], () => tasks.map_index(2, _ => run_command("send")))
+
+    set_peer("clearing", :ok)
+    expect run_command("send").exit_code == 0
+    wait(1m)
+    expect Peers.taken() == first_lines
   })
 }
 

@@ -1,0 +1,68 @@
+// A clearing service for tests, written from the API in README.md. It checks the rules at each
+// batch that it takes.
+import json { Json }
+import server/scenarios { FakeResponse, PeerRequest, Peers }
+
+pub data FakeLine is Json {
+  employee: Text,
+  period_start: Text,
+  period_end: Text,
+  fund: Text,
+  account: Text,
+  cents: Int,
+  status: Text = "pending",
+  reason: Text? = none,
+  note: Text? = none,
+  returned_cents: Int? = none,
+}
+
+data Submission is Json { lines: List<FakeLine> }
+data FakeBatch is Json { batch: Int, status: Text, lines: List<FakeLine> = [] }
+
+pub shared type FakeClearing { batches: Map<Int, FakeBatch> = Map() }
+
+pub fn FakeClearing.new() -> FakeClearing { FakeClearing {} }
+
+pub FakeClearing is Peers {
+  fn respond(edit self, request: PeerRequest) -> FakeResponse {
+    if request.header("authorization") != "Bearer placeholder-token" {
+      return FakeResponse { status: 401 }
+    }
+
+    [_, "batches", digits, ..] = request.route else return FakeResponse { status: 404 }
+    number = digits.to_int() else return FakeResponse { status: 404 }
+    match request.route {
+      ["PUT", _, _] => if not @batches.has(number) {
+        submission = json.try_decode<Submission>(request.body) else panic("a malformed batch")
+        for line in submission.lines { check_line(@batches, line) }
+        @batches[number] = FakeBatch { batch: number, status: "accepted", lines: submission.lines }
+      }
+      ["PUT", _, _, "withdrawal"] => if not @batches.has(number) {
+        @batches[number] = FakeBatch { batch: number, status: "withdrawn" }
+      }
+      ["GET", _, _] if @batches.has(number) => {}
+      else => return FakeResponse { status: 404 }
+    }
+
+    FakeResponse { body: json.encode(@batches[number]) }
+  }
+}
+
+fn check_line(batches: Map<Int, FakeBatch>, line: FakeLine) {
+  expect line.cents > 0
+  for _, batch in batches {
+    for earlier in batch.lines.filter(each => each.employee == line.employee) {
+      expect not (earlier.fund == line.fund and earlier.reason == "account_closed")
+    }
+  }
+}
+
+// Every line that the service has taken, in order.
+pub fn FakeClearing.lines(self) -> List<FakeLine> {
+  @batches.values().flat_map(batch => batch.lines)
+}
+
+// The same, as in "ann 2027-02-28 A 12000".
+pub fn FakeClearing.taken(self) -> List<Text> {
+  @lines().map(line => "{line.employee} {line.period_end} {line.fund} {line.cents}")
+}
