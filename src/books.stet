@@ -91,6 +91,16 @@ pub fn Books.open_batches(self) -> List<BatchNumber> {
   open.keys().sorted()
 }
 
+// The open batches, and those accepted on or after `since`, whose deliveries may yet bounce.
+pub fn Books.batches_to_poll(self, since: Date) -> List<BatchNumber> {
+  var numbers = Set.of(@open_batches())
+  for index, batch in @batches {
+    if batch.status is :accepted and batch.date >= since { numbers.add(index + 1) }
+  }
+
+  numbers.keys().sorted()
+}
+
 // Maps each line of a batch to its payment's position among those for the same period.
 fn Books.lines_of(self, number: BatchNumber) -> Map<Line, Size> {
   var lines = Map<Line, Size>()

@@ -26,6 +26,10 @@ pub fn Clearing.submit(self, batch: NewBatch) -> Statement {
   @ask("PUT", "/batches/{batch.number}", batch.number, :json(body))
 }
 
+pub fn Clearing.statement(self, number: BatchNumber) -> Statement {
+  @ask("GET", "/batches/{number}", number)
+}
+
 // Settles a batch that the service may or may not have. If it has it, nothing changes. Otherwise it
 // promises never to take it, even if the submission is still on its way.
 pub fn Clearing.withdraw(self, number: BatchNumber) -> Statement {

@@ -7,21 +7,57 @@ import ./contribution { BatchNumber }
 import ./money
 import ./storage { Storage }
 
-// Sends all that can be sent today. Returns false if there was trouble, which it has reported.
-pub fn send(store: Storage, service: Clearing, today: Date) -> Bool {
+// A batch is polled for this long even if all of it was delivered, in case a line bounces late.
+const watched_days = 30
+
+// Brings the books up to date. Returns false if there was trouble, which it has reported.
+pub fn poll(store: Storage, service: Clearing, today: Date, since: Date?) -> Bool {
+  var books = store.load()
+  is_current = catch_up(edit books, service, today, since)
+  store.save(books)
+  is_current
+}
+
+fn catch_up(edit books: Books, service: Clearing, today: Date, since: Date? = none) -> Bool {
+  usual = today.plus_days(-watched_days) else panic("today isn't the first month of the calendar")
+  var is_current = true
+  for number in books.batches_to_poll(min(since else usual, usual)) {
+    is_unconfirmed = books.batch(number).status is :unconfirmed
+    is_updated = update(edit books, number, () => {
+      if is_unconfirmed { service.withdraw(number) } else { service.statement(number) }
+    })
+
+    if not is_updated { is_current = false }
+  }
+
+  is_current
+}
+
+// Polls, and then sends all that can be sent today. A batch that can't be polled may hold news of a
+// closed account, so that stops the sending unless `anyway` is set. Returns false if there was
+// trouble, which it has reported.
+pub fn send(store: Storage, service: Clearing, today: Date, anyway: Bool) -> Bool {
+  var books = store.load()
+  is_current = catch_up(edit books, service, today)
+  store.save(books)
+
+  if books.unconfirmed_batch() is some(number) {
+    warn("nothing was sent, because batch {number} has to be confirmed first")
+    return false
+  }
+
+  if not is_current and not anyway {
+    warn("nothing was sent, because the books may be out of date; use --anyway to send regardless")
+    return false
+  }
+
+  send_batch(store, service, edit books, today) and is_current
+}
+
+fn send_batch(store: Storage, service: Clearing, edit books: Books, today: Date) -> Bool {
   // A batch is on disk before it's sent, so a crash can't make its money look unsent.
   claim before Clearing.submit(_, batch) {
     any Storage.save(_, saved) returned _ { saved.batches.size == batch.number }
-  }
-
-  var books = store.load()
-  if books.unconfirmed_batch() is some(number) {
-    if not update(edit books, number, () => service.withdraw(number)) {
-      warn("nothing was sent, because batch {number} has to be confirmed first")
-      return false
-    }
-
-    store.save(books)
   }
 
   batch = books.start_batch(today) else {

@@ -66,3 +66,26 @@ pub fn FakeClearing.lines(self) -> List<FakeLine> {
 pub fn FakeClearing.taken(self) -> List<Text> {
   @lines().map(line => "{line.employee} {line.period_end} {line.fund} {line.cents}")
 }
+
+// ## What the funds do
+
+pub fn FakeClearing.deliver(edit self, batch: Int, employee: Str) {
+  for edit line in @batches[batch].lines {
+    if line.employee == employee { line.status = "delivered" }
+  }
+}
+
+pub fn FakeClearing.bounce(
+  edit self,
+  batch: Int,
+  employee: Str,
+  reason: Str,
+  is_back: Bool = true,
+) {
+  for edit line in @batches[batch].lines {
+    if line.employee != employee { continue }
+    line.status = "bounced"
+    line.reason = reason
+    line.returned_cents = if is_back { line.cents } else { none }
+  }
+}

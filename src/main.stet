@@ -24,12 +24,22 @@ data Options {
 type Command =
   | pay(file: cli.File, Load)      // record pay, rates and deadlines from a CSV file
   | choices(file: cli.File, Load)  // record employees' dated fund choices from a CSV file
-  | send                           // send all the money that has a fund to go to
+  | send(Send)                     // poll, and then send all the money that has a fund to go to
+  | poll(Poll)                     // ask the clearing service what became of the batches
 
 data Load is cli.Cli {
   amend: Bool,  // let rows replace what's already recorded
 }
 
+data Send is cli.Cli {
+  anyway: Bool,  // send even if an earlier batch can't be polled
+}
+
+data Poll {
+  since: Date?,  // also look for late bounces in every batch sent since this date
+}
+
+Poll is cli.Cli { since as "--since DATE" }
 Options is cli.Cli { books as "--books FOLDER", command as "COMMAND" }
 
 // Input that the command refuses, with the message for the user.
@@ -81,8 +91,12 @@ fn run(options: Options) -> u8 {
     :choices(file, load) => load_sheet(folder, file.path(), (edit books, text) => {
       sheets.load_choices(edit books, text, load.amend)
     })
-    :send =>
-      return with_service(service => { exchange.send(storage.open(folder), service, local_date()) })
+    :send(send) => return with_service(service => {
+      exchange.send(storage.open(folder), service, local_date(), send.anyway)
+    })
+    :poll(poll) => return with_service(service => {
+      exchange.poll(storage.open(folder), service, local_date(), poll.since)
+    })
   }
 
   0

@@ -219,6 +219,95 @@ test "two clerks can send at once" {
   })
 }
 
+// ## Returns
+
+// Ann's first line has gone to fund A, and she has since chosen fund B.
+fn with_first_batch(story: fn()) {
+  with_payroll(() => {
+    expect run_command("send").exit_code == 0
+    expect load_choices("ann,2027-03-01,B,1").exit_code == 0
+    story()
+  })
+}
+
+const with_resend: List<Text> = first_lines + ["ann 2027-02-28 B 12000"]
+
+test "a bounced amount is resent once it's back, under its own period" {
+  with_first_batch(() => {
+    reason = each("account_closed", "fund_merged", "something_new")
+    Peers.bounce(1, "ann", reason, is_back: false)
+    expect run_command("send").stdout == "Nothing to send.\n"
+
+    Peers.bounce(1, "ann", reason)
+    expect run_command("poll").exit_code == 0 and Peers.taken() == first_lines
+    for _ in 0..2 { expect run_command("send").exit_code == 0 }
+    expect Peers.taken() == with_resend
+  })
+}
+
+test "new pay doesn't follow a bounce into a closed account, and colleagues are still paid there" {
+  with_payroll(() => {
+    _ = run_command("send")
+    Peers.bounce(1, "ann", "account_closed", is_back: false)
+    _ = load_choices("ann,2027-03-01,a,99")
+    _ = load_pay(
+      "ann,2027-03-01,2027-03-07,2027-03-16,100,12\nbob,2027-03-01,2027-03-07,2027-03-16,100,12"
+    )
+    expect run_command("send").exit_code == 0
+    expect Peers.taken() == first_lines + ["bob 2027-03-07 A 1200"]
+  })
+}
+
+test "a batch that can't be polled stops the sending, unless the clerk insists" {
+  with_first_batch(() => {
+    _ = load_pay("bob,2027-03-01,2027-03-07,2027-03-16,100,12")
+    set_peer_behavior("clearing", Behavior { path: "/batches/1", response: :status(404) })
+    expect run_command("poll").exit_code == 3
+    expect run_command("send").stderr.contains("use --anyway") and Peers.taken() == first_lines
+
+    insisted = run_command("send --anyway")
+    expect insisted.exit_code == 3 and insisted.stdout == "Sent batch 2 (1 line, $12.00).\n"
+  })
+}
+
+test "money isn't resent if the service says that it was delivered after all" {
+  with_first_batch(() => {
+    Peers.bounce(1, "ann", "fund_merged")
+    _ = run_command("poll")
+    Peers.deliver(1, "ann")
+    expect run_command("send").stderr.contains("went back on what it said of ann")
+    expect Peers.taken() == first_lines
+  })
+}
+
+test "a delivered batch is watched for 30 days, and after that on request" {
+  with_first_batch(() => {
+    for employee in ["ann", "bob"] { Peers.deliver(1, employee) }
+    _ = run_command("poll")
+    days = each(30, 31)
+    wait(24h * days)
+    Peers.bounce(1, "ann", "account_closed")
+    if days > 30 {
+      expect run_command("send").stdout == "Nothing to send.\n"
+      _ = run_command("poll --since 2027-03-01")
+    }
+
+    _ = run_command("send")
+    expect Peers.taken() == with_resend
+  })
+}
+
+test "whatever fails, a return is resent once" {
+  with_first_batch(() => {
+    Peers.bounce(1, "ann", "account_closed")
+    command = each("poll", "send")
+    _ = simulate(() => run_command(command))
+    expect run_command("send").exit_code == 0
+    wait(1m)
+    expect Peers.taken() == with_resend
+  })
+}
+
 // ## The books
 
 test "damaged books are reported, and not replaced" {
