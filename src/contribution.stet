@@ -63,6 +63,16 @@ pub fn Contribution.new(earnings: Earnings) -> Contribution {
   Contribution { earnings, unsent: earnings.owed() }
 }
 
+pub fn Contribution.delivered(self) -> Int {
+  @payments.sum(payment => if payment.state is :delivered { payment.cents } else { 0 })
+}
+
+pub fn Contribution.in_transit(self) -> Int {
+  claim @earnings.owed() == @delivered() + result + @unsent
+
+  @payments.sum(payment => if payment.state.is_in_transit() { payment.cents } else { 0 })
+}
+
 // Returns false, and changes nothing, if more than the new amount has already been sent.
 pub fn Contribution.amend(edit self, earnings: Earnings) -> Bool {
   claim result == (earnings.owed() >= (old @earnings).owed() - old @unsent)

@@ -5,16 +5,20 @@ import ./books { Books, Mismatch, NewBatch, Statement }
 import ./clearing { Clearing, NoStatement }
 import ./contribution { BatchNumber }
 import ./money
+import ./report
 import ./storage { Storage }
+import ./totals
 
 // A batch is polled for this long even if all of it was delivered, in case a line bounces late.
 const watched_days = 30
 
-// Brings the books up to date. Returns false if there was trouble, which it has reported.
+// Brings the books up to date, and prints the report. Returns false if there was trouble, which it
+// has reported.
 pub fn poll(store: Storage, service: Clearing, today: Date, since: Date?) -> Bool {
   var books = store.load()
   is_current = catch_up(edit books, service, today, since)
   store.save(books)
+  Console.print(report.by_deadline(books, today).trim_end())
   is_current
 }
 
@@ -51,7 +55,13 @@ pub fn send(store: Storage, service: Clearing, today: Date, anyway: Bool) -> Boo
     return false
   }
 
-  send_batch(store, service, edit books, today) and is_current
+  is_sent = send_batch(store, service, edit books, today)
+  stuck = totals.by_period(books, today).sum(row => row.totals.stuck)
+  if stuck > 0 {
+    Console.print("${money.show(stuck)} is stuck. The report says why.")
+  }
+
+  is_sent and is_current
 }
 
 fn send_batch(store: Storage, service: Clearing, edit books: Books, today: Date) -> Bool {

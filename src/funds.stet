@@ -1,5 +1,6 @@
 // Funds, employees' choices of them, and the reasons why a fund sends money back.
 import time { Date }
+import ./money { Cents }
 
 // A fund's identifier, such as its USI. It has just one spelling, so that a fund that closed an
 // account can't be chosen again by writing its name another way.
@@ -21,7 +22,7 @@ pub table Reason | words: Str {
 
 // A fund's refusal of a payment. The money comes back later, and `returned_cents` is how much of it
 // the clearing service confirms is back. `note` is the fund's own explanation.
-pub data Bounce { reason: Reason, note: Text = "", returned_cents: Int = 0 }
+pub data Bounce { reason: Reason, note: Text = "", returned_cents: Cents = 0 }
 
 test "a fund has one spelling" {
   expect read_fund("sta 0100au") == "STA0100AU"

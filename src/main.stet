@@ -12,6 +12,7 @@ import zone
 import ./books { Books }
 import ./clearing { Clearing }
 import ./exchange
+import ./report
 import ./sheets { BadRow, Tally }
 import ./storage { NoBooks }
 
@@ -22,10 +23,11 @@ data Options {
 }
 
 type Command =
-  | pay(file: cli.File, Load)      // record pay, rates and deadlines from a CSV file
+  | pay(file: cli.File, Load)  // record pay, rates and deadlines from a CSV file
   | choices(file: cli.File, Load)  // record employees' dated fund choices from a CSV file
-  | send(Send)                     // poll, and then send all the money that has a fund to go to
-  | poll(Poll)                     // ask the clearing service what became of the batches
+  | send(Send)  // poll, and then send all the money that has a fund to go to
+  | poll(Poll)  // ask the clearing service what became of the batches, and report
+  | report  // show where each pay period's money is, by deadline
 
 data Load is cli.Cli {
   amend: Bool,  // let rows replace what's already recorded
@@ -97,6 +99,7 @@ fn run(options: Options) -> u8 {
     :poll(poll) => return with_service(service => {
       exchange.poll(storage.open(folder), service, local_date(), poll.since)
     })
+    :report => Console.print(report.by_deadline(storage.read(folder), local_date()).trim_end())
   }
 
   0

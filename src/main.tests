@@ -308,6 +308,67 @@ test "whatever fails, a return is resent once" {
   })
 }
 
+// ## Reports
+
+test "the report is ordered by deadline, and says what holds each amount up" {
+  with_payroll(() => {
+    january = "2027-01-01,2027-01-31,2027-03-20"
+    _ = load_pay(
+      "bob,{january},100,12\ncy,{january},50,12\ndi,2026-12-01,2026-12-31,2027-02-28,10,12"
+    )
+    _ = load_choices("cy,2027-01-01,C,3")
+    expect run_command("send").stdout
+      == "Sent batch 1 (4 lines, $368.06).\n$1.20 is stuck. The report says why.\n"
+
+    Peers.bounce(1, "ann", "account_closed", is_back: false)
+    Peers.bounce(1, "cy", "fund_merged")
+    Peers.deliver(1, "bob")
+    _ = load_pay("ann,{january},200,12\nbob,{february},2100.50,11.5", "--amend")
+    expected = """
+      Deadline    Pay period                  Owed  Delivered  Traveling  Ready  Stuck  Status
+      2027-02-28  2026-12-01 to 2026-12-31    1.20       0.00       0.00   0.00   1.20  OVERDUE
+      2027-03-09  2027-02-01 to 2027-02-28  361.56     230.06     120.00  11.50   0.00  open
+      2027-03-20  2027-01-01 to 2027-01-31   42.00      12.00       0.00   0.00  30.00  open
+
+      Pay period                Employee  Amount  Held up
+      2026-12-01 to 2026-12-31  di          1.20  stuck: needs a fund choice dated today or earlier
+      2027-02-01 to 2027-02-28  ann       120.00  traveling: batch 1 to A, bounced (account closed), with 0.00 back
+      2027-01-01 to 2027-01-31  ann        24.00  stuck: A closed the account; needs a choice of another fund
+      2027-01-01 to 2027-01-31  cy          6.00  stuck: C bounced a payment (fund merged); needs a choice dated after 2027-01-01
+      """
+    expect run_command("poll") == CommandResult { stdout: "{expected}\n" }
+    expect run_command("CLEARING_URL= report") == CommandResult { stdout: "{expected}\n" }
+  })
+}
+
+test "a period is overdue from the day after its deadline, until it's all delivered" {
+  with_payroll(() => {
+    _ = run_command("send")
+    wait(24h * 8)
+    expect run_command("report").stdout.ends_with("open\n")
+    wait(24h)
+    Peers.deliver(1, "ann")
+    expect run_command("poll").stdout.ends_with("OVERDUE\n")
+    Peers.deliver(1, "bob")
+    expect run_command("poll").stdout.ends_with("done\n")
+  })
+}
+
+test "the report shows a batch that the service hasn't confirmed" {
+  with_payroll(() => {
+    set_peer("clearing", :down)
+    _ = run_command("send")
+    expect run_command("report").stdout.count("traveling: batch 1 to A, not confirmed") == 2
+  })
+}
+
+test "totals that don't fit in 64 bits are exact" {
+  with_tool(() => {
+    _ = load_pay(["a", "b", "c"].map(id => "{id},{february},90000000000000000,100").join("\n"))
+    expect run_command("report").stdout.count("270000000000000000.00") == 2
+  })
+}
+
 // ## The books
 
 test "damaged books are reported, and not replaced" {

@@ -1,0 +1,84 @@
+// What the clerk reads.
+import time { Date }
+import unicode
+import ./books { Books }
+import ./contribution { Payment }
+import ./employee { Obstacle, Period }
+import ./funds { Bounce }
+import ./money
+import ./totals { PeriodTotals }
+
+// Each pay period's totals, and then each amount that's held up.
+pub fn by_deadline(books: Books, today: Date) -> Text {
+  periods = totals.by_period(books, today)
+  var rows: List<List<Text>> = [
+    ["Deadline", "Pay period", "Owed", "Delivered", "Traveling", "Ready", "Stuck", "Status"],
+  ]
+  for row in periods {
+    sums = row.totals
+    amounts = [sums.owed, sums.delivered, sums.traveling, sums.ready, sums.stuck].map(money.show)
+    rows.push(["{row.deadline}", "{row.period}"] + amounts + [status(row, today)])
+  }
+
+  summary = unicode.format_table(rows, [:left, :left, :right, :right, :right, :right, :right])
+  held_up = periods.flat_map(row => held_up_in(books, row.period, today))
+  if held_up.is_empty() { return summary }
+
+  heading: List<List<Text>> = [["Pay period", "Employee", "Amount", "Held up"]]
+  "{summary}\n{unicode.format_table(heading + held_up, [:left, :left, :right])}"
+}
+
+fn status(row: PeriodTotals, today: Date) -> Text {
+  if row.totals.delivered == row.totals.owed { return "done" }
+  if today > row.deadline { "OVERDUE" } else { "open" }
+}
+
+fn held_up_in(books: Books, period: Period, today: Date) -> List<List<Text>> {
+  var rows = List<List<Text>>()
+  for id, payee in books.employees {
+    contribution = payee.contributions.get(period) else continue
+    for payment in contribution.payments {
+      is_unconfirmed = books.batch(payment.batch).status is :unconfirmed
+      if payment.state is :bounced(_) or is_unconfirmed {
+        rows.push([
+          "{period}",
+          id,
+          money.show(payment.cents),
+          "traveling: {describe(books, payment)}",
+        ])
+      }
+    }
+
+    if contribution.unsent > 0 and payee.route(today) is :stuck(obstacle) {
+      rows.push(["{period}", id, money.show(contribution.unsent), "stuck: {explain(obstacle)}"])
+    }
+  }
+
+  rows.sorted_by(row => row[1][..])
+}
+
+fn describe(books: Books, payment: Payment) -> Text {
+  fate: Text = match payment.state {
+    :pending if books.batch(payment.batch).status is :unconfirmed => "not confirmed by the service"
+    :pending => "pending"
+    :delivered => "delivered"
+    :bounced(bounce) => "bounced ({why(bounce)}), with {money.show(bounce.returned_cents)} back"
+    :returned(bounce) => "returned ({why(bounce)})"
+    :withdrawn => "withdrawn"
+  }
+
+  "batch {payment.batch} to {payment.choice.fund}, {fate}"
+}
+
+fn explain(obstacle: Obstacle) -> Text {
+  match obstacle {
+    :no_choice => "needs a fund choice dated today or earlier"
+    :closed(fund) => "{fund} closed the account; needs a choice of another fund"
+    :bounced(choice, bounce) =>
+      "{choice.fund} bounced a payment ({why(bounce)}); needs a choice dated after {choice.date}"
+  }
+}
+
+fn why(bounce: Bounce) -> Text {
+  if bounce.note.is_blank() { bounce.reason.words } else { "{bounce.reason.words}: {bounce.note}" }
+}
