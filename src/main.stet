@@ -28,6 +28,7 @@ type Command =
   | send(Send)  // poll, and then send all the money that has a fund to go to
   | poll(Poll)  // ask the clearing service what became of the batches, and report
   | report  // show where each pay period's money is, by deadline
+  | history(employee: Text)  // show one employee's choices and payments
 
 data Load is cli.Cli {
   amend: Bool,  // let rows replace what's already recorded
@@ -84,6 +85,11 @@ fn with_service<E>(work: fn(Clearing) -> Bool fails E) -> u8 {
   if work(service) { 0 } else { 3 }
 }
 
+fn print_history(books: Books, id: Str) {
+  payee = books.employees.get(id) else fail Refused { message: "the books have no employee {id}" }
+  Console.print(report.history(books, payee, local_date()).trim_end())
+}
+
 fn run(options: Options) -> u8 {
   folder: Path = options.books?.path() else "books"
   match options.command {
@@ -100,6 +106,7 @@ fn run(options: Options) -> u8 {
       exchange.poll(storage.open(folder), service, local_date(), poll.since)
     })
     :report => Console.print(report.by_deadline(storage.read(folder), local_date()).trim_end())
+    :history(id) => print_history(storage.read(folder), id)
   }
 
   0

@@ -369,6 +369,37 @@ test "totals that don't fit in 64 bits are exact" {
   })
 }
 
+test "an employee's history follows an amount through each bounce" {
+  with_first_batch(() => {
+    Peers.bounce(1, "ann", "account_closed")
+    _ = run_command("send")
+    Peers.bounce(2, "ann", "fund_merged")
+    wait(48h)
+    _ = load_choices("ann,2027-03-03,C,7")
+    _ = run_command("send")
+    Peers.deliver(3, "ann")
+    _ = run_command("poll")
+    _ = load_pay("ann,2027-03-01,2027-03-07,2027-03-16,100,12")
+    expected = """
+      Owed 132.00 = delivered 120.00 + in transit 0.00 + unsent 12.00
+
+      Chosen from  Fund  Account
+      2027-01-01   A     1
+      2027-03-01   B     1
+      2027-03-03   C     7
+
+      Pay period                Amount  Sent        Where it is
+      2027-02-01 to 2027-02-28  120.00  2027-03-01  batch 1 to A, returned (account closed)
+      2027-02-01 to 2027-02-28  120.00  2027-03-01  batch 2 to B, returned (fund merged)
+      2027-02-01 to 2027-02-28  120.00  2027-03-03  batch 3 to C, delivered
+      2027-03-01 to 2027-03-07   12.00              ready for C
+      """
+    expect run_command("history ann") == CommandResult { stdout: "{expected}\n" }
+    expect run_command("history zed")
+      == CommandResult { exit_code: 1, stderr: "resender: the books have no employee zed\n" }
+  })
+}
+
 // ## The books
 
 test "damaged books are reported, and not replaced" {

@@ -3,7 +3,7 @@ import time { Date }
 import unicode
 import ./books { Books }
 import ./contribution { Payment }
-import ./employee { Obstacle, Period }
+import ./employee { Employee, Obstacle, Period }
 import ./funds { Bounce }
 import ./money
 import ./totals { PeriodTotals }
@@ -55,6 +55,40 @@ fn held_up_in(books: Books, period: Period, today: Date) -> List<List<Text>> {
   }
 
   rows.sorted_by(row => row[1][..])
+}
+
+// One employee's totals and choices, and every payment that's been made for them.
+pub fn history(books: Books, payee: Employee, today: Date) -> Text {
+  sums = totals.of_employee(payee, today)
+  var text = "Owed {money.show(sums.owed)} = delivered {money.show(sums.delivered)}"
+  text.add(" + in transit {money.show(sums.traveling)}")
+  text.add(" + unsent {money.show(sums.ready + sums.stuck)}\n\n")
+
+  var choices: List<List<Text>> = [["Chosen from", "Fund", "Account"]]
+  for choice in payee.choices.sorted_by(each => each.date) {
+    choices.push(["{choice.date}", choice.fund, choice.account])
+  }
+
+  next_step = match payee.route(today) {
+    :to(choice) => "ready for {choice.fund}"
+    :stuck(obstacle) => "stuck: {explain(obstacle)}"
+  }
+
+  var amounts: List<List<Text>> = [["Pay period", "Amount", "Sent", "Where it is"]]
+  periods = payee.contributions.keys()
+  for period in periods.sorted_by(each => (books.deadlines[each], each.start, each.end)) {
+    contribution = payee.contributions[period]
+    for payment in contribution.payments {
+      sent = books.batch(payment.batch).date
+      amounts.push(["{period}", money.show(payment.cents), "{sent}", describe(books, payment)])
+    }
+
+    if contribution.unsent > 0 {
+      amounts.push(["{period}", money.show(contribution.unsent), "", next_step])
+    }
+  }
+
+  "{text}{unicode.format_table(choices, [])}\n{unicode.format_table(amounts, [:left, :right])}"
 }
 
 fn describe(books: Books, payment: Payment) -> Text {
