@@ -89,3 +89,21 @@ pub fn FakeClearing.bounce(
     line.returned_cents = if is_back { line.cents } else { none }
   }
 }
+
+pub type Answer = delivers | closes | merges | gives_back
+
+// Answers each of the employee's pending lines, or gives back the money of each bounced one.
+pub fn FakeClearing.answer_all(edit self, employee: Str, answer: Answer) {
+  for _, edit batch in @batches {
+    for edit line in batch.lines {
+      if line.employee != employee { continue }
+      match (line.status[..], answer) {
+        ("pending", :delivers) => line.status = "delivered"
+        ("pending", :closes) => (line.status, line.reason) = ("bounced", "account_closed")
+        ("pending", :merges) => (line.status, line.reason) = ("bounced", "fund_merged")
+        ("bounced", :gives_back) => line.returned_cents = line.cents
+        else => {}
+      }
+    }
+  }
+}

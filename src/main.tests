@@ -1,10 +1,10 @@
 // These tests run the real main on a simulated machine, where it's 2027-03-01 at 09:00 UTC.
 import tasks
 import server/scenarios {
-  Behavior, CommandResult, Peers, check_all_or_nothing, check_concurrent, peer_address, read_file,
-  run_command, set_peer, set_peer_behavior, wait, write_file,
+  Behavior, CommandResult, PeerResponse, Peers, check_all_or_nothing, check_concurrent,
+  peer_address, read_file, run_command, set_peer, set_peer_behavior, wait, write_file,
 }
-import ./fake_clearing { FakeClearing }
+import ./fake_clearing { Answer, FakeClearing, FakeLine }
 
 with scenarios
 with Peers = FakeClearing()
@@ -422,5 +422,99 @@ test "two files that are loaded at once are both kept" {
   with_tool(() => {
     write_file("more.csv", "{pay_header}cy,{february},1,12\n")
     check_concurrent("pay pay.csv", "pay more.csv")
+  })
+}
+
+// ## Random stories
+
+type Worker = ann | bob
+type Week = Int where 1 <= it <= 2
+type FundName = a | b | c
+
+type Step =
+  | earn(Worker, Week, dollars: u8)
+  | choose(Worker, FundName)
+  | answer(Worker, Answer)
+  | send
+  | send_unheard  // The service acts on each call, but its replies are lost.
+  | send_unreceived
+
+type Story = List<Step> where it.size <= 24
+
+// What the spec says, worked out from the clerk's files and the service's own records.
+type Model { owed: Map<(Text, Text), Int> = Map(), chosen: Map<Text, Text> = Map(), day: Int = 1 }
+
+fn cents_at_service(employee: Str, period_end: Str?, counts: fn(FakeLine) -> Bool) -> Int {
+  Peers.lines()
+    .filter(
+      line => line.employee == employee and line.period_end == (period_end else line.period_end)
+    )
+    .sum(line => if counts(line) { line.cents } else { 0 })
+}
+
+fn is_out(line: FakeLine) -> Bool { line.returned_cents is none }
+
+fn Model.take_step(edit self, step: Step) {
+  match step {
+    :earn(worker, week, dollars) => {
+      end = "2027-02-0{week}"
+      loaded = load_pay("{worker},2027-02-01,{end},2027-03-09,{dollars},10", "--amend")
+      if loaded.exit_code == 0 { @owed[("{worker}", end)] = Int(dollars) * 10 }
+      expect loaded.exit_code == 0 or loaded.stderr.contains("already been sent more")
+    }
+    :choose(worker, fund) => {
+      @day += 1
+      expect load_choices("{worker},2027-01-{@day.zero_pad(2)},{fund},1").exit_code == 0
+      @chosen["{worker}"] = fund.name.upper_ascii()
+    }
+    :answer(worker, answer) => Peers.answer_all(worker.name, answer)
+    :send => @send(:ok)
+    :send_unheard => @send(:slow(2m))
+    :send_unreceived => @send(:down)
+  }
+}
+
+fn Model.send(self, response: PeerResponse) {
+  earlier = Peers.lines().size
+  set_peer("clearing", response)
+  exit_code = run_command("send").exit_code
+  if response is :ok { expect exit_code == 0 }
+  wait(5m)
+
+  for line in Peers.lines()[earlier..] {
+    expect @chosen.get(line.employee) == line.fund
+    expect cents_at_service(line.employee, line.period_end, is_out)
+      == @owed[(line.employee, line.period_end)]
+  }
+}
+
+fn dollars(cents: Int) -> Text { "{cents / 100}.{(cents % 100).zero_pad(2)}" }
+
+test "in any story, the books agree with the service, and every cent arrives once" (story: Story) {
+  set_time_limit(120s)
+  with_tool(() => {
+    var model = Model {}
+    for worker in Worker.all {
+      model.take_step(:earn(worker, 1, 100))
+      model.take_step(:choose(worker, :a))
+    }
+
+    model.take_step(:send)
+    for step in story { model.take_step(step) }
+    model.take_step(:send)
+
+    for worker in Worker.all {
+      owed = model.owed.map(((id, _), cents) => if id == worker.name { cents } else { 0 }).sum()
+      delivered = cents_at_service(worker.name, none, line => line.status == "delivered")
+      out = cents_at_service(worker.name, none, is_out)
+      expect run_command("history {worker}").stdout.lines()[0]
+        == "Owed {dollars(owed)} = delivered {dollars(delivered)} + in transit {dollars(out - delivered)} + unsent {dollars(owed - out)}"
+    }
+
+    // Once the bounced money is back and there's a fund that takes it, nothing is left over.
+    _ = load_choices("ann,2027-03-01,Z,1\nbob,2027-03-01,Z,2")
+    for worker in Worker.all { model.take_step(:answer(worker, :gives_back)) }
+    expect run_command("send").exit_code == 0
+    for (id, end), cents in model.owed { expect cents_at_service(id, end, is_out) == cents }
   })
 }
