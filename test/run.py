@@ -1,0 +1,83 @@
+#!/usr/bin/env python3
+# Runs the built program, $PROGRAM, against the pretend clearing service over a real socket: first
+# README.md's example, and then a large employer's year.
+import collections
+import datetime
+import os
+import pathlib
+import subprocess
+import sys
+import time
+
+demo = pathlib.Path(__file__).resolve().parent.parent / "demo"
+sys.path.insert(0, str(demo))
+sys.dont_write_bytecode = True
+import clearing
+
+service = clearing.start(int(os.environ["PORT"]))
+settings = {"CLEARING_URL": f"http://127.0.0.1:{service.server_port}", "CLEARING_TOKEN": "demo"}
+
+
+def run(*arguments):
+    began = time.monotonic()
+    command = [os.environ["PROGRAM"], *map(str, arguments)]
+    done = subprocess.run(command, env={**os.environ, **settings}, capture_output=True, text=True)
+    assert (done.returncode, done.stderr) == (0, ""), (arguments, done.returncode, done.stderr)
+    print(f"{time.monotonic() - began:.2f} s", *arguments)
+    return done.stdout
+
+
+def write_csv(name, header, rows):
+    pathlib.Path(name).write_text("\n".join([header, *rows]) + "\n")
+    return name
+
+
+def test_example():
+    run("pay", demo / "pay.csv")
+    run("choices", demo / "choices.csv")
+    assert run("send") == "Sent batch 1 (2 lines, $780.06).\n"
+    assert "CLOSED01 closed the account" in run("poll")
+    run("choices", demo / "new-choice.csv")
+    assert run("send") == "Sent batch 2 (1 line, $480.00).\n"
+    assert run("poll").endswith("done\n")
+    assert run("history", "ann").startswith("Owed 480.00 = delivered 480.00 ")
+
+
+# A year of fortnights goes in one batch, and one employee in ten bounces.
+def test_large(employees=5000, periods=26):
+    service.batches.clear()
+    books = ["--books", "large"]
+    owed, pay = {}, []
+    for period in range(periods):
+        start = datetime.date(2025, 7, 1) + datetime.timedelta(14 * period)
+        end, deadline = start + datetime.timedelta(13), start + datetime.timedelta(22)
+        for number in range(employees):
+            cents = 200_000 + 37 * number + period
+            pay.append(f"e{number},{start},{end},{deadline},{cents // 100}.{cents % 100:02},11.5")
+            owed[f"e{number}", str(end)] = (cents * 115 + 500) // 1000
+
+    def choose(date, fund_of):
+        rows = [f"e{number},{date},{fund_of(number)},{number}" for number in range(employees)]
+        run(*books, "choices", write_csv("choices.csv", "employee,date,fund,account", rows))
+
+    header = "employee,period_start,period_end,deadline,pay,rate_percent"
+    run(*books, "pay", write_csv("pay.csv", header, pay))
+    choose("2025-07-01", lambda number: {0: "CLOSED01", 1: "MERGED01"}.get(number % 20, "WATTLE01"))
+    run(*books, "send")
+    assert run(*books, "poll").count("stuck: ") == employees // 10 * periods
+    choose("2026-07-01", lambda _: "BANKSIA01")
+    run(*books, "send")
+    run(*books, "poll")
+    assert run(*books, "report").count("done\n") == periods
+    run(*books, "history", "e0")
+
+    delivered = collections.Counter()
+    for batch in service.batches.values():
+        for line in batch["lines"]:
+            if line["status"] == "delivered":
+                delivered[line["employee"], line["period_end"]] += line["cents"]
+    assert delivered == owed
+
+
+test_example()
+test_large()
