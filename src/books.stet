@@ -61,6 +61,13 @@ pub fn Books.start_batch(edit self, today: Date) -> NewBatch? {
     }
   }
 
+  // What goes in the batch is no longer unsent, so the next batch can't have it too.
+  claim if result is some(batch) {
+    every line in batch.lines {
+      @employees.get(line.employee) is some(payee) and payee.has_sent_all(line.period)
+    }
+  }
+
   number = @batches.size + 1
   var lines = List<Line>()
   for id, edit payee in @employees { lines.append(payee.send(id, number, today)) }

@@ -115,6 +115,13 @@ pub fn Contribution.record(edit self, index: Size, outcome: Outcome) -> Bool {
   claim @earnings == old @earnings
   claim result or self == old self
 
+  // Nothing about a payment changes but this one's state.
+  claim @payments.size == old @payments.size
+  claim every at, earlier in old @payments {
+    @payments[at]
+      == if at == index { Payment { ..earlier, state: @payments[at].state } } else { earlier }
+  }
+
   payment = @payments[index]
   state = payment.state_after(outcome) else return false
   if state.is_back() { @unsent += payment.cents_out() }

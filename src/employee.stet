@@ -88,9 +88,14 @@ pub spec fn Employee.may_send(self, line: Line, today: Date) -> Bool {
     }
 }
 
+pub spec fn Employee.has_sent_all(self, period: Period) -> Bool {
+  @contributions.get(period) is some(owing) and owing.unsent == 0
+}
+
 // Puts each period's unsent money in a payment of its own, unless it's stuck.
 pub fn Employee.send(edit self, id: Str, batch: BatchNumber, today: Date) -> List<Line> {
   claim every line in result { line.employee == id and (old self).may_send(line, today) }
+  claim every line in result { @has_sent_all(line.period) }
   claim every period, was in old @contributions {
     @contributions.get(period) is some(now)
       and now.earnings == was.earnings

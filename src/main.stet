@@ -16,6 +16,9 @@ import ./report
 import ./sheets { BadRow, Tally }
 import ./storage { NoBooks }
 
+// send_batch is proved to save a batch first, so nothing else may submit one.
+claim never uses Clearing.submit except [exchange.send_batch]
+
 // Sends retirement contributions, and resends the ones that bounce.
 data Options {
   books: cli.File?,  // the folder that holds the books (default: books)
