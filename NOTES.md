@@ -19,3 +19,28 @@
 5. Money goes only to the fund that the employee's latest choice names on the day it's sent.
 6. What's owed is the pay times the rate, to the nearest cent, and loading a file twice doesn't
    owe it twice.
+
+## Other rules
+- Today is the machine's local date, or the one in TZ. A period is overdue from the day after its
+  deadline until all of it is delivered, and is then "done", even if that was late.
+- A pay period is its two dates, and has one deadline. Other dates make another period, even if they
+  overlap, so undo a wrong row by amending its pay to 0 before it's sent.
+- An employee has one row for a period, and one choice for a date. A file that repeats one is
+  refused, and so is a file with no rows.
+- An amendment can't take what's owed below what's delivered and in transit. One that raises it
+  sends the difference under the same period.
+- Pay can't be negative, and a rate is from 0 to 100, with up to four decimal places. No cap on
+  earnings is applied, so supply the pay that attracts contributions.
+- Employees' ids and account numbers are compared exactly. A fund's identifier is letters and
+  digits, and its case and spaces are ignored.
+- Money follows the choice in force on the day it's sent, whatever its pay period, and never falls
+  back to an older one.
+- After any bounce, none of that employee's money is sent under the same choice. A newer choice may
+  name the same fund and account, unless the fund reported the account closed.
+- A line that comes back short, or over, stays in transit until the service reports the exact amount.
+- A batch that wasn't acknowledged is never submitted by a later run. It's withdrawn if the service
+  doesn't have it, and no batch is started until that's settled, even with `--anyway`.
+- A reply whose lines differ from the books is ignored and reported, as happens if the books were
+  restored from an old backup. No command reconciles the two: put the newer books back.
+- If the service goes back on a line's status, the books keep the earlier one, and `send` stops for
+  as long as that batch is polled. So `--anyway` does resend a confirmed return that's now disputed.
