@@ -29,6 +29,27 @@ pub Books is Json { is_saved = true }
 
 pub fn Books.new() -> Books { Books {} }
 
+// Looks for what only a damaged file can hold: a period with no deadline, or a payment that isn't
+// the only one for its period in a known batch.
+pub fn Books.find_damage(self) -> Text? {
+  for id, payee in @employees {
+    for period, each in payee.contributions {
+      if not @deadlines.has(period) { return "{period} has no deadline" }
+
+      var previous = 0
+      for payment in each.payments {
+        if not previous < payment.batch <= @batches.size {
+          return "{id} can't have a payment in batch {payment.batch} for {period}"
+        }
+
+        previous = payment.batch
+      }
+    }
+  }
+
+  none
+}
+
 // Sets an employee's earnings for a period, and that period's deadline. Returns false if more than
 // the new amount has already been sent.
 pub fn Books.earn(edit self, id: Str, period: Period, deadline: Date, earnings: Earnings) -> Bool {

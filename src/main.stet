@@ -5,7 +5,6 @@ import cli
 import client
 import csv
 import io
-import json
 import system
 import time { Date }
 import zone
@@ -14,7 +13,7 @@ import ./clearing { Clearing }
 import ./exchange
 import ./report
 import ./sheets { BadRow, Tally }
-import ./storage { NoBooks }
+import ./storage { Damaged, NoBooks }
 
 // send_batch is proved to save a batch first, so nothing else may submit one.
 claim never uses Clearing.submit except [exchange.send_batch]
@@ -129,7 +128,7 @@ fn main() -> u8 {
       BadSetting(bad) => complain(2, bad.message)
       NoBooks(_) =>
         complain(2, "there are no books in that folder; load pay first, or check --books")
-      json.Error(error) => complain(2, "the books are damaged: {error}")
+      Damaged(damaged) => complain(2, "the books are damaged: {damaged.problem}")
       io.Error(error) => complain(2, "can't read or save the books: {error.unquoted()}")
     }
   }

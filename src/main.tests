@@ -414,6 +414,19 @@ test "damaged books are reported, and not replaced" {
   })
 }
 
+test "books that name a missing deadline or batch are reported as damaged" {
+  with_first_batch(() => {
+    saved = read_file("books/books.json") else panic("the books were saved")
+    (whole, broken) = each(
+      (`"deadlines":[[{"start":"2027-02-01"`, `"deadlines":[[{"start":"2027-02-02"`),
+      (`"batch":1`, `"batch":10`),
+    )
+    write_file("books/books.json", saved.replace(whole, broken))
+    result = run_command(each("send", "report", "history ann"))
+    expect result.exit_code == 2 and result.stderr.contains("the books are damaged")
+  })
+}
+
 test "whatever fails, a pay file is loaded whole or not at all" {
   with_tool(() => check_all_or_nothing("pay pay.csv"))
 }

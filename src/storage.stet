@@ -4,6 +4,7 @@ import json
 import ./books { Books }
 
 pub data NoBooks {}
+pub data Damaged { problem: Text }
 
 // Holds the folder's lock, so that only one run at a time changes the books or calls the service.
 pub unique type Storage { folder: Path, lock: io.Lock }
@@ -21,7 +22,9 @@ pub fn open_or_create(folder: Path) -> Storage {
 // Needs no lock, since a save never leaves part of a file.
 pub fn read(folder: Path) -> Books {
   saved = io.read("{folder}/books.json") catch io.Error { reason: :missing, .. } { fail NoBooks {} }
-  json.decode_saved<Books>(saved)
+  books = json.decode_saved<Books>(saved) catch e { fail Damaged { problem: "{e}" } }
+  if books.find_damage() is some(problem) { fail Damaged { problem } }
+  books
 }
 
 pub fn Storage.load(self) -> Books { read(@folder) }
