@@ -33,6 +33,32 @@ fn Payment.cents_out(self) -> Cents {
   if @state.is_back() { 0 } else { @cents }
 }
 
+// The service has gone back on its word: a line's status only moves from pending to delivered to
+// bounced, a withdrawn line has no status, and a confirmed return stays confirmed.
+pub spec fn Payment.is_contradicted_by(self, outcome: Outcome) -> Bool {
+  match outcome {
+    :pending => @state is not :pending
+    :withdrawn => @state is not (:pending | :withdrawn)
+    :delivered => @state is not (:pending | :delivered)
+    :bounced(bounce) =>
+      @state is :withdrawn or (@state is :returned(_) and bounce.returned_cents != @cents)
+  }
+}
+
+// The payment as the books have to show it once the service has reported this outcome.
+pub spec fn Payment.given(self, outcome: Outcome) -> Payment {
+  if @is_contradicted_by(outcome) { return self }
+  state: State = match outcome {
+    :pending => :pending
+    :delivered => :delivered
+    :withdrawn => :withdrawn
+    :bounced(bounce) if bounce.returned_cents == @cents => :returned(bounce)
+    :bounced(bounce) => :bounced(bounce)
+  }
+
+  Payment { ..self, state }
+}
+
 // Returns none if the outcome contradicts what the service said before. A payment only moves
 // forward, though a fund may still bounce one that it has accepted.
 fn Payment.state_after(self, outcome: Outcome) -> State? {
@@ -63,12 +89,25 @@ pub fn Contribution.new(earnings: Earnings) -> Contribution {
   Contribution { earnings, unsent: earnings.owed() }
 }
 
+// The money that a fund has accepted, and hasn't bounced since.
+pub spec fn Contribution.cents_delivered(self) -> Int {
+  @payments.sum(payment => if payment.state is :delivered { payment.cents } else { 0 })
+}
+
+// The money that no fund has answered for, or that has bounced and isn't all back.
+pub spec fn Contribution.cents_in_transit(self) -> Int {
+  @payments.sum(payment => if payment.state is :pending | :bounced(_) { payment.cents } else { 0 })
+}
+
 pub fn Contribution.delivered(self) -> Int {
+  claim result == @cents_delivered()
+
   @payments.sum(payment => if payment.state is :delivered { payment.cents } else { 0 })
 }
 
 pub fn Contribution.in_transit(self) -> Int {
-  claim @earnings.owed() == @delivered() + result + @unsent
+  claim result == @cents_in_transit()
+  claim @earnings.owed() == @cents_delivered() + result + @unsent
 
   @payments.sum(payment => if payment.state.is_in_transit() { payment.cents } else { 0 })
 }
@@ -115,12 +154,12 @@ pub fn Contribution.record(edit self, index: Size, outcome: Outcome) -> Bool {
   claim @earnings == old @earnings
   claim result or self == old self
 
-  // Nothing about a payment changes but this one's state.
-  claim @payments.size == old @payments.size
-  claim every at, earlier in old @payments {
-    @payments[at]
-      == if at == index { Payment { ..earlier, state: @payments[at].state } } else { earlier }
-  }
+  // The payment ends in the state that the service reported, and no other payment changes.
+  claim result == not was.is_contradicted_by(outcome)
+  claim @payments == (old @payments).with_item_at(index, was.given(outcome))
+
+  // No money is counted as delivered unless the service says so.
+  claim outcome is :delivered or @cents_delivered() <= (old self).cents_delivered()
 
   payment = @payments[index]
   state = payment.state_after(outcome) else return false
