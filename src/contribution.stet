@@ -16,6 +16,10 @@ pub type State =
 // What the clearing service says of a payment.
 pub type Outcome = pending | delivered | bounced(Bounce) | withdrawn
 
+pub spec fn Outcome.closes_account(self) -> Bool {
+  self is :bounced(bounce) and bounce.reason is :account_closed
+}
+
 pub data Payment { batch: BatchNumber, cents: Cents, choice: Choice, state: State }
 
 pub table State.is_in_transit(self) -> Bool {

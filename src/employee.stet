@@ -43,6 +43,13 @@ pub fn Employee.new() -> Employee { Employee {} }
 
 // Replaces any choice that has the same date.
 pub fn Employee.choose(edit self, choice: Choice) {
+  claim every each: Choice {
+    @choices.has(each)
+      == (each == choice or (each.date != choice.date and (old @choices).has(each)))
+  }
+
+  claim identical(self, Employee { ..old self, choices: @choices })
+
   @choices.retain(each => each.date != choice.date)
   @choices.push(choice)
 }
@@ -124,9 +131,30 @@ pub fn Employee.send(edit self, id: Str, batch: BatchNumber, today: Date) -> Lis
 // known. A refusal counts at once, before the money is back, so that no more follows it there.
 pub fn Employee.record(edit self, period: Period, index: Size, outcome: Outcome) -> Bool {
   require @contributions.has(period) and index < @contributions[period].payments.size
-  claim if outcome is :bounced(bounce) and bounce.reason is :account_closed {
-    @closed_funds.has((old @contributions)[period].payments[index].choice.fund)
+  spec was = (old @contributions)[period]
+  spec payment = was.payments[index]
+
+  // The outcome lands on that payment.
+  claim result == not payment.is_contradicted_by(outcome)
+  claim @contributions.get(period) is some(now)
+    and now.earnings == was.earnings
+    and now.payments == was.payments.with_item_at(index, payment.given(outcome))
+
+  // A bounce bars the choice that the payment was sent under, and a closed account bars its fund.
+  // Nothing else is barred.
+  claim every choice: Choice {
+    @bounced_choices.has(choice)
+      == ((old @bounced_choices).has(choice)
+        or (outcome is :bounced(_) and choice == payment.choice))
   }
+
+  claim every fund: Fund {
+    @closed_funds.has(fund)
+      == ((old @closed_funds).has(fund)
+        or (outcome.closes_account() and fund == payment.choice.fund))
+  }
+
+  claim @choices == old @choices
 
   // Money that comes back goes to the period that it came from, and to no other.
   claim every other: Period {
