@@ -24,26 +24,48 @@ pub type Books {
   pub readonly deadlines: Map<Period, Date> = Map(),
   pub readonly batches: List<Batch> = [],  // Batch 1 is first.
 }
+  // The program never makes books that it would then refuse as damaged.
+  claim every method {
+    if (old self).is_sound() { @is_sound() }
+  }
 
 pub Books is Json { is_saved = true }
 
-pub fn Books.new() -> Books { Books {} }
+pub fn Books.new() -> Books {
+  claim result.is_sound()
 
-// Looks for what only a damaged file can hold: a period with no deadline, or a payment that isn't
-// the only one for its period in a known batch.
+  Books {}
+}
+
+// Each period has a deadline, and its payments are in known batches, with at most one in each.
+pub spec fn Books.is_sound(self) -> Bool {
+  every _, payee in @employees {
+    every period, each in payee.contributions {
+      @deadlines.has(period) and each.fits_batches(@batches.size)
+    }
+  }
+}
+
+// Looks for what only a damaged file can hold.
 pub fn Books.find_damage(self) -> Text? {
+  claim (result is none) == @is_sound()
+
   for id, payee in @employees {
     for period, each in payee.contributions {
       if not @deadlines.has(period) { return "{period} has no deadline" }
 
       var previous = 0
-      for payment in each.payments {
+      for at, payment in each.payments {
+        invariant previous == if at == 0 { 0 } else { each.payments[at - 1].batch }
+
         if not previous < payment.batch <= @batches.size {
           return "{id} can't have a payment in batch {payment.batch} for {period}"
         }
 
         previous = payment.batch
       }
+
+      prove each.fits_batches(@batches.size)
     }
   }
 
@@ -91,7 +113,12 @@ pub fn Books.start_batch(edit self, today: Date) -> NewBatch? {
 
   number = @batches.size + 1
   var lines = List<Line>()
-  for id, edit payee in @employees { lines.append(payee.send(id, number, today)) }
+  for id, edit payee in @employees {
+    invariant if lines.is_empty() { identical(self, old self) }
+
+    lines.append(payee.send(id, number, today))
+  }
+
   if lines.is_empty() { return none }
 
   @batches.push(Batch { date: today, status: :unconfirmed })

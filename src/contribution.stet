@@ -128,6 +128,13 @@ pub fn Contribution.amend(edit self, earnings: Earnings) -> Bool {
   true
 }
 
+// The payments are in order of batch, with no two in one, and none after batch `last`.
+pub spec fn Contribution.fits_batches(self, last: Int) -> Bool {
+  every at, payment in @payments {
+    payment.batch <= last and every earlier in 0..at { @payments[earlier].batch < payment.batch }
+  }
+}
+
 // Puts all the unsent money in a new payment.
 pub fn Contribution.send(edit self, batch: BatchNumber, choice: Choice) {
   require @unsent > 0

@@ -115,6 +115,7 @@ pub fn Employee.send(edit self, id: Str, batch: BatchNumber, today: Date) -> Lis
   }
 
   claim @contributions.size == old @contributions.size
+  claim if result.is_empty() { identical(self, old self) }
 
   :to(choice) = @route(today) else return []
   var lines = List<Line>()

@@ -414,12 +414,16 @@ test "damaged books are reported, and not replaced" {
   })
 }
 
-test "books that name a missing deadline or batch are reported as damaged" {
+test "books that name a missing deadline or batch, or repeat a batch, are reported as damaged" {
   with_first_batch(() => {
+    Peers.bounce(1, "ann", "account_closed")
+    expect run_command("send").exit_code == 0
     saved = read_file("books/books.json") else panic("the books were saved")
     (whole, broken) = each(
       (`"deadlines":[[{"start":"2027-02-01"`, `"deadlines":[[{"start":"2027-02-02"`),
       (`"batch":1`, `"batch":10`),
+      (`"batch":2`, `"batch":3`),
+      (`"batch":2`, `"batch":1`),
     )
     write_file("books/books.json", saved.replace(whole, broken))
     result = run_command(each("send", "report", "history ann"))

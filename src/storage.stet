@@ -21,6 +21,8 @@ pub fn open_or_create(folder: Path) -> Storage {
 
 // Needs no lock, since a save never leaves part of a file.
 pub fn read(folder: Path) -> Books {
+  claim if succeeds { result.is_sound() }
+
   saved = io.read("{folder}/books.json") catch io.Error { reason: :missing, .. } { fail NoBooks {} }
   books = json.decode_saved<Books>(saved) catch e { fail Damaged { problem: "{e}" } }
   if books.find_damage() is some(problem) { fail Damaged { problem } }
