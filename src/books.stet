@@ -2,7 +2,7 @@
 import json { Json }
 import time { Date }
 import ./contribution { BatchNumber, Outcome }
-import ./employee { Employee, Line, Period }
+import ./employee { Employee, Line, Period, line_of }
 import ./funds { Choice }
 import ./money { Earnings }
 
@@ -95,9 +95,45 @@ pub fn Books.choice_dated(self, id: Str, date: Date) -> Choice? {
 
 // ## Batches
 
+// The books have a payment for this line in that batch.
+pub spec fn Books.has_line(self, number: BatchNumber, line: Line) -> Bool {
+  @employees.get(line.employee) is some(payee)
+    and payee.contributions.get(line.period) is some(owing)
+    and any payment in owing.payments {
+      payment.batch == number and line == line_of(line.employee, line.period, payment)
+    }
+}
+
+// These lines are the payments that the books have in that batch, one for one.
+pub spec fn Books.has_just_lines(self, number: BatchNumber, lines: [Line]) -> Bool {
+  every line: Line { lines.has(line) == @has_line(number, line) }
+    and lines.all_distinct(line => line)
+}
+
 // Moves all the money that can be sent today into a new batch. Returns none if there isn't any.
 pub fn Books.start_batch(edit self, today: Date) -> NewBatch? {
-  claim if result is some(batch) { batch.number == @batches.size == old @batches.size + 1 }
+  proved require @is_sound()
+  spec next = old @batches.size + 1
+
+  // All the money that's ready becomes payments in the next batch, and nothing else changes.
+  claim every id, _ in @employees { (old @employees).has(id) }
+  claim every id, was in old @employees {
+    @employees.get(id) is some(now) and now.is_after_sending(was, next, today)
+  }
+
+  claim identical(@deadlines, old @deadlines)
+  claim if result is none { identical(self, old self) }
+
+  // The result lists those payments.
+  claim if result is some(batch) {
+    batch.number == next
+      and @batches == old @batches + [Batch { date: today, status: :unconfirmed }]
+      and not batch.lines.is_empty()
+  }
+
+  claim if result is some(batch) { @has_just_lines(batch.number, batch.lines) }
+
+  // No line goes to a closed fund or under an older choice, or has more than is unsent.
   claim if result is some(batch) {
     every line in batch.lines {
       (old @employees).get(line.employee) is some(payee) and payee.may_send(line, today)

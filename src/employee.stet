@@ -21,6 +21,12 @@ pub fn Line.new(employee: Str, period: Period, choice: Choice, cents: Cents) -> 
   Line { employee, period, fund: choice.fund, account: choice.account, cents }
 }
 
+// The line that stands for a payment.
+pub spec fn line_of(employee: Text, period: Period, payment: Payment) -> Line {
+  choice = payment.choice
+  Line { employee, period, fund: choice.fund, account: choice.account, cents: payment.cents }
+}
+
 // Why an employee's unsent money has nowhere to go.
 pub type Obstacle = no_choice | closed(Fund) | bounced(Choice, Bounce)
 
@@ -99,23 +105,63 @@ pub spec fn Employee.has_sent_all(self, period: Period) -> Bool {
   @contributions.get(period) is some(owing) and owing.unsent == 0
 }
 
+// The payment that a batch started today has to hold for this period, or none if there's no money
+// that's ready.
+pub spec fn Employee.payment_due(
+  self,
+  period: Period,
+  batch: BatchNumber,
+  today: Date,
+) -> Payment? {
+  if @contributions.get(period) is some(owing)
+      and owing.unsent > 0
+      and @route(today) is :to(choice) {
+    Payment { batch, cents: owing.unsent, choice, state: :pending }
+  } else {
+    none
+  }
+}
+
+// This is `earlier` with each payment that was due added to its own period, and no other change.
+pub spec fn Employee.is_after_sending(
+  self,
+  earlier: Employee,
+  batch: BatchNumber,
+  today: Date,
+) -> Bool {
+  identical(self, Employee { ..earlier, contributions: @contributions })
+    and every period, _ in @contributions { earlier.contributions.has(period) }
+    and every period, was in earlier.contributions {
+      @contributions.get(period) is some(now)
+        and now.earnings == was.earnings
+        and match earlier.payment_due(period, batch, today) {
+          some(payment) => now.payments == was.payments + [payment]
+          none => now == was
+        }
+    }
+}
+
 // Puts each period's unsent money in a payment of its own, unless it's stuck.
 pub fn Employee.send(edit self, id: Str, batch: BatchNumber, today: Date) -> List<Line> {
   claim every line in result { line.employee == id and (old self).may_send(line, today) }
   claim every line in result { @has_sent_all(line.period) }
-  claim every period, was in old @contributions {
-    @contributions.get(period) is some(now)
-      and now.earnings == was.earnings
-      and if (old self).route(today) is :to(choice) and was.unsent > 0 {
-        now.payments
-          == was.payments + [Payment { batch, cents: was.unsent, choice, state: :pending }]
-      } else {
-        now == was
-      }
-  }
-
+  claim @is_after_sending(old self, batch, today)
   claim @contributions.size == old @contributions.size
   claim if result.is_empty() { identical(self, old self) }
+
+  // The lines are the payments that were due, one for one.
+  claim every line in result {
+    (old self).payment_due(line.period, batch, today) is some(payment)
+      and line == line_of(id, line.period, payment)
+  }
+
+  claim every period, _ in old @contributions {
+    if (old self).payment_due(period, batch, today) is some(payment) {
+      result.has(line_of(id, period, payment))
+    }
+  }
+
+  claim result.all_distinct(line => line.period)
 
   :to(choice) = @route(today) else return []
   var lines = List<Line>()

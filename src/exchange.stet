@@ -23,6 +23,9 @@ pub fn poll(store: Storage, service: Clearing, today: Date, since: Date?) -> Boo
 }
 
 fn catch_up(edit books: Books, service: Clearing, today: Date, since: Date? = none) -> Bool {
+  proved require books.is_sound()
+  claim books.is_sound()
+
   usual = today.plus_days(-watched_days) else panic("today isn't the first month of the calendar")
   var is_current = true
   for number in books.batches_to_poll(min(since else usual, usual)) {
@@ -65,6 +68,8 @@ pub fn send(store: Storage, service: Clearing, today: Date, anyway: Bool) -> Boo
 }
 
 fn send_batch(store: Storage, service: Clearing, edit books: Books, today: Date) -> Bool {
+  proved require books.is_sound()
+
   // A batch is on disk before it's sent, so a crash can't make its money look unsent.
   claim before Clearing.submit(_, batch) {
     any Storage.save(_, saved) returned _ { saved.batches.size == batch.number }
@@ -98,6 +103,9 @@ fn update(
   number: BatchNumber,
   ask: fn() -> Statement fails NoStatement,
 ) -> Bool {
+  proved require books.is_sound()
+  claim books.is_sound()
+
   contradicted = books.record(number, ask()) catch e {
     warn(match e {
       NoStatement(failure) => "batch {number}: {failure.why}"

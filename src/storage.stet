@@ -29,6 +29,10 @@ pub fn read(folder: Path) -> Books {
   books
 }
 
-pub fn Storage.load(self) -> Books { read(@folder) }
+pub fn Storage.load(self) -> Books {
+  claim if succeeds { result.is_sound() }
+
+  read(@folder)
+}
 
 pub fn Storage.save(self, books: Books) { io.save("{@folder}/books.json", json.encode(books)) }
