@@ -1,9 +1,9 @@
 // Everything that one employer owes and has sent.
 import json { Json }
 import time { Date }
-import ./contribution { BatchNumber, Outcome }
+import ./contribution { BatchNumber, Outcome, Payment }
 import ./employee { Employee, Line, Period, line_of }
-import ./funds { Choice }
+import ./funds { Choice, Fund }
 import ./money { Earnings }
 
 // A batch is saved before it's sent, and is unconfirmed until the clearing service has said whether
@@ -94,6 +94,10 @@ pub fn Books.choice_dated(self, id: Str, date: Date) -> Choice? {
 }
 
 // ## Batches
+
+pub spec fn Books.payment(self, id: Text, period: Period, index: Int) -> Payment? {
+  (try (try @employees.get(id)).contributions.get(period)).payments.get(index)
+}
 
 // The books have a payment for this line in that batch.
 pub spec fn Books.has_line(self, number: BatchNumber, line: Line) -> Bool {
@@ -192,16 +196,44 @@ pub fn Books.batches_to_poll(self, since: Date) -> List<BatchNumber> {
   numbers.keys().sorted()
 }
 
+// ## Statements
+
+// The statement lists just the lines that were sent, and doesn't go back on the batch's status.
+pub spec fn Books.agrees_with(self, number: BatchNumber, statement: Statement) -> Bool {
+  @batches.get(number - 1) is some(batch) and match statement {
+    :accepted(listed) =>
+      batch.status is not :withdrawn and @has_just_lines(number, listed.map(((line, _)) => line))
+    :withdrawn => batch.status is not :accepted
+  }
+}
+
 // Maps each line of a batch to its payment's position among those for the same period.
 fn Books.lines_of(self, number: BatchNumber) -> Map<Line, Size> {
+  proved require @is_sound()
+  claim every line: Line { result.has(line) == @has_line(number, line) }
+  claim every line, index in result {
+    @payment(line.employee, line.period, index) is some(payment)
+      and payment.batch == number
+      and line == line_of(line.employee, line.period, payment)
+  }
+
   var lines = Map<Line, Size>()
   for id, payee in @employees {
+    invariant every line: Line {
+      lines.has(line) == (not _rest.has(line.employee) and @has_line(number, line))
+    }
+
+    spec earlier = lines
     for period, each in payee.contributions {
-      for index, payment in each.payments {
-        if payment.batch == number {
-          lines[Line(id, period, payment.choice, payment.cents)] = index
-        }
+      invariant every line: Line {
+        lines.has(line)
+          == (earlier.has(line)
+            or (line.employee == id and not _rest.has(line.period) and @has_line(number, line)))
       }
+
+      index = each.payments.find_where(payment => payment.batch == number) else continue
+      payment = each.payments[index]
+      lines[Line(id, period, payment.choice, payment.cents)] = index
     }
   }
 
@@ -211,7 +243,16 @@ fn Books.lines_of(self, number: BatchNumber) -> Map<Line, Size> {
 // Applies a statement, and returns the lines that were left alone because it contradicts an earlier
 // one. Fails, and changes nothing, unless it lists exactly the lines that were sent.
 pub fn Books.record(edit self, number: BatchNumber, take statement: Statement) -> List<Line> {
+  proved require @is_sound()
+  claim succeeds == (old self).agrees_with(number, old statement)
   claim if fails { identical(self, old self) }
+  claim if succeeds {
+    reported: BatchStatus = if old statement is :withdrawn { :withdrawn } else { :accepted }
+    @batches == (old @batches).with_item_at(number - 1, Batch {
+      ..(old @batches)[number - 1],
+      status: reported,
+    })
+  }
 
   sent = @lines_of(number)
   (status, outcomes) = match take statement {
@@ -222,10 +263,29 @@ pub fn Books.record(edit self, number: BatchNumber, take statement: Statement) -
   known = @batch(number).status
   if known is not :unconfirmed and known != status { fail Mismatch {} }
 
-  if outcomes.size != sent.size
-      or Set.of(outcomes.map(((line, _)) => line)) != Set.of(sent.keys()) {
-    fail Mismatch {}
-  }
+  if not has_each_once(outcomes.map(((line, _)) => line), sent) { fail Mismatch {} }
+
+  contradicted = @record_outcomes(outcomes, sent)
+  @batches[number - 1].status = status
+  contradicted
+}
+
+fn has_each_once(listed: [Line], sent: Map<Line, Size>) -> Bool {
+  claim result
+    == (every line: Line { listed.has(line) == sent.has(line) }
+      and listed.all_distinct(line => line))
+
+  distinct = Set.of(listed)
+  distinct.size == listed.size and distinct == Set.of(sent.keys())
+}
+
+// Returns the lines whose outcomes contradict what's known.
+fn Books.record_outcomes(
+  edit self,
+  outcomes: [(Line, Outcome)],
+  sent: Map<Line, Size>,
+) -> List<Line> {
+  claim identical(self, Books { ..old self, employees: @employees })
 
   var contradicted = List<Line>()
   for (line, outcome) in outcomes {
@@ -234,6 +294,5 @@ pub fn Books.record(edit self, number: BatchNumber, take statement: Statement) -
     }
   }
 
-  @batches[number - 1].status = status
   contradicted
 }
