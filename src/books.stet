@@ -16,6 +16,18 @@ pub data NewBatch { number: BatchNumber, lines: List<Line> }
 // What the clearing service says of a batch.
 pub type Statement = accepted(List<(Line, Outcome)>) | withdrawn
 
+// What the statement says of a line, if it lists it.
+pub spec fn Statement.outcome_of(self, line: Line) -> Outcome? {
+  match self {
+    :accepted(listed) => outcome_in(listed, line)
+    :withdrawn => Outcome.withdrawn
+  }
+}
+
+spec fn outcome_in(listed: [(Line, Outcome)], line: Line) -> Outcome? {
+  (try listed.first_where(((each, _)) => each == line)).1
+}
+
 // A statement that's about some other batch than the one in the books.
 pub data Mismatch {}
 
@@ -91,6 +103,24 @@ pub fn Books.choose(edit self, id: Str, choice: Choice) {
 
 pub fn Books.choice_dated(self, id: Str, date: Date) -> Choice? {
   (try @employees.get(id)).choices.first_where(choice => choice.date == date)
+}
+
+pub spec fn Books.is_closed(self, id: Text, fund: Fund) -> Bool {
+  @employees.get(id) is some(payee) and payee.closed_funds.has(fund)
+}
+
+pub spec fn Books.has_bounced(self, id: Text, choice: Choice) -> Bool {
+  @employees.get(id) is some(payee) and payee.bounced_choices.has(choice)
+}
+
+pub spec fn Books.has_same_pay_and_choices(self, earlier: Books) -> Bool {
+  identical(@deadlines, earlier.deadlines)
+    and every id: Text {
+      @employees.get(id)?.choices == earlier.employees.get(id)?.choices
+    }
+    and every id: Text, period: Period {
+      @earnings_of(id, period) == earlier.earnings_of(id, period)
+    }
 }
 
 // ## Batches
@@ -207,6 +237,21 @@ pub spec fn Books.agrees_with(self, number: BatchNumber, statement: Statement) -
   }
 }
 
+spec fn closes(listed: [(Line, Outcome)], id: Text, fund: Fund) -> Bool {
+  any (line, outcome) in listed {
+    line.employee == id and line.fund == fund and outcome.closes_account()
+  }
+}
+
+pub spec fn Books.is_contradicted(self, number: BatchNumber, line: Line, outcome: Outcome) -> Bool {
+  any index: Int {
+    @payment(line.employee, line.period, index) is some(payment)
+      and payment.batch == number
+      and line == line_of(line.employee, line.period, payment)
+      and payment.is_contradicted_by(outcome)
+  }
+}
+
 // Maps each line of a batch to its payment's position among those for the same period.
 fn Books.lines_of(self, number: BatchNumber) -> Map<Line, Size> {
   proved require @is_sound()
@@ -254,6 +299,50 @@ pub fn Books.record(edit self, number: BatchNumber, take statement: Statement) -
     })
   }
 
+  // Each payment in the batch takes its own line's outcome, and no other payment changes.
+  claim if succeeds {
+    every id: Text, period: Period, index: Int {
+      if (old self).payment(id, period, index) is some(was) and was.batch == number {
+        (old statement).outcome_of(line_of(id, period, was)) is some(outcome)
+          and @payment(id, period, index) == was.given(outcome)
+      } else {
+        @payment(id, period, index) == (old self).payment(id, period, index)
+      }
+    }
+  }
+
+  // What's owed stays the same, so money that's back is unsent under its own employee and period.
+  claim @has_same_pay_and_choices(old self)
+
+  // A fund is marked as closed for just the employees whose lines say so.
+  claim if succeeds {
+    every id: Text, fund: Fund {
+      @is_closed(id, fund)
+        == ((old self).is_closed(id, fund)
+          or (old statement is :accepted(listed) and closes(listed, id, fund)))
+    }
+  }
+
+  // Any bounce bars the choice that its payment was sent under.
+  claim if succeeds {
+    every id: Text, period: Period, index: Int {
+      if (old self).payment(id, period, index) is some(was)
+          and was.batch == number
+          and (old statement).outcome_of(line_of(id, period, was)) is some(:bounced(_)) {
+        @has_bounced(id, was.choice)
+      }
+    }
+  }
+
+  // Each line on which the service has gone back on its word is reported, and no other.
+  claim if succeeds {
+    every line: Line {
+      result.has(line)
+        == ((old statement).outcome_of(line) is some(outcome)
+          and (old self).is_contradicted(number, line, outcome))
+    }
+  }
+
   sent = @lines_of(number)
   (status, outcomes) = match take statement {
     :accepted(listed) => (BatchStatus.accepted, listed)
@@ -285,14 +374,68 @@ fn Books.record_outcomes(
   outcomes: [(Line, Outcome)],
   sent: Map<Line, Size>,
 ) -> List<Line> {
+  proved require outcomes.all_distinct(((line, _)) => line)
+  proved require every (line, _) in outcomes { sent.has(line) }
+  proved require every line, index in sent {
+    @payment(line.employee, line.period, index) is some(payment)
+      and line == line_of(line.employee, line.period, payment)
+  }
+
   claim identical(self, Books { ..old self, employees: @employees })
+  claim @has_taken(outcomes, sent, old self)
+  claim @has_same_pay_and_choices(old self)
+  claim every id: Text, fund: Fund {
+    @is_closed(id, fund) == ((old self).is_closed(id, fund) or closes(outcomes, id, fund))
+  }
+
+  claim every (line, outcome) in outcomes {
+    (old self).payment(line.employee, line.period, sent[line]) is some(was)
+      and result.has(line) == was.is_contradicted_by(outcome)
+      and if outcome is :bounced(_) { @has_bounced(line.employee, was.choice) }
+  }
+
+  claim every line in result { sent.has(line) }
 
   var contradicted = List<Line>()
-  for (line, outcome) in outcomes {
+  for at, (line, outcome) in outcomes {
+    invariant @has_taken(outcomes[..at], sent, old self)
+    invariant @has_same_pay_and_choices(old self)
+    invariant every id: Text, fund: Fund {
+      @is_closed(id, fund) == ((old self).is_closed(id, fund) or closes(outcomes[..at], id, fund))
+    }
+
+    invariant every (done, said) in outcomes[..at] {
+      (old self).payment(done.employee, done.period, sent[done]) is some(was)
+        and contradicted.has(done) == was.is_contradicted_by(said)
+        and if said is :bounced(_) { @has_bounced(done.employee, was.choice) }
+    }
+
+    invariant every done in contradicted { outcome_in(outcomes[..at], done) is not none }
+
     if not @employees[line.employee].record(line.period, sent[line], outcome) {
       contradicted.push(line)
     }
   }
 
   contradicted
+}
+
+// The payment that `sent` names for each of these lines has taken its outcome, and every other is
+// as it was.
+spec fn Books.has_taken(
+  self,
+  outcomes: [(Line, Outcome)],
+  sent: Map<Line, Size>,
+  earlier: Books,
+) -> Bool {
+  every id: Text, period: Period, index: Int {
+    if earlier.payment(id, period, index) is some(was)
+        and sent.get(line_of(id, period, was)) is some(at)
+        and at == index
+        and outcome_in(outcomes, line_of(id, period, was)) is some(outcome) {
+      @payment(id, period, index) == was.given(outcome)
+    } else {
+      @payment(id, period, index) == earlier.payment(id, period, index)
+    }
+  }
 }
