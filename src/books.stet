@@ -68,20 +68,71 @@ pub fn Books.find_damage(self) -> Text? {
   none
 }
 
+// What's delivered or in transit for that employee and period.
+pub spec fn Books.cents_sent(self, id: Text, period: Period) -> Int {
+  owing = @employees.get(id)?.contributions.get(period) else return 0
+  owing.cents_delivered() + owing.cents_in_transit()
+}
+
 // Sets an employee's earnings for a period, and that period's deadline. Returns false if more than
 // the new amount has already been sent.
 pub fn Books.earn(edit self, id: Str, period: Period, deadline: Date, earnings: Earnings) -> Bool {
+  claim result == (earnings.owed() >= (old self).cents_sent(id, period))
+  claim result or identical(self, old self)
+  claim if result {
+    @earnings_of(id, period) == earnings and @deadlines.get(period) == deadline
+  }
+
+  // No one else's pay changes, nor any other period's.
+  claim every other_id: Text, other: Period {
+    (other_id, other) == (id, period)
+      or @earnings_of(other_id, other) == (old self).earnings_of(other_id, other)
+  }
+
+  claim every other: Period {
+    other == period or @deadlines.get(other) == (old @deadlines).get(other)
+  }
+
+  // A row that's recorded again isn't owed again.
+  claim if (old self).earnings_of(id, period) == earnings {
+    result and identical(@employees, old @employees)
+  }
+
   if not @employees.get_or_insert(id, Employee()).earn(period, earnings) { return false }
   @deadlines[period] = deadline
   true
 }
 
 pub fn Books.earnings_of(self, id: Str, period: Period) -> Earnings? {
+  claim result
+    == if @employees.get(id) is some(payee) and payee.contributions.get(period) is some(owing) {
+      owing.earnings
+    } else {
+      none
+    }
+
   (try @employees.get(id)).contributions.get(period)?.earnings
+}
+
+pub spec fn Books.has_choice(self, id: Text, choice: Choice) -> Bool {
+  @employees.get(id) is some(payee) and payee.choices.has(choice)
 }
 
 // Replaces any choice that the employee has on the same date.
 pub fn Books.choose(edit self, id: Str, choice: Choice) {
+  claim every other_id: Text, other: Choice {
+    @has_choice(other_id, other)
+      == if (other_id, other.date) == (id, choice.date) {
+        other == choice
+      } else {
+        (old self).has_choice(other_id, other)
+      }
+  }
+
+  claim every other_id: Text, period: Period {
+    @earnings_of(other_id, period) == (old self).earnings_of(other_id, period)
+  }
+
   @employees.get_or_insert(id, Employee()).choose(choice)
 }
 

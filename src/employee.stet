@@ -62,6 +62,24 @@ pub fn Employee.choose(edit self, choice: Choice) {
 
 // Returns false, and changes nothing, if more than the new amount has already been sent.
 pub fn Employee.earn(edit self, period: Period, earnings: Earnings) -> Bool {
+  spec was = (old @contributions).get(period)
+  claim result
+    == (was is not some(known) or earnings.owed() >= known.earnings.owed() - known.unsent)
+  claim result or identical(self, old self)
+
+  // The earnings replace the period's earlier ones, and aren't added to them.
+  claim if result {
+    @contributions.get(period) is some(now)
+      and now.earnings == earnings
+      and now.payments == (was?.payments else [])
+  }
+
+  claim if was?.earnings == earnings { identical(self, old self) }
+  claim identical(self, Employee { ..old self, contributions: @contributions })
+  claim every other: Period {
+    other == period or @contributions.get(other) == (old @contributions).get(other)
+  }
+
   @contributions.get_or_insert(period, Contribution(earnings)).amend(earnings)
 }
 

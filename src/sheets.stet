@@ -43,6 +43,22 @@ fn each_row<Row: csv.Csv + Owned>(text: Str, handle: fn(Row, Int) fails BadRow) 
 }
 
 pub fn load_pay(edit books: Books, text: Str, may_amend: Bool) -> Tally {
+  // Unless the clerk amends it, no file changes what's already owed or when it's due.
+  claim every id: Text, period: Period {
+    if not may_amend and (old books).earnings_of(id, period) is some(known) {
+      books.earnings_of(id, period) == known
+    }
+  }
+
+  claim every period, deadline in (old books).deadlines {
+    may_amend or books.deadlines.get(period) == deadline
+  }
+
+  // A file whose rows are all reported as unchanged has changed nothing.
+  claim if succeeds and result.added == 0 and result.amended == 0 {
+    identical(books.employees, (old books).employees)
+  }
+
   var tally = Tally {}, seen = Set<(Text, Period)>(), deadlines = Map<Period, Date>()
   known_deadlines = copy books.deadlines
   each_row<PayRow>(text, (row, line) => {
