@@ -25,6 +25,8 @@ pub type Books {
     if (old self).is_sound() { @is_sound() }
   }
 
+  claim every method { @keeps_history_of(old self) }
+
 pub Books is Json { is_saved = true }
 
 pub fn Books.new() -> Books {
@@ -40,6 +42,24 @@ pub spec fn Books.is_sound(self) -> Bool {
       @deadlines.has(period) and each.fits_batches(@batches.size)
     }
   }
+}
+
+// Nothing that `earlier` knows is lost: a closed fund stays closed, a choice that bounced stays
+// barred, and each payment keeps its employee, period, batch, amount and destination.
+pub spec fn Books.keeps_history_of(self, earlier: Books) -> Bool {
+  every id: Text, fund: Fund { not earlier.is_closed(id, fund) or @is_closed(id, fund) }
+    and every id: Text, choice: Choice {
+      not earlier.has_bounced(id, choice) or @has_bounced(id, choice)
+    }
+    and every id: Text, period: Period {
+      earlier.earnings_of(id, period) is none or @earnings_of(id, period) is not none
+    }
+    and every id: Text, period: Period, index: Int {
+      if earlier.payment(id, period, index) is some(was) {
+        @payment(id, period, index) is some(now) and now == Payment { ..was, state: now.state }
+      }
+    }
+    and @batches.size >= earlier.batches.size
 }
 
 // Looks for what only a damaged file can hold.
@@ -142,6 +162,10 @@ pub fn Books.choice_dated(self, id: Str, date: Date) -> Choice? {
 
 pub spec fn Books.is_closed(self, id: Text, fund: Fund) -> Bool {
   @employees.get(id) is some(payee) and payee.closed_funds.has(fund)
+}
+
+pub spec fn Books.has_bounced(self, id: Text, choice: Choice) -> Bool {
+  @employees.get(id) is some(payee) and payee.bounced_choices.has(choice)
 }
 
 // ## Batches

@@ -24,7 +24,7 @@ pub fn poll(store: Storage, service: Clearing, today: Date, since: Date?) -> Boo
 
 fn catch_up(edit books: Books, service: Clearing, today: Date, since: Date? = none) -> Bool {
   proved require books.is_sound()
-  claim books.is_sound()
+  claim books.is_sound() and books.keeps_history_of(old books)
 
   usual = today.plus_days(-watched_days) else panic("today isn't the first month of the calendar")
   var is_current = true
@@ -104,7 +104,7 @@ fn update(
   ask: fn() -> Statement fails NoStatement,
 ) -> Bool {
   proved require books.is_sound()
-  claim books.is_sound()
+  claim books.is_sound() and books.keeps_history_of(old books)
 
   contradicted = books.record(number, ask()) catch e {
     warn(match e {

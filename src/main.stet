@@ -13,7 +13,17 @@ import ./clearing { Clearing }
 import ./exchange
 import ./report
 import ./sheets { BadRow, Tally }
-import ./storage { Damaged, NoBooks }
+import ./storage { Damaged, NoBooks, Storage }
+
+// Whatever a command saves is sound, and keeps the history in the books that it loaded. It starts
+// afresh only if there were none.
+claim before Storage.save(_, now) {
+  now.is_sound()
+    and ((last Storage.load returned was and now.keeps_history_of(was))
+      or Storage.load failed NoBooks)
+}
+
+claim never uses files except [files.read, storage.open, storage.open_or_create, Storage.save]
 
 // send_batch is proved to save a batch first, so nothing else may submit one.
 claim never uses Clearing.submit except [exchange.send_batch]

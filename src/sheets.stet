@@ -43,6 +43,9 @@ fn each_row<Row: csv.Csv + Owned>(text: Str, handle: fn(Row, Int) fails BadRow) 
 }
 
 pub fn load_pay(edit books: Books, text: Str, may_amend: Bool) -> Tally {
+  proved require books.is_sound()
+  claim books.is_sound() and books.keeps_history_of(old books)
+
   // Unless the clerk amends it, no file changes what's already owed or when it's due.
   claim every id: Text, period: Period {
     if not may_amend and (old books).earnings_of(id, period) is some(known) {
@@ -97,6 +100,9 @@ pub fn load_pay(edit books: Books, text: Str, may_amend: Bool) -> Tally {
 }
 
 pub fn load_choices(edit books: Books, text: Str, may_amend: Bool) -> Tally {
+  proved require books.is_sound()
+  claim books.is_sound() and books.keeps_history_of(old books)
+
   var tally = Tally {}, seen = Set<(Text, Date)>()
   each_row<ChoiceRow>(text, (row, line) => {
     fund = funds.read_fund(row.fund)

@@ -43,10 +43,6 @@ pub spec fn Books.is_contradicted(self, number: BatchNumber, line: Line, outcome
   }
 }
 
-pub spec fn Books.has_bounced(self, id: Text, choice: Choice) -> Bool {
-  @employees.get(id) is some(payee) and payee.bounced_choices.has(choice)
-}
-
 pub spec fn Books.has_same_pay_and_choices(self, earlier: Books) -> Bool {
   identical(@deadlines, earlier.deadlines)
     and every id: Text {
