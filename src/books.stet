@@ -189,6 +189,23 @@ pub spec fn Books.has_just_lines(self, number: BatchNumber, lines: [Line]) -> Bo
     and lines.all_distinct(line => line)
 }
 
+pub spec fn Books.is_all_confirmed(self) -> Bool {
+  every batch in @batches { batch.status is not :unconfirmed }
+}
+
+// This is the newest batch and the only unconfirmed one, and its lines are in the books as pending
+// payments, one for one.
+pub spec fn Books.holds_as_unconfirmed(self, batch: NewBatch) -> Bool {
+  batch.number == @batches.size
+    and every at, each in @batches { (each.status is :unconfirmed) == (at + 1 == batch.number) }
+    and @has_just_lines(batch.number, batch.lines)
+    and every id: Text, period: Period, index: Int {
+      if @payment(id, period, index) is some(payment) and payment.batch == batch.number {
+        payment.state is :pending
+      }
+    }
+}
+
 // Moves all the money that can be sent today into a new batch. Returns none if there isn't any.
 pub fn Books.start_batch(edit self, today: Date) -> NewBatch? {
   proved require @is_sound()
@@ -211,6 +228,7 @@ pub fn Books.start_batch(edit self, today: Date) -> NewBatch? {
   }
 
   claim if result is some(batch) { @has_just_lines(batch.number, batch.lines) }
+  claim if result is some(batch) and (old self).is_all_confirmed() { @holds_as_unconfirmed(batch) }
 
   // No line goes to a closed fund or under an older choice, or has more than is unsent.
   claim if result is some(batch) {
@@ -244,6 +262,8 @@ pub fn Books.batch(self, number: BatchNumber) -> Batch { @batches[number - 1] }
 
 // There's at most one, since no batch is started until the one before it is confirmed.
 pub fn Books.unconfirmed_batch(self) -> BatchNumber? {
+  claim (result is none) == @is_all_confirmed()
+
   (try @batches.find_where(batch => batch.status is :unconfirmed)) + 1
 }
 

@@ -68,11 +68,19 @@ pub fn send(store: Storage, service: Clearing, today: Date, anyway: Bool) -> Boo
 }
 
 fn send_batch(store: Storage, service: Clearing, edit books: Books, today: Date) -> Bool {
-  proved require books.is_sound()
+  proved require books.is_sound() and books.is_all_confirmed()
 
   // A batch is on disk before it's sent, so a crash can't make its money look unsent.
   claim before Clearing.submit(_, batch) {
-    any Storage.save(_, saved) returned _ { saved.batches.size == batch.number }
+    last Storage.save(_, saved) returned _ and saved.holds_as_unconfirmed(batch)
+  }
+
+  // It's sent once, under a new number, and each line goes where the books allow today.
+  claim Clearing.submit.calls.size <= 1
+  claim before Clearing.submit(_, batch) {
+    batch.number == (old books).batches.size + 1 and every line in batch.lines {
+      (old books).employees.get(line.employee) is some(payee) and payee.may_send(line, today)
+    }
   }
 
   batch = books.start_batch(today) else {

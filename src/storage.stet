@@ -35,4 +35,12 @@ pub fn Storage.load(self) -> Books {
   read(@folder)
 }
 
-pub fn Storage.save(self, books: Books) { io.save("{@folder}/books.json", json.encode(books)) }
+pub fn Storage.save(self, books: Books) {
+  claim if succeeds {
+    any io.save(_, contents, durable) returned _ {
+      durable and contents == json.encode(books).bytes
+    }
+  }
+
+  io.save("{@folder}/books.json", json.encode(books))
+}
