@@ -90,6 +90,18 @@ fn to_wire(line: Line) -> WireLine {
 }
 
 fn from_wire(reply: ReplyLine) -> (Line, Outcome) {
+  claim to_wire(result.0) == reply.sent.value
+
+  // Nothing counts as delivered, closed or back unless the reply says so.
+  claim match result.1 {
+    :pending => reply.status is :pending
+    :delivered => reply.status is :delivered
+    :bounced(bounce) => reply.status is :bounced
+      and bounce.returned_cents == (reply.returned_cents else 0)
+      and (bounce.reason is :account_closed) == (reply.reason == "account_closed")
+    :withdrawn => false
+  }
+
   WireLine { employee, period_start, period_end, fund, account, cents } = reply.sent.value
   period = Period { start: period_start, end: period_end }
   outcome: Outcome = match reply.status {

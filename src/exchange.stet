@@ -26,9 +26,25 @@ fn catch_up(edit books: Books, service: Clearing, today: Date, since: Date? = no
   proved require books.is_sound()
   claim books.is_sound() and books.keeps_history_of(old books)
 
+  // If it reports no trouble, each batch that's open or from the last 30 days is up to date.
+  claim every number: BatchNumber {
+    if result
+        and today.plus_days(-30) is some(earliest)
+        and (old books).needs_polling(number, earliest) {
+      any update(_, updated, _) returned true { updated == number }
+    }
+  }
+
   usual = today.plus_days(-watched_days) else panic("today isn't the first month of the calendar")
   var is_current = true
-  for number in books.batches_to_poll(min(since else usual, usual)) {
+  numbers = books.batches_to_poll(min(since else usual, usual))
+  for at, number in numbers {
+    invariant every done in numbers[..at] {
+      if is_current {
+        any update(_, updated, _) returned true { updated == done }
+      }
+    }
+
     is_unconfirmed = books.batch(number).status is :unconfirmed
     is_updated = update(edit books, number, () => {
       if is_unconfirmed { service.withdraw(number) } else { service.statement(number) }
@@ -44,6 +60,14 @@ fn catch_up(edit books: Books, service: Clearing, today: Date, since: Date? = no
 // closed account, so that stops the sending unless `anyway` is set. Returns false if there was
 // trouble, which it has reported.
 pub fn send(store: Storage, service: Clearing, today: Date, anyway: Bool) -> Bool {
+  claim before send_batch(_, _, _, _) { anyway or last catch_up returned true }
+
+  // A run submits at most one batch, and never one that an earlier run started.
+  claim Clearing.submit.calls.size <= 1
+  claim before Clearing.submit(_, batch) {
+    last Storage.load returned was and batch.number > was.batches.size
+  }
+
   var books = store.load()
   is_current = catch_up(edit books, service, today)
   store.save(books)
@@ -72,7 +96,9 @@ fn send_batch(store: Storage, service: Clearing, edit books: Books, today: Date)
 
   // A batch is on disk before it's sent, so a crash can't make its money look unsent.
   claim before Clearing.submit(_, batch) {
-    last Storage.save(_, saved) returned _ and saved.holds_as_unconfirmed(batch)
+    last Storage.save(_, saved) returned _
+      and saved.holds_as_unconfirmed(batch)
+      and every line in batch.lines { not saved.is_closed(line.employee, line.fund) }
   }
 
   // It's sent once, under a new number, and each line goes where the books allow today.
@@ -113,6 +139,9 @@ fn update(
 ) -> Bool {
   proved require books.is_sound()
   claim books.is_sound() and books.keeps_history_of(old books)
+  claim if result {
+    any Books.record(_, recorded, _) returned lines { recorded == number and lines.is_empty() }
+  }
 
   contradicted = books.record(number, ask()) catch e {
     warn(match e {

@@ -25,15 +25,9 @@ claim before Storage.save(_, now) {
 
 claim never uses files except [files.read, storage.open, storage.open_or_create, Storage.save]
 
-// A run submits at most one batch. It isn't one that an earlier run started, and none of it goes to
-// a fund that the saved books have as closed.
-claim before Clearing.submit(_, batch) {
-  not Clearing.submit called
-    and last Storage.load returned was
-    and batch.number > was.batches.size
-    and last Storage.save(_, saved) returned _
-    and saved.holds_as_unconfirmed(batch)
-    and every line in batch.lines { not saved.is_closed(line.employee, line.fund) }
+// The books take no statement but the one that the service has just given for that batch.
+claim before Books.record(_, number, statement) {
+  last Clearing.ask(_, _, _, asked, _) returned answer and asked == number and answer == statement
 }
 
 // send_batch is proved to save a batch first, so nothing else may submit one.
