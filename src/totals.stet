@@ -14,8 +14,33 @@ pub type Totals {
 }
   claim @owed == @delivered + @traveling + @ready + @stuck
 
+// The columns that what's owed is divided into. Only the claims use this.
+pub type Column = delivered | traveling | ready | stuck
+
+pub spec fn Totals.under(self, column: Column) -> Int {
+  match column {
+    :delivered => @delivered
+    :traveling => @traveling
+    :ready => @ready
+    :stuck => @stuck
+  }
+}
+
+// How much of a contribution belongs in a column.
+pub spec fn share(contribution: Contribution, is_stuck: Bool, column: Column) -> Int {
+  match column {
+    :delivered => contribution.cents_delivered()
+    :traveling => contribution.cents_in_transit()
+    :ready => if is_stuck { 0 } else { contribution.unsent }
+    :stuck => if is_stuck { contribution.unsent } else { 0 }
+  }
+}
+
 fn Totals.add(edit self, contribution: Contribution, is_stuck: Bool) {
   claim @owed == old @owed + contribution.earnings.owed()
+  claim every column: Column {
+    @under(column) == (old self).under(column) + share(contribution, is_stuck, column)
+  }
 
   @owed += contribution.earnings.owed()
   if is_stuck { @stuck += contribution.unsent } else { @ready += contribution.unsent }
@@ -25,6 +50,10 @@ fn Totals.add(edit self, contribution: Contribution, is_stuck: Bool) {
 
 pub fn of_employee(payee: Employee, today: Date) -> Totals {
   claim result.owed == payee.contributions.values().sum(each => each.earnings.owed())
+  claim every column: Column {
+    result.under(column) == payee.contributions.values()
+      .sum(each => share(each, payee.route(today) is :stuck(_), column))
+  }
 
   var totals = Totals {}
   is_stuck = payee.route(today) is :stuck(_)
@@ -34,19 +63,91 @@ pub fn of_employee(payee: Employee, today: Date) -> Totals {
 
 pub data PeriodTotals { period: Period, deadline: Date, totals: Totals }
 
+pub spec fn share_in(period: Period, payee: Employee, today: Date, column: Column) -> Int {
+  contribution = payee.contributions.get(period) else return 0
+  share(contribution, payee.route(today) is :stuck(_), column)
+}
+
 // The earliest deadline comes first.
 pub fn by_period(books: Books, today: Date) -> List<PeriodTotals> {
   claim every at in 1..result.size { result[at - 1].deadline <= result[at].deadline }
 
-  var sums = Map<Period, Totals>()
-  for _, payee in books.employees {
-    is_stuck = payee.route(today) is :stuck(_)
-    for period, each in payee.contributions {
-      sums.get_or_insert(period, Totals {}).add(each, is_stuck)
+  // Each period has one row, with its own deadline.
+  claim every _, payee in books.employees {
+    every period, _ in payee.contributions {
+      any row in result { row.period == period }
     }
   }
 
+  claim result.all_distinct(row => row.period)
+  claim every row in result { books.deadlines.get(row.period) == row.deadline }
+
+  // Each of a row's columns has every employee's share.
+  claim every row in result {
+    every column: Column {
+      row.totals.under(column)
+        == books.employees.values().sum(payee => share_in(row.period, payee, today, column))
+    }
+  }
+
+  sums = sum_periods(books, today)
+  rows =
+    sums.map((period, totals) => PeriodTotals { period, deadline: books.deadlines[period], totals })
+  prove every period, _ in sums {
+    any row in rows { row.period == period }
+  }
+
+  prove rows.all_distinct(row => row.period)
+  rows.sorted_by(row => (row.deadline, row.period.start, row.period.end))
+}
+
+spec fn sum_under(sums: Map<Period, Totals>, period: Period, column: Column) -> Int {
+  if sums.get(period) is some(totals) { totals.under(column) } else { 0 }
+}
+
+fn sum_periods(books: Books, today: Date) -> Map<Period, Totals> {
+  claim every _, payee in books.employees {
+    every period, _ in payee.contributions { result.has(period) }
+  }
+
+  claim every period: Period, column: Column {
+    sum_under(result, period, column)
+      == books.employees.values().sum(payee => share_in(period, payee, today, column))
+  }
+
+  var sums = Map<Period, Totals>()
+  spec var done = 0
+  for _, payee in books.employees {
+    invariant every period: Period, column: Column {
+      sum_under(sums, period, column)
+        == books.employees.values()[..done].sum(each => share_in(period, each, today, column))
+    }
+
+    add_employee(edit sums, payee, today)
+    spec done += 1
+  }
+
   sums
-    .map((period, totals) => PeriodTotals { period, deadline: books.deadlines[period], totals })
-    .sorted_by(row => (row.deadline, row.period.start, row.period.end))
+}
+
+fn add_employee(edit sums: Map<Period, Totals>, payee: Employee, today: Date) {
+  claim every period: Period {
+    sums.has(period) == ((old sums).has(period) or payee.contributions.has(period))
+  }
+
+  claim every period: Period, column: Column {
+    sum_under(sums, period, column)
+      == sum_under(old sums, period, column) + share_in(period, payee, today, column)
+  }
+
+  is_stuck = payee.route(today) is :stuck(_)
+  for period, each in payee.contributions {
+    invariant every other: Period, column: Column {
+      sum_under(sums, other, column)
+        == sum_under(old sums, other, column)
+          + if _rest.has(other) { 0 } else { share_in(other, payee, today, column) }
+    }
+
+    sums.get_or_insert(period, Totals {}).add(each, is_stuck)
+  }
 }
