@@ -19,7 +19,11 @@ pub data FakeLine is Json {
 data Submission is Json { lines: List<FakeLine> }
 data FakeBatch is Json { batch: Int, status: Text, lines: List<FakeLine> = [] }
 
-pub shared type FakeClearing { batches: Map<Int, FakeBatch> = Map() }
+pub shared type FakeClearing {
+  batches: Map<Int, FakeBatch> = Map(),
+  hidden_batch: Int? = none,  // It can't be polled.
+  unpolled: List<Int> = [],   // The resender isn't expected to know these batches' latest news.
+}
 
 pub fn FakeClearing.new() -> FakeClearing { FakeClearing {} }
 
@@ -34,13 +38,14 @@ pub FakeClearing is Peers {
     match request.route {
       ["PUT", _, _] => if not @batches.has(number) {
         submission = json.try_decode<Submission>(request.body) else panic("a malformed batch")
-        for line in submission.lines { check_line(@batches, line) }
+        polled = @batches.values().filter(batch => not @unpolled.has(batch.batch))
+        for line in submission.lines { check_line(polled, line) }
         @batches[number] = FakeBatch { batch: number, status: "accepted", lines: submission.lines }
       }
       ["PUT", _, _, "withdrawal"] => if not @batches.has(number) {
         @batches[number] = FakeBatch { batch: number, status: "withdrawn" }
       }
-      ["GET", _, _] if @batches.has(number) => {}
+      ["GET", _, _] if @batches.has(number) and @hidden_batch != number => {}
       else => return FakeResponse { status: 404 }
     }
 
@@ -48,13 +53,24 @@ pub FakeClearing is Peers {
   }
 }
 
-fn check_line(batches: Map<Int, FakeBatch>, line: FakeLine) {
+fn check_line(batches: [FakeBatch], line: FakeLine) {
   expect line.cents > 0
-  for _, batch in batches {
+  for batch in batches {
     for earlier in batch.lines.filter(each => each.employee == line.employee) {
       expect not (earlier.fund == line.fund and earlier.reason == "account_closed")
     }
   }
+}
+
+pub fn FakeClearing.hide(edit self, batch: Int?) { @hidden_batch = batch }
+
+pub fn FakeClearing.expect_polls(edit self, numbers: [Int]) {
+  @unpolled = @batches.keys().filter(number => not numbers.has(number))
+}
+
+// A batch that's withdrawn, or never arrived, has none.
+pub fn FakeClearing.lines_in(self, batch: Int) -> List<FakeLine> {
+  @batches.get(batch)?.lines else []
 }
 
 // Every line that the service has taken, in order.
@@ -90,9 +106,9 @@ pub fn FakeClearing.bounce(
   }
 }
 
-pub type Answer = delivers | closes | merges | gives_back
+pub type Answer = delivers | closes | merges | closes_late | gives_back_part | gives_back
 
-// Answers each of the employee's pending lines, or gives back the money of each bounced one.
+// Gives the answer for each of the employee's lines that it applies to.
 pub fn FakeClearing.answer_all(edit self, employee: Str, answer: Answer) {
   for _, edit batch in @batches {
     for edit line in batch.lines {
@@ -101,6 +117,9 @@ pub fn FakeClearing.answer_all(edit self, employee: Str, answer: Answer) {
         ("pending", :delivers) => line.status = "delivered"
         ("pending", :closes) => (line.status, line.reason) = ("bounced", "account_closed")
         ("pending", :merges) => (line.status, line.reason) = ("bounced", "fund_merged")
+        ("delivered", :closes_late) => (line.status, line.reason) = ("bounced", "account_closed")
+        ("bounced", :gives_back_part) =>
+          line.returned_cents = line.returned_cents else (line.cents - 1)
         ("bounced", :gives_back) => line.returned_cents = line.cents
         else => {}
       }

@@ -1,10 +1,12 @@
 // These tests run the real main on a simulated machine, where it's 2027-03-01 at 09:00 UTC.
 import tasks
+import time { Date }
 import server/scenarios {
   Behavior, CommandResult, PeerResponse, Peers, check_all_or_nothing, check_concurrent,
   peer_address, read_file, run_command, set_peer, set_peer_behavior, wait, write_file,
 }
 import ./fake_clearing { Answer, FakeClearing, FakeLine }
+import ./model { Model, ModelBatch, account_for, cents_out, period_start }
 
 with scenarios
 with Peers = FakeClearing()
@@ -442,96 +444,203 @@ test "two files that are loaded at once are both kept" {
   })
 }
 
-// ## Random stories
+// ## Stories
 
 type Worker = ann | bob
 type Week = Int where 1 <= it <= 2
 type FundName = a | b | c
 
+table Start  | days_ahead: Int {
+  last_week  | -7
+  today      | 0
+  tomorrow   | 1
+  next_month | 30
+}
+
+table Span        | days: Int {
+  one_day         | 1
+  thirty_days     | 30
+  thirty_one_days | 31
+}
+
+type Link =
+  | up
+  | unheard  // The service acts on each call, but its replies are lost.
+  | down
+  | without_first_batch  // Batch 1 can't be polled, and all else works.
+
 type Step =
   | earn(Worker, Week, dollars: u8)
-  | choose(Worker, FundName)
+  | choose(Worker, FundName, Start)
   | answer(Worker, Answer)
+  | deliver_all  // and poll, so that no batch is left open unless it has bounced
+  | pass(Span)
+  | poll_since_start
   | send
-  | send_unheard  // The service acts on each call, but its replies are lost.
-  | send_unreceived
+  | send_over(Link, anyway: Bool)
 
 type Story = List<Step> where it.size <= 24
 
-// What the spec says, worked out from the clerk's files and the service's own records.
-type Model { owed: Map<(Text, Text), Int> = Map(), chosen: Map<Text, Text> = Map(), day: Int = 1 }
+const first_day = Date { year: 2027, month: 3, day: 1 }
 
-fn cents_at_service(employee: Str, period_end: Str?, counts: fn(FakeLine) -> Bool) -> Int {
-  Peers.lines()
-    .filter(
-      line => line.employee == employee and line.period_end == (period_end else line.period_end)
-    )
-    .sum(line => if counts(line) { line.cents } else { 0 })
+fn days_from_now(days: Int) -> Date {
+  time.date(Clock.now()).plus_days(days) else panic("a story stays in the calendar")
 }
 
-fn is_out(line: FakeLine) -> Bool { line.returned_cents is none }
-
-fn Model.take_step(edit self, step: Step) {
+fn take_step(edit model: Model, step: Step) {
   match step {
     :earn(worker, week, dollars) => {
       end = "2027-02-0{week}"
-      loaded = load_pay("{worker},2027-02-01,{end},2027-03-09,{dollars},10", "--amend")
-      if loaded.exit_code == 0 { @owed[("{worker}", end)] = Int(dollars) * 10 }
-      expect loaded.exit_code == 0 or loaded.stderr.contains("already been sent more")
+      loaded = load_pay("{worker},{period_start},{end},2027-03-09,{dollars},10", "--amend")
+      if Int(dollars) * 10 >= cents_out(model.lines(), worker.name, end) {
+        expect loaded.exit_code == 0
+        model.owed[("{worker}", end)] = Int(dollars) * 10
+      } else {
+        expect loaded.stderr.contains("already been sent more")
+      }
     }
-    :choose(worker, fund) => {
-      @day += 1
-      expect load_choices("{worker},2027-01-{@day.zero_pad(2)},{fund},1").exit_code == 0
-      @chosen["{worker}"] = fund.name.upper_ascii()
-    }
+    :choose(worker, fund, start) => choose(edit model, worker, fund.name, start.days_ahead)
     :answer(worker, answer) => Peers.answer_all(worker.name, answer)
-    :send => @send(:ok)
-    :send_unheard => @send(:slow(2m))
-    :send_unreceived => @send(:down)
+    :deliver_all => {
+      for worker in Worker.all { Peers.answer_all(worker.name, :delivers) }
+      _ = hear(edit model, :up, days_from_now(-30))
+      expect run_command("poll").exit_code == 0
+    }
+    :pass(span) => wait(24h * span.days)
+    :poll_since_start => {
+      _ = hear(edit model, :up, first_day)
+      expect run_command("poll --since {first_day}").exit_code == 0
+    }
+    :send => send(edit model, :up, false)
+    :send_over(link, anyway) => send(edit model, link, anyway)
   }
 }
 
-fn Model.send(self, response: PeerResponse) {
+fn choose(edit model: Model, worker: Worker, fund: Str, days_ahead: Int) {
+  date = days_from_now(days_ahead)
+  expect load_choices("{worker},{date},{fund},{account_for(date)}", "--amend").exit_code == 0
+  model.funds[("{worker}", date)] = fund.upper_ascii()
+}
+
+// Tells the model what a poll over this link will find out. Returns false if that isn't everything.
+fn hear(edit model: Model, link: Link, since: Date) -> Bool {
+  wanted = model.to_poll(since)
+  heard = wanted.filter(number => link is :up or (link is :without_first_batch and number != 1))
+  for number in heard {
+    model.batches[number - 1].lines = Peers.lines_in(number)
+    model.batches[number - 1].is_confirmed = true
+  }
+
+  Peers.expect_polls(heard)
+  heard == wanted
+}
+
+fn send(edit model: Model, link: Link, anyway: Bool) {
+  today = days_from_now(0)
+  is_current = hear(edit model, link, days_from_now(-30))
+  may_send = model.batches.all(batch => batch.is_confirmed) and (is_current or anyway)
+  due = if may_send { model.lines_due(today) } else { [] }
+  is_confirmed = link is :up | :without_first_batch
+  if not due.is_empty() {
+    model.batches.push(ModelBatch { date: today, is_confirmed, lines: due })
+  }
+
   earlier = Peers.lines().size
-  set_peer("clearing", response)
-  exit_code = run_command("send").exit_code
-  if response is :ok { expect exit_code == 0 }
-  wait(5m)
+  result = run_over(link, if anyway { "send --anyway" } else { "send" })
+  expect result.exit_code == if is_current and (is_confirmed or due.is_empty()) { 0 } else { 3 }
+  expect in_order(Peers.lines()[earlier..]) == if link is :down { [] } else { in_order(due) }
 
-  for line in Peers.lines()[earlier..] {
-    expect @chosen.get(line.employee) == line.fund
-    expect cents_at_service(line.employee, line.period_end, is_out)
-      == @owed[(line.employee, line.period_end)]
+  // Whatever the model has heard, the service never holds more than is owed.
+  for (id, end), cents in model.owed { expect cents_out(Peers.lines(), id, end) <= cents }
+}
+
+fn in_order(lines: [FakeLine]) -> List<FakeLine> {
+  lines.sorted_by(line => (line.employee[..], line.period_end[..]))
+}
+
+fn run_over(link: Link, command: Str) -> CommandResult {
+  match link {
+    :up => {}
+    :unheard => set_peer("clearing", :slow(2m), optional: true)
+    :down => set_peer("clearing", :down, optional: true)
+    :without_first_batch => Peers.hide(1)
+  }
+
+  result = run_command(command)
+  wait(5m)
+  set_peer("clearing", :ok, optional: true)
+  Peers.hide(none)
+  result
+}
+
+fn expect_summaries(model: Model, sent: [FakeLine]) {
+  for worker in Worker.all {
+    expect run_command("history {worker}").stdout.lines()[0] == model.summary(worker.name, sent)
   }
 }
 
-fn dollars(cents: Int) -> Text { "{cents / 100}.{(cents % 100).zero_pad(2)}" }
-
-test "in any story, the books agree with the service, and every cent arrives once" (story: Story) {
-  set_time_limit(120s)
+// Each story begins with $10 on its way to fund A for each of Ann and Bob.
+fn play(story: [Step]) {
   with_tool(() => {
     var model = Model {}
     for worker in Worker.all {
-      model.take_step(:earn(worker, 1, 100))
-      model.take_step(:choose(worker, :a))
+      take_step(edit model, :earn(worker, 1, 100))
+      choose(edit model, worker, "A", -60)
     }
 
-    model.take_step(:send)
-    for step in story { model.take_step(step) }
-    model.take_step(:send)
+    take_step(edit model, :send)
+    for step in story { take_step(edit model, step) }
+    take_step(edit model, :send)
+    expect_summaries(model, model.lines())
 
-    for worker in Worker.all {
-      owed = model.owed.map(((id, _), cents) => if id == worker.name { cents } else { 0 }).sum()
-      delivered = cents_at_service(worker.name, none, line => line.status == "delivered")
-      out = cents_at_service(worker.name, none, is_out)
-      expect run_command("history {worker}").stdout.lines()[0]
-        == "Owed {dollars(owed)} = delivered {dollars(delivered)} + in transit {dollars(out - delivered)} + unsent {dollars(owed - out)}"
-    }
+    take_step(edit model, :poll_since_start)
+    expect_summaries(model, Peers.lines())
 
     // Once the bounced money is back and there's a fund that takes it, nothing is left over.
-    _ = load_choices("ann,2027-03-01,Z,1\nbob,2027-03-01,Z,2")
-    for worker in Worker.all { model.take_step(:answer(worker, :gives_back)) }
-    expect run_command("send").exit_code == 0
-    for (id, end), cents in model.owed { expect cents_at_service(id, end, is_out) == cents }
+    take_step(edit model, :pass(:thirty_one_days))
+    for worker in Worker.all {
+      choose(edit model, worker, "Z", 0)
+      take_step(edit model, :answer(worker, :gives_back))
+    }
+
+    take_step(edit model, :send)
+    for (id, end), cents in model.owed { expect cents_out(Peers.lines(), id, end) == cents }
   })
+}
+
+test "in any story, the books agree with the service, and every cent arrives once" (story: Story) {
+  set_time_limit(120s)
+  play(story)
+}
+
+// Random stories seldom line up this many steps.
+test "a late bounce is heard, or missed until it's asked for, just as the rules say" {
+  play([
+    :deliver_all,
+    :pass(each(Span.thirty_days, Span.thirty_one_days)),
+    :answer(:ann, :closes_late),
+    :answer(:ann, each(Answer.gives_back_part, Answer.gives_back)),
+    :earn(:ann, 2, 50),
+    :send_over(each(Link.all), each(false, true)),
+  ])
+}
+
+test "returned money waits for the day that a future choice begins" {
+  play([
+    :answer(:ann, each(Answer.closes, Answer.merges)),
+    :answer(:ann, :gives_back),
+    :choose(:ann, each(FundName.a, FundName.b), each(Start.tomorrow, Start.next_month)),
+    :send,
+    :pass(each(Span.one_day, Span.thirty_days)),
+  ])
+}
+
+test "no batch follows an unconfirmed one, even with --anyway" {
+  play([
+    :earn(:ann, 2, 50),
+    :send_over(each(Link.unheard, Link.down), true),
+    :earn(:bob, 2, 70),
+    :pass(each(Span.one_day, Span.thirty_one_days)),
+    :send_over(each(Link.all), true),
+  ])
 }

@@ -1,0 +1,80 @@
+// What the resender has to do, written from SPEC.md, NOTES.md and README.md. It uses none of the
+// program's code, and works everything out afresh from the clerk's rows and the service's replies.
+import time { Date }
+import ./fake_clearing { FakeLine }
+
+// `lines` are as the service last reported them, and a withdrawn batch has none.
+pub data ModelBatch { date: Date, is_confirmed: Bool, lines: List<FakeLine> }
+
+pub data Model {
+  owed: Map<(Text, Text), Int> = Map(),    // by employee and the end of the period
+  funds: Map<(Text, Date), Text> = Map(),  // by employee and the date of the choice
+  batches: List<ModelBatch> = [],
+}
+
+pub const period_start = "2027-02-01"
+
+// Each choice has an account of its own, so a line shows which one it was sent under.
+pub fn account_for(date: Date) -> Text { "from-{date}" }
+
+pub fn is_out(line: FakeLine) -> Bool { line.returned_cents != line.cents }
+pub fn is_delivered(line: FakeLine) -> Bool { line.status == "delivered" }
+
+pub fn cents_out(lines: [FakeLine], employee: Str, period_end: Str) -> Int {
+  lines
+    .filter(line => line.employee == employee and line.period_end == period_end and is_out(line))
+    .sum(line => line.cents)
+}
+
+pub fn Model.lines(self) -> List<FakeLine> { @batches.flat_map(batch => batch.lines) }
+
+// The numbers of the batches that have money in transit, or were accepted on or after `since`.
+pub fn Model.to_poll(self, since: Date) -> List<Int> {
+  var numbers = List<Int>()
+  for index, batch in @batches {
+    is_open = batch.lines.any(line => is_out(line) and not is_delivered(line))
+    if is_open or (batch.date >= since and not batch.lines.is_empty()) { numbers.push(index + 1) }
+  }
+
+  numbers
+}
+
+// The fund and account that the employee's money may go to today.
+fn Model.destination(self, employee: Str, today: Date) -> (Text, Text)? {
+  dates = @funds.keys()
+    .filter_map(((id, date)) => if id == employee and date <= today { date } else { none })
+  latest = try dates.max()
+  fund = @funds[(employee, latest)]
+  is_barred = @lines().any(
+    line => line.employee == employee
+      and line.fund == fund
+      and line.status == "bounced"
+      and (line.reason == "account_closed" or line.account == account_for(latest))
+  )
+  if is_barred { none } else { (fund, account_for(latest)) }
+}
+
+// The lines of a batch that's started today.
+pub fn Model.lines_due(self, today: Date) -> List<FakeLine> {
+  var due = List<FakeLine>()
+  for (employee, period_end), owed in @owed {
+    cents = owed - cents_out(@lines(), employee, period_end)
+    if cents > 0 and @destination(employee, today) is some((fund, account)) {
+      due.push(FakeLine { employee, period_start, period_end, fund, account, cents })
+    }
+  }
+
+  due
+}
+
+// The first line of the employee's history, if these are the lines that have been sent.
+pub fn Model.summary(self, employee: Str, sent: [FakeLine]) -> Text {
+  owed = @owed.map(((id, _), cents) => if id == employee { cents } else { 0 }).sum()
+  own = sent.filter(line => line.employee == employee)
+  out = own.filter(is_out).sum(line => line.cents)
+  delivered = own.filter(is_delivered).sum(line => line.cents)
+  "Owed {dollars(owed)} = delivered {dollars(delivered)} + in transit {dollars(out - delivered)}"
+    + " + unsent {dollars(owed - out)}"
+}
+
+fn dollars(cents: Int) -> Text { "{cents / 100}.{(cents % 100).zero_pad(2)}" }
