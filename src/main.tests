@@ -221,6 +221,20 @@ test "two clerks can send at once" {
   })
 }
 
+test "pay and choices that are loaded during a send are kept, and so is its batch" {
+  with_payroll(() => {
+    write_file("more.csv", "{pay_header}cy,{february},100,12\n")
+    write_file("chosen.csv", "employee,date,fund,account\ncy,2027-01-01,C,3\n")
+    set_peer("clearing", :slow(1s))
+    commands: List<Text> = ["send", "pay more.csv", "choices chosen.csv"]
+    results = simulate(only: [], () => tasks.map_index(3, at => run_command(commands[at])))
+    expect results.all(result => result.exit_code == 0)
+
+    expect run_command("send").exit_code == 0
+    expect Peers.taken() == first_lines + ["cy 2027-02-28 C 1200"]
+  })
+}
+
 // ## Returns
 
 // Ann's first line has gone to fund A, and she has since chosen fund B.
@@ -361,6 +375,37 @@ test "the report shows a batch that the service hasn't confirmed" {
     set_peer("clearing", :down)
     _ = run_command("send")
     expect run_command("report").stdout.count("traveling: batch 1 to A, not confirmed") == 2
+  })
+}
+
+test "the report shows a fund's note and a short return, and a bounce needs no reason" {
+  with_payroll(() => {
+    _ = run_command("send")
+    line = `"period_start":"2027-02-01","period_end":"2027-02-28","fund":"A","status":"bounced"`
+    ann = `"employee":"ann","account":"1","cents":12000,"reason":"fund_merged","note":"now B"`
+    bob = `"employee":"bob","account":"2","cents":23006,"returned_cents":23005`
+    body = `{"batch":1,"status":"accepted","lines":[{LINE,ANN},{LINE,BOB}]}`
+      .replace("LINE", line)
+      .replace("ANN", ann)
+      .replace("BOB", bob)
+    set_peer_behavior("clearing", Behavior { body })
+    expect run_command("poll").stdout.lines().last_items(2) == [
+      "2027-02-01 to 2027-02-28  ann       120.00  traveling: batch 1 to A, bounced (fund merged: now B), with 0.00 back",
+      "2027-02-01 to 2027-02-28  bob       230.06  traveling: batch 1 to A, bounced (refused), with 230.05 back",
+    ]
+  })
+}
+
+test "an employee's history shows a withdrawn payment, and its money as ready again" {
+  with_payroll(() => {
+    set_peer("clearing", :down)
+    _ = run_command("send")
+    set_peer("clearing", :ok)
+    expect run_command("poll").exit_code == 0
+    expect run_command("history ann").stdout.lines().last_items(2) == [
+      "2027-02-01 to 2027-02-28  120.00  2027-03-01  batch 1 to A, withdrawn",
+      "2027-02-01 to 2027-02-28  120.00              ready for A",
+    ]
   })
 }
 
