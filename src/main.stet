@@ -10,6 +10,7 @@ import time { Date }
 import zone
 import ./books { Books }
 import ./clearing { Clearing }
+import ./contribution { Contribution }
 import ./exchange
 import ./report
 import ./sheets { BadRow, Tally }
@@ -29,6 +30,9 @@ claim never uses files except [files.read, storage.open, storage.open_or_create,
 claim before Books.record(_, number, statement) {
   last Clearing.ask(_, _, _, asked, _) returned answer and asked == number and answer == statement
 }
+
+// Nothing but a statement may settle a payment, and so free its money.
+claim never uses Contribution.record except [Books.record]
 
 // send_batch is proved to save a batch first, so nothing else may submit one.
 claim never uses Clearing.submit except [exchange.send_batch]
