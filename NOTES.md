@@ -9,6 +9,11 @@
   Other employees are still paid there.
 - **Should money follow a merger by itself?** The spec redirects by dated choices, so it doesn't.
   The money is stuck until the clerk records a choice that names the new fund.
+- **Is 30 days long enough to watch a delivered batch?** If a fund reports an account closed later
+  than that, `send` doesn't hear of it until the clerk runs `poll --since`. Until then, or until
+  another payment bounces, new pay still goes to that fund. `send --anyway` runs the same risk for a
+  batch that can't be polled. So rule 4 holds from when the report is heard. To hear every one,
+  each `send` would have to poll every batch ever sent.
 
 ## Rules that must always hold
 1. For each employee, the cents owed equal the cents delivered, in transit and unsent.
@@ -21,8 +26,10 @@
    owe it twice.
 
 ## Other rules
-- Today is the machine's local date, or the one in TZ. A period is overdue from the day after its
-  deadline until all of it is delivered, and is then "done", even if that was late.
+- Today is the machine's local date, or the one in TZ. A `send` reads it once, before it polls, so one
+  that runs past midnight follows the choices of the day that it began.
+- A period is overdue from the day after its deadline until all of it is delivered, and is then
+  "done", even if that was late.
 - A pay period is its two dates, and has one deadline. Other dates make another period, even if they
   overlap, so undo a wrong row by amending its pay to 0 before it's sent.
 - An employee has one row for a period, and one choice for a date. A file that repeats one is

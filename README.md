@@ -73,21 +73,66 @@ answered with `{"batch": N, "status": "withdrawn"}`, or with
   `returned_cents`, which is how much is back so far. The return is confirmed when that equals `cents`.
 
 ## What's proved and what's tested
-Proved, for every input:
+### Proved, for every input
+**What's owed**
 - A contribution is the pay times the rate, to the nearest cent, with half a cent rounded up.
-- The cents owed equal those delivered, in transit and unsent, for each contribution, and in the
-  totals for an employee or a period. Saved contributions are also checked for this as they're read.
-- Recording a payment's outcome frees its money only if all of it is back or its batch was
-  withdrawn. It does so once, and changes no other pay period.
-- Each line of a new batch has just what's unsent for its own period, and goes to the employee's
-  latest choice that has begun. It never goes to a fund that's recorded as closed for them.
-- Recording an "account closed" bounce marks that fund as closed, and nothing an employee's record
-  can do unmarks it.
-- The books are saved with a new batch before it's sent.
-- The report's periods are in order of deadline.
+- For each employee and period, the cents owed equal those delivered, in transit and unsent.
+- Recording pay replaces what's owed for that employee and period alone, so the same row twice is
+  owed once. It's refused just when more than that has been sent. Without `--amend`, no pay file
+  changes pay or a deadline that's already recorded.
 
-Only tested: reading the CSV files, writing and reading the service's JSON, matching its replies to
-payments, choosing the batches to poll, that a batch has every ready amount just once, and the
-report's text. So is the rule that nothing is lost or paid twice across kills, power cuts, lost
-replies and two runs at once, by simulation against a fake service. It has never met a real one. A
-year of fortnightly pay for 5,000 employees takes under two seconds for each command.
+**Sending**
+- A new batch has all the money that's ready, once, each amount under its own period. Its lines are
+  the payments that the books record under its number, one for one.
+- Each line goes to the employee's latest choice that has begun. None goes to a fund that the books
+  have as closed for them, or under a choice that has bounced.
+- Before a batch is submitted, the books are saved with just its lines as pending, and with no
+  other batch unconfirmed. A `send` submits at most one batch, and never one that was in the books
+  when it began.
+- Without `--anyway`, nothing is submitted until a statement has been recorded, with no
+  contradiction, for each batch that has money in transit or was sent and accepted in the last 30
+  days.
+
+**The service's statements**
+- The books take only the statement that the service has just given for that batch. They take it
+  just when it lists exactly the lines that were sent, and doesn't reverse whether the batch was
+  accepted or withdrawn. Otherwise nothing changes.
+- Each payment in the batch then has the status of its own line, unless the service has gone back
+  on its word, and no other payment changes. Nothing counts as delivered unless its line says so.
+- Money is freed only if all of it is back or its batch was withdrawn. It's freed once, and for its
+  own employee and period.
+- An "account closed" line marks that fund as closed for that employee, and for no one else. Any
+  bounce bars the choice that it was sent under.
+
+**The books**
+- No command saves books that have lost a closed fund, a barred choice or a payment from the ones
+  that it loaded, or in which a payment has another employee, period, batch, amount or destination.
+- No command saves books that name a missing deadline or batch, or that have two payments in one
+  batch for the same employee and period.
+
+**Totals**
+- Delivered, traveling, ready and stuck are each the right sum, for an employee and for a period.
+  Each period has one row, which counts every employee, and the rows are in order of deadline.
+
+### Where the proofs stop
+- They're about what the books know. A closed account that's reported in a batch that wasn't polled,
+  because it's over 30 days old or because of `--anyway`, doesn't stop money going there.
+- They're about one run, from the books that it loads and the date that it's given to the calls that
+  it makes. They don't cover the lock, the disk, the JSON on it or on the wire, or the clock.
+- They say what holds if a batch is submitted or the books are saved, and not that a command gets
+  that far, or that it never panics.
+
+### Checked on every run
+As the books are read, each contribution has to add up, and each deadline and batch that's named has
+to be there. If not, they're reported as damaged, and left alone.
+
+### Only tested
+- Reading the CSV files, and so that a whole file that's loaded twice changes nothing.
+- Writing and reading the service's JSON and the books' file, `poll --since`, the local date, the
+  exit codes, and the text of the report and the history, "done" and "OVERDUE" included.
+- That nothing is lost or paid twice across kills, power cuts, lost replies and runs that overlap,
+  by simulation against a fake service. It has never met a real one.
+- That every cent arrives in the end. Random stories that span months compare each batch with a
+  model's, through future choices, late and short returns, outages and `--anyway`.
+- That a year of fortnightly pay for 5,000 employees goes through. By hand, each command took under
+  two seconds.
