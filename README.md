@@ -78,8 +78,8 @@ answered with `{"batch": N, "status": "withdrawn"}`, or with
 - A contribution is the pay times the rate, to the nearest cent, with half a cent rounded up.
 - For each employee and period, the cents owed equal those delivered, in transit and unsent.
 - Recording pay replaces what's owed for that employee and period alone, so the same row twice is
-  owed once. It's refused just when more than that has been sent. Without `--amend`, no pay file
-  changes pay or a deadline that's already recorded.
+  owed once. What's owed never falls below what's delivered and in transit. Without `--amend`, no
+  pay file changes pay or a deadline that's already recorded.
 
 **Sending**
 - A new batch has all the money that's ready, once, each amount under its own period. Its lines are
@@ -128,8 +128,10 @@ to be there. If not, they're reported as damaged, and left alone.
 
 ### Only tested
 - Reading the CSV files, and so that a whole file that's loaded twice changes nothing.
-- Writing and reading the service's JSON and the books' file, `poll --since`, the local date, the
-  exit codes, and the text of the report and the history, "done" and "OVERDUE" included.
+- Writing and reading the books' file and the service's JSON, including that a reply is about the
+  batch that was asked for, and that what a poll hears is saved and used for the next batch.
+- The options, `poll --since`, the local date, the exit codes, and the text of the report and the
+  history, "done" and "OVERDUE" included.
 - That nothing is lost or paid twice across kills, power cuts, lost replies and runs that overlap,
   by simulation against a fake service. It has never met a real one.
 - That every cent arrives in the end. Random stories that span months compare each batch with a
