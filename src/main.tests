@@ -313,6 +313,54 @@ test "a delivered batch is watched for 30 days, and after that on request" {
   })
 }
 
+test "a monthly payroll hears of an account that closed after the last poll" {
+  with_payroll(() => {
+    _ = run_command("send")
+    for employee in ["ann", "bob"] { Peers.deliver(1, employee) }
+    _ = run_command("poll")
+    wait(24h * 3)
+    Peers.bounce(1, "ann", "account_closed")
+
+    wait(24h * 28)
+    _ = load_pay("ann,2027-03-01,2027-03-31,2027-04-09,100,12")
+    expect run_command("send").stdout
+      == "Nothing to send.\n$132.00 is stuck. The report says why.\n"
+    expect Peers.taken() == first_lines
+  })
+}
+
+test "a return that the service has taken back isn't resent a month later" {
+  with_first_batch(() => {
+    Peers.deliver(1, "bob")
+    Peers.bounce(1, "ann", "fund_merged")
+    _ = run_command("poll")
+    Peers.deliver(1, "ann")
+    expect run_command("send").exit_code == 3
+
+    wait(24h * 31)
+    expect run_command("send").exit_code == 3 and Peers.taken() == first_lines
+  })
+}
+
+// Batch 1 arrives but its replies are lost. Then it's polled with another employer's token, and
+// that account has no batch 1, so it says "withdrawn".
+fn withdraw_at_wrong_account() {
+  set_peer("clearing", :slow(2m))
+  _ = run_command("send")
+  wait(5m)
+  set_peer_behavior("clearing", Behavior { body: `{"batch":1,"status":"withdrawn"}` })
+  expect run_command("poll").exit_code == 0
+  set_peer("clearing", :ok)
+}
+
+test "a batch that was withdrawn at the wrong account isn't paid again" {
+  with_payroll(() => {
+    withdraw_at_wrong_account()
+    expect run_command("send").stderr.contains("batch 1: the service's copy differs from the books")
+    expect Peers.taken() == first_lines
+  })
+}
+
 test "whatever fails, a return is resent once" {
   with_first_batch(() => {
     Peers.bounce(1, "ann", "account_closed")
