@@ -62,6 +62,13 @@ fn catch_up(edit books: Books, service: Clearing, today: Date, since: Date? = no
 pub fn send(store: Storage, service: Clearing, today: Date, anyway: Bool) -> Bool {
   claim before send_batch(_, _, _, _) { anyway or last catch_up returned true }
 
+  // Unless the clerk insists, no money leaves while any earlier batch may hold news.
+  claim before Clearing.submit(_, batch) {
+    anyway or every number in 1..batch.number {
+      any Books.record(_, recorded, _) returned lines { recorded == number and lines.is_empty() }
+    }
+  }
+
   // A run submits at most one batch, and never one that an earlier run started.
   claim Clearing.submit.calls.size <= 1
   claim before Clearing.submit(_, batch) {

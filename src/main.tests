@@ -566,15 +566,13 @@ type Step =
   | earn(Worker, Week, dollars: u8)
   | choose(Worker, FundName, Start)
   | answer(Worker, Answer)
-  | deliver_all  // and poll, so that no batch is left open unless it has bounced
+  | deliver_all  // and poll, so that no money is in transit unless it has bounced
   | pass(Span)
-  | poll_since_start
+  | poll
   | send
   | send_over(Link, anyway: Bool)
 
 type Story = List<Step> where it.size <= 24
-
-const first_day = Date { year: 2027, month: 3, day: 1 }
 
 fn days_from_now(days: Int) -> Date {
   time.date(Clock.now()).plus_days(days) else panic("a story stays in the calendar")
@@ -596,13 +594,12 @@ fn take_step(edit model: Model, step: Step) {
     :answer(worker, answer) => Peers.answer_all(worker.name, answer)
     :deliver_all => {
       for worker in Worker.all { Peers.answer_all(worker.name, :delivers) }
-      _ = hear(edit model, :up, days_from_now(-30))
-      expect run_command("poll").exit_code == 0
+      take_step(edit model, :poll)
     }
     :pass(span) => wait(24h * span.days)
-    :poll_since_start => {
-      _ = hear(edit model, :up, first_day)
-      expect run_command("poll --since {first_day}").exit_code == 0
+    :poll => {
+      _ = hear(edit model, :up)
+      expect run_command("poll").exit_code == 0
     }
     :send => send(edit model, :up, false)
     :send_over(link, anyway) => send(edit model, link, anyway)
@@ -616,8 +613,8 @@ fn choose(edit model: Model, worker: Worker, fund: Str, days_ahead: Int) {
 }
 
 // Tells the model what a poll over this link will find out. Returns false if that isn't everything.
-fn hear(edit model: Model, link: Link, since: Date) -> Bool {
-  wanted = model.to_poll(since)
+fn hear(edit model: Model, link: Link) -> Bool {
+  wanted = List.filled_by(model.batches.size, index => index + 1)
   heard = wanted.filter(number => link is :up or (link is :without_first_batch and number != 1))
   for number in heard {
     model.batches[number - 1].lines = Peers.lines_in(number)
@@ -630,13 +627,11 @@ fn hear(edit model: Model, link: Link, since: Date) -> Bool {
 
 fn send(edit model: Model, link: Link, anyway: Bool) {
   today = days_from_now(0)
-  is_current = hear(edit model, link, days_from_now(-30))
+  is_current = hear(edit model, link)
   may_send = model.batches.all(batch => batch.is_confirmed) and (is_current or anyway)
   due = if may_send { model.lines_due(today) } else { [] }
   is_confirmed = link is :up | :without_first_batch
-  if not due.is_empty() {
-    model.batches.push(ModelBatch { date: today, is_confirmed, lines: due })
-  }
+  if not due.is_empty() { model.batches.push(ModelBatch { is_confirmed, lines: due }) }
 
   earlier = Peers.lines().size
   result = run_over(link, if anyway { "send --anyway" } else { "send" })
@@ -685,8 +680,6 @@ fn play(story: [Step]) {
     for step in story { take_step(edit model, step) }
     take_step(edit model, :send)
     expect_summaries(model, model.lines())
-
-    take_step(edit model, :poll_since_start)
     expect_summaries(model, Peers.lines())
 
     // Once the bounced money is back and there's a fund that takes it, nothing is left over.
@@ -707,7 +700,7 @@ test "in any story, the books agree with the service, and every cent arrives onc
 }
 
 // Random stories seldom line up this many steps.
-test "a late bounce is heard, or missed until it's asked for, just as the rules say" {
+test "a late bounce is heard, however late it is" {
   play([
     :deliver_all,
     :pass(each(Span.thirty_days, Span.thirty_one_days)),

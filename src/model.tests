@@ -4,7 +4,7 @@ import time { Date }
 import ./fake_clearing { FakeLine }
 
 // `lines` are as the service last reported them, and a withdrawn batch has none.
-pub data ModelBatch { date: Date, is_confirmed: Bool, lines: List<FakeLine> }
+pub data ModelBatch { is_confirmed: Bool, lines: List<FakeLine> }
 
 pub data Model {
   owed: Map<(Text, Text), Int> = Map(),    // by employee and the end of the period
@@ -27,17 +27,6 @@ pub fn cents_out(lines: [FakeLine], employee: Str, period_end: Str) -> Int {
 }
 
 pub fn Model.lines(self) -> List<FakeLine> { @batches.flat_map(batch => batch.lines) }
-
-// The numbers of the batches that have money in transit, or were accepted on or after `since`.
-pub fn Model.to_poll(self, since: Date) -> List<Int> {
-  var numbers = List<Int>()
-  for index, batch in @batches {
-    is_open = batch.lines.any(line => is_out(line) and not is_delivered(line))
-    if is_open or (batch.date >= since and not batch.lines.is_empty()) { numbers.push(index + 1) }
-  }
-
-  numbers
-}
 
 // The fund and account that the employee's money may go to today.
 fn Model.destination(self, employee: Str, today: Date) -> (Text, Text)? {
