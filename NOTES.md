@@ -9,11 +9,12 @@
   Other employees are still paid there.
 - **Should money follow a merger by itself?** The spec redirects by dated choices, so it doesn't.
   The money is stuck until the clerk records a choice that names the new fund.
-- **Is 30 days long enough to watch a delivered batch?** If a fund reports an account closed later
-  than that, `send` doesn't hear of it until the clerk runs `poll --since`. Until then, or until
-  another payment bounces, new pay still goes to that fund. `send --anyway` runs the same risk for a
-  batch that can't be polled. So rule 4 holds from when the report is heard. To hear every one,
-  each `send` would have to poll every batch ever sent.
+- **Does the service keep every batch for good?** A line can bounce at any time, so each `poll` and
+  `send` asks about every batch ever sent. If the service drops old ones, every `send` will need
+  `--anyway`. If it names a day after which a batch is final, polling could stop there.
+- **Should `send --anyway` exist?** It pays people while an earlier batch can't be polled. If that
+  batch says that an account is closed, new pay still goes to that fund, so rule 4 then holds only
+  for the reports that were heard. Without it, one lost batch would stop everyone's pay for good.
 
 ## Rules that must always hold
 1. For each employee, the cents owed equal the cents delivered, in transit and unsent.
@@ -50,4 +51,4 @@
 - A reply whose lines differ from the books is ignored and reported, as happens if the books were
   restored from an old backup. No command reconciles the two: put the newer books back.
 - If the service goes back on a line's status, the books keep the earlier one, and `send` stops for
-  as long as that batch is polled. So `--anyway` does resend a confirmed return that's now disputed.
+  as long as the two differ. So `--anyway` does resend a confirmed return that's now disputed.

@@ -46,8 +46,7 @@ The first `poll` prints:
 - A file is recorded whole or not at all, and loading it again changes nothing. To replace what's
   recorded, add `--amend`.
 - `send` stops if an earlier batch can't be polled. `send --anyway` goes on regardless.
-- A batch is polled while it has money in transit, and for at least 30 days after it was sent.
-  `poll --since DATE` looks for late bounces in older ones.
+- `poll` and `send` ask about every batch, however old, in case a line has bounced late.
 - The books are kept in ./books, or in `--books FOLDER`. Back them up, and keep one folder for each
   account at the service.
 - After a crash or an outage, run the command again.
@@ -90,8 +89,7 @@ answered with `{"batch": N, "status": "withdrawn"}`, or with
   other batch unconfirmed. A `send` submits at most one batch, and never one that was in the books
   when it began.
 - Without `--anyway`, nothing is submitted until a statement has been recorded, with no
-  contradiction, for each batch that has money in transit or was sent and accepted in the last 30
-  days.
+  contradiction, for every earlier batch.
 
 **The service's statements**
 - The books take only the statement that the service has just given for that batch. They take it
@@ -115,8 +113,8 @@ answered with `{"batch": N, "status": "withdrawn"}`, or with
   Each period has one row, which counts every employee, and the rows are in order of deadline.
 
 ### Where the proofs stop
-- They're about what the books know. A closed account that's reported in a batch that wasn't polled,
-  because it's over 30 days old or because of `--anyway`, doesn't stop money going there.
+- They're about what the books know. With `--anyway`, a closed account that's reported in a batch
+  that can't be polled doesn't stop money going there.
 - They're about one run, from the books that it loads and the date that it's given to the calls that
   it makes. They don't cover the lock, the disk, the JSON on it or on the wire, or the clock.
 - They say what holds if a batch is submitted or the books are saved, and not that a command gets
@@ -130,7 +128,7 @@ to be there. If not, they're reported as damaged, and left alone.
 - Reading the CSV files, and so that a whole file that's loaded twice changes nothing.
 - Writing and reading the books' file and the service's JSON, including that a reply is about the
   batch that was asked for, and that what a poll hears is saved and used for the next batch.
-- The options, `poll --since`, the local date, the exit codes, and the text of the report and the
+- The options, the local date, the exit codes, and the text of the report and the
   history, "done" and "OVERDUE" included.
 - That nothing is lost or paid twice across kills, power cuts, lost replies and runs that overlap,
   by simulation against a fake service. It has never met a real one.

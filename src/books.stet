@@ -266,78 +266,3 @@ pub fn Books.unconfirmed_batch(self) -> BatchNumber? {
 
   (try @batches.find_where(batch => batch.status is :unconfirmed)) + 1
 }
-
-pub spec fn Books.has_money_in_transit(self, number: BatchNumber) -> Bool {
-  any _, payee in @employees {
-    any _, each in payee.contributions { each.is_in_transit_in(number) }
-  }
-}
-
-// The batches that still have money in transit, oldest first.
-pub fn Books.open_batches(self) -> List<BatchNumber> {
-  claim every number: BatchNumber {
-    if @has_money_in_transit(number) { result.has(number) }
-  }
-
-  var open = Set<BatchNumber>()
-  for _, payee in @employees {
-    invariant every id, done in @employees {
-      every _, owing in done.contributions {
-        every number: BatchNumber {
-          if not _rest.has(id) and owing.is_in_transit_in(number) { open.has(number) }
-        }
-      }
-    }
-
-    spec earlier = open
-    for _, each in payee.contributions {
-      invariant every number in earlier { open.has(number) }
-      invariant every period, owing in payee.contributions {
-        every number: BatchNumber {
-          if not _rest.has(period) and owing.is_in_transit_in(number) { open.has(number) }
-        }
-      }
-
-      open.extend(each.open_batches())
-    }
-  }
-
-  in_order(open)
-}
-
-fn in_order(numbers: Set<BatchNumber>) -> List<BatchNumber> {
-  claim every number in numbers { result.has(number) }
-
-  numbers.keys().sorted()
-}
-
-// The batch is open, or was accepted on or after `since`, so that its deliveries may yet bounce.
-pub spec fn Books.needs_polling(self, number: BatchNumber, since: Date) -> Bool {
-  @has_money_in_transit(number)
-    or (@batches.get(number - 1) is some(batch)
-      and batch.status is :accepted
-      and batch.date >= since)
-}
-
-pub fn Books.batches_to_poll(self, since: Date) -> List<BatchNumber> {
-  claim every number: BatchNumber {
-    if @needs_polling(number, since) { result.has(number) }
-  }
-
-  var numbers = Set.of(@open_batches())
-  for index, batch in @batches {
-    invariant every number: BatchNumber {
-      if @has_money_in_transit(number) { numbers.has(number) }
-    }
-
-    invariant every done in 0..index {
-      if @batches[done].status is :accepted and @batches[done].date >= since {
-        numbers.has(done + 1)
-      }
-    }
-
-    if batch.status is :accepted and batch.date >= since { numbers.add(index + 1) }
-  }
-
-  in_order(numbers)
-}

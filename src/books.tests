@@ -4,6 +4,13 @@ const today = Date { year: 2027, month: 3, day: 1 }
 const period = Period { start: Date { year: 2027, month: 2, day: 1 }, end: today }
 const returned = Outcome.bounced(Bounce { reason: :account_closed, returned_cents: 12_000 })
 
+// The batch of each payment that's in transit, without repeats.
+fn Books.open_batches(self) -> List<BatchNumber> {
+  contributions = @employees.values().flat_map(payee => payee.contributions.values())
+  payments = contributions.flat_map(each => each.payments)
+  Set.of(payments.filter(each => each.state.is_in_transit()).map(each => each.batch)).keys()
+}
+
 // Ann and Bob are each owed $120, and Cy is too but hasn't chosen a fund.
 fn first_batch() -> (Books, List<Line>) {
   var books = Books()

@@ -103,18 +103,6 @@ pub spec fn Contribution.cents_in_transit(self) -> Int {
   @payments.sum(payment => if payment.state is :pending | :bounced(_) { payment.cents } else { 0 })
 }
 
-pub spec fn Contribution.is_in_transit_in(self, batch: BatchNumber) -> Bool {
-  any payment in @payments {
-    payment.batch == batch and payment.state is :pending | :bounced(_)
-  }
-}
-
-pub fn Contribution.open_batches(self) -> List<BatchNumber> {
-  claim every batch: BatchNumber { result.has(batch) == @is_in_transit_in(batch) }
-
-  @payments.filter_map(payment => if payment.state.is_in_transit() { payment.batch } else { none })
-}
-
 pub fn Contribution.delivered(self) -> Int {
   claim result == @cents_delivered()
 

@@ -9,39 +9,33 @@ import ./report
 import ./storage { Storage }
 import ./totals
 
-// A batch is polled for this long even if all of it was delivered, in case a line bounces late.
-const watched_days = 30
-
 // Brings the books up to date, and prints the report. Returns false if there was trouble, which it
 // has reported.
-pub fn poll(store: Storage, service: Clearing, today: Date, since: Date?) -> Bool {
+pub fn poll(store: Storage, service: Clearing, today: Date) -> Bool {
   var books = store.load()
-  is_current = catch_up(edit books, service, today, since)
+  is_current = catch_up(edit books, service)
   store.save(books)
   Console.print(report.by_deadline(books, today).trim_end())
   is_current
 }
 
-fn catch_up(edit books: Books, service: Clearing, today: Date, since: Date? = none) -> Bool {
+// Asks about every batch, however old, since a fund may bounce a line long after it took it.
+fn catch_up(edit books: Books, service: Clearing) -> Bool {
   proved require books.is_sound()
   claim books.is_sound() and books.keeps_history_of(old books)
-
-  // If it reports no trouble, each batch that's open or from the last 30 days is up to date.
-  claim every number: BatchNumber {
-    if result
-        and today.plus_days(-30) is some(earliest)
-        and (old books).needs_polling(number, earliest) {
-      any update(_, updated, _) returned true { updated == number }
+  claim books.batches.size == (old books).batches.size
+  claim if result {
+    every number in 1..=books.batches.size {
+      any Books.record(_, recorded, _) returned lines { recorded == number and lines.is_empty() }
     }
   }
 
-  usual = today.plus_days(-watched_days) else panic("today isn't the first month of the calendar")
   var is_current = true
-  numbers = books.batches_to_poll(min(since else usual, usual))
-  for at, number in numbers {
-    invariant every done in numbers[..at] {
-      if is_current {
-        any update(_, updated, _) returned true { updated == done }
+  for number in 1..books.batches.size + 1 {
+    invariant books.batches.size == (old books).batches.size
+    invariant if is_current {
+      every done in 1..number {
+        any Books.record(_, recorded, _) returned lines { recorded == done and lines.is_empty() }
       }
     }
 
@@ -76,7 +70,7 @@ pub fn send(store: Storage, service: Clearing, today: Date, anyway: Bool) -> Boo
   }
 
   var books = store.load()
-  is_current = catch_up(edit books, service, today)
+  is_current = catch_up(edit books, service)
   store.save(books)
 
   if books.unconfirmed_batch() is some(number) {
@@ -146,6 +140,7 @@ fn update(
 ) -> Bool {
   proved require books.is_sound()
   claim books.is_sound() and books.keeps_history_of(old books)
+  claim books.batches.size == (old books).batches.size
   claim if result {
     any Books.record(_, recorded, _) returned lines { recorded == number and lines.is_empty() }
   }

@@ -47,7 +47,7 @@ type Command =
   | pay(file: cli.File, Load)  // record pay, rates and deadlines from a CSV file
   | choices(file: cli.File, Load)  // record employees' dated fund choices from a CSV file
   | send(Send)  // poll, and then send all the money that has a fund to go to
-  | poll(Poll)  // ask the clearing service what became of the batches, and report
+  | poll  // ask the clearing service what became of the batches, and report
   | report  // show where each pay period's money is, by deadline
   | history(employee: Text)  // show one employee's choices and payments
 
@@ -59,11 +59,6 @@ data Send is cli.Cli {
   anyway: Bool,  // send even if an earlier batch can't be polled
 }
 
-data Poll {
-  since: Date?,  // also look for late bounces in every batch sent since this date
-}
-
-Poll is cli.Cli { since as "--since DATE" }
 Options is cli.Cli { books as "--books FOLDER", command as "COMMAND" }
 
 // Input that the command refuses, with the message for the user.
@@ -123,9 +118,8 @@ fn run(options: Options) -> u8 {
     :send(send) => return with_service(service => {
       exchange.send(storage.open(folder), service, local_date(), send.anyway)
     })
-    :poll(poll) => return with_service(service => {
-      exchange.poll(storage.open(folder), service, local_date(), poll.since)
-    })
+    :poll =>
+      return with_service(service => { exchange.poll(storage.open(folder), service, local_date()) })
     :report => Console.print(report.by_deadline(storage.read(folder), local_date()).trim_end())
     :history(id) => print_history(storage.read(folder), id)
   }

@@ -296,18 +296,12 @@ test "money isn't resent if the service says that it was delivered after all" {
   })
 }
 
-test "a delivered batch is watched for 30 days, and after that on request" {
+test "a delivered batch is watched however old it is" {
   with_first_batch(() => {
     for employee in ["ann", "bob"] { Peers.deliver(1, employee) }
     _ = run_command("poll")
-    days = each(30, 31)
-    wait(24h * days)
+    wait(24h * each(30, 31, 3000))
     Peers.bounce(1, "ann", "account_closed")
-    if days > 30 {
-      expect run_command("send").stdout == "Nothing to send.\n"
-      _ = run_command("poll --since 2027-03-01")
-    }
-
     _ = run_command("send")
     expect Peers.taken() == with_resend
   })
