@@ -286,6 +286,44 @@ test "a batch that can't be polled stops the sending, unless the clerk insists" 
   })
 }
 
+// Batches 1 to 9 have been sent, and Bob has $12.00 that's ready.
+fn with_nine_batches(story: fn()) {
+  with_payroll(() => {
+    for day in 1..=9 {
+      expect run_command("send").exit_code == 0
+      _ = load_pay("bob,2027-03-01,2027-03-0{day},2027-03-16,100,12")
+    }
+
+    story()
+  })
+}
+
+test "a service that hangs isn't waited for at every batch" {
+  with_nine_batches(() => {
+    set_peer("clearing", :slow(2m))
+    began = Clock.now()
+    result = run_command(each("poll", "send"))
+    expect Clock.now() - began < 10m
+    expect result.exit_code == 3 and result.stderr.contains("gave up at batch 3")
+    expect Peers.lines_in(10).is_empty()
+  })
+}
+
+test "one batch that hangs doesn't hide the later ones" {
+  with_nine_batches(() => {
+    set_peer_behavior("clearing", Behavior { path: "/batches/1", response: :slow(2m) })
+    Peers.bounce(9, "bob", "account_closed")
+    expect run_command("poll").stdout.contains("A closed the account")
+  })
+}
+
+test "--anyway hears every batch that it can, however long that takes" {
+  with_nine_batches(() => {
+    set_peer_behavior("clearing", Behavior { response: :slow(2m) })
+    expect run_command("send --anyway").stderr.contains("batch 9: ")
+  })
+}
+
 test "money isn't resent if the service says that it was delivered after all" {
   with_first_batch(() => {
     Peers.bounce(1, "ann", "fund_merged")
