@@ -46,6 +46,8 @@
 - After any bounce, none of that employee's money is sent under the same choice. A newer choice may
   name the same fund and account, unless the fund reported the account closed.
 - A line that comes back short, or over, stays in transit until the service reports the exact amount.
+- Polling gives up once it has spent five minutes on batches that gave trouble. `send --anyway`
+  doesn't, so that it hears all that it can before it sends.
 - A batch that wasn't acknowledged is never submitted by a later run. It's withdrawn if the service
   doesn't have it, and no batch is started until that's settled, even with `--anyway`.
 - A reply whose lines differ from the books is ignored and reported, as happens if the books were

@@ -9,18 +9,22 @@ import ./report
 import ./storage { Storage }
 import ./totals
 
+// How long a poll may spend on batches that give trouble. A call that hangs takes three minutes, so
+// one such batch doesn't hide the rest.
+const usual_patience = 5m
+
 // Brings the books up to date, and prints the report. Returns false if there was trouble, which it
 // has reported.
 pub fn poll(store: Storage, service: Clearing, today: Date) -> Bool {
   var books = store.load()
-  is_current = catch_up(edit books, service)
+  is_current = catch_up(edit books, service, usual_patience)
   store.save(books)
   Console.print(report.by_deadline(books, today).trim_end())
   is_current
 }
 
 // Asks about every batch, however old, since a fund may bounce a line long after it took it.
-fn catch_up(edit books: Books, service: Clearing) -> Bool {
+fn catch_up(edit books: Books, service: Clearing, patience: Duration) -> Bool {
   proved require books.is_sound()
   claim books.is_sound() and books.keeps_history_of(old books)
   claim books.batches.size == (old books).batches.size
@@ -30,7 +34,7 @@ fn catch_up(edit books: Books, service: Clearing) -> Bool {
     }
   }
 
-  var is_current = true
+  var is_current = true, wasted = 0s
   for number in 1..books.batches.size + 1 {
     invariant books.batches.size == (old books).batches.size
     invariant if is_current {
@@ -39,12 +43,21 @@ fn catch_up(edit books: Books, service: Clearing) -> Bool {
       }
     }
 
+    if wasted > patience {
+      warn("gave up at batch {number}, because the service isn't answering")
+      return false
+    }
+
+    began = Clock.monotonic()
     is_unconfirmed = books.batch(number).status is :unconfirmed
     is_updated = update(edit books, number, () => {
       if is_unconfirmed { service.withdraw(number) } else { service.statement(number) }
     })
 
-    if not is_updated { is_current = false }
+    if not is_updated {
+      is_current = false
+      wasted += Clock.monotonic() - began
+    }
   }
 
   is_current
@@ -70,7 +83,7 @@ pub fn send(store: Storage, service: Clearing, today: Date, anyway: Bool) -> Boo
   }
 
   var books = store.load()
-  is_current = catch_up(edit books, service)
+  is_current = catch_up(edit books, service, if anyway { forever } else { usual_patience })
   store.save(books)
 
   if books.unconfirmed_batch() is some(number) {
