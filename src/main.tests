@@ -393,6 +393,29 @@ test "a batch that was withdrawn at the wrong account isn't paid again" {
   })
 }
 
+test "--anyway pays the rest, but not a return that the service has taken back" {
+  with_first_batch(() => {
+    Peers.bounce(1, "ann", "fund_merged")
+    _ = run_command("poll")
+    Peers.deliver(1, "ann")
+    _ = load_pay("ann,2027-03-01,2027-03-07,2027-03-16,100,12")
+    expect run_command("send --anyway").exit_code == 3
+    expect Peers.taken() == first_lines + ["ann 2027-03-07 B 1200"]
+
+    Peers.bounce(1, "ann", "fund_merged")
+    expect run_command("send") == CommandResult { stdout: "Sent batch 3 (1 line, $120.00).\n" }
+  })
+}
+
+test "--anyway pays the rest, but not a withdrawn batch that the service turns out to have" {
+  with_payroll(() => {
+    withdraw_at_wrong_account()
+    _ = load_pay("ann,2027-03-01,2027-03-07,2027-03-16,100,12")
+    expect run_command("send --anyway").exit_code == 3
+    expect Peers.taken() == first_lines + ["ann 2027-03-07 A 1200"]
+  })
+}
+
 test "whatever fails, a return is resent once" {
   with_first_batch(() => {
     Peers.bounce(1, "ann", "account_closed")
