@@ -15,6 +15,10 @@ pub type BatchStatus = unconfirmed | accepted | withdrawn
 
 pub data NewBatch { number: BatchNumber, lines: List<Line> }
 
+pub spec fn NewBatch.pays(self, id: Text, period: Period) -> Bool {
+  any line in @lines { line.employee == id and line.period == period }
+}
+
 pub type Books {
   pub readonly employees: Map<Text, Employee> = Map(),
   pub readonly deadlines: Map<Period, Date> = Map(),

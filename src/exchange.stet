@@ -4,6 +4,7 @@ import time { Date }
 import ./books { Books, Mismatch, NewBatch, Statement }
 import ./clearing { Clearing, NoStatement }
 import ./contribution { BatchNumber }
+import ./employee { Line }
 import ./money
 import ./report
 import ./storage { Storage }
@@ -73,6 +74,21 @@ pub fn send(store: Storage, service: Clearing, today: Date, anyway: Bool) -> Boo
   claim before Clearing.submit(_, batch) {
     anyway or every number in 1..batch.number {
       any Books.record(_, recorded, _) returned lines { recorded == number and lines.is_empty() }
+    }
+  }
+
+  // Even if they do, money that the service disputes isn't sent again.
+  claim before Clearing.submit(_, batch) {
+    every Books.record(_, _, _) returned contradicted {
+      every line in contradicted { not batch.pays(line.employee, line.period) }
+    }
+  }
+
+  claim before Clearing.submit(_, batch) {
+    every Books.record(known, number, _) failed _ {
+      every line: Line {
+        if known.has_line(number, line) { not batch.pays(line.employee, line.period) }
+      }
     }
   }
 
