@@ -15,6 +15,9 @@
 - **Should `send --anyway` exist?** It pays people while an earlier batch can't be polled. If that
   batch says that an account is closed, new pay still goes to that fund, so rule 4 then holds only
   for the reports that were heard. Without it, one lost batch would stop everyone's pay for good.
+- **How is a dispute settled if the service is right?** Only by the service agreeing with the books
+  again. Until then the disputed money isn't resent, and every `send` needs `--anyway`. The
+  alternative is a command that lets the clerk accept the service's word.
 
 ## Rules that must always hold
 1. For each employee, the cents owed equal the cents delivered, in transit and unsent.
@@ -52,5 +55,6 @@
   doesn't have it, and no batch is started until that's settled, even with `--anyway`.
 - A reply whose lines differ from the books is ignored and reported, as happens if the books were
   restored from an old backup. No command reconciles the two: put the newer books back.
-- If the service goes back on a line's status, the books keep the earlier one, and `send` stops for
-  as long as the two differ. So `--anyway` does resend a confirmed return that's now disputed.
+- If the service goes back on a line's status, the books keep the earlier one. That line is in
+  dispute, as is every line of a batch whose reply differs from the books. Each `poll` and `send`
+  says so for as long as it lasts, but the report still shows its unsent money as ready.

@@ -30,7 +30,7 @@ The first `poll` prints:
     2026-12-01 to 2026-12-14  ann       480.00  stuck: CLOSED01 closed the account; needs a choice of another fund
 
 *Traveling* money is in transit, which includes a bounce whose money isn't back yet. Unsent money is
-*ready* if the next `send` will take it, and otherwise *stuck*.
+*ready* if it has a fund to go to, and otherwise *stuck*.
 
 ## Commands
 | Command | What it does |
@@ -45,7 +45,8 @@ The first `poll` prints:
 - Dates are written as 2026-12-14, pay in dollars as 2500.50, and a rate of 12% as 12.
 - A file is recorded whole or not at all, and loading it again changes nothing. To replace what's
   recorded, add `--amend`.
-- `send` stops if an earlier batch can't be polled. `send --anyway` goes on regardless.
+- `send` stops if an earlier batch can't be polled, or if the service contradicts the books.
+  `send --anyway` goes on, but leaves out each employee's period that's in dispute.
 - `poll` and `send` ask about every batch, however old, in case a line has bounced late.
 - The books are kept in ./books, or in `--books FOLDER`. Back them up, and keep one folder for each
   account at the service.
@@ -81,8 +82,9 @@ answered with `{"batch": N, "status": "withdrawn"}`, or with
   pay file changes pay or a deadline that's already recorded.
 
 **Sending**
-- A new batch has all the money that's ready, once, each amount under its own period. Its lines are
-  the payments that the books record under its number, one for one.
+- A new batch has all the money that's ready, once, each amount under its own period, apart from
+  what's marked as in dispute. Its lines are the payments that the books record under its number,
+  one for one.
 - Each line goes to the employee's latest choice that has begun. None goes to a fund that the books
   have as closed for them, or under a choice that has bounced.
 - Before a batch is submitted, the books are saved with just its lines as pending, and with no
@@ -90,6 +92,8 @@ answered with `{"batch": N, "status": "withdrawn"}`, or with
   when it began.
 - Without `--anyway`, nothing is submitted until a statement has been recorded, with no
   contradiction, for every earlier batch.
+- Even with it, nothing is sent for the employee and period of a line that the service went back on
+  in that run, or of any line in a batch whose statement the books refused.
 
 **The service's statements**
 - The books take only the statement that the service has just given for that batch. They take it
@@ -113,8 +117,8 @@ answered with `{"batch": N, "status": "withdrawn"}`, or with
   Each period has one row, which counts every employee, and the rows are in order of deadline.
 
 ### Where the proofs stop
-- They're about what the books know. With `--anyway`, a closed account that's reported in a batch
-  that can't be polled doesn't stop money going there.
+- They're about what the books know. With `--anyway`, a closed account or a dispute in a batch that
+  can't be polled doesn't stop any money, and nor does a closed account in a refused statement.
 - They're about one run, from the books that it loads and the date that it's given to the calls that
   it makes. They don't cover the lock, the disk, the JSON on it or on the wire, or the clock.
 - They say what holds if a batch is submitted or the books are saved, and not that a command gets
@@ -128,6 +132,7 @@ to be there. If not, they're reported as damaged, and left alone.
 - Reading the CSV files, and so that a whole file that's loaded twice changes nothing.
 - Writing and reading the books' file and the service's JSON, including that a reply is about the
   batch that was asked for, and that what a poll hears is saved and used for the next batch.
+- That nothing else is marked as in dispute, and that polling gives up on a service that hangs.
 - The options, the local date, the exit codes, and the text of the report and the
   history, "done" and "OVERDUE" included.
 - That nothing is lost or paid twice across kills, power cuts, lost replies and runs that overlap,

@@ -4,7 +4,7 @@ part statements
 import json { Json }
 import time { Date }
 import ./contribution { BatchNumber, Outcome, Payment }
-import ./employee { Employee, Line, Period, line_of }
+import ./employee { Disputed, Employee, Line, Period, line_of }
 import ./funds { Choice, Fund }
 import ./money { Earnings }
 
@@ -211,14 +211,14 @@ pub spec fn Books.holds_as_unconfirmed(self, batch: NewBatch) -> Bool {
 }
 
 // Moves all the money that can be sent today into a new batch. Returns none if there isn't any.
-pub fn Books.start_batch(edit self, today: Date) -> NewBatch? {
+pub fn Books.start_batch(edit self, today: Date, disputed: Disputed) -> NewBatch? {
   proved require @is_sound()
   spec next = old @batches.size + 1
 
   // All the money that's ready becomes payments in the next batch, and nothing else changes.
   claim every id, _ in @employees { (old @employees).has(id) }
   claim every id, was in old @employees {
-    @employees.get(id) is some(now) and now.is_after_sending(was, next, today)
+    @employees.get(id) is some(now) and now.is_after_sending(was, id, next, today, disputed)
   }
 
   claim identical(@deadlines, old @deadlines)
@@ -241,6 +241,10 @@ pub fn Books.start_batch(edit self, today: Date) -> NewBatch? {
     }
   }
 
+  claim if result is some(batch) {
+    every line in batch.lines { not disputed.has((line.employee, line.period)) }
+  }
+
   // What goes in the batch is no longer unsent, so the next batch can't have it too.
   claim if result is some(batch) {
     every line in batch.lines {
@@ -252,8 +256,14 @@ pub fn Books.start_batch(edit self, today: Date) -> NewBatch? {
   var lines = List<Line>()
   for id, edit payee in @employees {
     invariant if lines.is_empty() { identical(self, old self) }
+    invariant every line in lines { not _rest.has(line.employee) and @has_line(number, line) }
+    invariant every line: Line {
+      if @has_line(number, line) { lines.has(line) }
+    }
 
-    lines.append(payee.send(id, number, today))
+    invariant lines.all_distinct(line => line)
+
+    lines.append(payee.send(id, number, today, disputed))
   }
 
   if lines.is_empty() { return none }

@@ -27,6 +27,10 @@ pub spec fn line_of(employee: Text, period: Period, payment: Payment) -> Line {
   Line { employee, period, fund: choice.fund, account: choice.account, cents: payment.cents }
 }
 
+// The employees and periods for which the service contradicts the books. Their unsent money may
+// really have been paid, so it's left out of a batch.
+pub type Disputed = Set<(Text, Period)>
+
 // Why an employee's unsent money has nowhere to go.
 pub type Obstacle = no_choice | closed(Fund) | bounced(Choice, Bounce)
 
@@ -127,12 +131,15 @@ pub spec fn Employee.has_sent_all(self, period: Period) -> Bool {
 // that's ready.
 pub spec fn Employee.payment_due(
   self,
+  id: Text,
   period: Period,
   batch: BatchNumber,
   today: Date,
+  disputed: Disputed,
 ) -> Payment? {
   if @contributions.get(period) is some(owing)
       and owing.unsent > 0
+      and not disputed.has((id, period))
       and @route(today) is :to(choice) {
     Payment { batch, cents: owing.unsent, choice, state: :pending }
   } else {
@@ -144,37 +151,46 @@ pub spec fn Employee.payment_due(
 pub spec fn Employee.is_after_sending(
   self,
   earlier: Employee,
+  id: Text,
   batch: BatchNumber,
   today: Date,
+  disputed: Disputed,
 ) -> Bool {
   identical(self, Employee { ..earlier, contributions: @contributions })
     and every period, _ in @contributions { earlier.contributions.has(period) }
     and every period, was in earlier.contributions {
       @contributions.get(period) is some(now)
         and now.earnings == was.earnings
-        and match earlier.payment_due(period, batch, today) {
+        and match earlier.payment_due(id, period, batch, today, disputed) {
           some(payment) => now.payments == was.payments + [payment]
           none => now == was
         }
     }
 }
 
-// Puts each period's unsent money in a payment of its own, unless it's stuck.
-pub fn Employee.send(edit self, id: Str, batch: BatchNumber, today: Date) -> List<Line> {
+// Puts each period's unsent money in a payment of its own, unless it's stuck or disputed.
+pub fn Employee.send(
+  edit self,
+  id: Str,
+  batch: BatchNumber,
+  today: Date,
+  disputed: Disputed,
+) -> List<Line> {
   claim every line in result { line.employee == id and (old self).may_send(line, today) }
+  claim every line in result { not disputed.has((id, line.period)) }
   claim every line in result { @has_sent_all(line.period) }
-  claim @is_after_sending(old self, batch, today)
+  claim @is_after_sending(old self, id, batch, today, disputed)
   claim @contributions.size == old @contributions.size
   claim if result.is_empty() { identical(self, old self) }
 
   // The lines are the payments that were due, one for one.
   claim every line in result {
-    (old self).payment_due(line.period, batch, today) is some(payment)
+    (old self).payment_due(id, line.period, batch, today, disputed) is some(payment)
       and line == line_of(id, line.period, payment)
   }
 
   claim every period, _ in old @contributions {
-    if (old self).payment_due(period, batch, today) is some(payment) {
+    if (old self).payment_due(id, period, batch, today, disputed) is some(payment) {
       result.has(line_of(id, period, payment))
     }
   }
@@ -184,7 +200,17 @@ pub fn Employee.send(edit self, id: Str, batch: BatchNumber, today: Date) -> Lis
   :to(choice) = @route(today) else return []
   var lines = List<Line>()
   for period, edit each in @contributions {
-    if each.unsent == 0 { continue }
+    invariant every other, was in old @contributions {
+      if disputed.has((id, other)) { @contributions.get(other) == was }
+    }
+
+    invariant every other, was in old @contributions {
+      if not _rest.has(other) and was.unsent > 0 and not disputed.has((id, other)) {
+        lines.has(Line(id, other, choice, was.unsent))
+      }
+    }
+
+    if each.unsent == 0 or disputed.has((id, period)) { continue }
     lines.push(Line(id, period, choice, each.unsent))
     each.send(batch, choice)
   }

@@ -4,7 +4,7 @@ import time { Date }
 import ./books { Books, Mismatch, NewBatch, Statement }
 import ./clearing { Clearing, NoStatement }
 import ./contribution { BatchNumber }
-import ./employee { Line }
+import ./employee { Disputed, Line }
 import ./money
 import ./report
 import ./storage { Storage }
@@ -17,15 +17,20 @@ const usual_patience = 5m
 // Brings the books up to date, and prints the report. Returns false if there was trouble, which it
 // has reported.
 pub fn poll(store: Storage, service: Clearing, today: Date) -> Bool {
-  var books = store.load()
-  is_current = catch_up(edit books, service, usual_patience)
+  var books = store.load(), disputed: Disputed = Set()
+  is_current = catch_up(edit books, edit disputed, service, usual_patience)
   store.save(books)
   Console.print(report.by_deadline(books, today).trim_end())
   is_current
 }
 
 // Asks about every batch, however old, since a fund may bounce a line long after it took it.
-fn catch_up(edit books: Books, service: Clearing, patience: Duration) -> Bool {
+fn catch_up(
+  edit books: Books,
+  edit disputed: Disputed,
+  service: Clearing,
+  patience: Duration,
+) -> Bool {
   proved require books.is_sound()
   claim books.is_sound() and books.keeps_history_of(old books)
   claim books.batches.size == (old books).batches.size
@@ -34,6 +39,9 @@ fn catch_up(edit books: Books, service: Clearing, patience: Duration) -> Bool {
       any Books.record(_, recorded, _) returned lines { recorded == number and lines.is_empty() }
     }
   }
+
+  claim every Books.record(_, _, _) returned lines { has_all(disputed, lines) }
+  claim every Books.record(known, refused, _) failed _ { has_batch(disputed, known, refused) }
 
   var is_current = true, wasted = 0s
   for number in 1..books.batches.size + 1 {
@@ -44,6 +52,9 @@ fn catch_up(edit books: Books, service: Clearing, patience: Duration) -> Bool {
       }
     }
 
+    invariant every Books.record(_, _, _) returned lines { has_all(disputed, lines) }
+    invariant every Books.record(known, refused, _) failed _ { has_batch(disputed, known, refused) }
+
     if wasted > patience {
       warn("gave up at batch {number}, because the service isn't answering")
       return false
@@ -51,7 +62,7 @@ fn catch_up(edit books: Books, service: Clearing, patience: Duration) -> Bool {
 
     began = Clock.monotonic()
     is_unconfirmed = books.batch(number).status is :unconfirmed
-    is_updated = update(edit books, number, () => {
+    is_updated = update(edit books, edit disputed, number, () => {
       if is_unconfirmed { service.withdraw(number) } else { service.statement(number) }
     })
 
@@ -68,7 +79,7 @@ fn catch_up(edit books: Books, service: Clearing, patience: Duration) -> Bool {
 // closed account, so that stops the sending unless `anyway` is set. Returns false if there was
 // trouble, which it has reported.
 pub fn send(store: Storage, service: Clearing, today: Date, anyway: Bool) -> Bool {
-  claim before send_batch(_, _, _, _) { anyway or last catch_up returned true }
+  claim before send_batch(_, _, _, _, _) { anyway or last catch_up returned true }
 
   // Unless the clerk insists, no money leaves while any earlier batch may hold news.
   claim before Clearing.submit(_, batch) {
@@ -98,8 +109,9 @@ pub fn send(store: Storage, service: Clearing, today: Date, anyway: Bool) -> Boo
     last Storage.load returned was and batch.number > was.batches.size
   }
 
-  var books = store.load()
-  is_current = catch_up(edit books, service, if anyway { forever } else { usual_patience })
+  var books = store.load(), disputed: Disputed = Set()
+  is_current =
+    catch_up(edit books, edit disputed, service, if anyway { forever } else { usual_patience })
   store.save(books)
 
   if books.unconfirmed_batch() is some(number) {
@@ -112,7 +124,11 @@ pub fn send(store: Storage, service: Clearing, today: Date, anyway: Bool) -> Boo
     return false
   }
 
-  is_sent = send_batch(store, service, edit books, today)
+  if not disputed.is_empty() {
+    warn("no more is sent for the lines in dispute, until the service agrees with the books")
+  }
+
+  is_sent = send_batch(store, service, edit books, edit disputed, today)
   stuck = totals.by_period(books, today).sum(row => row.totals.stuck)
   if stuck > 0 {
     Console.print("${money.show(stuck)} is stuck. The report says why.")
@@ -121,7 +137,13 @@ pub fn send(store: Storage, service: Clearing, today: Date, anyway: Bool) -> Boo
   is_sent and is_current
 }
 
-fn send_batch(store: Storage, service: Clearing, edit books: Books, today: Date) -> Bool {
+fn send_batch(
+  store: Storage,
+  service: Clearing,
+  edit books: Books,
+  edit disputed: Disputed,
+  today: Date,
+) -> Bool {
   proved require books.is_sound() and books.is_all_confirmed()
 
   // A batch is on disk before it's sent, so a crash can't make its money look unsent.
@@ -139,7 +161,12 @@ fn send_batch(store: Storage, service: Clearing, edit books: Books, today: Date)
     }
   }
 
-  batch = books.start_batch(today) else {
+  // Nothing that's disputed is in it.
+  claim before Clearing.submit(_, batch) {
+    Books.record never called and every (id, period) in old disputed { not batch.pays(id, period) }
+  }
+
+  batch = books.start_batch(today, disputed) else {
     Console.print("Nothing to send.")
     return true
   }
@@ -147,8 +174,8 @@ fn send_batch(store: Storage, service: Clearing, edit books: Books, today: Date)
   store.save(books)
 
   // Not even a refusal frees the money, since an earlier attempt may have got through.
-  is_answered = update(edit books, batch.number, () => service.submit(batch))
-    or update(edit books, batch.number, () => service.withdraw(batch.number))
+  is_answered = update(edit books, edit disputed, batch.number, () => service.submit(batch))
+    or update(edit books, edit disputed, batch.number, () => service.withdraw(batch.number))
   if is_answered { store.save(books) }
 
   match books.batch(batch.number).status {
@@ -164,6 +191,7 @@ fn send_batch(store: Storage, service: Clearing, edit books: Books, today: Date)
 // Records the statement that `ask` gets. Returns false if there was trouble, which it has reported.
 fn update(
   edit books: Books,
+  edit disputed: Disputed,
   number: BatchNumber,
   ask: fn() -> Statement fails NoStatement,
 ) -> Bool {
@@ -174,20 +202,44 @@ fn update(
     any Books.record(_, recorded, _) returned lines { recorded == number and lines.is_empty() }
   }
 
-  contradicted = books.record(number, ask()) catch e {
-    warn(match e {
-      NoStatement(failure) => "batch {number}: {failure.why}"
-      Mismatch(_) => "batch {number}: the service's copy differs from the books"
-    })
+  claim every key in old disputed { disputed.has(key) }
+  claim every Books.record(_, _, _) returned lines { has_all(disputed, lines) }
+  claim every Books.record(known, refused, _) failed _ { has_batch(disputed, known, refused) }
 
+  statement = ask() catch failure {
+    warn("batch {number}: {failure.why}")
     return false
   }
 
+  contradicted = books.record(number, statement) catch Mismatch(_) {
+    warn("batch {number}: the service's copy differs from the books")
+    dispute(edit disputed, books.lines_in(number))
+    return false
+  }
+
+  dispute(edit disputed, contradicted)
   for line in contradicted {
     warn("batch {number}: the service went back on what it said of {line.employee}, {line.period}")
   }
 
   contradicted.is_empty()
+}
+
+spec fn has_all(disputed: Disputed, lines: [Line]) -> Bool {
+  every line in lines { disputed.has((line.employee, line.period)) }
+}
+
+spec fn has_batch(disputed: Disputed, books: Books, number: BatchNumber) -> Bool {
+  every line: Line {
+    if books.has_line(number, line) { disputed.has((line.employee, line.period)) }
+  }
+}
+
+fn dispute(edit disputed: Disputed, lines: [Line]) {
+  claim every key in old disputed { disputed.has(key) }
+  claim has_all(disputed, lines)
+
+  for line in lines { disputed.add((line.employee, line.period)) }
 }
 
 fn describe(batch: NewBatch) -> Text {

@@ -127,6 +127,13 @@ pub fn Books.record(edit self, number: BatchNumber, take statement: Statement) -
   contradicted
 }
 
+pub fn Books.lines_in(self, number: BatchNumber) -> List<Line> {
+  proved require @is_sound()
+  claim every line: Line { result.has(line) == @has_line(number, line) }
+
+  @lines_of(number).keys()
+}
+
 // Maps each line of a batch to its payment's position among those for the same period.
 fn Books.lines_of(self, number: BatchNumber) -> Map<Line, Size> {
   proved require @is_sound()
