@@ -144,6 +144,17 @@ test "a choice begins on the clerk's own date" {
   })
 }
 
+test "a send whose polling passes midnight follows the new day's choices" {
+  with_first_batch(() => {
+    Peers.bounce(1, "ann", "fund_merged")
+    _ = load_choices("ann,2027-03-02,C,1")
+    wait(15h - 30s)
+    set_peer("clearing", :slow(50s))
+    expect run_command("send").exit_code == 0
+    expect Peers.taken() == first_lines + ["ann 2027-02-28 C 12000"]
+  })
+}
+
 test "a batch whose replies are lost is found, and isn't sent again" {
   with_payroll(() => {
     set_peer("clearing", :slow(2m))
