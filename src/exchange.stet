@@ -2,6 +2,7 @@
 import system
 import time { Date }
 import ./books { Books, Mismatch, NewBatch, Statement }
+import ./calendar
 import ./clearing { Clearing, NoStatement }
 import ./contribution { BatchNumber }
 import ./employee { Disputed, Line }
@@ -101,6 +102,12 @@ pub fn send(store: Storage, service: Clearing, today: Date, anyway: Bool) -> Boo
         if known.has_line(number, line) { not batch.pays(line.employee, line.period) }
       }
     }
+  }
+
+  // Polling can take long, so the choices are those of a date that's read once it's over.
+  claim before catch_up(_, _, _, _) { calendar.today never called }
+  claim before send_batch(_, _, _, _, date) {
+    last calendar.today returned latest and date == latest
   }
 
   // A run submits at most one batch, and never one that an earlier run started.

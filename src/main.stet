@@ -6,9 +6,8 @@ import client
 import csv
 import io
 import system
-import time { Date }
-import zone
 import ./books { Books }
+import ./calendar { BadZone }
 import ./clearing { Clearing }
 import ./contribution { Contribution }
 import ./exchange
@@ -89,12 +88,6 @@ fn load_sheet(
 // A setting in the environment that's missing or wrong.
 data BadSetting { message: Text }
 
-// Australia's date is ahead of UTC's for much of the working day.
-fn local_date() -> Date {
-  here = zone.local(system.time_zone()) catch e { fail BadSetting { message: "{e}" } }
-  here.to_local(Clock.now()).date
-}
-
 // `work` returns false if it had trouble with the service.
 fn with_service<E>(work: fn(Clearing) -> Bool fails E) -> u8 {
   service = clearing.from_env() catch e { fail BadSetting { message: "{e}" } }
@@ -103,7 +96,7 @@ fn with_service<E>(work: fn(Clearing) -> Bool fails E) -> u8 {
 
 fn print_history(books: Books, id: Str) {
   payee = books.employees.get(id) else fail Refused { message: "the books have no employee {id}" }
-  Console.print(report.history(books, payee, local_date()).trim_end())
+  Console.print(report.history(books, payee, calendar.today()).trim_end())
 }
 
 fn run(options: Options) -> u8 {
@@ -116,11 +109,12 @@ fn run(options: Options) -> u8 {
       sheets.load_choices(edit books, text, load.amend)
     })
     :send(send) => return with_service(service => {
-      exchange.send(storage.open(folder), service, local_date(), send.anyway)
+      exchange.send(storage.open(folder), service, calendar.today(), send.anyway)
     })
-    :poll =>
-      return with_service(service => { exchange.poll(storage.open(folder), service, local_date()) })
-    :report => Console.print(report.by_deadline(storage.read(folder), local_date()).trim_end())
+    :poll => return with_service(service => {
+      exchange.poll(storage.open(folder), service, calendar.today())
+    })
+    :report => Console.print(report.by_deadline(storage.read(folder), calendar.today()).trim_end())
     :history(id) => print_history(storage.read(folder), id)
   }
 
@@ -139,6 +133,7 @@ fn main() -> u8 {
     match failure {
       Refused(refused) => complain(1, refused.message)
       BadSetting(bad) => complain(2, bad.message)
+      BadZone(bad) => complain(2, bad.message)
       NoBooks(_) =>
         complain(2, "there are no books in that folder; load pay first, or check --books")
       Damaged(damaged) => complain(2, "the books are damaged: {damaged.problem}")
