@@ -30,8 +30,8 @@
    owe it twice.
 
 ## Other rules
-- Today is the machine's local date, or the one in TZ. A `send` reads it once, before it polls, so one
-  that runs past midnight follows the choices of the day that it began.
+- Today is the machine's local date, or the one in TZ. A `send` reads it once, after it polls, and
+  its batch keeps that date even if the service takes it a few minutes after midnight.
 - A period is overdue from the day after its deadline until all of it is delivered, and is then
   "done", even if that was late.
 - A pay period is its two dates, and has one deadline. Other dates make another period, even if they

@@ -85,8 +85,9 @@ answered with `{"batch": N, "status": "withdrawn"}`, or with
 - A new batch has all the money that's ready, once, each amount under its own period, apart from
   what's marked as in dispute. Its lines are the payments that the books record under its number,
   one for one.
-- Each line goes to the employee's latest choice that has begun. None goes to a fund that the books
-  have as closed for them, or under a choice that has bounced.
+- Each line goes to the employee's latest choice that has begun, by a date that's read after the
+  polling. None goes to a fund that the books have as closed for them, or under a choice that has
+  bounced.
 - Before a batch is submitted, the books are saved with just its lines as pending, and with no
   other batch unconfirmed. A `send` submits at most one batch, and never one that was in the books
   when it began.
@@ -119,7 +120,7 @@ answered with `{"batch": N, "status": "withdrawn"}`, or with
 ### Where the proofs stop
 - They're about what the books know. With `--anyway`, a closed account or a dispute in a batch that
   can't be polled doesn't stop any money, and nor does a closed account in a refused statement.
-- They're about one run, from the books that it loads and the date that it's given to the calls that
+- They're about one run, from the books that it loads and the date that it reads to the calls that
   it makes. They don't cover the lock, the disk, the JSON on it or on the wire, or the clock.
 - They say what holds if a batch is submitted or the books are saved, and not that a command gets
   that far, or that it never panics.

@@ -17,11 +17,11 @@ const usual_patience = 5m
 
 // Brings the books up to date, and prints the report. Returns false if there was trouble, which it
 // has reported.
-pub fn poll(store: Storage, service: Clearing, today: Date) -> Bool {
+pub fn poll(store: Storage, service: Clearing) -> Bool {
   var books = store.load(), disputed: Disputed = Set()
   is_current = catch_up(edit books, edit disputed, service, usual_patience)
   store.save(books)
-  Console.print(report.by_deadline(books, today).trim_end())
+  Console.print(report.by_deadline(books, calendar.today()).trim_end())
   is_current
 }
 
@@ -79,7 +79,7 @@ fn catch_up(
 // Polls, and then sends all that can be sent today. A batch that can't be polled may hold news of a
 // closed account, so that stops the sending unless `anyway` is set. Returns false if there was
 // trouble, which it has reported.
-pub fn send(store: Storage, service: Clearing, today: Date, anyway: Bool) -> Bool {
+pub fn send(store: Storage, service: Clearing, anyway: Bool) -> Bool {
   claim before send_batch(_, _, _, _, _) { anyway or last catch_up returned true }
 
   // Unless the clerk insists, no money leaves while any earlier batch may hold news.
@@ -135,6 +135,7 @@ pub fn send(store: Storage, service: Clearing, today: Date, anyway: Bool) -> Boo
     warn("no more is sent for the lines in dispute, until the service agrees with the books")
   }
 
+  today = calendar.today()
   is_sent = send_batch(store, service, edit books, edit disputed, today)
   stuck = totals.by_period(books, today).sum(row => row.totals.stuck)
   if stuck > 0 {

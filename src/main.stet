@@ -108,12 +108,9 @@ fn run(options: Options) -> u8 {
     :choices(file, load) => load_sheet(folder, file.path(), (edit books, text) => {
       sheets.load_choices(edit books, text, load.amend)
     })
-    :send(send) => return with_service(service => {
-      exchange.send(storage.open(folder), service, calendar.today(), send.anyway)
-    })
-    :poll => return with_service(service => {
-      exchange.poll(storage.open(folder), service, calendar.today())
-    })
+    :send(send) =>
+      return with_service(service => { exchange.send(storage.open(folder), service, send.anyway) })
+    :poll => return with_service(service => { exchange.poll(storage.open(folder), service) })
     :report => Console.print(report.by_deadline(storage.read(folder), calendar.today()).trim_end())
     :history(id) => print_history(storage.read(folder), id)
   }
