@@ -109,7 +109,8 @@ answered with `{"batch": N, "status": "withdrawn"}`, or with
 
 **The books**
 - No command saves books that have lost a closed fund, a barred choice or a payment from the ones
-  that it loaded, or in which a payment has another employee, period, batch, amount or destination.
+  that it loaded or last saved, or in which a payment has another employee, period, batch, amount or
+  destination.
 - No command saves books that name a missing deadline or batch, or that have two payments in one
   batch for the same employee and period.
 

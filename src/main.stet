@@ -23,6 +23,11 @@ claim before Storage.save(_, now) {
       or Storage.load failed NoBooks)
 }
 
+// No save goes back to books from before an earlier one, which would forget a batch that has left.
+claim before Storage.save(_, now) {
+  if last Storage.save(_, earlier) returned _ { now.keeps_history_of(earlier) }
+}
+
 claim never uses files except [files.read, storage.open, storage.open_or_create, Storage.save]
 
 // The books take no statement but the one that the service has just given for that batch.
@@ -35,6 +40,9 @@ claim never uses Contribution.record except [Books.record]
 
 // send_batch is proved to save a batch first, so nothing else may submit one.
 claim never uses Clearing.submit except [exchange.send_batch]
+
+// send is proved to poll first, so nothing else may start a batch.
+claim never uses exchange.send_batch except [exchange.send]
 
 // Sends retirement contributions, and resends the ones that bounce.
 data Options {
