@@ -141,5 +141,6 @@ to be there. If not, they're reported as damaged, and left alone.
   by simulation against a fake service. It has never met a real one.
 - That every cent arrives in the end. Random stories that span months compare each batch with a
   model's, through future choices, late and short returns, outages and `--anyway`.
-- That a year of fortnightly pay for 5,000 employees goes through. By hand, each command took under
-  two seconds.
+- That a year of fortnightly pay goes through, for 5,000 employees in one batch and for 1,000 in 26.
+  By hand, with 5,000 either way, each command took under two seconds. Polling grows with the
+  history: after five such years, a `send` to a local service took four seconds.

@@ -12,6 +12,8 @@ import time
 
 
 def settle(line):
+    if line["status"] != "pending":
+        return line
     for prefix, reason in [("CLOSED", "account_closed"), ("MERGED", "fund_merged")]:
         if line["fund"].startswith(prefix):
             return {**line, "status": "bounced", "reason": reason, "returned_cents": line["cents"]}

@@ -79,5 +79,31 @@ def test_large(employees=5000, periods=26):
     assert delivered == owed
 
 
+# A year goes in a batch for each fortnight, and then a line of the first one bounces.
+def test_long(employees=1000, periods=26):
+    service.batches.clear()
+    books = ["--books", "long"]
+    ids = [f"e{number}" for number in range(employees)]
+    rows = [f"{id},2025-07-01,WATTLE01,{id}" for id in ids]
+    run(*books, "choices", write_csv("choices.csv", "employee,date,fund,account", rows))
+
+    def pay_and_send(period):
+        start = datetime.date(2025, 7, 1) + datetime.timedelta(14 * period)
+        end = start + datetime.timedelta(13)
+        rows = [f"{id},{start},{end},{end},1000,12" for id in ids]
+        header = "employee,period_start,period_end,deadline,pay,rate_percent"
+        run(*books, "pay", write_csv("pay.csv", header, rows))
+        return run(*books, "send")
+
+    for period in range(periods):
+        assert pay_and_send(period).startswith(f"Sent batch {period + 1} ({employees:,} lines")
+
+    late = service.batches[1]["lines"][0]
+    late.update(status="bounced", reason="account_closed", returned_cents=late["cents"])
+    assert pay_and_send(periods).endswith("$240.00 is stuck. The report says why.\n")
+    assert [line["employee"] for line in service.batches[periods + 1]["lines"]] == ids[1:]
+
+
 test_example()
 test_large()
+test_long()
