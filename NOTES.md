@@ -18,6 +18,13 @@
 - **How is a dispute settled if the service is right?** Only by the service agreeing with the books
   again. Until then the disputed money isn't resent, and every `send` needs `--anyway`. The
   alternative is a command that lets the clerk accept the service's word.
+- **Should the books be tied to one account at the service?** The API names no employer, so they
+  aren't. With another employer's token, a first batch goes to that account, and an unconfirmed one
+  is withdrawn there. The right account then disagrees with the books, and only a backup mends them.
+- **Should overlapping pay periods be refused?** They aren't, since the spec doesn't rule them out.
+  So a file that's loaded again with one date corrected is owed twice, even with `--amend`.
+- **What if a fund keeps part of a return, such as a fee?** None of that line is resent until the
+  service reports all of it back. The alternative is for the employer to make up the difference.
 
 ## Rules that must always hold
 1. For each employee, the cents owed equal the cents delivered, in transit and unsent.

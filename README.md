@@ -135,8 +135,8 @@ to be there. If not, they're reported as damaged, and left alone.
 - Writing and reading the books' file and the service's JSON, including that a reply is about the
   batch that was asked for, and that what a poll hears is saved and used for the next batch.
 - That nothing else is marked as in dispute, and that polling gives up on a service that hangs.
-- The options, the local date, the exit codes, and the text of the report and the
-  history, "done" and "OVERDUE" included.
+- The options, the local date, the exit codes, and the text of the report and the history, "done"
+  and "OVERDUE" included.
 - That nothing is lost or paid twice across kills, power cuts, lost replies and runs that overlap,
   by simulation against a fake service. It has never met a real one.
 - That every cent arrives in the end. Random stories that span months compare each batch with a

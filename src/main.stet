@@ -63,7 +63,7 @@ data Load is cli.Cli {
 }
 
 data Send is cli.Cli {
-  anyway: Bool,  // send even if an earlier batch can't be polled
+  anyway: Bool,  // send what isn't in dispute, even if an earlier batch gives trouble
 }
 
 Options is cli.Cli { books as "--books FOLDER", command as "COMMAND" }
