@@ -94,6 +94,31 @@ test "a spreadsheet's spaces and empty rows are ignored, but a file needs a row"
   })
 }
 
+test "a row that's reloaded with a corrected date isn't paid again" {
+  with_payroll(() => {
+    _ = run_command("send")
+    saved = read_file("books/books.json")
+    corrected = "2027-02-02,2027-02-28,2027-03-09"
+    expect load_pay("cy,{corrected},1000,12\nann,{corrected},1000,12", each("", "--amend"))
+      == refusal(
+        "line 3: ann's pay for 2027-02-02 to 2027-02-28 overlaps 2027-02-01 to 2027-02-28; "
+          + "use --overlap if both are owed"
+      )
+    expect read_file("books/books.json") == saved
+    expect run_command("send").stdout == "Nothing to send.\n"
+  })
+}
+
+test "two periods in one file can't share even a day" {
+  with_tool(() => {
+    result = load_pay(
+      "ann,2026-12-01,2026-12-14,2026-12-23,2000,12\nann,2026-12-14,2026-12-28,2027-01-06,2000,12"
+    )
+    expect result.exit_code == 1 and result.stdout == "" and result.stderr.contains("overlaps")
+    expect read_file("books/books.json") is none
+  })
+}
+
 // ## Choices
 
 test "an employee has one choice for each date" {
