@@ -138,6 +138,11 @@ pub fn Books.earnings_of(self, id: Str, period: Period) -> Earnings? {
   (try @employees.get(id)).contributions.get(period)?.earnings
 }
 
+// Pay can be too small to owe a cent, and so can a rate.
+pub spec fn Books.owes(self, id: Text, period: Period) -> Bool {
+  @earnings_of(id, period) is some(earnings) and earnings.owed() > 0
+}
+
 pub spec fn Books.has_choice(self, id: Text, choice: Choice) -> Bool {
   @employees.get(id) is some(payee) and payee.choices.has(choice)
 }

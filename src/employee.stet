@@ -14,6 +14,8 @@ pub Period is Shown {
   fn text(self) -> Text { "{@start} to {@end}" }
 }
 
+pub spec fn Period.has(self, day: Date) -> Bool { @start <= day <= @end }
+
 // A payment as the clearing service sees it.
 pub data Line { employee: Text, period: Period, fund: Fund, account: Text, cents: Cents }
 

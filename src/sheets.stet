@@ -57,6 +57,17 @@ pub fn load_pay(edit books: Books, text: Str, may_amend: Bool) -> Tally {
     may_amend or books.deadlines.get(period) == deadline
   }
 
+  // No file makes an employee owed twice for the same day.
+  claim if succeeds {
+    every id: Text, one: Period, other: Period, day: Date {
+      if one != other and one.has(day) and other.has(day) {
+        if books.owes(id, one) and books.owes(id, other) {
+          (old books).owes(id, one) and (old books).owes(id, other)
+        }
+      }
+    }
+  }
+
   // A file whose rows are all reported as unchanged has changed nothing.
   claim if succeeds and result.added == 0 and result.amended == 0 {
     identical(books.employees, (old books).employees)
