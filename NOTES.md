@@ -21,8 +21,6 @@
 - **Should the books be tied to one account at the service?** The API names no employer, so they
   aren't. With another employer's token, a first batch goes to that account, and an unconfirmed one
   is withdrawn there. The right account then disagrees with the books, and only a backup mends them.
-- **Should overlapping pay periods be refused?** They aren't, since the spec doesn't rule them out.
-  So a file that's loaded again with one date corrected is owed twice, even with `--amend`.
 - **What if a fund keeps part of a return, such as a fee?** None of that line is resent until the
   service reports all of it back. The alternative is for the employer to make up the difference.
 
@@ -35,14 +33,15 @@
 5. Money goes only to the fund that the employee's latest choice names on the day it's sent.
 6. What's owed is the pay times the rate, to the nearest cent, and loading a file twice doesn't
    owe it twice.
+7. Without `--overlap`, no pay file makes an employee owed twice for the same day.
 
 ## Other rules
 - Today is the machine's local date, or the one in TZ. A `send` reads it once, after it polls, and
   its batch keeps that date even if the service takes it a few minutes after midnight.
 - A period is overdue from the day after its deadline until all of it is delivered, and is then
   "done", even if that was late.
-- A pay period is its two dates, and has one deadline. Other dates make another period, even if they
-  overlap, so undo a wrong row by amending its pay to 0 before it's sent.
+- A pay period is its two dates, and has one deadline. Other dates make another period.
+- A row that comes to 0 cents overlaps nothing. Of several rows that overlap, the first is named.
 - An employee has one row for a period, and one choice for a date. A file that repeats one is
   refused, and so is a file with no rows.
 - An amendment can't take what's owed below what's delivered and in transit. One that raises it

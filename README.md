@@ -45,6 +45,10 @@ The first `poll` prints:
 - Dates are written as 2026-12-14, pay in dollars as 2500.50, and a rate of 12% as 12.
 - A file is recorded whole or not at all, and loading it again changes nothing. To replace what's
   recorded, add `--amend`.
+- `pay` refuses a file that newly owes an employee for a period that shares a day with another that
+  they're owed for, going by the amounts after the whole file. To correct a date before the money is
+  sent, amend the wrong row's pay to 0 and add the right row, which one file can do. For a bonus
+  run, add `--overlap`. Rows that already overlap can be reloaded or amended without it.
 - `send` stops if an earlier batch can't be polled, or if the service contradicts the books.
   `send --anyway` goes on, but leaves out each employee's period that's in dispute.
 - `poll` and `send` ask about every batch, however old, in case a line has bounced late.
@@ -80,6 +84,7 @@ answered with `{"batch": N, "status": "withdrawn"}`, or with
 - Recording pay replaces what's owed for that employee and period alone, so the same row twice is
   owed once. What's owed never falls below what's delivered and in transit. Without `--amend`, no
   pay file changes pay or a deadline that's already recorded.
+- Without `--overlap`, no pay file makes an employee owed twice for the same day.
 
 **Sending**
 - A new batch has all the money that's ready, once, each amount under its own period, apart from
@@ -131,7 +136,8 @@ As the books are read, each contribution has to add up, and each deadline and ba
 to be there. If not, they're reported as damaged, and left alone.
 
 ### Only tested
-- Reading the CSV files, and so that a whole file that's loaded twice changes nothing.
+- Reading the CSV files, and so that a whole file that's loaded twice changes nothing, and that no
+  other file is refused as an overlap.
 - Writing and reading the books' file and the service's JSON, including that a reply is about the
   batch that was asked for, and that what a poll hears is saved and used for the next batch.
 - That nothing else is marked as in dispute, and that polling gives up on a service that hangs.

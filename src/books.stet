@@ -143,6 +143,22 @@ pub spec fn Books.owes(self, id: Text, period: Period) -> Bool {
   @earnings_of(id, period) is some(earnings) and earnings.owed() > 0
 }
 
+// Another period that shares a day with this one, and for which the employee is owed something.
+pub fn Books.find_overlap(self, id: Str, period: Period) -> Period? {
+  claim match result {
+    some(other) => other != period and other.overlaps(period) and @owes(id, other)
+    none => every other: Period {
+      other == period or not other.overlaps(period) or not @owes(id, other)
+    }
+  }
+
+  for other, each in (try @employees.get(id)).contributions {
+    if other.overlaps(period) and other != period and each.earnings.owed() > 0 { return other }
+  }
+
+  none
+}
+
 pub spec fn Books.has_choice(self, id: Text, choice: Choice) -> Bool {
   @employees.get(id) is some(payee) and payee.choices.has(choice)
 }

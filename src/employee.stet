@@ -16,6 +16,17 @@ pub Period is Shown {
 
 pub spec fn Period.has(self, day: Date) -> Bool { @start <= day <= @end }
 
+pub fn Period.overlaps(self, other: Period) -> Bool {
+  claim result == any day: Date { @has(day) and other.has(day) }
+
+  first_shared = if @start < other.start { other.start } else { @start }
+  prove if first_shared <= @end and first_shared <= other.end {
+    @has(first_shared) and other.has(first_shared)
+  }
+
+  first_shared <= @end and first_shared <= other.end
+}
+
 // A payment as the clearing service sees it.
 pub data Line { employee: Text, period: Period, fund: Fund, account: Text, cents: Cents }
 

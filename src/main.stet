@@ -51,14 +51,19 @@ data Options {
 }
 
 type Command =
-  | pay(file: cli.File, Load)  // record pay, rates and deadlines from a CSV file
-  | choices(file: cli.File, Load)  // record employees' dated fund choices from a CSV file
+  | pay(file: cli.File, Pay)  // record pay, rates and deadlines from a CSV file
+  | choices(file: cli.File, Choices)  // record employees' dated fund choices from a CSV file
   | send(Send)  // poll, and then send all the money that has a fund to go to
   | poll  // ask the clearing service what became of the batches, and report
   | report  // show where each pay period's money is, by deadline
   | history(employee: Text)  // show one employee's choices and payments
 
-data Load is cli.Cli {
+data Pay is cli.Cli {
+  amend: Bool,    // let rows replace what's already recorded
+  overlap: Bool,  // let an employee be owed for periods that share a day, as in a bonus run
+}
+
+data Choices is cli.Cli {
   amend: Bool,  // let rows replace what's already recorded
 }
 
@@ -110,11 +115,11 @@ fn print_history(books: Books, id: Str) {
 fn run(options: Options) -> u8 {
   folder: Path = options.books?.path() else "books"
   match options.command {
-    :pay(file, load) => load_sheet(folder, file.path(), (edit books, text) => {
-      sheets.load_pay(edit books, text, load.amend)
+    :pay(file, pay) => load_sheet(folder, file.path(), (edit books, text) => {
+      sheets.load_pay(edit books, text, pay.amend, pay.overlap)
     })
-    :choices(file, load) => load_sheet(folder, file.path(), (edit books, text) => {
-      sheets.load_choices(edit books, text, load.amend)
+    :choices(file, choices) => load_sheet(folder, file.path(), (edit books, text) => {
+      sheets.load_choices(edit books, text, choices.amend)
     })
     :send(send) =>
       return with_service(service => { exchange.send(storage.open(folder), service, send.anyway) })

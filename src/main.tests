@@ -119,6 +119,40 @@ test "two periods in one file can't share even a day" {
   })
 }
 
+test "one file can move a wrong row, and a bonus run that overlaps can be amended later" {
+  with_tool(() => {
+    first = "ann,2026-12-01,2026-12-14,2026-12-23"
+    corrected = "2026-12-02,2026-12-14,2026-12-23"
+    bonus = "ann,2026-12-10,2026-12-10,2026-12-21"
+    expect load_pay(
+      "{first},2000,12\nann,2026-12-15,2026-12-28,2027-01-06,2000,12\nbob,{corrected},1000,12"
+    ) == CommandResult { stdout: "3 added, 0 amended, 0 unchanged.\n" }
+
+    moved = each("ann,{corrected},2000,12\n{first},0,12", "{first},0,12\nann,{corrected},2000,12")
+    expect load_pay(moved, "--overlap").stderr.contains("use --amend")
+    expect load_pay(moved, "--amend").stdout == "1 added, 1 amended, 0 unchanged.\n"
+    expect load_pay("{first},2000,12", "--amend").stderr.contains("overlaps")
+    expect load_pay("{bonus},400,12", "--overlap").stdout == "1 added, 0 amended, 0 unchanged.\n"
+    expect load_pay("{bonus},500,12\nann,{corrected},2000,12", "--amend").stdout
+      == "0 added, 1 amended, 1 unchanged.\n"
+
+    expected = """
+      Deadline    Pay period                  Owed  Delivered  Traveling  Ready   Stuck  Status
+      2026-12-21  2026-12-10 to 2026-12-10   60.00       0.00       0.00   0.00   60.00  OVERDUE
+      2026-12-23  2026-12-01 to 2026-12-14    0.00       0.00       0.00   0.00    0.00  done
+      2026-12-23  2026-12-02 to 2026-12-14  360.00       0.00       0.00   0.00  360.00  OVERDUE
+      2027-01-06  2026-12-15 to 2026-12-28  240.00       0.00       0.00   0.00  240.00  OVERDUE
+
+      Pay period                Employee  Amount  Held up
+      2026-12-10 to 2026-12-10  ann        60.00  stuck: needs a fund choice dated today or earlier
+      2026-12-02 to 2026-12-14  ann       240.00  stuck: needs a fund choice dated today or earlier
+      2026-12-02 to 2026-12-14  bob       120.00  stuck: needs a fund choice dated today or earlier
+      2026-12-15 to 2026-12-28  ann       240.00  stuck: needs a fund choice dated today or earlier
+      """
+    expect run_command("report") == CommandResult { stdout: "{expected}\n" }
+  })
+}
+
 // ## Choices
 
 test "an employee has one choice for each date" {
@@ -327,7 +361,7 @@ fn with_nine_batches(story: fn()) {
   with_payroll(() => {
     for day in 1..=9 {
       expect run_command("send").exit_code == 0
-      _ = load_pay("bob,2027-03-01,2027-03-0{day},2027-03-16,100,12")
+      _ = load_pay("bob,2027-03-01,2027-03-0{day},2027-03-16,100,12", "--overlap")
     }
 
     story()
@@ -673,7 +707,8 @@ fn take_step(edit model: Model, step: Step) {
   match step {
     :earn(worker, week, dollars) => {
       end = "2027-02-0{week}"
-      loaded = load_pay("{worker},{period_start},{end},2027-03-09,{dollars},10", "--amend")
+      row = "{worker},{period_start},{end},2027-03-09,{dollars},10"
+      loaded = load_pay(row, "--amend --overlap")
       if Int(dollars) * 10 >= cents_out(model.lines(), worker.name, end) {
         expect loaded.exit_code == 0
         model.owed[("{worker}", end)] = Int(dollars) * 10

@@ -42,7 +42,7 @@ fn each_row<Row: csv.Csv + Owned>(text: Str, handle: fn(Row, Int) fails BadRow) 
   }
 }
 
-pub fn load_pay(edit books: Books, text: Str, may_amend: Bool) -> Tally {
+pub fn load_pay(edit books: Books, text: Str, may_amend: Bool, may_overlap: Bool) -> Tally {
   proved require books.is_sound()
   claim books.is_sound() and books.keeps_history_of(old books)
 
@@ -57,8 +57,8 @@ pub fn load_pay(edit books: Books, text: Str, may_amend: Bool) -> Tally {
     may_amend or books.deadlines.get(period) == deadline
   }
 
-  // No file makes an employee owed twice for the same day.
-  claim if succeeds {
+  // Unless the clerk allows it, no file makes an employee owed twice for the same day.
+  claim if succeeds and not may_overlap {
     every id: Text, one: Period, other: Period, day: Date {
       if one != other and one.has(day) and other.has(day) {
         if books.owes(id, one) and books.owes(id, other) {
@@ -74,8 +74,22 @@ pub fn load_pay(edit books: Books, text: Str, may_amend: Bool) -> Tally {
   }
 
   var tally = Tally {}, seen = Set<(Text, Period)>(), deadlines = Map<Period, Date>()
+  var newly_owed = Map<(Text, Period), Int>()  // with each row's line
   known_deadlines = copy books.deadlines
   each_row<PayRow>(text, (row, line) => {
+    invariant tally.added >= 0 and tally.amended >= 0
+    invariant if tally.added == 0 and tally.amended == 0 {
+      identical(books.employees, (old books).employees)
+    }
+
+    invariant every period, deadline in (old books).deadlines {
+      may_amend or books.deadlines.get(period) == deadline
+    }
+
+    invariant every id: Text, period: Period {
+      not books.owes(id, period) or (old books).owes(id, period) or newly_owed.has((id, period))
+    }
+
     period = Period { start: row.period_start, end: row.period_end }
     earnings = Earnings { pay: row.pay, rate: row.rate_percent }
     if period.end < period.start {
@@ -95,7 +109,12 @@ pub fn load_pay(edit books: Books, text: Str, may_amend: Bool) -> Tally {
       fail conflict(line, "{period} is already due on {known_deadline}")
     }
 
-    match books.earnings_of(row.employee, period) {
+    recorded = books.earnings_of(row.employee, period)
+    if earnings.owed() > 0 and (recorded?.owed() else 0) == 0 {
+      newly_owed[(row.employee, period)] = line
+    }
+
+    match recorded {
       none => tally.added += 1
       some(known) if known == earnings and known_deadline == row.deadline => tally.unchanged += 1
       some(_) if may_amend => tally.amended += 1
@@ -107,7 +126,19 @@ pub fn load_pay(edit books: Books, text: Str, may_amend: Bool) -> Tally {
     }
   })
 
+  // This waits for the whole file, since a later row may amend the other period's pay to 0.
+  if not may_overlap { refuse_overlaps(books, newly_owed) }
   tally
+}
+
+fn refuse_overlaps(books: Books, newly_owed: Map<(Text, Period), Int>) {
+  claim succeeds == every (id, period), _ in newly_owed { books.find_overlap(id, period) is none }
+
+  for (id, period), line in newly_owed {
+    other = books.find_overlap(id, period) else continue
+    problem = "{id}'s pay for {period} overlaps {other}; use --overlap if both are owed"
+    fail BadRow { line, problem }
+  }
 }
 
 pub fn load_choices(edit books: Books, text: Str, may_amend: Bool) -> Tally {

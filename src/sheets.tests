@@ -20,15 +20,72 @@ type Rows = List<Pay> where not it.is_empty()
 
 test "any file that's loaded twice is owed once" (first: Rows, second: Rows, may_amend: Bool) {
   var books = Books()
-  _ = load_pay(edit books, pay_file(first), false)
-  _ = load_pay(edit books, pay_file(second), true)
+  _ = load_pay(edit books, pay_file(first), false, may_overlap: true)
+  _ = load_pay(edit books, pay_file(second), true, may_overlap: true)
 
   once = copy books
-  expect load_pay(edit books, pay_file(second), may_amend)
+  expect load_pay(edit books, pay_file(second), may_amend, may_overlap: false)
     == Tally { unchanged: dollars_in(second).size }
   expect books == once
 
   owed = books.employees.values().flat_map(payee => payee.contributions.values())
   expect owed.sum(each => each.earnings.owed())
     == dollars_in(first + second).values().sum(dollars => Int(dollars) * 10)
+}
+
+// The first and last days of periods in February that touch, nest and lie apart.
+table Span | first: Int | last: Int {
+  early    | 1          | 3
+  middle   | 3          | 5
+  one_day  | 4          | 4
+  late     | 6          | 8
+  whole    | 1          | 8
+}
+
+table Amount     | cells: Str | is_owed: Bool {
+  no_pay         | "0,12"     | false
+  no_rate        | "100,0"    | false
+  under_a_cent   | "0.04,12"  | false
+  a_cent         | "0.05,12"  | true
+  twelve_dollars | "100,12"   | true
+}
+
+type Entries = List<((Worker, Span), Amount)> where not it.is_empty()
+
+fn load_spans(edit books: Books, rows: Map<(Worker, Span), Amount>, may_overlap: Bool) {
+  lines = rows.map(
+    (
+      (worker, span),
+      amount,
+    ) => "{worker},2027-02-0{span.first},2027-02-0{span.last},2027-03-09,{amount.cells}\n"
+  )
+  text = "employee,period_start,period_end,deadline,pay,rate_percent\n{lines.join("")}"
+  _ = load_pay(edit books, text, true, may_overlap)
+}
+
+test "a file is refused just when it newly owes a day twice" (first: Entries, second: Entries) {
+  (was, rows, now) = (Map.of_pairs(first), Map.of_pairs(second), Map.of_pairs(first + second))
+  var books = Books()
+  load_spans(edit books, was, may_overlap: true)
+
+  var bad_lines = List<Int>()
+  for at, (worker, span) in rows.keys() {
+    if not rows[(worker, span)].is_owed or was.get((worker, span))?.is_owed == true { continue }
+    for day in span.first..=span.last {
+      times_owed = now.count(
+        ((who, other), amount) => who == worker
+          and amount.is_owed
+          and other.first <= day <= other.last
+      )
+      if times_owed > 1 { bad_lines.push(at + 2) }
+    }
+  }
+
+  match bad_lines.first() {
+    some(line) => expect load_spans(edit books, rows, may_overlap: false) fails BadRow {
+      line: line,
+      ..,
+    }
+    none => load_spans(edit books, rows, may_overlap: false)
+  }
 }
