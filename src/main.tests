@@ -497,6 +497,39 @@ test "whatever fails, a return is resent once" {
   })
 }
 
+// ## Disputes
+
+const fortnight = "2026-12-01,2026-12-14,2026-12-23"
+const next_fortnight = "2026-12-15,2026-12-28,2027-01-06"
+const bounced_lines: List<Text> = ["ann 2026-12-14 A 24000", "bob 2026-12-14 A 12000"]
+
+const ann_went_back =
+  "batch 1: the service went back on what it said of ann, 2026-12-01 to 2026-12-14"
+
+// Ann's $240 and Bob's $120 have come back from batch 1, and both have since chosen fund C. Now the
+// service says that Ann's line was delivered, which the books haven't heard yet.
+fn with_return_taken_back(story: fn()) {
+  with_tool(() => {
+    _ = load_pay("ann,{fortnight},2000,12\nbob,{fortnight},1000,12")
+    _ = load_choices("ann,2026-12-01,A,1\nbob,2026-12-01,A,2")
+    _ = run_command("send")
+    for employee in ["ann", "bob"] { Peers.bounce(1, employee, "fund_merged") }
+    expect run_command("poll").exit_code == 0 and Peers.taken() == bounced_lines
+    _ = load_choices("ann,2027-01-01,C,1\nbob,2027-01-01,C,2")
+    Peers.deliver(1, "ann")
+    story()
+  })
+}
+
+test "a disputed line holds up neither the rest of its batch nor the employee's other pay" {
+  with_return_taken_back(() => {
+    _ = load_pay("ann,{next_fortnight},500,12")
+    result = run_command("send --anyway")
+    expect result.exit_code == 3 and result.stderr.contains(ann_went_back)
+    expect Peers.taken() == bounced_lines + ["ann 2026-12-28 C 6000", "bob 2026-12-14 C 12000"]
+  })
+}
+
 // ## Reports
 
 test "the report is ordered by deadline, and says what holds each amount up" {
