@@ -530,6 +530,30 @@ test "a disputed line holds up neither the rest of its batch nor the employee's 
   })
 }
 
+test "a dispute lasts through an outage, until the service agrees with the books" {
+  with_return_taken_back(() => {
+    expect run_command("poll").exit_code == 3
+    Peers.hide(1)
+    expect run_command("send").exit_code == 3 and Peers.taken() == bounced_lines
+    for _ in 0..2 { expect run_command("send --anyway").exit_code == 3 }
+    expect Peers.taken() == bounced_lines + ["bob 2026-12-14 C 12000"]
+
+    Peers.hide(none)
+    Peers.bounce(1, "ann", "fund_merged")
+    expect run_command("send") == CommandResult { stdout: "Sent batch 3 (1 line, $240.00).\n" }
+    expect Peers.taken().last() == "ann 2026-12-14 C 24000"
+  })
+}
+
+test "a batch whose reply differed from the books stays in dispute through an outage" {
+  with_payroll(() => {
+    withdraw_at_wrong_account()
+    expect run_command("poll").exit_code == 3
+    Peers.hide(1)
+    expect run_command("send --anyway").exit_code == 3 and Peers.taken() == first_lines
+  })
+}
+
 // ## Reports
 
 test "the report is ordered by deadline, and says what holds each amount up" {
