@@ -19,10 +19,14 @@ pub data FakeLine is Json {
 data Submission is Json { lines: List<FakeLine> }
 data FakeBatch is Json { batch: Int, status: Text, lines: List<FakeLine> = [] }
 
+// A way to misreport the batches.
+pub type Fib = all_pending(employee: Text) | without_last_line(batch: Int)
+
 pub shared type FakeClearing {
   batches: Map<Int, FakeBatch> = Map(),
   hidden_batch: Int? = none,  // It can't be polled.
   unpolled: List<Int> = [],   // The resender isn't expected to know these batches' latest news.
+  fib: Fib? = none,
 }
 
 pub fn FakeClearing.new() -> FakeClearing { FakeClearing {} }
@@ -38,7 +42,7 @@ pub FakeClearing is Peers {
     match request.route {
       ["PUT", _, _] => if not @batches.has(number) {
         submission = json.try_decode<Submission>(request.body) else panic("a malformed batch")
-        polled = @batches.values().filter(batch => not @unpolled.has(batch.batch))
+        polled = @batches.keys().filter(each => not @unpolled.has(each)).map(each => @reply(each))
         for line in submission.lines { check_line(polled, line) }
         @batches[number] = FakeBatch { batch: number, status: "accepted", lines: submission.lines }
       }
@@ -49,8 +53,23 @@ pub FakeClearing is Peers {
       else => return FakeResponse { status: 404 }
     }
 
-    FakeResponse { body: json.encode(@batches[number]) }
+    FakeResponse { body: json.encode(@reply(number)) }
   }
+}
+
+fn FakeClearing.reply(self, number: Int) -> FakeBatch {
+  var batch = copy @batches[number]
+  match @fib {
+    some(:all_pending(employee)) => for edit line in batch.lines {
+      if line.employee == employee {
+        line = FakeLine { ..line, status: "pending", reason: none, returned_cents: none }
+      }
+    }
+    some(:without_last_line(short)) => if number == short { _ = batch.lines.pop() }
+    none => {}
+  }
+
+  batch
 }
 
 fn check_line(batches: [FakeBatch], line: FakeLine) {
@@ -64,13 +83,15 @@ fn check_line(batches: [FakeBatch], line: FakeLine) {
 
 pub fn FakeClearing.hide(edit self, batch: Int?) { @hidden_batch = batch }
 
+pub fn FakeClearing.misreport(edit self, take fib: Fib?) { @fib = fib }
+
 pub fn FakeClearing.expect_polls(edit self, numbers: [Int]) {
   @unpolled = @batches.keys().filter(number => not numbers.has(number))
 }
 
-// A batch that's withdrawn, or never arrived, has none.
+// The lines as a poll would get them. A batch that's withdrawn, or never arrived, has none.
 pub fn FakeClearing.lines_in(self, batch: Int) -> List<FakeLine> {
-  @batches.get(batch)?.lines else []
+  if @batches.has(batch) { @reply(batch).lines } else { [] }
 }
 
 // Every line that the service has taken, in order.

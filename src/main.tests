@@ -743,6 +743,8 @@ type Link =
   | unheard  // The service acts on each call, but its replies are lost.
   | down
   | without_first_batch  // Batch 1 can't be polled, and all else works.
+  | going_back           // The service says that all of Ann's lines are pending.
+  | differing            // The reply for batch 1 lacks a line.
 
 type Step =
   | earn(Worker, Week, dollars: u8)
@@ -798,22 +800,28 @@ fn choose(edit model: Model, worker: Worker, fund: Str, days_ahead: Int) {
 // Tells the model what a poll over this link will find out. Returns false if that isn't everything.
 fn hear(edit model: Model, link: Link) -> Bool {
   wanted = List.filled_by(model.batches.size, index => index + 1)
-  heard = wanted.filter(number => link is :up or (link is :without_first_batch and number != 1))
-  for number in heard {
-    model.batches[number - 1].lines = Peers.lines_in(number)
-    model.batches[number - 1].is_confirmed = true
-  }
+  heard = wanted.filter(number => match link {
+    :up | :going_back => true
+    :without_first_batch | :differing => number != 1
+    :unheard | :down => false
+  })
+
+  for number in heard { model.batches[number - 1].hear(Peers.lines_in(number)) }
+  if link is :differing { model.batches[0].disputed = model.batches[0].lines }
 
   Peers.expect_polls(heard)
   heard == wanted
 }
 
 fn send(edit model: Model, link: Link, anyway: Bool) {
+  if link is :going_back { Peers.misreport(:all_pending("ann")) }
+  if link is :differing { Peers.misreport(:without_last_line(1)) }
+
   today = days_from_now(0)
-  is_current = hear(edit model, link)
+  is_current = hear(edit model, link) and model.disputed().is_empty()
   may_send = model.batches.all(batch => batch.is_confirmed) and (is_current or anyway)
   due = if may_send { model.lines_due(today) } else { [] }
-  is_confirmed = link is :up | :without_first_batch
+  is_confirmed = link is not (:unheard | :down)
   if not due.is_empty() { model.batches.push(ModelBatch { is_confirmed, lines: due }) }
 
   earlier = Peers.lines().size
@@ -831,7 +839,7 @@ fn in_order(lines: [FakeLine]) -> List<FakeLine> {
 
 fn run_over(link: Link, command: Str) -> CommandResult {
   match link {
-    :up => {}
+    :up | :going_back | :differing => {}
     :unheard => set_peer("clearing", :slow(2m), optional: true)
     :down => set_peer("clearing", :down, optional: true)
     :without_first_batch => Peers.hide(1)
@@ -841,6 +849,7 @@ fn run_over(link: Link, command: Str) -> CommandResult {
   wait(5m)
   set_peer("clearing", :ok, optional: true)
   Peers.hide(none)
+  Peers.misreport(none)
   result
 }
 
@@ -911,5 +920,20 @@ test "no batch follows an unconfirmed one, even with --anyway" {
     :earn(:bob, 2, 70),
     :pass(each(Span.one_day, Span.thirty_one_days)),
     :send_over(each(Link.all), true),
+  ])
+}
+
+test "whatever follows a dispute, its money waits until that batch agrees with the books" {
+  play([
+    :answer(:ann, :merges),
+    :answer(:bob, :merges),
+    :answer(:ann, :gives_back),
+    :answer(:bob, :gives_back),
+    :poll,
+    :send_over(each(Link.going_back, Link.differing), true),
+    :choose(:ann, :b, :today),
+    :choose(:bob, :b, :today),
+    :earn(:ann, 2, 50),
+    :send_over(each(Link.all), each(false, true)),
   ])
 }

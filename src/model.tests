@@ -3,8 +3,29 @@
 import time { Date }
 import ./fake_clearing { FakeLine }
 
-// `lines` are as the service last reported them, and a withdrawn batch has none.
-pub data ModelBatch { is_confirmed: Bool, lines: List<FakeLine> }
+// `lines` are as the service last reported them without going back on its word, and a withdrawn
+// batch has none.
+pub data ModelBatch { is_confirmed: Bool, lines: List<FakeLine>, disputed: List<FakeLine> = [] }
+
+fn is_for_same_pay(one: FakeLine, other: FakeLine) -> Bool {
+  one.employee == other.employee and one.period_end == other.period_end
+}
+
+// Takes a reply that has the lines that were sent, or none if the batch is withdrawn. In a story,
+// the service only ever goes back to "pending".
+pub fn ModelBatch.hear(edit self, reply: [FakeLine]) {
+  @is_confirmed = true
+  @disputed = []
+  if reply.is_empty() { @lines = [] }
+  for edit known in @lines {
+    said = reply.first_where(line => is_for_same_pay(line, known)) else panic("it has each line")
+    if said.status == "pending" and known.status != "pending" {
+      @disputed.push(known)
+    } else {
+      known = said
+    }
+  }
+}
 
 pub data Model {
   owed: Map<(Text, Text), Int> = Map(),    // by employee and the end of the period
@@ -28,6 +49,12 @@ pub fn cents_out(lines: [FakeLine], employee: Str, period_end: Str) -> Int {
 
 pub fn Model.lines(self) -> List<FakeLine> { @batches.flat_map(batch => batch.lines) }
 
+pub fn Model.disputed(self) -> List<FakeLine> { @batches.flat_map(batch => batch.disputed) }
+
+fn Model.is_disputed(self, employee: Str, period_end: Str) -> Bool {
+  @disputed().any(line => line.employee == employee and line.period_end == period_end)
+}
+
 // The fund and account that the employee's money may go to today.
 fn Model.destination(self, employee: Str, today: Date) -> (Text, Text)? {
   dates = @funds.keys()
@@ -48,7 +75,8 @@ pub fn Model.lines_due(self, today: Date) -> List<FakeLine> {
   var due = List<FakeLine>()
   for (employee, period_end), owed in @owed {
     cents = owed - cents_out(@lines(), employee, period_end)
-    if cents > 0 and @destination(employee, today) is some((fund, account)) {
+    if cents == 0 or @is_disputed(employee, period_end) { continue }
+    if @destination(employee, today) is some((fund, account)) {
       due.push(FakeLine { employee, period_start, period_end, fund, account, cents })
     }
   }
