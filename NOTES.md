@@ -34,6 +34,7 @@
 6. What's owed is the pay times the rate, to the nearest cent, and loading a file twice doesn't
    owe it twice.
 7. Without `--overlap`, no pay file makes an employee owed twice for the same day.
+8. Money that's known to be in dispute is never sent, whatever the options, outages or crashes.
 
 ## Other rules
 - Today is the machine's local date, or the one in TZ. A `send` reads it once, after it polls, and
@@ -62,5 +63,5 @@
 - A reply whose lines differ from the books is ignored and reported, as happens if the books were
   restored from an old backup. No command reconciles the two: put the newer books back.
 - If the service goes back on a line's status, the books keep the earlier one. That line is in
-  dispute, as is every line of a batch whose reply differs from the books. Each `poll` and `send`
-  says so for as long as it lasts, but the report still shows its unsent money as ready.
+  dispute, as is every line of a batch whose reply differs from the books. The report still shows
+  its unsent money as ready.

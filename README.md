@@ -51,6 +51,7 @@ The first `poll` prints:
   run, add `--overlap`. Rows that already overlap can be reloaded or amended without it.
 - `send` stops if an earlier batch can't be polled, or if the service contradicts the books.
   `send --anyway` goes on, but leaves out each employee's period that's in dispute.
+- A dispute lasts until a reply for the same batch agrees with the books on that line.
 - `poll` and `send` ask about every batch, however old, in case a line has bounced late.
 - The books are kept in ./books, or in `--books FOLDER`. Back them up, and keep one folder for each
   account at the service.

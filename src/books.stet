@@ -10,7 +10,12 @@ import ./money { Earnings }
 
 // A batch is saved before it's sent, and is unconfirmed until the clearing service has said whether
 // it took it. Its lines are the payments that have its number.
-pub data Batch { date: Date, status: BatchStatus }
+pub data Batch {
+  date: Date,
+  status: BatchStatus,
+  disputed: Disputed = Set(),  // as of the service's last reply for this batch
+}
+
 pub type BatchStatus = unconfirmed | accepted | withdrawn
 
 pub data NewBatch { number: BatchNumber, lines: List<Line> }
@@ -231,15 +236,33 @@ pub spec fn Books.holds_as_unconfirmed(self, batch: NewBatch) -> Bool {
     }
 }
 
+pub spec fn Books.is_disputed_in(self, number: Int, id: Text, period: Period) -> Bool {
+  1 <= number <= @batches.size and @batches[number - 1].disputed.has((id, period))
+}
+
+pub spec fn Books.is_disputed(self, id: Text, period: Period) -> Bool {
+  any batch in @batches { batch.disputed.has((id, period)) }
+}
+
+// What's in dispute in any batch.
+pub fn Books.disputed(self) -> Disputed {
+  claim every id: Text, period: Period { result.has((id, period)) == @is_disputed(id, period) }
+
+  var disputed: Disputed = Set()
+  for batch in @batches { disputed.add_all(batch.disputed) }
+  disputed
+}
+
 // Moves all the money that can be sent today into a new batch. Returns none if there isn't any.
-pub fn Books.start_batch(edit self, today: Date, disputed: Disputed) -> NewBatch? {
+pub fn Books.start_batch(edit self, today: Date) -> NewBatch? {
   proved require @is_sound()
   spec next = old @batches.size + 1
 
   // All the money that's ready becomes payments in the next batch, and nothing else changes.
   claim every id, _ in @employees { (old @employees).has(id) }
   claim every id, was in old @employees {
-    @employees.get(id) is some(now) and now.is_after_sending(was, id, next, today, disputed)
+    @employees.get(id) is some(now)
+      and now.is_after_sending(was, id, next, today, (old self).disputed())
   }
 
   claim identical(@deadlines, old @deadlines)
@@ -263,7 +286,7 @@ pub fn Books.start_batch(edit self, today: Date, disputed: Disputed) -> NewBatch
   }
 
   claim if result is some(batch) {
-    every line in batch.lines { not disputed.has((line.employee, line.period)) }
+    every line in batch.lines { not (old self).is_disputed(line.employee, line.period) }
   }
 
   // What goes in the batch is no longer unsent, so the next batch can't have it too.
@@ -274,6 +297,7 @@ pub fn Books.start_batch(edit self, today: Date, disputed: Disputed) -> NewBatch
   }
 
   number = @batches.size + 1
+  disputed = @disputed()
   var lines = List<Line>()
   for id, edit payee in @employees {
     invariant if lines.is_empty() { identical(self, old self) }

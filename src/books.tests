@@ -21,7 +21,7 @@ fn first_batch() -> (Books, List<Line>) {
     }
   }
 
-  batch = books.start_batch(today, Set()) else panic("there's money to send")
+  batch = books.start_batch(today) else panic("there's money to send")
   (books, batch.lines)
 }
 
@@ -29,7 +29,7 @@ test "a batch has each amount that can be sent, once" {
   (started, lines) = first_batch()
   var books = started
   expect lines.map(line => "{line.employee} {line.cents}") == ["ann 12000", "bob 12000"]
-  expect books.start_batch(today, Set()) is none and books.open_batches() == [1]
+  expect books.start_batch(today) is none and books.open_batches() == [1]
 }
 
 test "a batch is open until all its money is delivered or back" {
@@ -45,7 +45,7 @@ test "a withdrawn batch's money goes in the next one" {
   (started, lines) = first_batch()
   var books = started
   expect books.record(1, :withdrawn).is_empty()
-  expect books.start_batch(today, Set()) == NewBatch { number: 2, lines }
+  expect books.start_batch(today) == NewBatch { number: 2, lines }
 }
 
 test "a batch that was accepted can't be withdrawn" {

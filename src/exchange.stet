@@ -1,11 +1,11 @@
 // The order in which the books are saved and the clearing service is called.
 import system
 import time { Date }
-import ./books { Books, Mismatch, NewBatch, Statement }
+import ./books { Books, Mismatch, NewBatch, Statement, has_line_for }
 import ./calendar
 import ./clearing { Clearing, NoStatement }
 import ./contribution { BatchNumber }
-import ./employee { Disputed, Line }
+import ./employee { Line, Period }
 import ./money
 import ./report
 import ./storage { Storage }
@@ -18,20 +18,15 @@ const usual_patience = 5m
 // Brings the books up to date, and prints the report. Returns false if there was trouble, which it
 // has reported.
 pub fn poll(store: Storage, service: Clearing) -> Bool {
-  var books = store.load(), disputed: Disputed = Set()
-  is_current = catch_up(edit books, edit disputed, service, usual_patience)
+  var books = store.load()
+  is_current = catch_up(edit books, service, usual_patience)
   store.save(books)
   Console.print(report.by_deadline(books, calendar.today()).trim_end())
   is_current
 }
 
 // Asks about every batch, however old, since a fund may bounce a line long after it took it.
-fn catch_up(
-  edit books: Books,
-  edit disputed: Disputed,
-  service: Clearing,
-  patience: Duration,
-) -> Bool {
+fn catch_up(edit books: Books, service: Clearing, patience: Duration) -> Bool {
   proved require books.is_sound()
   claim books.is_sound() and books.keeps_history_of(old books)
   claim books.batches.size == (old books).batches.size
@@ -41,8 +36,7 @@ fn catch_up(
     }
   }
 
-  claim every Books.record(_, _, _) returned lines { has_all(disputed, lines) }
-  claim every Books.record(known, refused, _) failed _ { has_batch(disputed, known, refused) }
+  claim has_heard_disputes(books) and keeps_disputes(books, old books)
 
   var is_current = true, wasted = 0s
   for number in 1..books.batches.size + 1 {
@@ -53,8 +47,9 @@ fn catch_up(
       }
     }
 
-    invariant every Books.record(_, _, _) returned lines { has_all(disputed, lines) }
-    invariant every Books.record(known, refused, _) failed _ { has_batch(disputed, known, refused) }
+    invariant has_heard_disputes(books) and keeps_disputes(books, old books)
+    invariant every Books.record(_, recorded, _) returned _ { recorded < number }
+    invariant every Books.record(_, refused, _) failed _ { refused < number }
 
     if wasted > patience {
       warn("gave up at batch {number}, because the service isn't answering")
@@ -63,7 +58,7 @@ fn catch_up(
 
     began = Clock.monotonic()
     is_unconfirmed = books.batch(number).status is :unconfirmed
-    is_updated = update(edit books, edit disputed, number, () => {
+    is_updated = update(edit books, number, () => {
       if is_unconfirmed { service.withdraw(number) } else { service.statement(number) }
     })
 
@@ -80,7 +75,7 @@ fn catch_up(
 // closed account, so that stops the sending unless `anyway` is set. Returns false if there was
 // trouble, which it has reported.
 pub fn send(store: Storage, service: Clearing, anyway: Bool) -> Bool {
-  claim before send_batch(_, _, _, _, _) { anyway or last catch_up returned true }
+  claim before send_batch(_, _, _, _) { anyway or last catch_up returned true }
 
   // Unless the clerk insists, no money leaves while any earlier batch may hold news.
   claim before Clearing.submit(_, batch) {
@@ -104,11 +99,18 @@ pub fn send(store: Storage, service: Clearing, anyway: Bool) -> Bool {
     }
   }
 
-  // Polling can take long, so the choices are those of a date that's read once it's over.
-  claim before catch_up(_, _, _, _) { calendar.today never called }
-  claim before send_batch(_, _, _, _, date) {
-    last calendar.today returned latest and date == latest
+  // Nor is money that it disputed in an earlier run, until that same batch agrees.
+  claim before Clearing.submit(_, batch) {
+    last Storage.load returned was and every number: Int, id: Text, period: Period {
+      if was.is_disputed_in(number, id, period) and batch.pays(id, period) {
+        is_settled(number, id, period)
+      }
+    }
   }
+
+  // Polling can take long, so the choices are those of a date that's read once it's over.
+  claim before catch_up(_, _, _) { calendar.today never called }
+  claim before send_batch(_, _, _, date) { last calendar.today returned latest and date == latest }
 
   // A run submits at most one batch, and never one that an earlier run started.
   claim Clearing.submit.calls.size <= 1
@@ -116,9 +118,8 @@ pub fn send(store: Storage, service: Clearing, anyway: Bool) -> Bool {
     last Storage.load returned was and batch.number > was.batches.size
   }
 
-  var books = store.load(), disputed: Disputed = Set()
-  is_current =
-    catch_up(edit books, edit disputed, service, if anyway { forever } else { usual_patience })
+  var books = store.load()
+  is_current = catch_up(edit books, service, if anyway { forever } else { usual_patience })
   store.save(books)
 
   if books.unconfirmed_batch() is some(number) {
@@ -131,12 +132,12 @@ pub fn send(store: Storage, service: Clearing, anyway: Bool) -> Bool {
     return false
   }
 
-  if not disputed.is_empty() {
+  if not books.disputed().is_empty() {
     warn("no more is sent for the lines in dispute, until the service agrees with the books")
   }
 
   today = calendar.today()
-  is_sent = send_batch(store, service, edit books, edit disputed, today)
+  is_sent = send_batch(store, service, edit books, today)
   stuck = totals.by_period(books, today).sum(row => row.totals.stuck)
   if stuck > 0 {
     Console.print("${money.show(stuck)} is stuck. The report says why.")
@@ -145,13 +146,7 @@ pub fn send(store: Storage, service: Clearing, anyway: Bool) -> Bool {
   is_sent and is_current
 }
 
-fn send_batch(
-  store: Storage,
-  service: Clearing,
-  edit books: Books,
-  edit disputed: Disputed,
-  today: Date,
-) -> Bool {
+fn send_batch(store: Storage, service: Clearing, edit books: Books, today: Date) -> Bool {
   proved require books.is_sound() and books.is_all_confirmed()
 
   // A batch is on disk before it's sent, so a crash can't make its money look unsent.
@@ -171,10 +166,11 @@ fn send_batch(
 
   // Nothing that's disputed is in it.
   claim before Clearing.submit(_, batch) {
-    Books.record never called and every (id, period) in old disputed { not batch.pays(id, period) }
+    Books.record never called
+      and every line in batch.lines { not (old books).is_disputed(line.employee, line.period) }
   }
 
-  batch = books.start_batch(today, disputed) else {
+  batch = books.start_batch(today) else {
     Console.print("Nothing to send.")
     return true
   }
@@ -182,8 +178,8 @@ fn send_batch(
   store.save(books)
 
   // Not even a refusal frees the money, since an earlier attempt may have got through.
-  is_answered = update(edit books, edit disputed, batch.number, () => service.submit(batch))
-    or update(edit books, edit disputed, batch.number, () => service.withdraw(batch.number))
+  is_answered = update(edit books, batch.number, () => service.submit(batch))
+    or update(edit books, batch.number, () => service.withdraw(batch.number))
   if is_answered { store.save(books) }
 
   match books.batch(batch.number).status {
@@ -199,7 +195,6 @@ fn send_batch(
 // Records the statement that `ask` gets. Returns false if there was trouble, which it has reported.
 fn update(
   edit books: Books,
-  edit disputed: Disputed,
   number: BatchNumber,
   ask: fn() -> Statement fails NoStatement,
 ) -> Bool {
@@ -210,9 +205,9 @@ fn update(
     any Books.record(_, recorded, _) returned lines { recorded == number and lines.is_empty() }
   }
 
-  claim every key in old disputed { disputed.has(key) }
-  claim every Books.record(_, _, _) returned lines { has_all(disputed, lines) }
-  claim every Books.record(known, refused, _) failed _ { has_batch(disputed, known, refused) }
+  claim has_heard_disputes(books) and keeps_disputes(books, old books)
+  claim every Books.record(_, recorded, _) returned _ { recorded == number }
+  claim every Books.record(_, refused, _) failed _ { refused == number }
 
   statement = ask() catch failure {
     warn("batch {number}: {failure.why}")
@@ -221,11 +216,9 @@ fn update(
 
   contradicted = books.record(number, statement) catch Mismatch(_) {
     warn("batch {number}: the service's copy differs from the books")
-    dispute(edit disputed, books.lines_in(number))
     return false
   }
 
-  dispute(edit disputed, contradicted)
   for line in contradicted {
     warn("batch {number}: the service went back on what it said of {line.employee}, {line.period}")
   }
@@ -233,21 +226,31 @@ fn update(
   contradicted.is_empty()
 }
 
-spec fn has_all(disputed: Disputed, lines: [Line]) -> Bool {
-  every line in lines { disputed.has((line.employee, line.period)) }
+// The books have each dispute that a reply has raised.
+spec fn has_heard_disputes(books: Books) -> Bool {
+  every Books.record(_, number, _) returned lines {
+    every line in lines { books.is_disputed_in(number, line.employee, line.period) }
+  }
+    and every Books.record(known, number, _) failed _ {
+      every line: Line {
+        if known.has_line(number, line) { books.is_disputed_in(number, line.employee, line.period) }
+      }
+    }
 }
 
-spec fn has_batch(disputed: Disputed, books: Books, number: BatchNumber) -> Bool {
-  every line: Line {
-    if books.has_line(number, line) { disputed.has((line.employee, line.period)) }
+// Each dispute in `earlier` still stands, unless a reply for its own batch has agreed on its line.
+pub spec fn keeps_disputes(books: Books, earlier: Books) -> Bool {
+  every number: Int, id: Text, period: Period {
+    not earlier.is_disputed_in(number, id, period)
+      or books.is_disputed_in(number, id, period)
+      or is_settled(number, id, period)
   }
 }
 
-fn dispute(edit disputed: Disputed, lines: [Line]) {
-  claim every key in old disputed { disputed.has(key) }
-  claim has_all(disputed, lines)
-
-  for line in lines { disputed.add((line.employee, line.period)) }
+spec fn is_settled(number: Int, id: Text, period: Period) -> Bool {
+  any Books.record(_, recorded, _) returned contradicted {
+    recorded == number and not has_line_for(contradicted, id, period)
+  }
 }
 
 fn describe(batch: NewBatch) -> Text {

@@ -28,6 +28,11 @@ claim before Storage.save(_, now) {
   if last Storage.save(_, earlier) returned _ { now.keeps_history_of(earlier) }
 }
 
+// Only the service can end a dispute.
+claim before Storage.save(_, now) {
+  if last Storage.load returned was { exchange.keeps_disputes(now, was) }
+}
+
 claim never uses files except [files.read, storage.open, storage.open_or_create, Storage.save]
 
 // The books take no statement but the one that the service has just given for that batch.

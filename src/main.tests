@@ -679,6 +679,28 @@ test "an employee's history follows an amount through each bounce" {
 
 // ## The books
 
+// These are as the program wrote them before it kept disputes.
+const older_books =
+  `{"employees":{"ann":{"contributions":[[{"start":"2026-12-01","end":"2026-12-14"},`
+    + `{"earnings":{"pay":4000.00,"rate":12.0000},"unsent":48000,"payments":[{"batch":1,`
+    + `"cents":48000,"choice":{"date":"2026-07-01","fund":"CLOSED01","account":"1001"},`
+    + `"state":{"returned":{"reason":"account_closed","note":"","returned_cents":48000}}}]}]],`
+    + `"choices":[{"date":"2026-07-01","fund":"CLOSED01","account":"1001"}],`
+    + `"closed_funds":["CLOSED01"],"bounced_choices":[[{"date":"2026-07-01","fund":"CLOSED01",`
+    + `"account":"1001"},{"reason":"account_closed","note":"","returned_cents":48000}]]}},`
+    + `"deadlines":[[{"start":"2026-12-01","end":"2026-12-14"},"2026-12-23"]],`
+    + `"batches":[{"date":"2027-01-07","status":"accepted"}]}`
+
+test "books that were saved before disputes were kept still open" {
+  with_tool(() => {
+    write_file("books/books.json", older_books)
+    expect run_command("history ann").stdout.lines().last_items(2) == [
+      "2026-12-01 to 2026-12-14  480.00  2027-01-07  batch 1 to CLOSED01, returned (account closed)",
+      "2026-12-01 to 2026-12-14  480.00              stuck: CLOSED01 closed the account; needs a choice of another fund",
+    ]
+  })
+}
+
 test "damaged books are reported, and not replaced" {
   with_tool(() => {
     _ = run_command("pay pay.csv")

@@ -45,6 +45,7 @@ fn each_row<Row: csv.Csv + Owned>(text: Str, handle: fn(Row, Int) fails BadRow) 
 pub fn load_pay(edit books: Books, text: Str, may_amend: Bool, may_overlap: Bool) -> Tally {
   proved require books.is_sound()
   claim books.is_sound() and books.keeps_history_of(old books)
+  claim identical(books.batches, (old books).batches)
 
   // Unless the clerk amends it, no file changes what's already owed or when it's due.
   claim every id: Text, period: Period {
@@ -144,6 +145,7 @@ fn refuse_overlaps(books: Books, newly_owed: Map<(Text, Period), Int>) {
 pub fn load_choices(edit books: Books, text: Str, may_amend: Bool) -> Tally {
   proved require books.is_sound()
   claim books.is_sound() and books.keeps_history_of(old books)
+  claim identical(books.batches, (old books).batches)
 
   var tally = Tally {}, seen = Set<(Text, Date)>()
   each_row<ChoiceRow>(text, (row, line) => {

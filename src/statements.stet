@@ -53,18 +53,47 @@ pub spec fn Books.has_same_pay_and_choices(self, earlier: Books) -> Bool {
     }
 }
 
-// Applies a statement, and returns the lines that were left alone because it contradicts an earlier
-// one. Fails, and changes nothing, unless it lists exactly the lines that were sent.
+pub spec fn has_line_for(lines: [Line], id: Text, period: Period) -> Bool {
+  any line in lines { line.employee == id and line.period == period }
+}
+
+// Applies a statement, and returns the lines that it left alone and put in dispute, because it
+// contradicts an earlier one. Unless it lists exactly the lines that were sent, this only puts the
+// whole batch in dispute, and fails.
 pub fn Books.record(edit self, number: BatchNumber, take statement: Statement) -> List<Line> {
   proved require @is_sound()
   claim succeeds == (old self).agrees_with(number, old statement)
-  claim if fails { identical(self, old self) }
+  claim if fails { identical(self, Books { ..old self, batches: @batches }) }
+
+  // No other batch changes, and so no other batch's dispute ends.
+  claim @batches.size == old @batches.size
+  claim every at, earlier in old @batches { at == number - 1 or identical(@batches[at], earlier) }
+
+  claim @batch(number).date == (old self).batch(number).date
+  claim @batch(number).status
+    == if fails {
+      (old self).batch(number).status
+    } else if old statement is :withdrawn {
+      BatchStatus.withdrawn
+    } else {
+      BatchStatus.accepted
+    }
+
+  // A statement that's taken leaves just the lines that it contradicts in dispute.
   claim if succeeds {
-    reported: BatchStatus = if old statement is :withdrawn { :withdrawn } else { :accepted }
-    @batches == (old @batches).with_item_at(number - 1, Batch {
-      ..(old @batches)[number - 1],
-      status: reported,
-    })
+    every id: Text, period: Period {
+      @is_disputed_in(number, id, period) == has_line_for(result, id, period)
+    }
+  }
+
+  // One that's refused ends no dispute, and starts one for each line of the batch.
+  claim if fails {
+    every id: Text, period: Period {
+      @is_disputed_in(number, id, period)
+        == ((old self).is_disputed_in(number, id, period) or any line: Line {
+          line.employee == id and line.period == period and @has_line(number, line)
+        })
+    }
   }
 
   // Each payment in the batch takes its own line's outcome, and no other payment changes.
@@ -118,20 +147,26 @@ pub fn Books.record(edit self, number: BatchNumber, take statement: Statement) -
   }
 
   known = @batch(number).status
-  if known is not :unconfirmed and known != status { fail Mismatch {} }
-
-  if not has_each_once(outcomes.map(((line, _)) => line), sent) { fail Mismatch {} }
+  is_reversed = known is not :unconfirmed and known != status
+  if is_reversed or not has_each_once(outcomes.map(((line, _)) => line), sent) {
+    @batches[number - 1].disputed.add_all(as_disputed(sent.keys()))
+    fail Mismatch {}
+  }
 
   contradicted = @record_outcomes(outcomes, sent)
   @batches[number - 1].status = status
+  @batches[number - 1].disputed = as_disputed(contradicted)
   contradicted
 }
 
-pub fn Books.lines_in(self, number: BatchNumber) -> List<Line> {
-  proved require @is_sound()
-  claim every line: Line { result.has(line) == @has_line(number, line) }
+fn as_disputed(lines: [Line]) -> Disputed {
+  claim every id: Text, period: Period {
+    result.has((id, period)) == has_line_for(lines, id, period)
+  }
 
-  @lines_of(number).keys()
+  var disputed: Disputed = Set()
+  for line in lines { disputed.add((line.employee, line.period)) }
+  disputed
 }
 
 // Maps each line of a batch to its payment's position among those for the same period.
