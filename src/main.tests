@@ -526,6 +526,8 @@ test "a disputed line holds up neither the rest of its batch nor the employee's 
     _ = load_pay("ann,{next_fortnight},500,12")
     result = run_command("send --anyway")
     expect result.exit_code == 3 and result.stderr.contains(ann_went_back)
+    expect result.stdout
+      == "Sent batch 2 (2 lines, $180.00).\n$240.00 is stuck. The report says why.\n"
     expect Peers.taken() == bounced_lines + ["ann 2026-12-28 C 6000", "bob 2026-12-14 C 12000"]
   })
 }
@@ -551,6 +553,52 @@ test "a batch whose reply differed from the books stays in dispute through an ou
     expect run_command("poll").exit_code == 3
     Peers.hide(1)
     expect run_command("send --anyway").exit_code == 3 and Peers.taken() == first_lines
+  })
+}
+
+test "the report and the history show disputed money as stuck" {
+  with_return_taken_back(() => {
+    expect run_command("poll").exit_code == 3
+    expected = """
+      Deadline    Pay period                  Owed  Delivered  Traveling   Ready   Stuck  Status
+      2026-12-23  2026-12-01 to 2026-12-14  360.00       0.00       0.00  120.00  240.00  OVERDUE
+
+      Pay period                Employee  Amount  Held up
+      2026-12-01 to 2026-12-14  ann       240.00  stuck: in dispute with the service (batch 1)
+      """
+    expect run_command("report") == CommandResult { stdout: "{expected}\n" }
+    expect run_command("history ann").stdout.lines()[0]
+      == "Owed 240.00 = delivered 0.00 + in transit 0.00 + unsent 240.00"
+
+    _ = load_pay("ann,{next_fortnight},500,12")
+    expect run_command("history ann").stdout.lines().last_items(2) == [
+      "2026-12-01 to 2026-12-14  240.00              stuck: in dispute with the service (batch 1)",
+      "2026-12-15 to 2026-12-28   60.00              ready for C",
+    ]
+  })
+}
+
+fn expect_reason(reason: Str) {
+  for command in ["poll", "history ann"] {
+    expect run_command(command).stdout.ends_with(" stuck: {reason}\n")
+  }
+}
+
+test "a dispute is given ahead of any other reason, with the lowest batch that's still in it" {
+  with_return_taken_back(() => {
+    Peers.bounce(1, "ann", "fund_merged")
+    _ = run_command("send")
+    Peers.bounce(2, "ann", "account_closed")
+    _ = run_command("poll")
+
+    Peers.deliver(2, "ann")
+    expect_reason("in dispute with the service (batch 2)")
+    Peers.deliver(1, "ann")
+    expect_reason("in dispute with the service (batch 1)")
+    Peers.bounce(1, "ann", "fund_merged")
+    expect_reason("in dispute with the service (batch 2)")
+    Peers.bounce(2, "ann", "account_closed")
+    expect_reason("C closed the account; needs a choice of another fund")
   })
 }
 
