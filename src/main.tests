@@ -6,7 +6,7 @@ import server/scenarios {
   peer_address, read_file, run_command, set_peer, set_peer_behavior, wait, write_file,
 }
 import ./fake_clearing { Answer, FakeClearing, FakeLine }
-import ./model { Model, ModelBatch, account_for, cents_out, period_start }
+import ./model { Model, ModelBatch, account_for, cents_out, dollars, period_start }
 
 with scenarios
 with Peers = FakeClearing()
@@ -834,13 +834,13 @@ fn days_from_now(days: Int) -> Date {
 
 fn take_step(edit model: Model, step: Step) {
   match step {
-    :earn(worker, week, dollars) => {
+    :earn(worker, week, pay) => {
       end = "2027-02-0{week}"
-      row = "{worker},{period_start},{end},2027-03-09,{dollars},10"
+      row = "{worker},{period_start},{end},2027-03-09,{pay},10"
       loaded = load_pay(row, "--amend --overlap")
-      if Int(dollars) * 10 >= cents_out(model.lines(), worker.name, end) {
+      if Int(pay) * 10 >= cents_out(model.lines(), worker.name, end) {
         expect loaded.exit_code == 0
-        model.owed[("{worker}", end)] = Int(dollars) * 10
+        model.owed[("{worker}", end)] = Int(pay) * 10
       } else {
         expect loaded.stderr.contains("already been sent more")
       }
@@ -898,6 +898,15 @@ fn send(edit model: Model, link: Link, anyway: Bool) {
   result = run_over(link, if anyway { "send --anyway" } else { "send" })
   expect result.exit_code == if is_current and (is_confirmed or due.is_empty()) { 0 } else { 3 }
   expect in_order(Peers.lines()[earlier..]) == if link is :down { [] } else { in_order(due) }
+
+  // All that a send leaves behind is stuck.
+  stuck = model.cents_stuck(today)
+  expect result.stdout.lines().filter(line => line.contains("stuck"))
+    == if may_send and stuck > 0 {
+      ["${dollars(stuck)} is stuck. The report says why."]
+    } else {
+      []
+    }
 
   // Whatever the model has heard, the service never holds more than is owed.
   for (id, end), cents in model.owed { expect cents_out(Peers.lines(), id, end) <= cents }

@@ -84,6 +84,11 @@ pub fn Model.lines_due(self, today: Date) -> List<FakeLine> {
   due
 }
 
+// The unsent money that a batch started today would leave behind.
+pub fn Model.cents_stuck(self, today: Date) -> Int {
+  @owed.values().sum() - (@lines().filter(is_out) + @lines_due(today)).sum(line => line.cents)
+}
+
 // The first line of the employee's history, if these are the lines that have been sent.
 pub fn Model.summary(self, employee: Str, sent: [FakeLine]) -> Text {
   owed = @owed.map(((id, _), cents) => if id == employee { cents } else { 0 }).sum()
@@ -94,4 +99,4 @@ pub fn Model.summary(self, employee: Str, sent: [FakeLine]) -> Text {
     + " + unsent {dollars(owed - out)}"
 }
 
-fn dollars(cents: Int) -> Text { "{cents / 100}.{(cents % 100).zero_pad(2)}" }
+pub fn dollars(cents: Int) -> Text { "{cents / 100}.{(cents % 100).zero_pad(2)}" }
