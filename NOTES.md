@@ -63,5 +63,6 @@
 - A reply whose lines differ from the books is ignored and reported, as happens if the books were
   restored from an old backup. No command reconciles the two: put the newer books back.
 - If the service goes back on a line's status, the books keep the earlier one. That line is in
-  dispute, as is every line of a batch whose reply differs from the books. The report still shows
-  its unsent money as ready.
+  dispute, as is every line of a batch whose reply differs from the books.
+- The reason given for disputed money comes ahead of any other, and names the lowest batch in which
+  it's disputed.

@@ -30,7 +30,7 @@ The first `poll` prints:
     2026-12-01 to 2026-12-14  ann       480.00  stuck: CLOSED01 closed the account; needs a choice of another fund
 
 *Traveling* money is in transit, which includes a bounce whose money isn't back yet. Unsent money is
-*ready* if it has a fund to go to, and otherwise *stuck*.
+*ready* if it has a fund to go to and isn't in dispute, and otherwise *stuck*.
 
 ## Commands
 | Command | What it does |

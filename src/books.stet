@@ -244,6 +244,18 @@ pub spec fn Books.is_disputed(self, id: Text, period: Period) -> Bool {
   any batch in @batches { batch.disputed.has((id, period)) }
 }
 
+// The lowest batch in which that employee and period are in dispute.
+pub fn Books.first_dispute(self, id: Str, period: Period) -> BatchNumber? {
+  claim match result {
+    some(number) => @is_disputed_in(number, id, period)
+      and every earlier in 1..number { not @is_disputed_in(earlier, id, period) }
+    none => not @is_disputed(id, period)
+  }
+
+  key: (Text, Period) = (id, period)
+  (try @batches.find_where(batch => batch.disputed.has(key))) + 1
+}
+
 // What's in dispute in any batch.
 pub fn Books.disputed(self) -> Disputed {
   claim every id: Text, period: Period { result.has((id, period)) == @is_disputed(id, period) }

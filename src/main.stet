@@ -113,8 +113,8 @@ fn with_service<E>(work: fn(Clearing) -> Bool fails E) -> u8 {
 }
 
 fn print_history(books: Books, id: Str) {
-  payee = books.employees.get(id) else fail Refused { message: "the books have no employee {id}" }
-  Console.print(report.history(books, payee, calendar.today()).trim_end())
+  if not books.employees.has(id) { fail Refused { message: "the books have no employee {id}" } }
+  Console.print(report.history(books, id, calendar.today()).trim_end())
 }
 
 fn run(options: Options) -> u8 {

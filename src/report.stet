@@ -3,8 +3,8 @@ import time { Date }
 import unicode
 import ./books { Books }
 import ./contribution { Payment }
-import ./employee { Employee, Obstacle, Period }
-import ./funds { Bounce }
+import ./employee { Obstacle, Period }
+import ./funds { Bounce, Fund }
 import ./money
 import ./totals { PeriodTotals }
 
@@ -49,8 +49,8 @@ fn held_up_in(books: Books, period: Period, today: Date) -> List<List<Text>> {
       }
     }
 
-    if contribution.unsent > 0 and payee.route(today) is :stuck(obstacle) {
-      rows.push(["{period}", id, money.show(contribution.unsent), "stuck: {explain(obstacle)}"])
+    if contribution.unsent > 0 and next_step(books, id, period, today) is :stuck(reason) {
+      rows.push(["{period}", id, money.show(contribution.unsent), "stuck: {reason}"])
     }
   }
 
@@ -58,8 +58,11 @@ fn held_up_in(books: Books, period: Period, today: Date) -> List<List<Text>> {
 }
 
 // One employee's totals and choices, and every payment that's been made for them.
-pub fn history(books: Books, payee: Employee, today: Date) -> Text {
-  sums = totals.of_employee(payee, today)
+pub fn history(books: Books, id: Str, today: Date) -> Text {
+  require books.employees.has(id)
+
+  payee = books.employees[id]
+  sums = totals.of_employee(books, id, today)
   var text = "Owed {money.show(sums.owed)} = delivered {money.show(sums.delivered)}"
   text.add(" + in transit {money.show(sums.traveling)}")
   text.add(" + unsent {money.show(sums.ready + sums.stuck)}\n\n")
@@ -67,11 +70,6 @@ pub fn history(books: Books, payee: Employee, today: Date) -> Text {
   var choices: List<List<Text>> = [["Chosen from", "Fund", "Account"]]
   for choice in payee.choices.sorted_by(each => each.date) {
     choices.push(["{choice.date}", choice.fund, choice.account])
-  }
-
-  next_step = match payee.route(today) {
-    :to(choice) => "ready for {choice.fund}"
-    :stuck(obstacle) => "stuck: {explain(obstacle)}"
   }
 
   var amounts: List<List<Text>> = [["Pay period", "Amount", "Sent", "Where it is"]]
@@ -84,7 +82,12 @@ pub fn history(books: Books, payee: Employee, today: Date) -> Text {
     }
 
     if contribution.unsent > 0 {
-      amounts.push(["{period}", money.show(contribution.unsent), "", next_step])
+      place = match next_step(books, id, period, today) {
+        :ready(fund) => "ready for {fund}"
+        :stuck(reason) => "stuck: {reason}"
+      }
+
+      amounts.push(["{period}", money.show(contribution.unsent), "", place])
     }
   }
 
@@ -102,6 +105,20 @@ fn describe(books: Books, payment: Payment) -> Text {
   }
 
   "batch {payment.batch} to {payment.choice.fund}, {fate}"
+}
+
+// What becomes of an employee's unsent money for a period.
+type NextStep = ready(Fund) | stuck(reason: Text)
+
+fn next_step(books: Books, id: Str, period: Period, today: Date) -> NextStep {
+  if books.first_dispute(id, period) is some(batch) {
+    return :stuck("in dispute with the service (batch {batch})")
+  }
+
+  match books.employees[id].route(today) {
+    :to(choice) => :ready(choice.fund)
+    :stuck(obstacle) => :stuck(explain(obstacle))
+  }
 }
 
 fn explain(obstacle: Obstacle) -> Text {

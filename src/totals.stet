@@ -2,7 +2,7 @@
 import time { Date }
 import ./books { Books }
 import ./contribution { Contribution }
-import ./employee { Employee, Period }
+import ./employee { Disputed, Period }
 
 // Money in transit is `traveling`, and unsent money is either `ready` or `stuck`.
 pub type Totals {
@@ -48,25 +48,42 @@ fn Totals.add(edit self, contribution: Contribution, is_stuck: Bool) {
   @traveling += contribution.in_transit()
 }
 
-pub fn of_employee(payee: Employee, today: Date) -> Totals {
-  claim result.owed == payee.contributions.values().sum(each => each.earnings.owed())
+// How much of an employee's money for a period belongs in a column. What's unsent is stuck if it
+// has no fund to go to, or is in dispute.
+pub spec fn share_in(books: Books, id: Text, period: Period, today: Date, column: Column) -> Int {
+  payee = books.employees.get(id) else return 0
+  contribution = payee.contributions.get(period) else return 0
+  share(contribution, payee.route(today) is :stuck(_) or books.is_disputed(id, period), column)
+}
+
+pub fn of_employee(books: Books, id: Text, today: Date) -> Totals {
+  require books.employees.has(id)
+  spec contributions = books.employees[id].contributions
+  claim result.owed == contributions.values().sum(each => each.earnings.owed())
   claim every column: Column {
-    result.under(column) == payee.contributions.values()
-      .sum(each => share(each, payee.route(today) is :stuck(_), column))
+    result.under(column)
+      == contributions.keys().sum(period => share_in(books, id, period, today, column))
   }
 
   var totals = Totals {}
-  is_stuck = payee.route(today) is :stuck(_)
-  for _, each in payee.contributions { totals.add(each, is_stuck) }
+  payee = books.employees[id]
+  has_no_fund = payee.route(today) is :stuck(_)
+  disputed = books.disputed()
+  spec var done = 0
+  for period, each in payee.contributions {
+    invariant every column: Column {
+      totals.under(column)
+        == contributions.keys()[..done].sum(other => share_in(books, id, other, today, column))
+    }
+
+    totals.add(each, has_no_fund or disputed.has((id, period)))
+    spec done += 1
+  }
+
   totals
 }
 
 pub data PeriodTotals { period: Period, deadline: Date, totals: Totals }
-
-pub spec fn share_in(period: Period, payee: Employee, today: Date, column: Column) -> Int {
-  contribution = payee.contributions.get(period) else return 0
-  share(contribution, payee.route(today) is :stuck(_), column)
-}
 
 // The earliest deadline comes first.
 pub fn by_period(books: Books, today: Date) -> List<PeriodTotals> {
@@ -86,7 +103,7 @@ pub fn by_period(books: Books, today: Date) -> List<PeriodTotals> {
   claim every row in result {
     every column: Column {
       row.totals.under(column)
-        == books.employees.values().sum(payee => share_in(row.period, payee, today, column))
+        == books.employees.keys().sum(id => share_in(books, id, row.period, today, column))
     }
   }
 
@@ -112,42 +129,55 @@ fn sum_periods(books: Books, today: Date) -> Map<Period, Totals> {
 
   claim every period: Period, column: Column {
     sum_under(result, period, column)
-      == books.employees.values().sum(payee => share_in(period, payee, today, column))
+      == books.employees.keys().sum(id => share_in(books, id, period, today, column))
   }
 
   var sums = Map<Period, Totals>()
+  disputed = books.disputed()
   spec var done = 0
-  for _, payee in books.employees {
+  for id, _ in books.employees {
     invariant every period: Period, column: Column {
       sum_under(sums, period, column)
-        == books.employees.values()[..done].sum(each => share_in(period, each, today, column))
+        == books.employees.keys()[..done].sum(each => share_in(books, each, period, today, column))
     }
 
-    add_employee(edit sums, payee, today)
+    add_employee(edit sums, books, id, today, disputed)
     spec done += 1
   }
 
   sums
 }
 
-fn add_employee(edit sums: Map<Period, Totals>, payee: Employee, today: Date) {
+fn add_employee(
+  edit sums: Map<Period, Totals>,
+  books: Books,
+  id: Text,
+  today: Date,
+  disputed: Disputed,
+) {
+  proved require books.employees.has(id)
+  proved require every period: Period {
+    disputed.has((id, period)) == books.is_disputed(id, period)
+  }
+
   claim every period: Period {
-    sums.has(period) == ((old sums).has(period) or payee.contributions.has(period))
+    sums.has(period) == ((old sums).has(period) or books.employees[id].contributions.has(period))
   }
 
   claim every period: Period, column: Column {
     sum_under(sums, period, column)
-      == sum_under(old sums, period, column) + share_in(period, payee, today, column)
+      == sum_under(old sums, period, column) + share_in(books, id, period, today, column)
   }
 
-  is_stuck = payee.route(today) is :stuck(_)
+  payee = books.employees[id]
+  has_no_fund = payee.route(today) is :stuck(_)
   for period, each in payee.contributions {
     invariant every other: Period, column: Column {
       sum_under(sums, other, column)
         == sum_under(old sums, other, column)
-          + if _rest.has(other) { 0 } else { share_in(other, payee, today, column) }
+          + if _rest.has(other) { 0 } else { share_in(books, id, other, today, column) }
     }
 
-    sums.get_or_insert(period, Totals {}).add(each, is_stuck)
+    sums.get_or_insert(period, Totals {}).add(each, has_no_fund or disputed.has((id, period)))
   }
 }
