@@ -3,7 +3,8 @@ import tasks
 import time { Date }
 import server/scenarios {
   Behavior, CommandResult, PeerResponse, Peers, check_all_or_nothing, check_concurrent,
-  peer_address, read_file, run_command, set_peer, set_peer_behavior, wait, write_file,
+  peer_address, read_file, run_command, set_peer, set_peer_behavior, start_command, wait,
+  write_file,
 }
 import ./fake_clearing { Answer, FakeClearing, FakeLine }
 import ./model { Model, ModelBatch, account_for, cents_out, dollars, period_start }
@@ -553,6 +554,47 @@ test "a batch whose reply differed from the books stays in dispute through an ou
     expect run_command("poll").exit_code == 3
     Peers.hide(1)
     expect run_command("send --anyway").exit_code == 3 and Peers.taken() == first_lines
+  })
+}
+
+// Ann's $120 has come back from batch 1, and is ready for fund B. Now the service says that it was
+// delivered, which the books haven't heard yet. A poll asks about batch 2 after that.
+fn with_dispute_before_second_batch(story: fn()) {
+  with_first_batch(() => {
+    _ = load_pay("bob,2027-03-01,2027-03-07,2027-03-16,100,12")
+    _ = run_command("send")
+    Peers.bounce(1, "ann", "fund_merged")
+    expect run_command("poll").exit_code == 0
+    Peers.deliver(1, "ann")
+    story()
+  })
+}
+
+fn expect_anyway_to_send_nothing() {
+  Peers.hide(1)
+  expect run_command("send --anyway").stdout
+    == "Nothing to send.\n$120.00 is stuck. The report says why.\n"
+}
+
+test "a dispute is kept if its run is killed while it waits for a later batch" {
+  with_dispute_before_second_batch(() => {
+    set_peer_behavior("clearing", Behavior { path: "/batches/2", response: :slow(2m) })
+    process = start_command(each("poll", "send"))
+    wait(30s)
+    process.signal(:kill)
+    expect process.wait_for_exit(1s) == 137 and process.stderr().contains("went back")
+
+    set_peer("clearing", :ok)
+    expect_anyway_to_send_nothing()
+  })
+}
+
+test "a dispute is kept if it's the reply to a new batch that differs from the books" {
+  with_payroll(() => {
+    set_peer_behavior("clearing", Behavior { body: `{"batch":1,"status":"accepted"}` })
+    expect run_command("send").stderr.contains("differs from the books")
+    _ = load_pay("ann,{february},1100,12", "--amend")
+    expect run_command("history ann").stdout.ends_with("in dispute with the service (batch 1)\n")
   })
 }
 
