@@ -589,6 +589,17 @@ test "a dispute is kept if its run is killed while it waits for a later batch" {
   })
 }
 
+test "whatever fails, a dispute that the clerk has been warned of is kept" {
+  with_dispute_before_second_batch(() => {
+    if each(false, true) { Peers.misreport(:without_last_line(1)) }
+    command = each("poll", "send")
+    warnings = simulate(() => run_command(command)).stderr
+    if warnings.contains("went back") or warnings.contains("differs") {
+      expect_anyway_to_send_nothing()
+    }
+  })
+}
+
 test "a dispute is kept if it's the reply to a new batch that differs from the books" {
   with_payroll(() => {
     set_peer_behavior("clearing", Behavior { body: `{"batch":1,"status":"accepted"}` })
