@@ -64,5 +64,6 @@
   restored from an old backup. No command reconciles the two: put the newer books back.
 - If the service goes back on a line's status, the books keep the earlier one. That line is in
   dispute, as is every line of a batch whose reply differs from the books.
+- A dispute counts as heard once it's saved, which is before it's reported or the next call is made.
 - The reason given for disputed money comes ahead of any other, and names the lowest batch in which
   it's disputed.

@@ -19,24 +19,28 @@ const usual_patience = 5m
 // has reported.
 pub fn poll(store: Storage, service: Clearing) -> Bool {
   var books = store.load()
-  is_current = catch_up(edit books, service, usual_patience)
+  is_current = catch_up(store, service, edit books, usual_patience)
   store.save(books)
   Console.print(report.by_deadline(books, calendar.today()).trim_end())
   is_current
 }
 
 // Asks about every batch, however old, since a fund may bounce a line long after it took it.
-fn catch_up(edit books: Books, service: Clearing, patience: Duration) -> Bool {
+fn catch_up(store: Storage, service: Clearing, edit books: Books, patience: Duration) -> Bool {
   proved require books.is_sound()
   claim books.is_sound() and books.keeps_history_of(old books)
   claim books.batches.size == (old books).batches.size
-  claim if result {
+  claim if succeeds and result {
     every number in 1..=books.batches.size {
       any Books.record(_, recorded, _) returned lines { recorded == number and lines.is_empty() }
     }
   }
 
   claim has_heard_disputes(books) and keeps_disputes(books, old books)
+
+  // What it saves on the way never goes back on the books that it was given, or on another save.
+  claim before Storage.save(_, now) { follows(now, old books) }
+  claim if succeeds { follows_last_save(books) }
 
   var is_current = true, wasted = 0s
   for number in 1..books.batches.size + 1 {
@@ -47,6 +51,7 @@ fn catch_up(edit books: Books, service: Clearing, patience: Duration) -> Bool {
       }
     }
 
+    invariant books.is_sound() and books.keeps_history_of(old books) and follows_last_save(books)
     invariant has_heard_disputes(books) and keeps_disputes(books, old books)
     invariant every Books.record(_, recorded, _) returned _ { recorded < number }
     invariant every Books.record(_, refused, _) failed _ { refused < number }
@@ -58,7 +63,7 @@ fn catch_up(edit books: Books, service: Clearing, patience: Duration) -> Bool {
 
     began = Clock.monotonic()
     is_unconfirmed = books.batch(number).status is :unconfirmed
-    is_updated = update(edit books, number, () => {
+    is_updated = update(store, edit books, number, () => {
       if is_unconfirmed { service.withdraw(number) } else { service.statement(number) }
     })
 
@@ -109,7 +114,7 @@ pub fn send(store: Storage, service: Clearing, anyway: Bool) -> Bool {
   }
 
   // Polling can take long, so the choices are those of a date that's read once it's over.
-  claim before catch_up(_, _, _) { calendar.today never called }
+  claim before catch_up(_, _, _, _) { calendar.today never called }
   claim before send_batch(_, _, _, date) { last calendar.today returned latest and date == latest }
 
   // A run submits at most one batch, and never one that an earlier run started.
@@ -119,7 +124,7 @@ pub fn send(store: Storage, service: Clearing, anyway: Bool) -> Bool {
   }
 
   var books = store.load()
-  is_current = catch_up(edit books, service, if anyway { forever } else { usual_patience })
+  is_current = catch_up(store, service, edit books, if anyway { forever } else { usual_patience })
   store.save(books)
 
   if books.unconfirmed_batch() is some(number) {
@@ -178,8 +183,8 @@ fn send_batch(store: Storage, service: Clearing, edit books: Books, today: Date)
   store.save(books)
 
   // Not even a refusal frees the money, since an earlier attempt may have got through.
-  is_answered = update(edit books, batch.number, () => service.submit(batch))
-    or update(edit books, batch.number, () => service.withdraw(batch.number))
+  is_answered = update(store, edit books, batch.number, () => service.submit(batch))
+    or update(store, edit books, batch.number, () => service.withdraw(batch.number))
   if is_answered { store.save(books) }
 
   match books.batch(batch.number).status {
@@ -194,6 +199,7 @@ fn send_batch(store: Storage, service: Clearing, edit books: Books, today: Date)
 
 // Records the statement that `ask` gets. Returns false if there was trouble, which it has reported.
 fn update(
+  store: Storage,
   edit books: Books,
   number: BatchNumber,
   ask: fn() -> Statement fails NoStatement,
@@ -201,7 +207,7 @@ fn update(
   proved require books.is_sound()
   claim books.is_sound() and books.keeps_history_of(old books)
   claim books.batches.size == (old books).batches.size
-  claim if result {
+  claim if succeeds and result {
     any Books.record(_, recorded, _) returned lines { recorded == number and lines.is_empty() }
   }
 
@@ -209,12 +215,32 @@ fn update(
   claim every Books.record(_, recorded, _) returned _ { recorded == number }
   claim every Books.record(_, refused, _) failed _ { refused == number }
 
+  claim before Storage.save(_, now) { follows(now, old books) }
+  claim Storage.save.calls.size <= 1
+  claim if succeeds { follows_last_save(books) }
+
+  // A new dispute is on disk before anything else is asked or sent.
+  claim if succeeds {
+    every id: Text, period: Period {
+      if books.is_disputed_in(number, id, period)
+          and not (old books).is_disputed_in(number, id, period) {
+        last Storage.save(_, saved) returned _ and saved.is_disputed_in(number, id, period)
+      }
+    }
+  }
+
   statement = ask() catch failure {
     warn("batch {number}: {failure.why}")
     return false
   }
 
-  contradicted = books.record(number, statement) catch Mismatch(_) {
+  was_disputed = copy books.batch(number).disputed
+  taken: List<Line>? = books.record(number, statement) catch Mismatch(_) { none }
+
+  // The run may not last until its next save, and the next run may not hear this batch.
+  if books.batch(number).disputed != was_disputed { store.save(books) }
+
+  contradicted = taken else {
     warn("batch {number}: the service's copy differs from the books")
     return false
   }
@@ -224,6 +250,14 @@ fn update(
   }
 
   contradicted.is_empty()
+}
+
+spec fn follows(books: Books, earlier: Books) -> Bool {
+  books.is_sound() and books.keeps_history_of(earlier) and follows_last_save(books)
+}
+
+spec fn follows_last_save(books: Books) -> Bool {
+  if last Storage.save(_, saved) returned _ { books.keeps_history_of(saved) }
 }
 
 // The books have each dispute that a reply has raised.
