@@ -525,11 +525,22 @@ fn with_return_taken_back(story: fn()) {
 test "a disputed line holds up neither the rest of its batch nor the employee's other pay" {
   with_return_taken_back(() => {
     _ = load_pay("ann,{next_fortnight},500,12")
-    result = run_command("send --anyway")
+    result = run_command(each("send", "send --anyway"))
     expect result.exit_code == 3 and result.stderr.contains(ann_went_back)
     expect result.stdout
       == "Sent batch 2 (2 lines, $180.00).\n$240.00 is stuck. The report says why.\n"
     expect Peers.taken() == bounced_lines + ["ann 2026-12-28 C 6000", "bob 2026-12-14 C 12000"]
+  })
+}
+
+test "a slow service isn't given up on for going back on a line in every batch" {
+  with_nine_batches(() => {
+    Peers.answer_all("bob", :delivers)
+    _ = run_command("poll")
+    Peers.misreport(:all_pending("bob"))
+    set_peer("clearing", :slow(50s))
+    result = run_command("send")
+    expect result.exit_code == 3 and result.stdout == "Sent batch 10 (1 line, $12.00).\n"
   })
 }
 
