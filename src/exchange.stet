@@ -113,6 +113,9 @@ pub fn send(store: Storage, service: Clearing, anyway: Bool) -> Bool {
     }
   }
 
+  // Nothing stops a send but a batch that can't be polled, or whose reply differs from the books.
+  claim if succeeds and is_every_reply_taken() { send_batch called }
+
   // Polling can take long, so the choices are those of a date that's read once it's over.
   claim before catch_up(_, _, _, _) { calendar.today never called }
   claim before send_batch(_, _, _, date) { last calendar.today returned latest and date == latest }
@@ -259,6 +262,8 @@ spec fn follows(books: Books, earlier: Books) -> Bool {
 spec fn follows_last_save(books: Books) -> Bool {
   if last Storage.save(_, saved) returned _ { books.keeps_history_of(saved) }
 }
+
+spec fn is_every_reply_taken() -> Bool { Clearing.ask never failed and Books.record never failed }
 
 // The books have each dispute that a reply has raised.
 spec fn has_heard_disputes(books: Books) -> Bool {

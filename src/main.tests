@@ -952,7 +952,7 @@ fn send(edit model: Model, link: Link, anyway: Bool) {
   if link is :differing { Peers.misreport(:without_last_line(1)) }
 
   today = days_from_now(0)
-  is_current = hear(edit model, link) and model.disputed().is_empty()
+  is_current = hear(edit model, link)
   may_send = model.batches.all(batch => batch.is_confirmed) and (is_current or anyway)
   due = if may_send { model.lines_due(today) } else { [] }
   is_confirmed = link is not (:unheard | :down)
@@ -960,7 +960,8 @@ fn send(edit model: Model, link: Link, anyway: Bool) {
 
   earlier = Peers.lines().size
   result = run_over(link, if anyway { "send --anyway" } else { "send" })
-  expect result.exit_code == if is_current and (is_confirmed or due.is_empty()) { 0 } else { 3 }
+  is_well = is_current and model.disputed().is_empty() and (is_confirmed or due.is_empty())
+  expect result.exit_code == if is_well { 0 } else { 3 }
   expect in_order(Peers.lines()[earlier..]) == if link is :down { [] } else { in_order(due) }
 
   // All that a send leaves behind is stuck.
