@@ -35,6 +35,7 @@
    owe it twice.
 7. Without `--overlap`, no pay file makes an employee owed twice for the same day.
 8. Money that's known to be in dispute is never sent, whatever the options, outages or crashes.
+9. A line that the service went back on holds up only its own employee and period.
 
 ## Other rules
 - Today is the machine's local date, or the one in TZ. A `send` reads it once, after it polls, and
@@ -56,14 +57,13 @@
 - After any bounce, none of that employee's money is sent under the same choice. A newer choice may
   name the same fund and account, unless the fund reported the account closed.
 - A line that comes back short, or over, stays in transit until the service reports the exact amount.
-- Polling gives up once it has spent five minutes on batches that gave trouble. `send --anyway`
-  doesn't, so that it hears all that it can before it sends.
+- Polling gives up once it has spent five minutes on batches that couldn't be polled, or whose
+  replies differ from the books. `send --anyway` doesn't, so that it hears all that it can before it sends.
 - A batch that wasn't acknowledged is never submitted by a later run. It's withdrawn if the service
   doesn't have it, and no batch is started until that's settled, even with `--anyway`.
 - A reply whose lines differ from the books is ignored and reported, as happens if the books were
   restored from an old backup. No command reconciles the two: put the newer books back.
-- If the service goes back on a line's status, the books keep the earlier one. That line is in
-  dispute, as is every line of a batch whose reply differs from the books.
+- If the service goes back on a line's status, the books keep the earlier one.
 - A dispute counts as heard once it's saved, which is before it's reported or the next call is made.
 - The reason given for disputed money comes ahead of any other, and names the lowest batch in which
   it's disputed.

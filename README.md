@@ -49,9 +49,11 @@ The first `poll` prints:
   they're owed for, going by the amounts after the whole file. To correct a date before the money is
   sent, amend the wrong row's pay to 0 and add the right row, which one file can do. For a bonus
   run, add `--overlap`. Rows that already overlap can be reloaded or amended without it.
-- `send` stops if an earlier batch can't be polled, or if the service contradicts the books.
-  `send --anyway` goes on, but leaves out each employee's period that's in dispute.
-- A dispute lasts until a reply for the same batch agrees with the books on that line.
+- A line is *in dispute* if the service goes back on its status, or if its batch's reply differs from
+  the books. Until a reply for the same batch agrees on that line, nothing is sent for its employee
+  and period, and each `poll` and `send` exits with 3.
+- `send` pays everything else, unless an earlier batch can't be polled or its reply differs from the
+  books. `send --anyway` goes on even then.
 - `poll` and `send` ask about every batch, however old, in case a line has bounced late.
 - The books are kept in ./books, or in `--books FOLDER`. Back them up, and keep one folder for each
   account at the service.

@@ -11,8 +11,8 @@ import ./report
 import ./storage { Storage }
 import ./totals
 
-// How long a poll may spend on batches that give trouble. A call that hangs takes three minutes, so
-// one such batch doesn't hide the rest.
+// How long a poll may spend on batches that it can't bring up to date. A call that hangs takes
+// three minutes, so one such batch doesn't hide the rest.
 const usual_patience = 5m
 
 // Brings the books up to date, and prints the report. Returns false if there was trouble, which it
@@ -22,21 +22,23 @@ pub fn poll(store: Storage, service: Clearing) -> Bool {
   is_current = catch_up(store, service, edit books, usual_patience)
   store.save(books)
   Console.print(report.by_deadline(books, calendar.today()).trim_end())
-  is_current
+  is_current and books.disputed().is_empty()
 }
 
 // Asks about every batch, however old, since a fund may bounce a line long after it took it.
+// Returns false if any batch couldn't be polled, or had a reply that differs from the books.
 fn catch_up(store: Storage, service: Clearing, edit books: Books, patience: Duration) -> Bool {
-  proved require books.is_sound()
+  proved require books.is_sound() and patience >= 0s
   claim books.is_sound() and books.keeps_history_of(old books)
   claim books.batches.size == (old books).batches.size
   claim if succeeds and result {
     every number in 1..=books.batches.size {
-      any Books.record(_, recorded, _) returned lines { recorded == number and lines.is_empty() }
+      any Books.record(_, recorded, _) returned _ { recorded == number }
     }
   }
 
   claim has_heard_disputes(books) and keeps_disputes(books, old books)
+  claim if succeeds and is_every_reply_taken() { result and books.is_all_confirmed() }
 
   // What it saves on the way never goes back on the books that it was given, or on another save.
   claim before Storage.save(_, now) { follows(now, old books) }
@@ -47,8 +49,14 @@ fn catch_up(store: Storage, service: Clearing, edit books: Books, patience: Dura
     invariant books.batches.size == (old books).batches.size
     invariant if is_current {
       every done in 1..number {
-        any Books.record(_, recorded, _) returned lines { recorded == done and lines.is_empty() }
+        any Books.record(_, recorded, _) returned _ { recorded == done }
       }
+    }
+
+    invariant if is_every_reply_taken() {
+      is_current
+        and wasted == 0s
+        and every done in 1..number { books.batch(done).status is not :unconfirmed }
     }
 
     invariant books.is_sound() and books.keeps_history_of(old books) and follows_last_save(books)
@@ -85,7 +93,7 @@ pub fn send(store: Storage, service: Clearing, anyway: Bool) -> Bool {
   // Unless the clerk insists, no money leaves while any earlier batch may hold news.
   claim before Clearing.submit(_, batch) {
     anyway or every number in 1..batch.number {
-      any Books.record(_, recorded, _) returned lines { recorded == number and lines.is_empty() }
+      any Books.record(_, recorded, _) returned _ { recorded == number }
     }
   }
 
@@ -126,6 +134,8 @@ pub fn send(store: Storage, service: Clearing, anyway: Bool) -> Bool {
     last Storage.load returned was and batch.number > was.batches.size
   }
 
+  claim before Storage.save(_, now) { last Storage.load returned was and follows(now, was) }
+
   var books = store.load()
   is_current = catch_up(store, service, edit books, if anyway { forever } else { usual_patience })
   store.save(books)
@@ -140,7 +150,8 @@ pub fn send(store: Storage, service: Clearing, anyway: Bool) -> Bool {
     return false
   }
 
-  if not books.disputed().is_empty() {
+  has_dispute = not books.disputed().is_empty()
+  if has_dispute {
     warn("no more is sent for the lines in dispute, until the service agrees with the books")
   }
 
@@ -151,7 +162,7 @@ pub fn send(store: Storage, service: Clearing, anyway: Bool) -> Bool {
     Console.print("${money.show(stuck)} is stuck. The report says why.")
   }
 
-  is_sent and is_current
+  is_sent and is_current and not has_dispute
 }
 
 fn send_batch(store: Storage, service: Clearing, edit books: Books, today: Date) -> Bool {
@@ -178,16 +189,21 @@ fn send_batch(store: Storage, service: Clearing, edit books: Books, today: Date)
       and every line in batch.lines { not (old books).is_disputed(line.employee, line.period) }
   }
 
+  claim before Storage.save(_, now) { follows(now, old books) }
+
   batch = books.start_batch(today) else {
     Console.print("Nothing to send.")
     return true
   }
 
   store.save(books)
+  spec started = books
 
   // Not even a refusal frees the money, since an earlier attempt may have got through.
   is_answered = update(store, edit books, batch.number, () => service.submit(batch))
     or update(store, edit books, batch.number, () => service.withdraw(batch.number))
+  prove books.keeps_history_of(started)
+  prove follows_last_save(books)
   if is_answered { store.save(books) }
 
   match books.batch(batch.number).status {
@@ -200,7 +216,8 @@ fn send_batch(store: Storage, service: Clearing, edit books: Books, today: Date)
   books.batch(batch.number).status is :accepted
 }
 
-// Records the statement that `ask` gets. Returns false if there was trouble, which it has reported.
+// Records the statement that `ask` gets, and reports any trouble. Returns false if it gets no
+// statement, or one that the books refuse.
 fn update(
   store: Storage,
   edit books: Books,
@@ -211,7 +228,7 @@ fn update(
   claim books.is_sound() and books.keeps_history_of(old books)
   claim books.batches.size == (old books).batches.size
   claim if succeeds and result {
-    any Books.record(_, recorded, _) returned lines { recorded == number and lines.is_empty() }
+    any Books.record(_, recorded, _) returned _ { recorded == number }
   }
 
   claim has_heard_disputes(books) and keeps_disputes(books, old books)
@@ -220,7 +237,7 @@ fn update(
 
   claim before Storage.save(_, now) { follows(now, old books) }
   claim Storage.save.calls.size <= 1
-  claim if succeeds { follows_last_save(books) }
+  claim every Storage.save(_, saved) returned _ { identical(saved, books) }
 
   // A new dispute is on disk before anything else is asked or sent.
   claim if succeeds {
@@ -252,9 +269,10 @@ fn update(
     warn("batch {number}: the service went back on what it said of {line.employee}, {line.period}")
   }
 
-  contradicted.is_empty()
+  true
 }
 
+// The books are sound, and have lost nothing that `earlier` or the last save has.
 spec fn follows(books: Books, earlier: Books) -> Bool {
   books.is_sound() and books.keeps_history_of(earlier) and follows_last_save(books)
 }
