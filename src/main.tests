@@ -825,6 +825,15 @@ test "damaged books are reported, and not replaced" {
   })
 }
 
+test "books that hold only an empty object are damaged, and not empty" {
+  with_tool(() => {
+    write_file("books/books.json", "\{}")
+    result = run_command(each("report", "history ann", "pay pay.csv", "poll", "send"))
+    expect result.exit_code == 2 and result.stdout == "" and result.stderr.contains("damaged")
+    expect read_file("books/books.json") == "\{}"
+  })
+}
+
 test "books that name a missing deadline or batch, or repeat a batch, are reported as damaged" {
   with_first_batch(() => {
     Peers.bounce(1, "ann", "account_closed")
