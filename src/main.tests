@@ -1,4 +1,5 @@
 // These tests run the real main on a simulated machine, where it's 2027-03-01 at 09:00 UTC.
+import json
 import tasks
 import time { Date }
 import server/scenarios {
@@ -831,6 +832,48 @@ test "books that hold only an empty object are damaged, and not empty" {
     result = run_command(each("report", "history ann", "pay pay.csv", "poll", "send"))
     expect result.exit_code == 2 and result.stdout == "" and result.stderr.contains("damaged")
     expect read_file("books/books.json") == "\{}"
+  })
+}
+
+// Each way to leave one member out of an object in the tree.
+fn without_a_member(tree: json.Tree) -> List<json.Tree> {
+  var trees = List<json.Tree>()
+  match tree {
+    :object(fields) => for at, name in fields.names {
+      // An employee's id isn't a field, and the books may well not have it.
+      if name != "ann" {
+        var shorter = copy tree
+        _ = shorter.remove(name)
+        trees.push(shorter)
+      }
+
+      for inner in without_a_member(fields.values[at]) {
+        var changed = copy tree
+        _ = changed.put(name, inner)
+        trees.push(changed)
+      }
+    }
+    :list(items) => for at, item in items {
+      for inner in without_a_member(item) {
+        var changed = copy items
+        changed[at] = inner
+        trees.push(:list(changed))
+      }
+    }
+    else => {}
+  }
+
+  trees
+}
+
+test "books that lack any field that the program has always written are damaged" {
+  with_tool(() => {
+    opened = without_a_member(json.parse(older_books).tree()).filter(tree => {
+      write_file("books/books.json", tree.json())
+      not run_command("report").stderr.contains("the books are damaged")
+    })
+
+    expect opened.size == 0
   })
 }
 
