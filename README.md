@@ -136,7 +136,8 @@ answered with `{"batch": N, "status": "withdrawn"}`, or with
 
 ### Checked on every run
 As the books are read, each contribution has to add up, and each deadline and batch that's named has
-to be there. If not, they're reported as damaged, and left alone.
+to be there. So does every list that the program has always written, even an empty one. If not,
+they're reported as damaged, and left alone.
 
 ### Only tested
 - Reading the CSV files, and so that a whole file that's loaded twice changes nothing, and that no

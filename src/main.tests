@@ -840,8 +840,8 @@ fn without_a_member(tree: json.Tree) -> List<json.Tree> {
   var trees = List<json.Tree>()
   match tree {
     :object(fields) => for at, name in fields.names {
-      // An employee's id isn't a field, and the books may well not have it.
-      if name != "ann" {
+      // An employee's id isn't a field, and a bounce's details are only ever shown.
+      if not ["ann", "note", "returned_cents"].has(name) {
         var shorter = copy tree
         _ = shorter.remove(name)
         trees.push(shorter)
