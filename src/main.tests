@@ -667,6 +667,35 @@ test "a dispute is given ahead of any other reason, with the lowest batch that's
   })
 }
 
+test "disputed money can't be moved to a corrected period until the service agrees" {
+  with_return_taken_back(() => {
+    _ = run_command("poll")
+    moved = "ann,{fortnight},0,12\nann,2026-12-02,2026-12-14,2026-12-23,2000,12"
+    expect load_pay(moved, "--amend") == refusal(
+      "line 3: ann's pay for 2026-12-02 to 2026-12-14 overlaps 2026-12-01 to 2026-12-14, "
+        + "which is in dispute; use --overlap if both are owed"
+    )
+
+    Peers.bounce(1, "ann", "fund_merged")
+    _ = run_command("poll")
+    expect load_pay(moved, "--amend").exit_code == 0
+    expect run_command("send") == CommandResult { stdout: "Sent batch 2 (2 lines, $360.00).\n" }
+  })
+}
+
+test "a dispute outlasts amending its pay to 0 and back" {
+  with_return_taken_back(() => {
+    _ = run_command("poll")
+    for pay in [0, 2000] {
+      expect load_pay("ann,{fortnight},{pay},12", "--amend").exit_code == 0
+    }
+
+    Peers.hide(1)
+    _ = run_command("send --anyway")
+    expect Peers.taken() == bounced_lines + ["bob 2026-12-14 C 12000"]
+  })
+}
+
 // ## Reports
 
 test "the report is ordered by deadline, and says what holds each amount up" {
