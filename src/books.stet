@@ -148,6 +148,10 @@ pub spec fn Books.owes(self, id: Text, period: Period) -> Bool {
   @earnings_of(id, period) is some(earnings) and earnings.owed() > 0
 }
 
+pub spec fn Books.has_disputed_pay(self, id: Text, period: Period) -> Bool {
+  @earnings_of(id, period) is not none and @is_disputed(id, period)
+}
+
 // Another period that shares a day with this one, and for which the employee is owed something.
 pub fn Books.find_overlap(self, id: Str, period: Period) -> Period? {
   claim match result {

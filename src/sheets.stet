@@ -69,6 +69,15 @@ pub fn load_pay(edit books: Books, text: Str, may_amend: Bool, may_overlap: Bool
     }
   }
 
+  // Nor newly owed for a day whose money the service may have paid already.
+  claim if succeeds and not may_overlap {
+    every id: Text, one: Period, other: Period, day: Date {
+      if one != other and one.has(day) and other.has(day) {
+        if books.owes(id, one) and books.has_disputed_pay(id, other) { (old books).owes(id, one) }
+      }
+    }
+  }
+
   // A file whose rows are all reported as unchanged has changed nothing.
   claim if succeeds and result.added == 0 and result.amended == 0 {
     identical(books.employees, (old books).employees)
