@@ -48,7 +48,8 @@ The first `poll` prints:
 - `pay` refuses a file that newly owes an employee for a period that shares a day with another that
   they're owed for, going by the amounts after the whole file. To correct a date before the money is
   sent, amend the wrong row's pay to 0 and add the right row, which one file can do. For a bonus
-  run, add `--overlap`. Rows that already overlap can be reloaded or amended without it.
+  run, add `--overlap`. Rows that already overlap can be reloaded or amended without it. A period
+  that's in dispute counts even at 0, since its money may have been paid.
 - A line is *in dispute* if the service goes back on its status, or if its batch's reply differs from
   the books. Until a reply for the same batch agrees on that line, nothing is sent for its employee
   and period, and each `poll` and `send` exits with 3.

@@ -152,17 +152,23 @@ pub spec fn Books.has_disputed_pay(self, id: Text, period: Period) -> Bool {
   @earnings_of(id, period) is not none and @is_disputed(id, period)
 }
 
-// Another period that shares a day with this one, and for which the employee is owed something.
+// Another period that shares a day with this one, and for which the employee is owed something, or
+// is in dispute and so may have been paid.
 pub fn Books.find_overlap(self, id: Str, period: Period) -> Period? {
   claim match result {
-    some(other) => other != period and other.overlaps(period) and @owes(id, other)
+    some(other) => other != period
+      and other.overlaps(period)
+      and (@owes(id, other) or @has_disputed_pay(id, other))
     none => every other: Period {
-      other == period or not other.overlaps(period) or not @owes(id, other)
+      if other != period and other.overlaps(period) {
+        not @owes(id, other) and not @has_disputed_pay(id, other)
+      }
     }
   }
 
   for other, each in (try @employees.get(id)).contributions {
-    if other.overlaps(period) and other != period and each.earnings.owed() > 0 { return other }
+    if not other.overlaps(period) or other == period { continue }
+    if each.earnings.owed() > 0 or @first_dispute(id, other) is not none { return other }
   }
 
   none
