@@ -124,6 +124,11 @@ pub fn send(store: Storage, service: Clearing, anyway: Bool) -> Bool {
   // Nothing stops a send but a batch that can't be polled, or whose reply differs from the books.
   claim if succeeds and is_every_reply_taken() { send_batch called }
 
+  // A line that the service went back on holds up no other.
+  claim before Books.start_batch(known, _) {
+    every Books.record(_, number, _) returned lines { disputes_just(known, number, lines) }
+  }
+
   // Polling can take long, so the choices are those of a date that's read once it's over.
   claim before catch_up(_, _, _, _) { calendar.today never called }
   claim before send_batch(_, _, _, date) { last calendar.today returned latest and date == latest }
@@ -283,11 +288,16 @@ spec fn follows_last_save(books: Books) -> Bool {
 
 spec fn is_every_reply_taken() -> Bool { Clearing.ask never failed and Books.record never failed }
 
-// The books have each dispute that a reply has raised.
-spec fn has_heard_disputes(books: Books) -> Bool {
-  every Books.record(_, number, _) returned lines {
-    every line in lines { books.is_disputed_in(number, line.employee, line.period) }
+spec fn disputes_just(books: Books, number: Int, lines: [Line]) -> Bool {
+  every id: Text, period: Period {
+    books.is_disputed_in(number, id, period) == has_line_for(lines, id, period)
   }
+}
+
+// The books have each dispute that a reply has raised. If they took the reply, its batch has no
+// other.
+spec fn has_heard_disputes(books: Books) -> Bool {
+  every Books.record(_, number, _) returned lines { disputes_just(books, number, lines) }
     and every Books.record(known, number, _) failed _ {
       every line: Line {
         if known.has_line(number, line) { books.is_disputed_in(number, line.employee, line.period) }
