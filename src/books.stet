@@ -339,7 +339,7 @@ pub fn Books.start_batch(edit self, today: Date) -> NewBatch? {
   NewBatch { number, lines }
 }
 
-pub fn Books.batch(self, number: BatchNumber) -> Batch { @batches[number - 1] }
+pub fn Books.batch(self, number: BatchNumber) -> read Batch { @batches[number - 1] }
 
 // There's at most one, since no batch is started until the one before it is confirmed.
 pub fn Books.unconfirmed_batch(self) -> BatchNumber? {

@@ -18,11 +18,12 @@ service = clearing.start(int(os.environ["PORT"]))
 settings = {"CLEARING_URL": f"http://127.0.0.1:{service.server_port}", "CLEARING_TOKEN": "demo"}
 
 
-def run(*arguments):
+def run(*arguments, exit_code=0, warnings=0):
     began = time.monotonic()
     command = [os.environ["PROGRAM"], *map(str, arguments)]
     done = subprocess.run(command, env={**os.environ, **settings}, capture_output=True, text=True)
-    assert (done.returncode, done.stderr) == (0, ""), (arguments, done.returncode, done.stderr)
+    ending = (done.returncode, len(done.stderr.splitlines()))
+    assert ending == (exit_code, warnings), (arguments, done.returncode, done.stderr)
     print(f"{time.monotonic() - began:.2f} s", *arguments)
     return done.stdout
 
@@ -42,8 +43,13 @@ def test_example():
     assert run("poll").endswith("done\n")
     assert run("history", "ann").startswith("Owed 480.00 = delivered 480.00 ")
 
+    with open("/dev/full", "w") as full:
+        lost = subprocess.run([os.environ["PROGRAM"], "report"], stdout=full, stderr=full)
+    assert lost.returncode == 101
 
-# A year of fortnights goes in one batch, and one employee in ten bounces.
+
+# A year of fortnights goes in one batch, and one employee in ten bounces. For a while, the
+# service says that all of those were delivered.
 def test_large(employees=5000, periods=26):
     service.batches.clear()
     books = ["--books", "large"]
@@ -66,6 +72,15 @@ def test_large(employees=5000, periods=26):
     run(*books, "send")
     assert run(*books, "poll").count("stuck: ") == employees // 10 * periods
     choose("2026-07-01", lambda _: "BANKSIA01")
+
+    bounced = [line for line in service.batches[1]["lines"] if line["status"] == "bounced"]
+    for line in bounced:
+        line["status"] = "delivered"
+    assert run(*books, "send", exit_code=3, warnings=len(bounced) + 1).startswith("Nothing to")
+    assert run(*books, "report").count("in dispute") == len(bounced)
+    for line in bounced:
+        line["status"] = "bounced"
+
     run(*books, "send")
     run(*books, "poll")
     assert run(*books, "report").count("done\n") == periods
@@ -79,7 +94,8 @@ def test_large(employees=5000, periods=26):
     assert delivered == owed
 
 
-# A year goes in a batch for each fortnight, and then a line of the first one bounces.
+# A year goes in a batch for each fortnight, and then a line of the first one bounces. Then the
+# service goes back on that bounce.
 def test_long(employees=1000, periods=26):
     service.batches.clear()
     books = ["--books", "long"]
@@ -87,13 +103,13 @@ def test_long(employees=1000, periods=26):
     rows = [f"{id},2025-07-01,WATTLE01,{id}" for id in ids]
     run(*books, "choices", write_csv("choices.csv", "employee,date,fund,account", rows))
 
-    def pay_and_send(period):
+    def pay_and_send(period, **ending):
         start = datetime.date(2025, 7, 1) + datetime.timedelta(14 * period)
         end = start + datetime.timedelta(13)
         rows = [f"{id},{start},{end},{end},1000,12" for id in ids]
         header = "employee,period_start,period_end,deadline,pay,rate_percent"
         run(*books, "pay", write_csv("pay.csv", header, rows))
-        return run(*books, "send")
+        return run(*books, "send", **ending)
 
     for period in range(periods):
         assert pay_and_send(period).startswith(f"Sent batch {period + 1} ({employees:,} lines")
@@ -102,6 +118,11 @@ def test_long(employees=1000, periods=26):
     late.update(status="bounced", reason="account_closed", returned_cents=late["cents"])
     assert pay_and_send(periods).endswith("$240.00 is stuck. The report says why.\n")
     assert [line["employee"] for line in service.batches[periods + 1]["lines"]] == ids[1:]
+
+    late["status"] = "delivered"
+    sent = pay_and_send(periods + 1, exit_code=3, warnings=2)
+    assert sent.startswith(f"Sent batch {periods + 2} ({employees - 1} lines")
+    assert run(*books, "report").count("in dispute with the service (batch 1)") == 1
 
 
 test_example()
