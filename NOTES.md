@@ -1,28 +1,12 @@
 # Notes
 
 ## Open questions
-- **Which clearing service?** The spec names none, so README.md defines a small HTTP API. A real
-  service needs its own src/clearing.stet. It has to be able to withdraw a batch that it never got,
-  or a batch whose reply was lost can't be settled safely.
-- **May an employee go back to a fund that closed their account?** The spec says that the fund isn't
-  tried again, so it never is for that employee, even with a newer choice and a new account number.
-  Other employees are still paid there.
-- **Should money follow a merger by itself?** The spec redirects by dated choices, so it doesn't.
-  The money is stuck until the clerk records a choice that names the new fund.
-- **Does the service keep every batch for good?** A line can bounce at any time, so each `poll` and
-  `send` asks about every batch ever sent. If the service drops old ones, every `send` will need
-  `--anyway`. If it names a day after which a batch is final, polling could stop there.
-- **Should `send --anyway` exist?** It pays people while an earlier batch can't be polled. If that
-  batch says that an account is closed, new pay still goes to that fund, so rule 4 then holds only
-  for the reports that were heard. Without it, one lost batch would stop everyone's pay for good.
-- **How is a dispute settled if the service is right?** Only by the service agreeing with the books
-  again. Until then the disputed money isn't resent, and every `send` needs `--anyway`. The
-  alternative is a command that lets the clerk accept the service's word.
-- **Should the books be tied to one account at the service?** The API names no employer, so they
-  aren't. With another employer's token, a first batch goes to that account, and an unconfirmed one
-  is withdrawn there. The right account then disagrees with the books, and only a backup mends them.
-- **What if a fund keeps part of a return, such as a fee?** None of that line is resent until the
-  service reports all of it back. The alternative is for the employer to make up the difference.
+- **May disputed money be moved to a corrected period?** Going by amounts alone, one file could
+  amend a disputed row to 0 and add it under other dates, and it would be paid again. So `pay`
+  refuses that as an overlap, unless it's given `--overlap`.
+- **Should a dispute also hold up a period that overlaps its own?** It doesn't, by rule 9. So if a
+  return is moved to corrected dates, and the service only then says that it was delivered, `send`
+  warns but still pays the corrected period.
 
 ## Rules that must always hold
 1. For each employee, the cents owed equal the cents delivered, in transit and unsent.

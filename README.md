@@ -61,7 +61,18 @@ The first `poll` prints:
 - After a crash or an outage, run the command again.
 
 The exit code is 1 for refused input, 2 for a problem with the options, the settings or the books,
-and 3 for trouble with the service. Stuck or overdue money doesn't change it.
+and 3 for trouble with the service. Stuck or overdue money doesn't change it. It's 101 if the output
+can't be written, or 141 if it's a pipe that has closed, and the command's work is then still saved.
+
+## Limits
+- The clearing service is the API below, and it keeps every batch for good.
+- A fund that closed an account is never tried again for that employee, whatever the account number.
+- Money doesn't follow a merger on the service's word alone. It waits for a newer choice.
+- `--anyway` is at the clerk's risk for news that hasn't been heard. A batch that can't be polled
+  may say that an account is closed, or that a return was delivered after all.
+- Only the service can end a dispute, or complete a short return.
+- The books aren't tied to one account at the service. After a run with another employer's token,
+  only a backup may mend them.
 
 ## The clearing service
 Calls go to CLEARING_URL, with CLEARING_TOKEN as a bearer token. An employer's batches are numbered
@@ -88,7 +99,8 @@ answered with `{"batch": N, "status": "withdrawn"}`, or with
 - Recording pay replaces what's owed for that employee and period alone, so the same row twice is
   owed once. What's owed never falls below what's delivered and in transit. Without `--amend`, no
   pay file changes pay or a deadline that's already recorded.
-- Without `--overlap`, no pay file makes an employee owed twice for the same day.
+- Without `--overlap`, no pay file makes an employee owed twice for the same day, or newly owed for
+  a period that shares a day with one that's in dispute.
 
 **Sending**
 - A new batch has all the money that's ready, once, each amount under its own period, apart from
@@ -100,15 +112,23 @@ answered with `{"batch": N, "status": "withdrawn"}`, or with
 - Before a batch is submitted, the books are saved with just its lines as pending, and with no
   other batch unconfirmed. A `send` submits at most one batch, and never one that was in the books
   when it began.
-- Without `--anyway`, nothing is submitted until a statement has been recorded, with no
-  contradiction, for every earlier batch.
-- Even with it, nothing is sent for the employee and period of a line that the service went back on
-  in that run, or of any line in a batch whose statement the books refused.
+- Without `--anyway`, nothing is submitted until a statement has been recorded for every earlier
+  batch. If every call gets a statement that the books take, `send` goes on to make a batch of
+  what's ready, unless the books or the date can't be read or saved.
+
+**Disputes**
+- A statement that the books take leaves just the lines that it goes back on in dispute for that
+  batch. One that they refuse puts all of the batch's lines in dispute. Neither changes another
+  batch's disputes.
+- Even with `--anyway`, nothing is sent for an employee and period that's in dispute, whether that
+  was heard in this run or is in the books from an earlier one.
+- A new dispute is saved before the next call to the service. No command saves books that have lost
+  a dispute that it loaded, unless a statement for that same batch has agreed on that line.
 
 **The service's statements**
 - The books take only the statement that the service has just given for that batch. They take it
   just when it lists exactly the lines that were sent, and doesn't reverse whether the batch was
-  accepted or withdrawn. Otherwise nothing changes.
+  accepted or withdrawn. Otherwise only its disputes change.
 - Each payment in the batch then has the status of its own line, unless the service has gone back
   on its word, and no other payment changes. Nothing counts as delivered unless its line says so.
 - Money is freed only if all of it is back or its batch was withdrawn. It's freed once, and for its
@@ -124,16 +144,17 @@ answered with `{"batch": N, "status": "withdrawn"}`, or with
   batch for the same employee and period.
 
 **Totals**
-- Delivered, traveling, ready and stuck are each the right sum, for an employee and for a period.
-  Each period has one row, which counts every employee, and the rows are in order of deadline.
+- Delivered, traveling, ready and stuck are each the right sum, for an employee and for a period,
+  with disputed money that's unsent counted as stuck. Each period has one row, which counts every
+  employee, and the rows are in order of deadline.
 
 ### Where the proofs stop
-- They're about what the books know. With `--anyway`, a closed account or a dispute in a batch that
-  can't be polled doesn't stop any money, and nor does a closed account in a refused statement.
+- They're about what the books know. With `--anyway`, a closed account or a dispute that hasn't been
+  heard doesn't stop any money, and nor does a closed account in a refused statement.
 - They're about one run, from the books that it loads and the date that it reads to the calls that
   it makes. They don't cover the lock, the disk, the JSON on it or on the wire, or the clock.
-- They say what holds if a batch is submitted or the books are saved, and not that a command gets
-  that far, or that it never panics.
+- They say what holds if a batch is submitted or the books are saved, and not that a batch gets
+  as far as the service, or that a command never panics.
 
 ### Checked on every run
 As the books are read, each contribution has to add up, and each deadline and batch that's named has
@@ -145,13 +166,14 @@ they're reported as damaged, and left alone.
   other file is refused as an overlap.
 - Writing and reading the books' file and the service's JSON, including that a reply is about the
   batch that was asked for, and that what a poll hears is saved and used for the next batch.
-- That nothing else is marked as in dispute, and that polling gives up on a service that hangs.
+- That a dispute that the clerk was warned of outlasts a kill, a power cut or a failing disk.
+- That polling gives up on a service that hangs.
 - The options, the local date, the exit codes, and the text of the report and the history, "done"
   and "OVERDUE" included.
 - That nothing is lost or paid twice across kills, power cuts, lost replies and runs that overlap,
   by simulation against a fake service. It has never met a real one.
 - That every cent arrives in the end. Random stories that span months compare each batch with a
-  model's, through future choices, late and short returns, outages and `--anyway`.
+  model's, through future choices, late and short returns, disputes, outages and `--anyway`.
 - That a year of fortnightly pay goes through, for 5,000 employees in one batch and for 1,000 in 26.
   By hand, with 5,000 either way, each command took under two seconds. Polling grows with the
   history: after five such years, a `send` to a local service took four seconds.
