@@ -100,7 +100,7 @@ answered with `{"batch": N, "status": "withdrawn"}`, or with
   owed once. What's owed never falls below what's delivered and in transit. Without `--amend`, no
   pay file changes pay or a deadline that's already recorded.
 - Without `--overlap`, no pay file makes an employee owed twice for the same day, or newly owed for
-  a period that shares a day with one that's in dispute.
+  a period that shares a day with another that's in dispute.
 
 **Sending**
 - A new batch has all the money that's ready, once, each amount under its own period, apart from

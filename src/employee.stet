@@ -20,10 +20,6 @@ pub fn Period.overlaps(self, other: Period) -> Bool {
   claim result == any day: Date { @has(day) and other.has(day) }
 
   first_shared = if @start < other.start { other.start } else { @start }
-  prove if first_shared <= @end and first_shared <= other.end {
-    @has(first_shared) and other.has(first_shared)
-  }
-
   first_shared <= @end and first_shared <= other.end
 }
 
