@@ -176,4 +176,4 @@ they're reported as damaged, and left alone.
   model's, through future choices, late and short returns, disputes, outages and `--anyway`.
 - That a year of fortnightly pay goes through, for 5,000 employees in one batch and for 1,000 in 26.
   By hand, with 5,000 either way, each command took under two seconds. Polling grows with the
-  history: after five such years, a `send` to a local service took four seconds.
+  history: after five such years, a `send` to a local service took five seconds.
