@@ -42,10 +42,11 @@
   name the same fund and account, unless the fund reported the account closed.
 - A line that comes back short, or over, stays in transit until the service reports the exact amount.
 - Polling gives up once it has spent five minutes on batches that couldn't be polled, or whose
-  replies differ from the books. `send --anyway` doesn't, so that it hears all that it can before it sends.
+  replies differ from the books. `send --anyway` doesn't, so that it hears all that it can before
+  it sends.
 - A batch that wasn't acknowledged is never submitted by a later run. It's withdrawn if the service
   doesn't have it, and no batch is started until that's settled, even with `--anyway`.
-- A reply whose lines differ from the books is ignored and reported, as happens if the books were
+- A reply whose lines differ from the books changes no payment, as happens if the books were
   restored from an old backup. No command reconciles the two: put the newer books back.
 - If the service goes back on a line's status, the books keep the earlier one.
 - A dispute counts as heard once it's saved, which is before it's reported or the next call is made.

@@ -50,9 +50,9 @@ The first `poll` prints:
   sent, amend the wrong row's pay to 0 and add the right row, which one file can do. For a bonus
   run, add `--overlap`. Rows that already overlap can be reloaded or amended without it. A period
   that's in dispute counts even at 0, since its money may have been paid.
-- A line is *in dispute* if the service goes back on its status, or if its batch's reply differs from
-  the books. Until a reply for the same batch agrees on that line, nothing is sent for its employee
-  and period, and each `poll` and `send` exits with 3.
+- A line is *in dispute* if the service goes back on its status, or if its batch's reply differs
+  from the books. Until a reply for the same batch agrees on that line, nothing is sent for its
+  employee and period, and each `poll` and `send` exits with 3.
 - `send` pays everything else, unless an earlier batch can't be polled or its reply differs from the
   books. `send --anyway` goes on even then.
 - `poll` and `send` ask about every batch, however old, in case a line has bounced late.

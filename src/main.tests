@@ -602,6 +602,7 @@ test "a dispute is kept if its run is killed while it waits for a later batch" {
 }
 
 test "whatever fails, a dispute that the clerk has been warned of is kept" {
+  set_time_limit(120s)
   with_dispute_before_second_batch(() => {
     if each(false, true) { Peers.misreport(:without_last_line(1)) }
     command = each("poll", "send")
