@@ -1,25 +1,27 @@
 # Notes
 
 ## Open questions
-- **May disputed money be moved to a corrected period?** Going by amounts alone, one file could
-  amend a disputed row to 0 and add it under other dates, and it would be paid again. So `pay`
-  refuses that as an overlap, unless it's given `--overlap`.
-- **Should a dispute also hold up a period that overlaps its own?** It doesn't, by rule 9. So if a
-  return is moved to corrected dates, and the service only then says that it was delivered, `send`
-  warns but still pays the corrected period.
+- **If the service changes a line's reason to `fund_merged`, does its first reason still count?** It
+  does, as a closed account always has. So that money waits for a newer choice, even after a merger.
 
 ## Rules that must always hold
 1. For each employee, the cents owed equal the cents delivered, in transit and unsent.
 2. No cent is paid twice: money is sent again only after its return is confirmed, whatever crashes
    or gets lost on the way.
 3. Money that is sent again keeps its original pay period.
-4. A fund that reported an employee's account closed is never sent that employee's money again.
-5. Money goes only to the fund that the employee's latest choice names on the day it's sent.
+4. A fund that reported an employee's account closed is never sent that employee's money again, and
+   no merger takes their money to it or through it.
+5. Money goes only to the end of its path on the day it's sent, and so never to a fund that's
+   recorded as merged by then. The path starts at the employee's latest choice that has begun, and
+   follows each merger dated that day or earlier.
 6. What's owed is the pay times the rate, to the nearest cent, and loading a file twice doesn't
    owe it twice.
 7. Without `--overlap`, no pay file makes an employee owed twice for the same day.
 8. Money that's known to be in dispute is never sent, whatever the options, outages or crashes.
-9. A line that the service went back on holds up only its own employee and period.
+9. A line that the service went back on holds up its own period, and that employee's periods that
+   share a day with it. It holds up nothing else.
+10. Recording, amending or cancelling a merger changes nothing that's owed, delivered or in transit.
+11. No fund's mergers lead back to itself, whatever their dates.
 
 ## Other rules
 - Today is the machine's local date, or the one in TZ. A `send` reads it once, after it polls, and
@@ -38,8 +40,13 @@
   digits, and its case and spaces are ignored.
 - Money follows the choice in force on the day it's sent, whatever its pay period, and never falls
   back to an older one.
-- After any bounce, none of that employee's money is sent under the same choice. A newer choice may
-  name the same fund and account, unless the fund reported the account closed.
+- A bounce counts against the fund that the line was sent to, under the choice that it was sent
+  under. A newer choice may name the same fund and account, unless the fund reported the account
+  closed.
+- If a fund has bounced several lines under one choice, the reason and note that are shown are the
+  last ones heard, except that a merger never replaces another reason.
+- For a circle, the line that's named is the first one that adds or amends a merger on that circle.
+- Listing mergers needs books, as `report` does, and ignores `--amend`.
 - A line that comes back short, or over, stays in transit until the service reports the exact amount.
 - Polling gives up once it has spent five minutes on batches that couldn't be polled, or whose
   replies differ from the books. `send --anyway` doesn't, so that it hears all that it can before
@@ -50,5 +57,5 @@
   restored from an old backup. No command reconciles the two: put the newer books back.
 - If the service goes back on a line's status, the books keep the earlier one.
 - A dispute counts as heard once it's saved, which is before it's reported or the next call is made.
-- The reason given for disputed money comes ahead of any other, and names the lowest batch in which
-  it's disputed.
+- The reason given for disputed money comes ahead of any other, and names the lowest batch with a
+  dispute that holds it up.
