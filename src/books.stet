@@ -4,7 +4,7 @@ part statements
 import json { Json }
 import time { Date }
 import ./contribution { BatchNumber, Outcome, Payment }
-import ./employee { Disputed, Employee, Line, Period, line_of }
+import ./employee { Disputed, Employee, Holds, Line, Period, line_of }
 import ./funds { Choice, Fund }
 import ./money { Earnings }
 
@@ -20,8 +20,11 @@ pub type BatchStatus = unconfirmed | accepted | withdrawn
 
 pub data NewBatch { number: BatchNumber, lines: List<Line> }
 
-pub spec fn NewBatch.pays(self, id: Text, period: Period) -> Bool {
-  any line in @lines { line.employee == id and line.period == period }
+// It pays the employee for that period, or for one that shares a day with it.
+pub spec fn NewBatch.pays_any_of(self, id: Text, period: Period) -> Bool {
+  any line in @lines {
+    line.employee == id and (line.period == period or line.period.overlaps(period))
+  }
 }
 
 pub type Books {
@@ -168,7 +171,7 @@ pub fn Books.find_overlap(self, id: Str, period: Period) -> Period? {
 
   for other, each in (try @employees.get(id)).contributions {
     if not other.overlaps(period) or other == period { continue }
-    if each.earnings.owed() > 0 or @first_dispute(id, other) is not none { return other }
+    if each.earnings.owed() > 0 or @has_dispute(id, other) { return other }
   }
 
   none
@@ -254,25 +257,51 @@ pub spec fn Books.is_disputed(self, id: Text, period: Period) -> Bool {
   any batch in @batches { batch.disputed.has((id, period)) }
 }
 
-// The lowest batch in which that employee and period are in dispute.
-pub fn Books.first_dispute(self, id: Str, period: Period) -> BatchNumber? {
-  claim match result {
-    some(number) => @is_disputed_in(number, id, period)
-      and every earlier in 1..number { not @is_disputed_in(earlier, id, period) }
-    none => not @is_disputed(id, period)
-  }
+pub fn Books.has_dispute(self, id: Str, period: Period) -> Bool {
+  claim result == @is_disputed(id, period)
 
   key: (Text, Period) = (id, period)
-  (try @batches.find_where(batch => batch.disputed.has(key))) + 1
+  @batches.any(batch => batch.disputed.has(key))
 }
 
-// What's in dispute in any batch.
-pub fn Books.disputed(self) -> Disputed {
-  claim every id: Text, period: Period { result.has((id, period)) == @is_disputed(id, period) }
+pub fn Books.has_any_dispute(self) -> Bool {
+  claim result == any id: Text, period: Period { @is_disputed(id, period) }
 
-  var disputed: Disputed = Set()
-  for batch in @batches { disputed.add_all(batch.disputed) }
-  disputed
+  @batches.any(batch => not batch.disputed.is_empty())
+}
+
+// That batch has a dispute for this employee, over this period or one that shares a day with it.
+pub spec fn Books.is_held_by(self, number: Int, id: Text, period: Period) -> Bool {
+  any disputed: Period {
+    @is_disputed_in(number, id, disputed) and disputed.holds_up(period)
+  }
+}
+
+pub spec fn Books.is_held(self, id: Text, period: Period) -> Bool {
+  any number: Int { @is_held_by(number, id, period) }
+}
+
+pub fn Books.holds(self) -> Holds {
+  claim every id: Text, period: Period {
+    result.has((id, period)) == (@earnings_of(id, period) is not none and @is_held(id, period))
+  }
+
+  claim every (id, period), number in result {
+    @is_held_by(number, id, period)
+      and every earlier in 1..number { not @is_held_by(earlier, id, period) }
+  }
+
+  var holds: Holds = Map()
+  for at, batch in @batches {
+    for (id, disputed) in batch.disputed {
+      payee = @employees.get(id) else continue
+      for period, _ in payee.contributions {
+        if disputed.holds_up(period) { _ = holds.get_or_insert((id, period), at + 1) }
+      }
+    }
+  }
+
+  holds
 }
 
 // Moves all the money that can be sent today into a new batch. Returns none if there isn't any.
@@ -284,7 +313,7 @@ pub fn Books.start_batch(edit self, today: Date) -> NewBatch? {
   claim every id, _ in @employees { (old @employees).has(id) }
   claim every id, was in old @employees {
     @employees.get(id) is some(now)
-      and now.is_after_sending(was, id, next, today, (old self).disputed())
+      and now.is_after_sending(was, id, next, today, (old self).holds())
   }
 
   claim identical(@deadlines, old @deadlines)
@@ -308,7 +337,7 @@ pub fn Books.start_batch(edit self, today: Date) -> NewBatch? {
   }
 
   claim if result is some(batch) {
-    every line in batch.lines { not (old self).is_disputed(line.employee, line.period) }
+    every line in batch.lines { not (old self).is_held(line.employee, line.period) }
   }
 
   // What goes in the batch is no longer unsent, so the next batch can't have it too.
@@ -319,7 +348,7 @@ pub fn Books.start_batch(edit self, today: Date) -> NewBatch? {
   }
 
   number = @batches.size + 1
-  disputed = @disputed()
+  holds = @holds()
   var lines = List<Line>()
   for id, edit payee in @employees {
     invariant if lines.is_empty() { identical(self, old self) }
@@ -330,7 +359,7 @@ pub fn Books.start_batch(edit self, today: Date) -> NewBatch? {
 
     invariant lines.all_distinct(line => line)
 
-    lines.append(payee.send(id, number, today, disputed))
+    lines.append(payee.send(id, number, today, holds))
   }
 
   if lines.is_empty() { return none }

@@ -23,6 +23,9 @@ pub fn Period.overlaps(self, other: Period) -> Bool {
   first_shared <= @end and first_shared <= other.end
 }
 
+// Whether a dispute over this period holds up the same employee's pay for the other.
+pub fn Period.holds_up(self, other: Period) -> Bool { self == other or @overlaps(other) }
+
 // A payment as the clearing service sees it.
 pub data Line { employee: Text, period: Period, fund: Fund, account: Text, cents: Cents }
 
@@ -36,9 +39,12 @@ pub spec fn line_of(employee: Text, period: Period, payment: Payment) -> Line {
   Line { employee, period, fund: choice.fund, account: choice.account, cents: payment.cents }
 }
 
-// The employees and periods for which the service contradicts the books. Their unsent money may
-// really have been paid, so it's left out of a batch.
+// The employees and periods for which the service contradicts the books.
 pub type Disputed = Set<(Text, Period)>
+
+// The employees and periods that a dispute holds up, each with the lowest batch that does so. Their
+// unsent money may really have been paid, so it's left out of a batch.
+pub type Holds = Map<(Text, Period), BatchNumber>
 
 // Why an employee's unsent money has nowhere to go.
 pub type Obstacle = no_choice | closed(Fund) | bounced(Choice, Bounce)
@@ -144,11 +150,11 @@ pub spec fn Employee.payment_due(
   period: Period,
   batch: BatchNumber,
   today: Date,
-  disputed: Disputed,
+  holds: Holds,
 ) -> Payment? {
   if @contributions.get(period) is some(owing)
       and owing.unsent > 0
-      and not disputed.has((id, period))
+      and not holds.has((id, period))
       and @route(today) is :to(choice) {
     Payment { batch, cents: owing.unsent, choice, state: :pending }
   } else {
@@ -163,43 +169,43 @@ pub spec fn Employee.is_after_sending(
   id: Text,
   batch: BatchNumber,
   today: Date,
-  disputed: Disputed,
+  holds: Holds,
 ) -> Bool {
   identical(self, Employee { ..earlier, contributions: @contributions })
     and every period, _ in @contributions { earlier.contributions.has(period) }
     and every period, was in earlier.contributions {
       @contributions.get(period) is some(now)
         and now.earnings == was.earnings
-        and match earlier.payment_due(id, period, batch, today, disputed) {
+        and match earlier.payment_due(id, period, batch, today, holds) {
           some(payment) => now.payments == was.payments + [payment]
           none => now == was
         }
     }
 }
 
-// Puts each period's unsent money in a payment of its own, unless it's stuck or disputed.
+// Puts each period's unsent money in a payment of its own, unless it's stuck or held.
 pub fn Employee.send(
   edit self,
   id: Str,
   batch: BatchNumber,
   today: Date,
-  disputed: Disputed,
+  holds: Holds,
 ) -> List<Line> {
   claim every line in result { line.employee == id and (old self).may_send(line, today) }
-  claim every line in result { not disputed.has((id, line.period)) }
+  claim every line in result { not holds.has((id, line.period)) }
   claim every line in result { @has_sent_all(line.period) }
-  claim @is_after_sending(old self, id, batch, today, disputed)
+  claim @is_after_sending(old self, id, batch, today, holds)
   claim @contributions.size == old @contributions.size
   claim if result.is_empty() { identical(self, old self) }
 
   // The lines are the payments that were due, one for one.
   claim every line in result {
-    (old self).payment_due(id, line.period, batch, today, disputed) is some(payment)
+    (old self).payment_due(id, line.period, batch, today, holds) is some(payment)
       and line == line_of(id, line.period, payment)
   }
 
   claim every period, _ in old @contributions {
-    if (old self).payment_due(id, period, batch, today, disputed) is some(payment) {
+    if (old self).payment_due(id, period, batch, today, holds) is some(payment) {
       result.has(line_of(id, period, payment))
     }
   }
@@ -210,16 +216,16 @@ pub fn Employee.send(
   var lines = List<Line>()
   for period, edit each in @contributions {
     invariant every other, was in old @contributions {
-      if disputed.has((id, other)) { @contributions.get(other) == was }
+      if holds.has((id, other)) { @contributions.get(other) == was }
     }
 
     invariant every other, was in old @contributions {
-      if not _rest.has(other) and was.unsent > 0 and not disputed.has((id, other)) {
+      if not _rest.has(other) and was.unsent > 0 and not holds.has((id, other)) {
         lines.has(Line(id, other, choice, was.unsent))
       }
     }
 
-    if each.unsent == 0 or disputed.has((id, period)) { continue }
+    if each.unsent == 0 or holds.has((id, period)) { continue }
     lines.push(Line(id, period, choice, each.unsent))
     each.send(batch, choice)
   }

@@ -14,7 +14,7 @@ fn paid_to_a() -> Employee {
   var employee = Employee()
   employee.choose(choice_of("A", 2))
   expect employee.earn(first_week, Earnings { pay: 1000, rate: 12 })
-  _ = employee.send("ann", 1, january(8), Set())
+  _ = employee.send("ann", 1, january(8), Map())
   employee
 }
 
@@ -55,7 +55,7 @@ test "returned money is resent under its own period, apart from newer pay" {
   bounce_first_payment(edit employee, :account_closed)
   employee.choose(choice_of("B", 12))
   expect employee.earn(second_week, Earnings { pay: 500, rate: 12 })
-  _ = employee.send("ann", 2, january(15), Set())
+  _ = employee.send("ann", 2, january(15), Map())
 
   sent = [first_week, second_week].map(
     period => employee.contributions[period].payments.map(

@@ -22,7 +22,7 @@ pub fn poll(store: Storage, service: Clearing) -> Bool {
   is_current = catch_up(store, service, edit books, usual_patience)
   store.save(books)
   Console.print(report.by_deadline(books, calendar.today()).trim_end())
-  is_current and books.disputed().is_empty()
+  is_current and not books.has_any_dispute()
 }
 
 // Asks about every batch, however old, since a fund may bounce a line long after it took it.
@@ -97,25 +97,25 @@ pub fn send(store: Storage, service: Clearing, anyway: Bool) -> Bool {
     }
   }
 
-  // Even if they do, money that the service disputes isn't sent again.
+  // Even if they do, no money is sent for a day that the service disputes.
   claim before Clearing.submit(_, batch) {
     every Books.record(_, _, _) returned contradicted {
-      every line in contradicted { not batch.pays(line.employee, line.period) }
+      every line in contradicted { not batch.pays_any_of(line.employee, line.period) }
     }
   }
 
   claim before Clearing.submit(_, batch) {
     every Books.record(known, number, _) failed _ {
       every line: Line {
-        if known.has_line(number, line) { not batch.pays(line.employee, line.period) }
+        if known.has_line(number, line) { not batch.pays_any_of(line.employee, line.period) }
       }
     }
   }
 
-  // Nor is money that it disputed in an earlier run, until that same batch agrees.
+  // Nor for one that it disputed in an earlier run, until that same batch agrees.
   claim before Clearing.submit(_, batch) {
     last Storage.load returned was and every number: Int, id: Text, period: Period {
-      if was.is_disputed_in(number, id, period) and batch.pays(id, period) {
+      if was.is_disputed_in(number, id, period) and batch.pays_any_of(id, period) {
         is_settled(number, id, period)
       }
     }
@@ -124,7 +124,7 @@ pub fn send(store: Storage, service: Clearing, anyway: Bool) -> Bool {
   // Nothing stops a send but a batch that can't be polled, or whose reply differs from the books.
   claim if succeeds and is_every_reply_taken() { send_batch called }
 
-  // A line that the service went back on holds up no other.
+  // A line that the service went back on puts no other in dispute.
   claim before Books.start_batch(known, _) {
     every Books.record(_, number, _) returned lines { disputes_just(known, number, lines) }
   }
@@ -155,7 +155,7 @@ pub fn send(store: Storage, service: Clearing, anyway: Bool) -> Bool {
     return false
   }
 
-  has_dispute = not books.disputed().is_empty()
+  has_dispute = books.has_any_dispute()
   if has_dispute {
     warn("no more is sent for the lines in dispute, until the service agrees with the books")
   }
@@ -188,10 +188,10 @@ fn send_batch(store: Storage, service: Clearing, edit books: Books, today: Date)
     }
   }
 
-  // Nothing that's disputed is in it.
+  // Nothing that a dispute holds up is in it.
   claim before Clearing.submit(_, batch) {
     Books.record never called
-      and every line in batch.lines { not (old books).is_disputed(line.employee, line.period) }
+      and every line in batch.lines { not (old books).is_held(line.employee, line.period) }
   }
 
   claim before Storage.save(_, now) { follows(now, old books) }

@@ -8,7 +8,7 @@ import server/scenarios {
   write_file,
 }
 import ./fake_clearing { Answer, FakeClearing, FakeLine }
-import ./model { Model, ModelBatch, account_for, cents_out, dollars, period_start }
+import ./model { Model, ModelBatch, account_for, cents_out, dollars, start_of }
 
 with scenarios
 with Peers = FakeClearing()
@@ -363,7 +363,7 @@ fn with_nine_batches(story: fn()) {
   with_payroll(() => {
     for day in 1..=9 {
       expect run_command("send").exit_code == 0
-      _ = load_pay("bob,2027-03-01,2027-03-0{day},2027-03-16,100,12", "--overlap")
+      _ = load_pay("bob,2027-03-0{day},2027-03-0{day},2027-03-16,100,12")
     }
 
     story()
@@ -684,6 +684,50 @@ test "disputed money can't be moved to a corrected period until the service agre
   })
 }
 
+test "a dispute holds up a return that was moved to corrected dates before it was heard" {
+  with_return_taken_back(() => {
+    moved = "ann,{fortnight},0,12\nann,2026-12-02,2026-12-14,2026-12-23,2000,12"
+    expect load_pay(moved, "--amend").exit_code == 0
+    expect run_command(each("send", "send --anyway")).exit_code == 3
+    expect Peers.taken() == bounced_lines + ["bob 2026-12-14 C 12000"]
+    expect_reason("in dispute with the service (batch 1)")
+
+    Peers.bounce(1, "ann", "fund_merged")
+    expect run_command("send") == CommandResult { stdout: "Sent batch 3 (1 line, $240.00).\n" }
+  })
+}
+
+test "a dispute holds up a period that shares one day with it, but not that period's neighbors" {
+  with_return_taken_back(() => {
+    bonus = "2026-12-14,2026-12-15,2026-12-23"
+    _ = load_pay("ann,{bonus},100,12\nann,{next_fortnight},500,12\nbob,{bonus},100,12", "--overlap")
+    expect run_command("send").stdout
+      == "Sent batch 2 (3 lines, $192.00).\n$252.00 is stuck. The report says why.\n"
+    expect Peers.taken()
+      == bounced_lines
+        + ["ann 2026-12-28 C 6000", "bob 2026-12-14 C 12000", "bob 2026-12-15 C 1200"]
+
+    // A row of 0 that's only held up, and isn't in dispute itself, overlaps nothing.
+    _ = load_pay("ann,2026-11-30,2026-12-01,2026-12-23,0,12")
+    expect load_pay("ann,2026-11-30,2026-11-30,2026-12-23,100,12").exit_code == 0
+  })
+}
+
+test "a period that's in dispute itself shows a lower batch whose dispute overlaps it" {
+  with_return_taken_back(() => {
+    Peers.bounce(1, "ann", "fund_merged")
+    _ = load_pay("ann,{fortnight},0,12\nann,2026-12-02,2026-12-14,2026-12-23,2000,12", "--amend")
+    _ = run_command("send")
+    Peers.bounce(2, "ann", "fund_merged")
+    _ = run_command("poll")
+
+    Peers.deliver(2, "ann")
+    expect_reason("in dispute with the service (batch 2)")
+    Peers.deliver(1, "ann")
+    expect_reason("in dispute with the service (batch 1)")
+  })
+}
+
 test "a dispute outlasts amending its pay to 0 and back" {
   with_return_taken_back(() => {
     _ = run_command("poll")
@@ -938,7 +982,7 @@ test "two files that are loaded at once are both kept" {
 // ## Stories
 
 type Worker = ann | bob
-type Week = Int where 1 <= it <= 2
+type Week = Int where 1 <= it <= 3
 type FundName = a | b | c
 
 table Start  | days_ahead: Int {
@@ -982,7 +1026,7 @@ fn take_step(edit model: Model, step: Step) {
   match step {
     :earn(worker, week, pay) => {
       end = "2027-02-0{week}"
-      row = "{worker},{period_start},{end},2027-03-09,{pay},10"
+      row = "{worker},{start_of(end)},{end},2027-03-09,{pay},10"
       loaded = load_pay(row, "--amend --overlap")
       if Int(pay) * 10 >= cents_out(model.lines(), worker.name, end) {
         expect loaded.exit_code == 0
@@ -1160,6 +1204,7 @@ test "whatever follows a dispute, its money waits until that batch agrees with t
     :choose(:ann, :b, :today),
     :choose(:bob, :b, :today),
     :earn(:ann, 2, 50),
+    :earn(:ann, 3, 70),
     :send_over(each(Link.all), each(false, true)),
   ])
 }

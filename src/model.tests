@@ -33,7 +33,10 @@ pub data Model {
   batches: List<ModelBatch> = [],
 }
 
-pub const period_start = "2027-02-01"
+// A story has three periods. The second shares a day with both of the others, which share none.
+pub fn start_of(period_end: Str) -> Text {
+  if period_end == "2027-02-03" { "2027-02-02" } else { "2027-02-01" }
+}
 
 // Each choice has an account of its own, so a line shows which one it was sent under.
 pub fn account_for(date: Date) -> Text { "from-{date}" }
@@ -51,8 +54,12 @@ pub fn Model.lines(self) -> List<FakeLine> { @batches.flat_map(batch => batch.li
 
 pub fn Model.disputed(self) -> List<FakeLine> { @batches.flat_map(batch => batch.disputed) }
 
-fn Model.is_disputed(self, employee: Str, period_end: Str) -> Bool {
-  @disputed().any(line => line.employee == employee and line.period_end == period_end)
+fn Model.is_held(self, employee: Str, period_end: Str) -> Bool {
+  @disputed().any(
+    line => line.employee == employee
+      and line.period_start <= period_end
+      and start_of(period_end) <= line.period_end
+  )
 }
 
 // The fund and account that the employee's money may go to today.
@@ -75,8 +82,9 @@ pub fn Model.lines_due(self, today: Date) -> List<FakeLine> {
   var due = List<FakeLine>()
   for (employee, period_end), owed in @owed {
     cents = owed - cents_out(@lines(), employee, period_end)
-    if cents == 0 or @is_disputed(employee, period_end) { continue }
+    if cents == 0 or @is_held(employee, period_end) { continue }
     if @destination(employee, today) is some((fund, account)) {
+      period_start = start_of(period_end)
       due.push(FakeLine { employee, period_start, period_end, fund, account, cents })
     }
   }

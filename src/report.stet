@@ -3,7 +3,7 @@ import time { Date }
 import unicode
 import ./books { Books }
 import ./contribution { Payment }
-import ./employee { Obstacle, Period }
+import ./employee { Holds, Obstacle, Period }
 import ./funds { Bounce, Fund }
 import ./money
 import ./totals { PeriodTotals }
@@ -21,7 +21,8 @@ pub fn by_deadline(books: Books, today: Date) -> Text {
   }
 
   summary = unicode.format_table(rows, [:left, :left, :right, :right, :right, :right, :right])
-  held_up = periods.flat_map(row => held_up_in(books, row.period, today))
+  holds = books.holds()
+  held_up = periods.flat_map(row => held_up_in(books, holds, row.period, today))
   if held_up.is_empty() { return summary }
 
   heading: List<List<Text>> = [["Pay period", "Employee", "Amount", "Held up"]]
@@ -33,7 +34,7 @@ fn status(row: PeriodTotals, today: Date) -> Text {
   if today > row.deadline { "OVERDUE" } else { "open" }
 }
 
-fn held_up_in(books: Books, period: Period, today: Date) -> List<List<Text>> {
+fn held_up_in(books: Books, holds: Holds, period: Period, today: Date) -> List<List<Text>> {
   var rows = List<List<Text>>()
   for id, payee in books.employees {
     contribution = payee.contributions.get(period) else continue
@@ -49,7 +50,7 @@ fn held_up_in(books: Books, period: Period, today: Date) -> List<List<Text>> {
       }
     }
 
-    if contribution.unsent > 0 and next_step(books, id, period, today) is :stuck(reason) {
+    if contribution.unsent > 0 and next_step(books, holds, id, period, today) is :stuck(reason) {
       rows.push(["{period}", id, money.show(contribution.unsent), "stuck: {reason}"])
     }
   }
@@ -73,6 +74,7 @@ pub fn history(books: Books, id: Str, today: Date) -> Text {
   }
 
   var amounts: List<List<Text>> = [["Pay period", "Amount", "Sent", "Where it is"]]
+  holds = books.holds()
   periods = payee.contributions.keys()
   for period in periods.sorted_by(each => (books.deadlines[each], each.start, each.end)) {
     contribution = payee.contributions[period]
@@ -82,7 +84,7 @@ pub fn history(books: Books, id: Str, today: Date) -> Text {
     }
 
     if contribution.unsent > 0 {
-      place = match next_step(books, id, period, today) {
+      place = match next_step(books, holds, id, period, today) {
         :ready(fund) => "ready for {fund}"
         :stuck(reason) => "stuck: {reason}"
       }
@@ -110,8 +112,8 @@ fn describe(books: Books, payment: Payment) -> Text {
 // What becomes of an employee's unsent money for a period.
 type NextStep = ready(Fund) | stuck(reason: Text)
 
-fn next_step(books: Books, id: Str, period: Period, today: Date) -> NextStep {
-  if books.first_dispute(id, period) is some(batch) {
+fn next_step(books: Books, holds: Holds, id: Str, period: Period, today: Date) -> NextStep {
+  if holds.get((id, period)) is some(batch) {
     return :stuck("in dispute with the service (batch {batch})")
   }
 

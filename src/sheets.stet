@@ -146,7 +146,7 @@ fn refuse_overlaps(books: Books, newly_owed: Map<(Text, Period), Int>) {
 
   for (id, period), line in newly_owed {
     other = books.find_overlap(id, period) else continue
-    dispute = if books.first_dispute(id, other) is none { "" } else { ", which is in dispute" }
+    dispute = if books.has_dispute(id, other) { ", which is in dispute" } else { "" }
     problem = "{id}'s pay for {period} overlaps {other}{dispute}; use --overlap if both are owed"
     fail BadRow { line, problem }
   }

@@ -2,7 +2,7 @@
 import time { Date }
 import ./books { Books }
 import ./contribution { Contribution }
-import ./employee { Disputed, Period }
+import ./employee { Holds, Period }
 
 // Money in transit is `traveling`, and unsent money is either `ready` or `stuck`.
 pub type Totals {
@@ -49,11 +49,11 @@ fn Totals.add(edit self, contribution: Contribution, is_stuck: Bool) {
 }
 
 // How much of an employee's money for a period belongs in a column. What's unsent is stuck if it
-// has no fund to go to, or is in dispute.
+// has no fund to go to, or a dispute holds it up.
 pub spec fn share_in(books: Books, id: Text, period: Period, today: Date, column: Column) -> Int {
   payee = books.employees.get(id) else return 0
   contribution = payee.contributions.get(period) else return 0
-  share(contribution, payee.route(today) is :stuck(_) or books.is_disputed(id, period), column)
+  share(contribution, payee.route(today) is :stuck(_) or books.is_held(id, period), column)
 }
 
 pub fn of_employee(books: Books, id: Text, today: Date) -> Totals {
@@ -68,7 +68,7 @@ pub fn of_employee(books: Books, id: Text, today: Date) -> Totals {
   var totals = Totals {}
   payee = books.employees[id]
   has_no_fund = payee.route(today) is :stuck(_)
-  disputed = books.disputed()
+  holds = books.holds()
   spec var done = 0
   for period, each in payee.contributions {
     invariant every column: Column {
@@ -76,7 +76,7 @@ pub fn of_employee(books: Books, id: Text, today: Date) -> Totals {
         == contributions.keys()[..done].sum(other => share_in(books, id, other, today, column))
     }
 
-    totals.add(each, has_no_fund or disputed.has((id, period)))
+    totals.add(each, has_no_fund or holds.has((id, period)))
     spec done += 1
   }
 
@@ -133,7 +133,7 @@ fn sum_periods(books: Books, today: Date) -> Map<Period, Totals> {
   }
 
   var sums = Map<Period, Totals>()
-  disputed = books.disputed()
+  holds = books.holds()
   spec var done = 0
   for id, _ in books.employees {
     invariant every period: Period, column: Column {
@@ -141,23 +141,17 @@ fn sum_periods(books: Books, today: Date) -> Map<Period, Totals> {
         == books.employees.keys()[..done].sum(each => share_in(books, each, period, today, column))
     }
 
-    add_employee(edit sums, books, id, today, disputed)
+    add_employee(edit sums, books, id, today, holds)
     spec done += 1
   }
 
   sums
 }
 
-fn add_employee(
-  edit sums: Map<Period, Totals>,
-  books: Books,
-  id: Text,
-  today: Date,
-  disputed: Disputed,
-) {
+fn add_employee(edit sums: Map<Period, Totals>, books: Books, id: Text, today: Date, holds: Holds) {
   proved require books.employees.has(id)
-  proved require every period: Period {
-    disputed.has((id, period)) == books.is_disputed(id, period)
+  proved require every period, _ in books.employees[id].contributions {
+    holds.has((id, period)) == books.is_held(id, period)
   }
 
   claim every period: Period {
@@ -178,6 +172,6 @@ fn add_employee(
           + if _rest.has(other) { 0 } else { share_in(books, id, other, today, column) }
     }
 
-    sums.get_or_insert(period, Totals {}).add(each, has_no_fund or disputed.has((id, period)))
+    sums.get_or_insert(period, Totals {}).add(each, has_no_fund or holds.has((id, period)))
   }
 }
