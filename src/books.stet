@@ -6,6 +6,7 @@ import time { Date }
 import ./contribution { BatchNumber, Outcome, Payment }
 import ./employee { Disputed, Employee, Holds, Line, Period, line_of }
 import ./funds { Choice, Fund }
+import ./mergers { Mergers, find_circle, has_circle }
 import ./money { Earnings }
 
 // A batch is saved before it's sent, and is unconfirmed until the clearing service has said whether
@@ -31,6 +32,7 @@ pub type Books {
   pub readonly employees: Map<Text, Employee> = Map(),
   pub readonly deadlines: Map<Period, Date> = Map(),
   pub readonly batches: List<Batch> = [],  // Batch 1 is first.
+  pub readonly mergers: Mergers = Map(),
 }
   // The program never makes books that it would then refuse as damaged.
   claim every method {
@@ -47,9 +49,10 @@ pub fn Books.new() -> Books {
   Books {}
 }
 
-// Each period has a deadline, and its payments are in known batches, with at most one in each.
+// Each period has a deadline, and its payments are in known batches, with at most one in each. No
+// mergers go in a circle.
 pub spec fn Books.is_sound(self) -> Bool {
-  every _, payee in @employees {
+  not has_circle(@mergers) and every _, payee in @employees {
     every period, each in payee.contributions {
       @deadlines.has(period) and each.fits_batches(@batches.size)
     }
@@ -77,6 +80,8 @@ pub spec fn Books.keeps_history_of(self, earlier: Books) -> Bool {
 // Looks for what only a damaged file can hold.
 pub fn Books.find_damage(self) -> Text? {
   claim (result is none) == @is_sound()
+
+  if find_circle(@mergers) is some(funds) { return "{funds[0]}'s mergers go in a circle" }
 
   for id, payee in @employees {
     for period, each in payee.contributions {
@@ -201,6 +206,20 @@ pub fn Books.choose(edit self, id: Str, choice: Choice) {
 
 pub fn Books.choice_dated(self, id: Str, date: Date) -> Choice? {
   (try @employees.get(id)).choices.first_where(choice => choice.date == date)
+}
+
+// Each of these funds would merge into the next, and the last into the first.
+pub data Circle { funds: List<Fund> }
+
+pub fn Books.set_mergers(edit self, take merged: Mergers) {
+  claim fails == has_circle(old merged)
+  claim identical(self, Books {
+    ..old self,
+    mergers: if fails { old @mergers } else { old merged },
+  })
+
+  if find_circle(merged) is some(funds) { fail Circle { funds } }
+  @mergers = merged
 }
 
 pub spec fn Books.is_closed(self, id: Text, fund: Fund) -> Bool {

@@ -43,6 +43,11 @@ fn load_choices(rows: Str, options: Str = "") -> CommandResult {
   run_command("choices rows.csv {options}")
 }
 
+fn load_mergers(rows: Str, options: Str = "") -> CommandResult {
+  write_file("rows.csv", "fund,date,successor\n{rows}\n")
+  run_command("mergers rows.csv {options}")
+}
+
 fn refusal(problem: Str) -> CommandResult {
   CommandResult { exit_code: 1, stderr: "resender: nothing was recorded: {problem}\n" }
 }
@@ -177,6 +182,65 @@ test "a choice needs a fund's identifier and an account" {
   with_tool(() => {
     row = each("ann,2027-01-01,,1", "ann,2027-01-01,A & B,1", "ann,2027-01-01,A,")
     expect load_choices(row).exit_code == 1
+  })
+}
+
+// ## Recording mergers
+
+test "a fund has one merger, and changing or cancelling it needs --amend" {
+  with_tool(() => {
+    expect load_mergers("A,2027-01-01,C\nB,2027-01-01,C")
+      == CommandResult { stdout: "2 added, 0 amended, 0 unchanged.\n" }
+    expect load_mergers(" a , 2027-01-01 , c\nD, , ").stdout == "0 added, 0 amended, 2 unchanged.\n"
+
+    row = each("A,2027-01-02,C", "A,2027-01-01,B", "A,,")
+    expect load_mergers(row) == refusal(
+      "line 2: A already has a merger into C dated 2027-01-01; use --amend to replace it"
+    )
+    expect load_mergers(row, "--amend").stdout == "0 added, 1 amended, 0 unchanged.\n"
+    expect load_mergers(row).stdout == "0 added, 0 amended, 1 unchanged.\n"
+  })
+}
+
+test "one bad row keeps a whole file of mergers out" {
+  (row, problem) = each(
+    ("a,2027-01-01,B", "A has an earlier row"),
+    ("A,,", "A has an earlier row"),
+    ("C,2027-01-01,", "both a date and a successor"),
+    ("C,,D", "both a date and a successor"),
+    (",2027-01-01,D", "letters and digits"),
+    ("C,2027-01-01,D & E", "letters and digits"),
+    ("C,2027-02-29,D", "date"),
+    ("C", "cell"),
+    ("C,2099-01-01,c", "circle"),
+  )
+  with_tool(() => {
+    result = load_mergers("A,2027-01-01,B\n{row}", "--amend")
+    expect result.exit_code == 1 and result.stdout == "" and result.stderr.contains("line 3")
+    expect result.stderr.contains(problem)
+    expect read_file("books/books.json") is none
+  })
+}
+
+test "a file whose columns are misnamed cancels no merger" {
+  with_tool(() => {
+    _ = load_mergers("A,2027-01-01,B")
+    write_file("misnamed.csv", "fund,merged_on,into\nA,2027-01-01,C\n")
+    expect run_command("mergers misnamed.csv --amend").exit_code == 1
+  })
+}
+
+test "a circle is judged after the whole file, and the line that's named is a change on it" {
+  with_tool(() => {
+    _ = load_mergers("A,2027-01-01,B\nB,2099-01-01,C")
+    saved = read_file("books/books.json")
+    expect load_mergers("X,2027-01-01,A\nA,2027-01-01,B\nD,2020-01-01,A\nC,2020-01-01,D")
+      == refusal("line 4: D's mergers would go in a circle")
+    expect read_file("books/books.json") == saved
+
+    way_out = each("B,,", "B,2099-01-01,E")
+    expect load_mergers("C,2020-01-01,A\n{way_out}", "--amend").stdout
+      == "1 added, 1 amended, 0 unchanged.\n"
   })
 }
 
@@ -965,6 +1029,31 @@ test "books that name a missing deadline or batch, or repeat a batch, are report
     write_file("books/books.json", saved.replace(whole, broken))
     result = run_command(each("send", "report", "history ann"))
     expect result.exit_code == 2 and result.stderr.contains("the books are damaged")
+  })
+}
+
+test "books whose mergers go in a circle are reported as damaged" {
+  with_payroll(() => {
+    _ = load_mergers("A,2027-01-01,B")
+    saved = read_file("books/books.json") else panic("the books were saved")
+    write_file("books/books.json", saved.replace(`"successor":"B"`, `"successor":"A"`))
+    result = run_command(each("send", "report", "history ann"))
+    expect result.exit_code == 2 and result.stderr.contains("the books are damaged")
+  })
+}
+
+test "whatever fails, a file of mergers is loaded whole or not at all" {
+  with_payroll(() => {
+    write_file("merged.csv", "fund,date,successor\nA,2027-01-01,B\nB,2027-01-01,C\n")
+    check_all_or_nothing("mergers merged.csv")
+  })
+}
+
+test "two files of mergers that are loaded at once can't make a circle between them" {
+  with_tool(() => {
+    write_file("there.csv", "fund,date,successor\nA,2027-01-01,B\n")
+    write_file("back.csv", "fund,date,successor\nB,2027-01-01,A\n")
+    check_concurrent("mergers there.csv", "mergers back.csv")
   })
 }
 

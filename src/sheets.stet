@@ -2,9 +2,10 @@
 // caller mustn't save them.
 import csv
 import time { Date }
-import ./books { Books }
+import ./books { Books, Circle }
 import ./employee { Period }
-import ./funds { Choice }
+import ./funds { Choice, Fund }
+import ./mergers { Merger }
 import ./money { Dollars, Earnings, Percent }
 
 pub data BadRow { line: Int, problem: Text }
@@ -24,6 +25,8 @@ data PayRow is csv.Csv {
 }
 
 data ChoiceRow is csv.Csv { employee: Name, date: Date, fund: Text, account: Name }
+
+data MergerRow is csv.Csv { fund: Text, date: Date?, successor: Text? }
 
 // Passes on each row with its line number. Spreadsheets leave rows of empty cells, which are
 // skipped.
@@ -159,8 +162,7 @@ pub fn load_choices(edit books: Books, text: Str, may_amend: Bool) -> Tally {
 
   var tally = Tally {}, seen = Set<(Text, Date)>()
   each_row<ChoiceRow>(text, (row, line) => {
-    fund = funds.read_fund(row.fund)
-      else fail BadRow { line, problem: "a fund is an identifier made of letters and digits" }
+    fund = fund_in(row.fund, line)
     if not seen.add((row.employee, row.date)) {
       fail BadRow { line, problem: "{row.employee} has an earlier row for {row.date}" }
     }
@@ -177,6 +179,68 @@ pub fn load_choices(edit books: Books, text: Str, may_amend: Bool) -> Tally {
   })
 
   tally
+}
+
+pub fn load_mergers(edit books: Books, text: Str, may_amend: Bool) -> Tally {
+  proved require books.is_sound()
+  claim books.is_sound() and books.keeps_history_of(old books)
+
+  // Nothing that's owed, delivered or in transit changes.
+  claim identical(books.employees, (old books).employees)
+  claim identical(books.deadlines, (old books).deadlines)
+  claim identical(books.batches, (old books).batches)
+
+  // Unless the clerk amends it, no file changes or cancels a merger that's already recorded.
+  claim every fund, merger in (old books).mergers { may_amend or books.mergers.get(fund) == merger }
+
+  var tally = Tally {}, seen = Set<Fund>(), merged = copy books.mergers
+  var changed = Map<Fund, Int>()  // with each row's line
+  each_row<MergerRow>(text, (row, line) => {
+    fund = fund_in(row.fund, line)
+    wanted = merger_in(row, line)
+    if not seen.add(fund) { fail BadRow { line, problem: "{fund} has an earlier row" } }
+
+    if merged.get(fund) == wanted {
+      tally.unchanged += 1
+      return
+    }
+
+    match merged.get(fund) {
+      none => tally.added += 1
+      some(_) if may_amend => tally.amended += 1
+      some(known) =>
+        fail conflict(line, "{fund} already has a merger into {known.successor} dated {known.date}")
+    }
+
+    changed[fund] = line
+    match wanted {
+      some(merger) => merged[fund] = merger
+      none => _ = merged.swap_remove(fund)
+    }
+  })
+
+  // This waits for the whole file, since a later row may amend or cancel part of a circle.
+  books.set_mergers(merged) catch Circle(circle) {
+    (line, fund) = circle.funds.filter_map(each => (try changed.get(each), each)).min()
+      else panic("the books had no circle before this file")
+    fail BadRow { line, problem: "{fund}'s mergers would go in a circle" }
+  }
+
+  tally
+}
+
+// Returns none for a row that cancels its fund's merger.
+fn merger_in(row: MergerRow, line: Int) -> Merger? {
+  match (row.date, row.successor) {
+    (some(date), some(successor)) => Merger { date, successor: fund_in(successor, line) }
+    (none, none) => none
+    else => fail BadRow { line, problem: "give both a date and a successor, or neither to cancel" }
+  }
+}
+
+fn fund_in(cell: Str, line: Int) -> Fund {
+  funds.read_fund(cell)
+    else fail BadRow { line, problem: "a fund is an identifier made of letters and digits" }
 }
 
 fn conflict(line: Int, problem: Str) -> BadRow {

@@ -1,0 +1,41 @@
+// Funds that have merged, and where that leads their members' money.
+import time { Date }
+import ./funds { Fund }
+
+// From `date` on, a fund's accounts are with its successor.
+pub data Merger { date: Date, successor: Fund }
+
+// By the fund that merged.
+pub type Mergers = Map<Fund, Merger>
+
+// Each of these funds merges into the next, and the last into the first, whatever the dates.
+pub spec fn is_circle(mergers: Mergers, funds: [Fund]) -> Bool {
+  not funds.is_empty() and every at, fund in funds {
+    mergers.get(fund)?.successor == funds[if at + 1 < funds.size { at + 1 } else { 0 }]
+  }
+}
+
+pub spec fn has_circle(mergers: Mergers) -> Bool {
+  any funds: List<Fund> { is_circle(mergers, funds) }
+}
+
+pub fn find_circle(mergers: Mergers) -> List<Fund>? {
+  claim match result {
+    some(funds) => is_circle(mergers, funds)
+    none => not has_circle(mergers)
+  }
+
+  // Each fund is visited once, since a trail stops at any that an earlier trail has cleared.
+  var visited = Set<Fund>()
+  for start, _ in mergers {
+    var trail = List<Fund>(), fund = start
+    while mergers.get(fund) is some(merger) and visited.add(fund) {
+      trail.push(fund)
+      fund = merger.successor
+    }
+
+    if trail.find(fund) is some(at) { return copy trail[at..] }
+  }
+
+  none
+}
