@@ -58,7 +58,7 @@ data Options {
 type Command =
   | pay(file: cli.File, Pay)  // record pay, rates and deadlines from a CSV file
   | choices(file: cli.File, Choices)  // record employees' dated fund choices from a CSV file
-  | mergers(file: cli.File, Mergers)  // record funds' mergers from a CSV file
+  | mergers(file: cli.File?, Mergers)  // record funds' mergers from a CSV file, or list them
   | send(Send)  // poll, and then send all the money that has a fund to go to
   | poll  // ask the clearing service what became of the batches, and report
   | report  // show where each pay period's money is, by deadline
@@ -131,9 +131,11 @@ fn run(options: Options) -> u8 {
     :choices(file, choices) => load_sheet(folder, file.path(), (edit books, text) => {
       sheets.load_choices(edit books, text, choices.amend)
     })
-    :mergers(file, mergers) => load_sheet(folder, file.path(), (edit books, text) => {
+    :mergers(some(file), mergers) => load_sheet(folder, file.path(), (edit books, text) => {
       sheets.load_mergers(edit books, text, mergers.amend)
     })
+    :mergers(none, _) =>
+      Console.print(report.list_mergers(storage.read(folder), calendar.today()).trim_end())
     :send(send) =>
       return with_service(service => { exchange.send(storage.open(folder), service, send.anyway) })
     :poll => return with_service(service => { exchange.poll(storage.open(folder), service) })

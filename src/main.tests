@@ -244,6 +244,40 @@ test "a circle is judged after the whole file, and the line that's named is a ch
   })
 }
 
+const mergers_heading = "Fund  Merger date  Successor  Paid to today\n"
+
+test "listing mergers needs books, and prints only the headings if there are none" {
+  with_tool(() => {
+    expect run_command("mergers").exit_code == 2
+    _ = run_command("pay pay.csv")
+    expect run_command("mergers") == CommandResult { stdout: mergers_heading }
+  })
+}
+
+test "a chain of mergers can be recorded, turned around and listed" {
+  with_tool(() => {
+    _ = load_pay("ann,{fortnight},2000,12")
+    _ = load_choices("ann,2026-11-01,A,7")
+    expect load_mergers("C,2099-01-01,D\nb,2026-06-01,c\nA,2026-09-01,B\nE,,")
+      == CommandResult { stdout: "3 added, 0 amended, 1 unchanged.\n" }
+
+    expect load_mergers("E,2026-01-01,F\nD,2026-01-01,A", "--amend")
+      == refusal("line 3: D's mergers would go in a circle")
+    expect load_mergers("G,2026-01-01,F\nB,,") == refusal(
+      "line 3: B already has a merger into C dated 2026-06-01; use --amend to replace it"
+    )
+    expect load_mergers("C,2026-10-01,A\nA,2026-09-01,B\nB,,\nD,2099-01-01,C", "--amend")
+      == CommandResult { stdout: "1 added, 2 amended, 1 unchanged.\n" }
+
+    expected = """
+      A     2026-09-01   B          B
+      C     2026-10-01   A          B
+      D     2099-01-01   C          D
+      """
+    expect run_command("mergers") == CommandResult { stdout: "{mergers_heading}{expected}\n" }
+  })
+}
+
 // ## Sending
 
 test "what's owed is sent once, and an amendment sends only the difference" {

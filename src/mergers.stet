@@ -39,3 +39,30 @@ pub fn find_circle(mergers: Mergers) -> List<Fund>? {
 
   none
 }
+
+// Where that fund's accounts are today, if it has merged by then.
+pub fn successor(mergers: Mergers, fund: Fund, today: Date) -> Fund? {
+  merger = try mergers.get(fund)
+  if merger.date <= today { merger.successor } else { none }
+}
+
+// It follows each merger dated today or earlier, and ends at a fund that has none.
+pub spec fn is_path(mergers: Mergers, funds: [Fund], start: Fund, today: Date) -> Bool {
+  funds.first() == start and every at, fund in funds {
+    if mergers.get(fund) is some(merger) and merger.date <= today {
+      funds.get(at + 1) == merger.successor
+    } else {
+      at + 1 == funds.size
+    }
+  }
+}
+
+// The funds that money for `start` passes through today. Around a circle it would never end, so
+// sound books have none.
+pub fn path(mergers: Mergers, start: Fund, today: Date) -> List<Fund> {
+  claim is_path(mergers, result, start, today)
+
+  var funds: List<Fund> = [start]
+  while successor(mergers, funds[funds.size - 1], today) is some(next) { funds.push(next) }
+  funds
+}

@@ -22,3 +22,16 @@ test "a circle is found just when some fund leads back to itself" (pairs: List<(
     none => expect circling.is_empty()
   }
 }
+
+test "a path follows mergers in any order of date, and stops at one that's still to come" {
+  merged: Mergers = Map.of_pairs([
+    (fund_of(:a), Merger { date: today, successor: "B" }),
+    (fund_of(:b), Merger { date: Date { ..today, year: 2020 }, successor: "C" }),
+    (fund_of(:c), Merger { date: Date { ..today, day: 2 }, successor: "D" }),
+    (fund_of(:d), Merger { date: today, successor: "E" }),
+  ])
+  expect path(merged, "A", today) == ["A", "B", "C"]
+  expect path(merged, "A", Date { ..today, day: 2 }) == ["A", "B", "C", "D", "E"]
+  expect path(merged, "A", Date { ..today, month: 2 }) == ["A"]
+  expect path(merged, "Z", today) == ["Z"]
+}

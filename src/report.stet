@@ -5,6 +5,7 @@ import ./books { Books }
 import ./contribution { Payment }
 import ./employee { Holds, Obstacle, Period }
 import ./funds { Bounce, Fund }
+import ./mergers { path }
 import ./money
 import ./totals { PeriodTotals }
 
@@ -94,6 +95,18 @@ pub fn history(books: Books, id: Str, today: Date) -> Text {
   }
 
   "{text}{unicode.format_table(choices, [])}\n{unicode.format_table(amounts, [:left, :right])}"
+}
+
+// Each merger by fund, and where that fund's money goes today.
+pub fn list_mergers(books: Books, today: Date) -> Text {
+  var rows: List<List<Text>> = [["Fund", "Merger date", "Successor", "Paid to today"]]
+  for fund in books.mergers.keys().sorted() {
+    merger = books.mergers[fund]
+    way = path(books.mergers, fund, today)
+    rows.push([fund, "{merger.date}", merger.successor, way[way.size - 1]])
+  }
+
+  unicode.format_table(rows, [])
 }
 
 fn describe(books: Books, payment: Payment) -> Text {
