@@ -4,8 +4,8 @@ part statements
 import json { Json }
 import time { Date }
 import ./contribution { BatchNumber, Outcome, Payment }
-import ./employee { Disputed, Employee, Holds, Line, Period, line_of }
-import ./funds { Choice, Fund }
+import ./employee { Disputed, Employee, Holds, Line, Period, is_refused, line_of }
+import ./funds { Choice, Destination, Fund }
 import ./mergers { Mergers, find_circle, has_circle }
 import ./money { Earnings }
 
@@ -59,13 +59,12 @@ pub spec fn Books.is_sound(self) -> Bool {
   }
 }
 
-// Nothing that `earlier` knows is lost: a closed fund stays closed, a choice that bounced stays
-// barred, and each payment keeps its employee, period, batch, amount and destination.
+// Nothing that `earlier` knows is lost: a closed fund stays closed, a bounce still counts, and
+// each payment keeps its employee, period, batch, amount and destination.
 pub spec fn Books.keeps_history_of(self, earlier: Books) -> Bool {
   every id: Text, fund: Fund { not earlier.is_closed(id, fund) or @is_closed(id, fund) }
-    and every id: Text, choice: Choice {
-      not earlier.has_bounced(id, choice) or @has_bounced(id, choice)
-    }
+    and every id: Text, to: Destination { not earlier.has_bounced(id, to) or @has_bounced(id, to) }
+    and every id: Text, to: Destination { not earlier.has_refused(id, to) or @has_refused(id, to) }
     and every id: Text, period: Period {
       earlier.earnings_of(id, period) is none or @earnings_of(id, period) is not none
     }
@@ -226,8 +225,12 @@ pub spec fn Books.is_closed(self, id: Text, fund: Fund) -> Bool {
   @employees.get(id) is some(payee) and payee.closed_funds.has(fund)
 }
 
-pub spec fn Books.has_bounced(self, id: Text, choice: Choice) -> Bool {
-  @employees.get(id) is some(payee) and payee.bounced_choices.has(choice)
+pub spec fn Books.has_bounced(self, id: Text, destination: Destination) -> Bool {
+  @employees.get(id) is some(payee) and payee.bounces.has(destination)
+}
+
+pub spec fn Books.has_refused(self, id: Text, destination: Destination) -> Bool {
+  @employees.get(id) is some(payee) and is_refused(payee.bounces, destination)
 }
 
 // ## Batches

@@ -1,7 +1,7 @@
 // What one employee is owed for one pay period, and every payment that has been made toward it.
 // Only this module moves money between unsent, in transit and delivered.
 import json { Json }
-import ./funds { Bounce, Choice }
+import ./funds { Bounce, Choice, Destination, Fund }
 import ./money { Cents, Earnings }
 
 pub type BatchNumber = Int where it >= 1
@@ -20,7 +20,30 @@ pub spec fn Outcome.closes_account(self) -> Bool {
   self is :bounced(bounce) and bounce.reason is :account_closed
 }
 
-pub data Payment { batch: BatchNumber, cents: Cents, choice: Choice, state: State }
+pub spec fn Outcome.is_refusal(self) -> Bool {
+  self is :bounced(bounce) and bounce.reason is not :fund_merged
+}
+
+pub data Payment {
+  batch: BatchNumber,
+  cents: Cents,
+  choice: Choice,
+  successor: Fund? = none,  // where it went, if that wasn't the chosen fund
+  state: State,
+}
+
+pub fn Payment.new(batch: BatchNumber, cents: Cents, destination: Destination) -> Payment {
+  claim result.destination() == destination
+  claim result.batch == batch and result.cents == cents and result.state is :pending
+
+  Destination { choice, fund } = destination
+  successor: Fund? = if fund == choice.fund { none } else { fund }
+  Payment { batch, cents, choice, successor, state: :pending }
+}
+
+pub fn Payment.destination(self) -> Destination {
+  Destination { choice: @choice, fund: @successor else @choice.fund }
+}
 
 pub table State.is_in_transit(self) -> Bool {
   :pending or :bounced(_)                  => true
@@ -136,13 +159,12 @@ pub spec fn Contribution.fits_batches(self, last: Int) -> Bool {
 }
 
 // Puts all the unsent money in a new payment.
-pub fn Contribution.send(edit self, batch: BatchNumber, choice: Choice) {
+pub fn Contribution.send(edit self, batch: BatchNumber, destination: Destination) {
   require @unsent > 0
-  claim @payments
-    == old @payments + [Payment { batch, cents: old @unsent, choice, state: :pending }]
+  claim @payments == old @payments + [Payment(batch, old @unsent, destination)]
   claim @unsent == 0 and @earnings == old @earnings
 
-  @payments.push(Payment { batch, cents: @unsent, choice, state: :pending })
+  @payments.push(Payment(batch, @unsent, destination))
   @unsent = 0
 }
 

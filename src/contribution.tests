@@ -1,11 +1,12 @@
 import time { Date }
 
 const choice = Choice { date: Date { year: 2027, month: 1, day: 1 }, fund: "A", account: "1" }
+const destination = Destination { choice, fund: "A" }
 
 // $120 is owed, and is on its way.
 fn traveling() -> Contribution {
   var contribution = Contribution(Earnings { pay: 1000, rate: 12 })
-  contribution.send(1, choice)
+  contribution.send(1, destination)
   contribution
 }
 
@@ -25,7 +26,7 @@ test "bounced money stays in transit until exactly that much is back" {
 test "a return that's reported again isn't sent again" {
   var contribution = traveling()
   expect contribution.record(0, bounce_with(12_000))
-  contribution.send(2, choice)
+  contribution.send(2, destination)
   expect contribution.record(0, bounce_with(12_000))
   expect contribution.unsent == 0
 }

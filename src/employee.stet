@@ -2,7 +2,7 @@
 import json { Json }
 import time { Date }
 import ./contribution { BatchNumber, Contribution, Outcome, Payment }
-import ./funds { Bounce, Choice, Fund }
+import ./funds { Bounce, Choice, Destination, Fund }
 import ./money { Cents, Earnings }
 
 // A pay period, by its first and last days.
@@ -29,14 +29,14 @@ pub fn Period.holds_up(self, other: Period) -> Bool { self == other or @overlaps
 // A payment as the clearing service sees it.
 pub data Line { employee: Text, period: Period, fund: Fund, account: Text, cents: Cents }
 
-pub fn Line.new(employee: Str, period: Period, choice: Choice, cents: Cents) -> Line {
-  Line { employee, period, fund: choice.fund, account: choice.account, cents }
+pub fn Line.new(employee: Str, period: Period, destination: Destination, cents: Cents) -> Line {
+  Line { employee, period, fund: destination.fund, account: destination.choice.account, cents }
 }
 
 // The line that stands for a payment.
 pub spec fn line_of(employee: Text, period: Period, payment: Payment) -> Line {
-  choice = payment.choice
-  Line { employee, period, fund: choice.fund, account: choice.account, cents: payment.cents }
+  fund = payment.successor else payment.choice.fund
+  Line { employee, period, fund, account: payment.choice.account, cents: payment.cents }
 }
 
 // The employees and periods for which the service contradicts the books.
@@ -47,22 +47,67 @@ pub type Disputed = Set<(Text, Period)>
 pub type Holds = Map<(Text, Period), BatchNumber>
 
 // Why an employee's unsent money has nowhere to go.
-pub type Obstacle = no_choice | closed(Fund) | bounced(Choice, Bounce)
+pub type Obstacle = no_choice | closed(Fund) | bounced(Destination, Bounce)
 
-pub type Route = to(Choice) | stuck(Obstacle)
+pub type Route = to(Destination) | stuck(Obstacle)
+
+// The last bounce from each fund under each choice, though a merger never replaces another reason.
+pub type Bounces = Map<Destination, Bounce>
+
+// The fund has bounced money under that choice, for some reason other than a merger.
+pub spec fn is_refused(bounces: Bounces, destination: Destination) -> Bool {
+  bounces.get(destination) is some(bounce) and bounce.reason is not :fund_merged
+}
+
+fn add_bounce(edit bounces: Bounces, destination: Destination, bounce: Bounce) {
+  if bounce.is_for_merger() and bounces.get(destination)?.is_for_merger() == false { return }
+  bounces[destination] = bounce
+}
 
 pub type Employee {
   pub readonly contributions: Map<Period, Contribution> = Map(),
   pub readonly choices: List<Choice> = [],
   pub readonly closed_funds: Set<Fund> = Set(),
-  pub readonly bounced_choices: Map<Choice, Bounce> = Map(),
+  pub readonly bounces: Bounces = Map(),
 }
   // A fund that has reported the account closed is never forgotten.
   claim every method {
     every fund in old @closed_funds { @closed_funds.has(fund) }
   }
 
-pub Employee is Json
+pub Employee is Json {
+  version = 2
+  bounces as "bounced_choices"
+
+  // Version 1 kept only a choice's last bounce, so an earlier refusal may be in its payment alone.
+  fn upgrade(take old: EmployeeV1) -> Employee {
+    EmployeeV1 { contributions, choices, closed_funds, bounced_choices } = take old
+    var bounces: Bounces = Map()
+    for _, each in contributions {
+      for payment in each.payments {
+        if payment.state is :bounced(bounce) | :returned(bounce) {
+          add_bounce(edit bounces, payment.destination(), bounce)
+        }
+      }
+    }
+
+    for choice, bounce in bounced_choices {
+      add_bounce(edit bounces, Destination { choice, fund: choice.fund }, bounce)
+    }
+
+    Employee { contributions, choices, closed_funds, bounces }
+  }
+}
+
+// An employee as they were saved before there were mergers.
+data EmployeeV1 {
+  contributions: Map<Period, Contribution> = Map(),
+  choices: List<Choice> = [],
+  closed_funds: Set<Fund> = Set(),
+  bounced_choices: Map<Choice, Bounce> = Map(),
+}
+
+pub EmployeeV1 is Json
 
 pub fn Employee.new() -> Employee { Employee {} }
 
@@ -111,20 +156,22 @@ pub spec fn Employee.is_latest_choice(self, choice: Choice, today: Date) -> Bool
 // An older choice is never a fallback, since the employee has moved on from it.
 pub fn Employee.route(self, today: Date) -> Route {
   claim match result {
-    :to(choice) => @is_latest_choice(choice, today)
-      and not @closed_funds.has(choice.fund)
-      and not @bounced_choices.has(choice)
+    :to(to) => @is_latest_choice(to.choice, today)
+      and to.fund == to.choice.fund
+      and not @closed_funds.has(to.fund)
+      and not @bounces.has(to)
     :stuck(:no_choice) => every choice in @choices { choice.date > today }
     :stuck(:closed(fund)) => @closed_funds.has(fund)
       and any choice in @choices { choice.fund == fund and @is_latest_choice(choice, today) }
-    :stuck(:bounced(choice, _)) => @bounced_choices.has(choice) and @is_latest_choice(choice, today)
+    :stuck(:bounced(at, _)) => @bounces.has(at) and @is_latest_choice(at.choice, today)
   }
 
   choice = @choices.filter(each => each.date <= today).max_by(each => each.date)
     else return :stuck(:no_choice)
   if @closed_funds.has(choice.fund) { return :stuck(:closed(choice.fund)) }
-  if @bounced_choices.get(choice) is some(bounce) { return :stuck(:bounced(choice, bounce)) }
-  :to(choice)
+  destination = Destination { choice, fund: choice.fund }
+  if @bounces.get(destination) is some(bounce) { return :stuck(:bounced(destination, bounce)) }
+  :to(destination)
 }
 
 // The line has just what's unsent for its period, and goes where the employee's money may go.
@@ -155,8 +202,8 @@ pub spec fn Employee.payment_due(
   if @contributions.get(period) is some(owing)
       and owing.unsent > 0
       and not holds.has((id, period))
-      and @route(today) is :to(choice) {
-    Payment { batch, cents: owing.unsent, choice, state: :pending }
+      and @route(today) is :to(destination) {
+    Payment(batch, owing.unsent, destination)
   } else {
     none
   }
@@ -212,7 +259,7 @@ pub fn Employee.send(
 
   claim result.all_distinct(line => line.period)
 
-  :to(choice) = @route(today) else return []
+  :to(destination) = @route(today) else return []
   var lines = List<Line>()
   for period, edit each in @contributions {
     invariant every other, was in old @contributions {
@@ -221,13 +268,13 @@ pub fn Employee.send(
 
     invariant every other, was in old @contributions {
       if not _rest.has(other) and was.unsent > 0 and not holds.has((id, other)) {
-        lines.has(Line(id, other, choice, was.unsent))
+        lines.has(Line(id, other, destination, was.unsent))
       }
     }
 
     if each.unsent == 0 or holds.has((id, period)) { continue }
-    lines.push(Line(id, period, choice, each.unsent))
-    each.send(batch, choice)
+    lines.push(Line(id, period, destination, each.unsent))
+    each.send(batch, destination)
   }
 
   lines
@@ -246,18 +293,23 @@ pub fn Employee.record(edit self, period: Period, index: Size, outcome: Outcome)
     and now.earnings == was.earnings
     and now.payments == was.payments.with_item_at(index, payment.given(outcome))
 
-  // A bounce bars the choice that the payment was sent under, and a closed account bars its fund.
-  // Nothing else is barred.
-  claim every choice: Choice {
-    @bounced_choices.has(choice)
-      == ((old @bounced_choices).has(choice)
-        or (outcome is :bounced(_) and choice == payment.choice))
+  // A bounce counts against the fund that the payment went to, under its choice, and a closed
+  // account counts under any choice. Nothing else is barred.
+  claim every each: Destination {
+    @bounces.has(each)
+      == ((old @bounces).has(each) or (outcome is :bounced(_) and each == payment.destination()))
+  }
+
+  claim every each: Destination {
+    is_refused(@bounces, each)
+      == (is_refused(old @bounces, each)
+        or (outcome.is_refusal() and each == payment.destination()))
   }
 
   claim every fund: Fund {
     @closed_funds.has(fund)
       == ((old @closed_funds).has(fund)
-        or (outcome.closes_account() and fund == payment.choice.fund))
+        or (outcome.closes_account() and fund == payment.destination().fund))
   }
 
   claim @choices == old @choices
@@ -268,9 +320,9 @@ pub fn Employee.record(edit self, period: Period, index: Size, outcome: Outcome)
   }
 
   if outcome is :bounced(bounce) {
-    choice = @contributions[period].payments[index].choice
-    if bounce.reason is :account_closed { @closed_funds.add(choice.fund) }
-    @bounced_choices[choice] = bounce
+    destination = @contributions[period].payments[index].destination()
+    if bounce.reason is :account_closed { @closed_funds.add(destination.fund) }
+    add_bounce(edit @bounces, destination, bounce)
   }
 
   @contributions[period].record(index, outcome)

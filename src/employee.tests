@@ -6,6 +6,10 @@ fn choice_of(fund: Fund, day: Int, account: Str = "1") -> Choice {
   Choice { date: january(day), fund, account }
 }
 
+fn to_own_fund(fund: Fund, day: Int) -> Route {
+  :to(Destination { choice: choice_of(fund, day), fund })
+}
+
 const first_week = Period { start: january(1), end: january(7) }
 const second_week = Period { start: january(8), end: january(14) }
 
@@ -29,8 +33,8 @@ test "the latest choice that has begun applies, in whatever order they were reco
   }
 
   expect employee.route(january(1)) == :stuck(:no_choice)
-  expect employee.route(january(9)) == :to(choice_of("A", 2))
-  expect employee.route(january(10)) == :to(choice_of("B", 10))
+  expect employee.route(january(9)) == to_own_fund("A", 2)
+  expect employee.route(january(10)) == to_own_fund("B", 10)
 }
 
 test "a closed fund stays closed, even under a newer choice with another account" {
@@ -47,7 +51,7 @@ test "a choice that bounced needs a newer one, which may name the same account" 
   expect employee.route(january(10)) is :stuck(:bounced(_, _))
 
   employee.choose(choice_of("A", 9))
-  expect employee.route(january(10)) == :to(choice_of("A", 9))
+  expect employee.route(january(10)) == to_own_fund("A", 9)
 }
 
 test "returned money is resent under its own period, apart from newer pay" {
@@ -59,7 +63,7 @@ test "returned money is resent under its own period, apart from newer pay" {
 
   sent = [first_week, second_week].map(
     period => employee.contributions[period].payments.map(
-      payment => "{payment.batch} {payment.choice.fund} {payment.cents}"
+      payment => "{payment.batch} {payment.destination().fund} {payment.cents}"
     )
   )
   expect sent == [["1 A 12000", "2 B 12000"], ["2 B 6000"]]

@@ -14,6 +14,9 @@ pub fn read_fund(text: Str) -> Fund? { Fund.of(text.replace(" ", "").upper_ascii
 // From `date` on, the employee wants their money in this account.
 pub data Choice { date: Date, fund: Fund, account: Text }
 
+// Where money goes under a choice: to its account number, at its own fund or at a successor.
+pub data Destination { choice: Choice, fund: Fund }
+
 pub table Reason | words: Str {
   account_closed | "account closed"
   fund_merged    | "fund merged"
@@ -23,6 +26,8 @@ pub table Reason | words: Str {
 // A fund's refusal of a payment. The money comes back later, and `returned_cents` is how much of it
 // the clearing service confirms is back. `note` is the fund's own explanation.
 pub data Bounce { reason: Reason, note: Text = "", returned_cents: Cents = 0 }
+
+pub fn Bounce.is_for_merger(self) -> Bool { @reason is :fund_merged }
 
 test "a fund has one spelling" {
   expect read_fund("sta 0100au") == "STA0100AU"

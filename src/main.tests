@@ -431,6 +431,20 @@ test "a bounced amount is resent once it's back, under its own period" {
   })
 }
 
+test "a fund's refusal isn't forgotten when it bounces another line as merged" {
+  with_payroll(() => {
+    _ = run_command("send")
+    _ = load_pay("ann,2027-03-01,2027-03-07,2027-03-16,100,12")
+    _ = run_command("send")
+    (refused, merged) = each((1, 2), (2, 1), (1, 1))
+    Peers.bounce(refused, "ann", "unknown_member")
+    _ = run_command("poll")
+    Peers.bounce(merged, "ann", "fund_merged")
+    expect run_command("poll").stdout
+      .ends_with("A bounced a payment (refused); needs a choice dated after 2027-01-01\n")
+  })
+}
+
 test "new pay doesn't follow a bounce into a closed account, and colleagues are still paid there" {
   with_payroll(() => {
     _ = run_command("send")
@@ -986,6 +1000,35 @@ test "books that were saved before disputes were kept still open" {
   })
 }
 
+// These are as the program wrote them before there were mergers. Ann's two lines to fund A have
+// come back, the first for this reason and the second as merged, which alone was kept by choice.
+fn books_before_mergers(first_reason: Str) -> Text {
+  books = `{"employees":{"ann":{"contributions":[[FIRST,{EARNED,"payments":[{SENT,"state":`
+    + `{"returned":{"reason":"REASON","note":"","returned_cents":24000}}}]}],`
+    + `[SECOND,{EARNED,"payments":[{SENT,"state":{"returned":MERGED}}]}]],"choices":[CHOICE],`
+    + `"closed_funds":[],"bounced_choices":[[CHOICE,MERGED]]}},`
+    + `"deadlines":[[FIRST,"2026-12-23"],[SECOND,"2027-01-06"]],`
+    + `"batches":[{"date":"2027-01-07","status":"accepted","disputed":[]}]}`
+  books
+    .replace("FIRST", `{"start":"2026-12-01","end":"2026-12-14"}`)
+    .replace("SECOND", `{"start":"2026-12-15","end":"2026-12-28"}`)
+    .replace("EARNED", `"earnings":{"pay":2000.00,"rate":12.0000},"unsent":24000`)
+    .replace("SENT", `"batch":1,"cents":24000,"choice":CHOICE`)
+    .replace("CHOICE", `{"date":"2026-01-01","fund":"A","account":"1"}`)
+    .replace("MERGED", `{"reason":"fund_merged","note":"now B","returned_cents":24000}`)
+    .replace("REASON", first_reason)
+}
+
+test "a refusal in older books counts, though a bounce for a merger came after it" {
+  with_tool(() => {
+    write_file("books/books.json", books_before_mergers("other"))
+    if each(false, true) { expect load_mergers("A,2026-12-20,B").exit_code == 0 }
+    expect run_command("report").stdout
+        .count("stuck: A bounced a payment (refused); needs a choice dated after 2026-01-01\n")
+      == 2
+  })
+}
+
 test "damaged books are reported, and not replaced" {
   with_tool(() => {
     _ = run_command("pay pay.csv")
@@ -1012,8 +1055,9 @@ fn without_a_member(tree: json.Tree) -> List<json.Tree> {
   var trees = List<json.Tree>()
   match tree {
     :object(fields) => for at, name in fields.names {
-      // An employee's id isn't a field, and a bounce's details are only ever shown.
-      if not ["ann", "note", "returned_cents"].has(name) {
+      // An employee's id and a fund's aren't fields, a bounce's details are only ever shown, and
+      // older books have no disputes or mergers.
+      if not ["ann", "A", "note", "returned_cents", "disputed", "mergers"].has(name) {
         var shorter = copy tree
         _ = shorter.remove(name)
         trees.push(shorter)
@@ -1040,7 +1084,10 @@ fn without_a_member(tree: json.Tree) -> List<json.Tree> {
 
 test "books that lack any field that the program has always written are damaged" {
   with_tool(() => {
-    opened = without_a_member(json.parse(older_books).tree()).filter(tree => {
+    write_file("books/books.json", older_books)
+    if each(false, true) { expect load_mergers("A,2027-01-01,B").exit_code == 0 }
+    saved = read_file("books/books.json") else panic("the books were written")
+    opened = without_a_member(json.parse(saved).tree()).filter(tree => {
       write_file("books/books.json", tree.json())
       not run_command("report").stderr.contains("the books are damaged")
     })

@@ -4,7 +4,7 @@ import unicode
 import ./books { Books }
 import ./contribution { Payment }
 import ./employee { Holds, Obstacle, Period }
-import ./funds { Bounce, Fund }
+import ./funds { Bounce, Destination, Fund }
 import ./mergers { path }
 import ./money
 import ./totals { PeriodTotals }
@@ -119,7 +119,7 @@ fn describe(books: Books, payment: Payment) -> Text {
     :withdrawn => "withdrawn"
   }
 
-  "batch {payment.batch} to {payment.choice.fund}, {fate}"
+  "batch {payment.batch} to {payment.destination().fund}, {fate}"
 }
 
 // What becomes of an employee's unsent money for a period.
@@ -131,7 +131,7 @@ fn next_step(books: Books, holds: Holds, id: Str, period: Period, today: Date) -
   }
 
   match books.employees[id].route(today) {
-    :to(choice) => :ready(choice.fund)
+    :to(destination) => :ready(destination.fund)
     :stuck(obstacle) => :stuck(explain(obstacle))
   }
 }
@@ -140,8 +140,8 @@ fn explain(obstacle: Obstacle) -> Text {
   match obstacle {
     :no_choice => "needs a fund choice dated today or earlier"
     :closed(fund) => "{fund} closed the account; needs a choice of another fund"
-    :bounced(choice, bounce) =>
-      "{choice.fund} bounced a payment ({why(bounce)}); needs a choice dated after {choice.date}"
+    :bounced(Destination { choice, fund }, bounce) =>
+      "{fund} bounced a payment ({why(bounce)}); needs a choice dated after {choice.date}"
   }
 }
 

@@ -43,6 +43,12 @@ pub spec fn Books.is_contradicted(self, number: BatchNumber, line: Line, outcome
   }
 }
 
+// If the outcome is a bounce, it counts against where that payment went.
+pub spec fn Books.counts_bounce(self, id: Text, payment: Payment, outcome: Outcome) -> Bool {
+  (outcome is not :bounced(_) or @has_bounced(id, payment.destination()))
+    and (not outcome.is_refusal() or @has_refused(id, payment.destination()))
+}
+
 pub spec fn Books.has_same_pay_and_choices(self, earlier: Books) -> Bool {
   identical(@deadlines, earlier.deadlines)
     and every id: Text {
@@ -120,13 +126,13 @@ pub fn Books.record(edit self, number: BatchNumber, take statement: Statement) -
     }
   }
 
-  // Any bounce bars the choice that its payment was sent under.
+  // Any bounce counts against the fund that its payment went to, under the same choice.
   claim if succeeds {
     every id: Text, period: Period, index: Int {
       if (old self).payment(id, period, index) is some(was)
           and was.batch == number
-          and (old statement).outcome_of(line_of(id, period, was)) is some(:bounced(_)) {
-        @has_bounced(id, was.choice)
+          and (old statement).outcome_of(line_of(id, period, was)) is some(outcome) {
+        @counts_bounce(id, was, outcome)
       }
     }
   }
@@ -195,7 +201,7 @@ fn Books.lines_of(self, number: BatchNumber) -> Map<Line, Size> {
 
       index = each.payments.find_where(payment => payment.batch == number) else continue
       payment = each.payments[index]
-      lines[Line(id, period, payment.choice, payment.cents)] = index
+      lines[Line(id, period, payment.destination(), payment.cents)] = index
     }
   }
 
@@ -234,7 +240,7 @@ fn Books.record_outcomes(
   claim every (line, outcome) in outcomes {
     (old self).payment(line.employee, line.period, sent[line]) is some(was)
       and result.has(line) == was.is_contradicted_by(outcome)
-      and if outcome is :bounced(_) { @has_bounced(line.employee, was.choice) }
+      and @counts_bounce(line.employee, was, outcome)
   }
 
   claim every line in result { sent.has(line) }
@@ -250,7 +256,7 @@ fn Books.record_outcomes(
     invariant every (done, said) in outcomes[..at] {
       (old self).payment(done.employee, done.period, sent[done]) is some(was)
         and contradicted.has(done) == was.is_contradicted_by(said)
-        and if said is :bounced(_) { @has_bounced(done.employee, was.choice) }
+        and @counts_bounce(done.employee, was, said)
     }
 
     invariant every done in contradicted { outcome_in(outcomes[..at], done) is not none }

@@ -28,6 +28,7 @@ data Outline is Json {
 }
 
 data EmployeeOutline {
+  stet_version: Int?,  // Unlike other members, this one is refused unless it's declared.
   contributions: List<(Unread, ContributionOutline)>,
   choices: List<Unread>,
   closed_funds: List<Text>,
