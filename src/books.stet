@@ -335,10 +335,10 @@ pub fn Books.start_batch(edit self, today: Date) -> NewBatch? {
   claim every id, _ in @employees { (old @employees).has(id) }
   claim every id, was in old @employees {
     @employees.get(id) is some(now)
-      and now.is_after_sending(was, id, next, today, (old self).holds())
+      and now.is_after_sending(was, id, next, @mergers, today, (old self).holds())
   }
 
-  claim identical(@deadlines, old @deadlines)
+  claim identical(@deadlines, old @deadlines) and identical(@mergers, old @mergers)
   claim if result is none { identical(self, old self) }
 
   // The result lists those payments.
@@ -351,10 +351,10 @@ pub fn Books.start_batch(edit self, today: Date) -> NewBatch? {
   claim if result is some(batch) { @has_just_lines(batch.number, batch.lines) }
   claim if result is some(batch) and (old self).is_all_confirmed() { @holds_as_unconfirmed(batch) }
 
-  // No line goes to a closed fund or under an older choice, or has more than is unsent.
+  // No line goes astray of its path or through a closed fund, or has more than is unsent.
   claim if result is some(batch) {
     every line in batch.lines {
-      (old @employees).get(line.employee) is some(payee) and payee.may_send(line, today)
+      (old @employees).get(line.employee) is some(payee) and payee.may_send(line, @mergers, today)
     }
   }
 
@@ -381,7 +381,7 @@ pub fn Books.start_batch(edit self, today: Date) -> NewBatch? {
 
     invariant lines.all_distinct(line => line)
 
-    lines.append(payee.send(id, number, today, holds))
+    lines.append(payee.send(id, number, @mergers, today, holds))
   }
 
   if lines.is_empty() { return none }

@@ -3,6 +3,7 @@ import json { Json }
 import time { Date }
 import ./contribution { BatchNumber, Contribution, Outcome, Payment }
 import ./funds { Bounce, Choice, Destination, Fund }
+import ./mergers { Mergers, has_merged, is_path, path }
 import ./money { Cents, Earnings }
 
 // A pay period, by its first and last days.
@@ -47,7 +48,11 @@ pub type Disputed = Set<(Text, Period)>
 pub type Holds = Map<(Text, Period), BatchNumber>
 
 // Why an employee's unsent money has nowhere to go.
-pub type Obstacle = no_choice | closed(Fund) | bounced(Destination, Bounce)
+pub type Obstacle =
+  | no_choice
+  | closed(Fund)
+  | refused(Destination, Bounce)
+  | merged(Destination, Bounce)  // The path ends at a fund that says that it has merged.
 
 pub type Route = to(Destination) | stuck(Obstacle)
 
@@ -154,34 +159,81 @@ pub spec fn Employee.is_latest_choice(self, choice: Choice, today: Date) -> Bool
 }
 
 // An older choice is never a fallback, since the employee has moved on from it.
-pub fn Employee.route(self, today: Date) -> Route {
-  claim match result {
-    :to(to) => @is_latest_choice(to.choice, today)
-      and to.fund == to.choice.fund
-      and not @closed_funds.has(to.fund)
-      and not @bounces.has(to)
-    :stuck(:no_choice) => every choice in @choices { choice.date > today }
-    :stuck(:closed(fund)) => @closed_funds.has(fund)
-      and any choice in @choices { choice.fund == fund and @is_latest_choice(choice, today) }
-    :stuck(:bounced(at, _)) => @bounces.has(at) and @is_latest_choice(at.choice, today)
+pub fn Employee.route(self, mergers: Mergers, today: Date) -> Route {
+  claim if result is :stuck(:no_choice) {
+    every choice in @choices { choice.date > today }
+  } else {
+    any choice in @choices {
+      @is_latest_choice(choice, today)
+        and result == @route_along(choice, path(mergers, choice.fund, today))
+    }
   }
 
   choice = @choices.filter(each => each.date <= today).max_by(each => each.date)
     else return :stuck(:no_choice)
-  if @closed_funds.has(choice.fund) { return :stuck(:closed(choice.fund)) }
-  destination = Destination { choice, fund: choice.fund }
-  if @bounces.get(destination) is some(bounce) { return :stuck(:bounced(destination, bounce)) }
+  @route_along(choice, path(mergers, choice.fund, today))
+}
+
+spec fn Employee.is_open_along(self, funds: [Fund]) -> Bool {
+  every fund in funds { not @closed_funds.has(fund) }
+}
+
+spec fn Employee.is_unrefused_along(self, choice: Choice, funds: [Fund]) -> Bool {
+  every fund in funds { not is_refused(@bounces, Destination { choice, fund }) }
+}
+
+// Gives the first kind of obstacle that the path has, at the earliest fund that has it.
+fn Employee.route_along(self, choice: Choice, funds: [Fund]) -> Route {
+  require not funds.is_empty()
+  spec end = Destination { choice, fund: funds[funds.size - 1] }
+  spec is_clear = @is_open_along(funds) and @is_unrefused_along(choice, funds)
+  claim match result {
+    :to(destination) => destination == end and is_clear and not @bounces.has(end)
+    :stuck(:no_choice) => false
+    :stuck(:closed(closed)) => any at, fund in funds {
+      fund == closed and @closed_funds.has(fund) and @is_open_along(funds[..at])
+    }
+    :stuck(:refused(destination, bounce)) => @is_open_along(funds)
+      and @bounces.get(destination) == bounce
+      and bounce.reason is not :fund_merged
+      and any at, fund in funds {
+        destination == Destination { choice, fund } and @is_unrefused_along(choice, funds[..at])
+      }
+    :stuck(:merged(destination, bounce)) =>
+      destination == end and is_clear and @bounces.get(end) == bounce
+  }
+
+  if funds.first_where(fund => @closed_funds.has(fund)) is some(closed) {
+    return :stuck(:closed(closed))
+  }
+
+  for fund in funds {
+    destination = Destination { choice, fund }
+    if @bounces.get(destination) is some(bounce) and not bounce.is_for_merger() {
+      return :stuck(:refused(destination, bounce))
+    }
+  }
+
+  destination = Destination { choice, fund: funds[funds.size - 1] }
+  if @bounces.get(destination) is some(bounce) { return :stuck(:merged(destination, bounce)) }
   :to(destination)
 }
 
-// The line has just what's unsent for its period, and goes where the employee's money may go.
-pub spec fn Employee.may_send(self, line: Line, today: Date) -> Bool {
+// The line has just what's unsent for its period, and goes to the end of its path. That passes no
+// fund that has closed the account or refused money under this choice.
+pub spec fn Employee.may_send(self, line: Line, mergers: Mergers, today: Date) -> Bool {
   @contributions.get(line.period) is some(owing)
     and 0 < line.cents == owing.unsent
     and not @closed_funds.has(line.fund)
-    and any choice in @choices {
+    and not has_merged(mergers, line.fund, today)
+    and any choice: Choice, funds: List<Fund> {
       @is_latest_choice(choice, today)
-        and (line.fund, line.account) == (choice.fund, choice.account)
+        and is_path(mergers, funds, choice.fund, today)
+        and funds.last() == line.fund
+        and line.account == choice.account
+        and @is_open_along(funds)
+        and @is_unrefused_along(choice, funds)
+        and not @bounces.has(Destination { choice, fund: line.fund })
     }
 }
 
@@ -196,13 +248,14 @@ pub spec fn Employee.payment_due(
   id: Text,
   period: Period,
   batch: BatchNumber,
+  mergers: Mergers,
   today: Date,
   holds: Holds,
 ) -> Payment? {
   if @contributions.get(period) is some(owing)
       and owing.unsent > 0
       and not holds.has((id, period))
-      and @route(today) is :to(destination) {
+      and @route(mergers, today) is :to(destination) {
     Payment(batch, owing.unsent, destination)
   } else {
     none
@@ -215,6 +268,7 @@ pub spec fn Employee.is_after_sending(
   earlier: Employee,
   id: Text,
   batch: BatchNumber,
+  mergers: Mergers,
   today: Date,
   holds: Holds,
 ) -> Bool {
@@ -223,7 +277,7 @@ pub spec fn Employee.is_after_sending(
     and every period, was in earlier.contributions {
       @contributions.get(period) is some(now)
         and now.earnings == was.earnings
-        and match earlier.payment_due(id, period, batch, today, holds) {
+        and match earlier.payment_due(id, period, batch, mergers, today, holds) {
           some(payment) => now.payments == was.payments + [payment]
           none => now == was
         }
@@ -235,31 +289,35 @@ pub fn Employee.send(
   edit self,
   id: Str,
   batch: BatchNumber,
+  mergers: Mergers,
   today: Date,
   holds: Holds,
 ) -> List<Line> {
-  claim every line in result { line.employee == id and (old self).may_send(line, today) }
+  claim every line in result {
+    line.employee == id and (old self).may_send(line, mergers, today)
+  }
+
   claim every line in result { not holds.has((id, line.period)) }
   claim every line in result { @has_sent_all(line.period) }
-  claim @is_after_sending(old self, id, batch, today, holds)
+  claim @is_after_sending(old self, id, batch, mergers, today, holds)
   claim @contributions.size == old @contributions.size
   claim if result.is_empty() { identical(self, old self) }
 
   // The lines are the payments that were due, one for one.
   claim every line in result {
-    (old self).payment_due(id, line.period, batch, today, holds) is some(payment)
+    (old self).payment_due(id, line.period, batch, mergers, today, holds) is some(payment)
       and line == line_of(id, line.period, payment)
   }
 
   claim every period, _ in old @contributions {
-    if (old self).payment_due(id, period, batch, today, holds) is some(payment) {
+    if (old self).payment_due(id, period, batch, mergers, today, holds) is some(payment) {
       result.has(line_of(id, period, payment))
     }
   }
 
   claim result.all_distinct(line => line.period)
 
-  :to(destination) = @route(today) else return []
+  :to(destination) = @route(mergers, today) else return []
   var lines = List<Line>()
   for period, edit each in @contributions {
     invariant every other, was in old @contributions {

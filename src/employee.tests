@@ -18,7 +18,7 @@ fn paid_to_a() -> Employee {
   var employee = Employee()
   employee.choose(choice_of("A", 2))
   expect employee.earn(first_week, Earnings { pay: 1000, rate: 12 })
-  _ = employee.send("ann", 1, january(8), Map())
+  _ = employee.send("ann", 1, Map(), january(8), Map())
   employee
 }
 
@@ -32,26 +32,30 @@ test "the latest choice that has begun applies, in whatever order they were reco
     employee.choose(choice)
   }
 
-  expect employee.route(january(1)) == :stuck(:no_choice)
-  expect employee.route(january(9)) == to_own_fund("A", 2)
-  expect employee.route(january(10)) == to_own_fund("B", 10)
+  expect employee.route(Map(), january(1)) == :stuck(:no_choice)
+  expect employee.route(Map(), january(9)) == to_own_fund("A", 2)
+  expect employee.route(Map(), january(10)) == to_own_fund("B", 10)
 }
 
 test "a closed fund stays closed, even under a newer choice with another account" {
   var employee = paid_to_a()
   bounce_first_payment(edit employee, :account_closed, each(0, 12_000))
   employee.choose(choice_of("A", 9, account: "2"))
-  expect employee.route(january(10)) == :stuck(:closed("A"))
+  expect employee.route(Map(), january(10)) == :stuck(:closed("A"))
 }
 
 test "a choice that bounced needs a newer one, which may name the same account" {
   var employee = paid_to_a()
   employee.choose(choice_of("OLDER", 1))
-  bounce_first_payment(edit employee, each(Reason.fund_merged, Reason.other))
-  expect employee.route(january(10)) is :stuck(:bounced(_, _))
+  reason = each(Reason.fund_merged, Reason.other)
+  bounce_first_payment(edit employee, reason)
+  match reason {
+    :fund_merged => expect employee.route(Map(), january(10)) is :stuck(:merged(_, _))
+    else => expect employee.route(Map(), january(10)) is :stuck(:refused(_, _))
+  }
 
   employee.choose(choice_of("A", 9))
-  expect employee.route(january(10)) == to_own_fund("A", 9)
+  expect employee.route(Map(), january(10)) == to_own_fund("A", 9)
 }
 
 test "returned money is resent under its own period, apart from newer pay" {
@@ -59,7 +63,7 @@ test "returned money is resent under its own period, apart from newer pay" {
   bounce_first_payment(edit employee, :account_closed)
   employee.choose(choice_of("B", 12))
   expect employee.earn(second_week, Earnings { pay: 500, rate: 12 })
-  _ = employee.send("ann", 2, january(15), Map())
+  _ = employee.send("ann", 2, Map(), january(15), Map())
 
   sent = [first_week, second_week].map(
     period => employee.contributions[period].payments.map(

@@ -6,6 +6,7 @@ import ./calendar
 import ./clearing { Clearing, NoStatement }
 import ./contribution { BatchNumber }
 import ./employee { Line, Period }
+import ./mergers { has_merged }
 import ./money
 import ./report
 import ./storage { Storage }
@@ -31,6 +32,7 @@ fn catch_up(store: Storage, service: Clearing, edit books: Books, patience: Dura
   proved require books.is_sound() and patience >= 0s
   claim books.is_sound() and books.keeps_history_of(old books)
   claim books.batches.size == (old books).batches.size
+  claim identical(books.mergers, (old books).mergers)
   claim if succeeds and result {
     every number in 1..=books.batches.size {
       any Books.record(_, recorded, _) returned _ { recorded == number }
@@ -47,6 +49,7 @@ fn catch_up(store: Storage, service: Clearing, edit books: Books, patience: Dura
   var is_current = true, wasted = 0s
   for number in 1..books.batches.size + 1 {
     invariant books.batches.size == (old books).batches.size
+    invariant identical(books.mergers, (old books).mergers)
     invariant if is_current {
       every done in 1..number {
         any Books.record(_, recorded, _) returned _ { recorded == done }
@@ -133,6 +136,13 @@ pub fn send(store: Storage, service: Clearing, anyway: Bool) -> Bool {
   claim before catch_up(_, _, _, _) { calendar.today never called }
   claim before send_batch(_, _, _, date) { last calendar.today returned latest and date == latest }
 
+  // No money goes to a fund that has merged by that date.
+  claim before Clearing.submit(_, batch) {
+    last Storage.load returned was
+      and last calendar.today returned date
+      and every line in batch.lines { not has_merged(was.mergers, line.fund, date) }
+  }
+
   // A run submits at most one batch, and never one that an earlier run started.
   claim Clearing.submit.calls.size <= 1
   claim before Clearing.submit(_, batch) {
@@ -184,7 +194,8 @@ fn send_batch(store: Storage, service: Clearing, edit books: Books, today: Date)
   claim Clearing.submit.calls.size <= 1
   claim before Clearing.submit(_, batch) {
     batch.number == (old books).batches.size + 1 and every line in batch.lines {
-      (old books).employees.get(line.employee) is some(payee) and payee.may_send(line, today)
+      (old books).employees.get(line.employee) is some(payee)
+        and payee.may_send(line, (old books).mergers, today)
     }
   }
 
@@ -232,6 +243,7 @@ fn update(
   proved require books.is_sound()
   claim books.is_sound() and books.keeps_history_of(old books)
   claim books.batches.size == (old books).batches.size
+  claim identical(books.mergers, (old books).mergers)
   claim if succeeds and result {
     any Books.record(_, recorded, _) returned _ { recorded == number }
   }

@@ -43,6 +43,9 @@ claim before Books.record(_, number, statement) {
 // Nothing but a statement may settle a payment, and so free its money.
 claim never uses Contribution.record except [Books.record]
 
+// Mergers change only by the clerk's own file.
+claim never uses Books.set_mergers except [sheets.load_mergers]
+
 // send_batch is proved to save a batch first, so nothing else may submit one.
 claim never uses Clearing.submit except [exchange.send_batch]
 

@@ -260,6 +260,16 @@ test "a chain of mergers can be recorded, turned around and listed" {
     _ = load_choices("ann,2026-11-01,A,7")
     expect load_mergers("C,2099-01-01,D\nb,2026-06-01,c\nA,2026-09-01,B\nE,,")
       == CommandResult { stdout: "3 added, 0 amended, 1 unchanged.\n" }
+    history = """
+      Owed 240.00 = delivered 0.00 + in transit 0.00 + unsent 240.00
+
+      Chosen from  Fund  Account
+      2026-11-01   A     7
+
+      Pay period                Amount  Sent  Where it is
+      2026-12-01 to 2026-12-14  240.00        ready for C (merged from A)
+      """
+    expect run_command("history ann") == CommandResult { stdout: "{history}\n" }
 
     expect load_mergers("E,2026-01-01,F\nD,2026-01-01,A", "--amend")
       == refusal("line 3: D's mergers would go in a circle")
@@ -853,6 +863,182 @@ test "a dispute outlasts amending its pay to 0 and back" {
   })
 }
 
+// ## Following mergers
+
+// Ann's $240 and Bob's $120 have bounced from fund A as merged, and only Ann's is back.
+fn with_merged_bounces(story: fn()) {
+  with_tool(() => {
+    _ = load_pay("ann,{fortnight},2000,12\nbob,{fortnight},1000,12")
+    _ = load_choices("ann,2026-01-01,A,1\nbob,2026-01-01,A,2")
+    _ = run_command("send")
+    Peers.bounce(1, "ann", "fund_merged")
+    Peers.bounce(1, "bob", "fund_merged", is_back: false)
+    expect run_command("poll").exit_code == 0 and Peers.taken() == bounced_lines
+    story()
+  })
+}
+
+fn merge(fund: Str, successor: Str, options: Str = "") {
+  expect load_mergers("{fund},2026-12-20,{successor}", options).exit_code == 0
+}
+
+// Runs a send that goes well, and returns its lines, as in "ann 2026-12-14 B 1 24000".
+fn send_lines() -> List<Text> {
+  earlier = Peers.lines().size
+  expect run_command("send").exit_code == 0
+  Peers.lines()[earlier..]
+    .map(line => "{line.employee} {line.period_end} {line.fund} {line.account} {line.cents}")
+}
+
+fn expect_ann_stuck(reason: Str) {
+  row = "2026-12-01 to 2026-12-14  ann       240.00  stuck: {reason}"
+  expect run_command("report").stdout.lines().has(row)
+}
+
+const needs_merger = "A bounced a payment (fund merged); needs a merger dated today or earlier, "
+  + "or a choice dated after 2026-01-01"
+
+// The same, once A has merged into B and both amounts have gone there, in batches 2 and 3.
+fn with_returns_sent_to_b(story: fn()) {
+  with_merged_bounces(() => {
+    expect_ann_stuck(needs_merger)
+    merge("A", "B")
+    expect send_lines() == ["ann 2026-12-14 B 1 24000"]
+    Peers.bounce(1, "bob", "fund_merged")
+    expect send_lines() == ["bob 2026-12-14 B 2 12000"]
+    story()
+  })
+}
+
+test "one merger sends each member's return to the successor, once it's back" {
+  with_returns_sent_to_b(() => {
+    // Each payment still shows where it really went once the merger has changed.
+    if each(false, true) { merge("A", "C", "--amend") }
+    expect run_command("history ann").stdout.lines().last_items(2) == [
+      "2026-12-01 to 2026-12-14  240.00  2027-03-01  batch 1 to A, returned (fund merged)",
+      "2026-12-01 to 2026-12-14  240.00  2027-03-01  batch 2 to B, pending",
+    ]
+    expect send_lines().is_empty()
+  })
+}
+
+test "no merger takes money through a fund that closed the account" {
+  with_returns_sent_to_b(() => {
+    Peers.bounce(2, "ann", "account_closed")
+    _ = run_command("poll")
+    merge("B", "C")
+    expect_ann_stuck("B closed the account; needs a choice of another fund")
+    _ = load_choices("ann,2027-01-01,A,1")
+    expect_ann_stuck("B closed the account; needs a choice of another fund")
+    expect send_lines().is_empty()
+
+    _ = load_choices("ann,2027-01-02,C,1")
+    expect send_lines() == ["ann 2026-12-14 C 1 24000"]
+    _ = load_pay("bob,{next_fortnight},1000,12")
+    expect send_lines() == ["bob 2026-12-28 C 2 12000"]
+  })
+}
+
+test "amending a mistyped successor frees the money that it refused" {
+  with_merged_bounces(() => {
+    merge("A", "X")
+    expect send_lines() == ["ann 2026-12-14 X 1 24000"]
+    Peers.bounce(2, "ann", "unknown_member")
+    _ = run_command("poll")
+    expect_ann_stuck("X bounced a payment (refused); needs a choice dated after 2026-01-01")
+    merge("X", "Y")
+    expect_ann_stuck("X bounced a payment (refused); needs a choice dated after 2026-01-01")
+
+    merge("A", "B", "--amend")
+    expect send_lines() == ["ann 2026-12-14 B 1 24000"]
+  })
+}
+
+test "a merger frees no money that a dispute holds up" {
+  with_merged_bounces(() => {
+    moved = "ann,{fortnight},0,12\nann,2026-12-02,2026-12-14,2026-12-23,2000,12"
+    expect load_pay(moved, "--amend").exit_code == 0
+    _ = load_pay("ann,{next_fortnight},500,12")
+    merge("A", "B")
+    Peers.deliver(1, "ann")
+    expect run_command("send").exit_code == 3
+    expect Peers.taken() == bounced_lines + ["ann 2026-12-28 B 6000"]
+    expect run_command("report").stdout
+      .lines()
+      .has(
+        "2026-12-02 to 2026-12-14  ann       240.00  stuck: in dispute with the service (batch 1)"
+      )
+  })
+}
+
+test "a merger that's recorded in advance counts from its date, unless it's cancelled" {
+  with_merged_bounces(() => {
+    _ = load_mergers("A,2027-03-02,B")
+    expect send_lines().is_empty()
+    expect_ann_stuck(needs_merger)
+
+    wait(24h)
+    if each(false, true) {
+      _ = load_mergers("A,,", "--amend")
+      expect_ann_stuck(needs_merger)
+    } else {
+      expect send_lines() == ["ann 2026-12-14 B 1 24000"]
+    }
+  })
+}
+
+test "a closed account comes first, then a refusal, and each names the earliest fund on the path" {
+  with_merged_bounces(() => {
+    for at, (fund, reason) in [
+      ("B", "other"),
+      ("C", "other"),
+      ("D", "account_closed"),
+      ("E", "account_closed"),
+      ("F", "fund_merged"),
+    ] {
+      merge("A", fund, "--amend")
+      expect send_lines() == ["ann 2026-12-14 {fund} 1 24000"]
+      Peers.bounce(at + 2, "ann", reason)
+    }
+
+    _ = run_command("poll")
+    (way, reason) = each(
+      ("ABEDF", "E closed the account; needs a choice of another fund"),
+      ("ADE", "D closed the account; needs a choice of another fund"),
+      ("ACBF", "C bounced a payment (refused); needs a choice dated after 2026-01-01"),
+      ("AFB", "B bounced a payment (refused); needs a choice dated after 2026-01-01"),
+      ("AF", needs_merger.replace("A b", "F b")),
+    )
+    for at in 1..way.size { merge("{Char(way[at - 1])}", "{Char(way[at])}", "--amend") }
+    expect_ann_stuck(reason)
+  })
+}
+
+test "whatever fails, a return is sent to the successor once" {
+  with_merged_bounces(() => {
+    merge("A", "B")
+    _ = simulate(() => run_command("send"))
+    expect run_command("send").exit_code == 0
+    wait(1m)
+    expect Peers.taken() == bounced_lines + ["ann 2026-12-14 B 24000"]
+  })
+}
+
+test "a merger that's recorded during a send is kept, and so is its batch" {
+  with_merged_bounces(() => {
+    _ = load_pay("cy,{fortnight},100,12")
+    _ = load_choices("cy,2026-01-01,C,3")
+    write_file("merged.csv", "fund,date,successor\nA,2026-12-20,B\n")
+    set_peer("clearing", :slow(1s))
+    commands: List<Text> = ["send", "mergers merged.csv"]
+    results = simulate(only: [], () => tasks.map_index(2, at => run_command(commands[at])))
+    expect results.all(result => result.exit_code == 0)
+
+    expect run_command("send").exit_code == 0
+    expect Peers.taken()[2..].sorted() == ["ann 2026-12-14 B 24000", "cy 2026-12-14 C 1200"]
+  })
+}
+
 // ## Reports
 
 test "the report is ordered by deadline, and says what holds each amount up" {
@@ -879,7 +1065,7 @@ test "the report is ordered by deadline, and says what holds each amount up" {
       2026-12-01 to 2026-12-31  di          1.20  stuck: needs a fund choice dated today or earlier
       2027-02-01 to 2027-02-28  ann       120.00  traveling: batch 1 to A, bounced (account closed), with 0.00 back
       2027-01-01 to 2027-01-31  ann        24.00  stuck: A closed the account; needs a choice of another fund
-      2027-01-01 to 2027-01-31  cy          6.00  stuck: C bounced a payment (fund merged); needs a choice dated after 2027-01-01
+      2027-01-01 to 2027-01-31  cy          6.00  stuck: C bounced a payment (fund merged); needs a merger dated today or earlier, or a choice dated after 2027-01-01
       """
     expect run_command("poll") == CommandResult { stdout: "{expected}\n" }
     expect run_command("CLEARING_URL= report") == CommandResult { stdout: "{expected}\n" }
@@ -1017,6 +1203,21 @@ fn books_before_mergers(first_reason: Str) -> Text {
     .replace("CHOICE", `{"date":"2026-01-01","fund":"A","account":"1"}`)
     .replace("MERGED", `{"reason":"fund_merged","note":"now B","returned_cents":24000}`)
     .replace("REASON", first_reason)
+}
+
+test "money that bounced as merged in older books follows a merger" {
+  with_tool(() => {
+    write_file("books/books.json", books_before_mergers("fund_merged"))
+    expect run_command("history ann").stdout.ends_with(
+      "stuck: A bounced a payment (fund merged: now B); needs a merger dated today or earlier, "
+        + "or a choice dated after 2026-01-01\n"
+    )
+
+    _ = load_mergers("A,2026-12-20,B")
+    history = run_command("history ann").stdout
+    expect history.count("batch 1 to A, returned") == 2
+    expect history.count("ready for B (merged from A)") == 2
+  })
 }
 
 test "a refusal in older books counts, though a bounce for a merger came after it" {

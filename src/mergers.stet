@@ -40,8 +40,12 @@ pub fn find_circle(mergers: Mergers) -> List<Fund>? {
   none
 }
 
+pub spec fn has_merged(mergers: Mergers, fund: Fund, today: Date) -> Bool {
+  mergers.get(fund) is some(merger) and merger.date <= today
+}
+
 // Where that fund's accounts are today, if it has merged by then.
-pub fn successor(mergers: Mergers, fund: Fund, today: Date) -> Fund? {
+fn successor(mergers: Mergers, fund: Fund, today: Date) -> Fund? {
   merger = try mergers.get(fund)
   if merger.date <= today { merger.successor } else { none }
 }

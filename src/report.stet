@@ -4,7 +4,7 @@ import unicode
 import ./books { Books }
 import ./contribution { Payment }
 import ./employee { Holds, Obstacle, Period }
-import ./funds { Bounce, Destination, Fund }
+import ./funds { Bounce, Destination }
 import ./mergers { path }
 import ./money
 import ./totals { PeriodTotals }
@@ -86,7 +86,9 @@ pub fn history(books: Books, id: Str, today: Date) -> Text {
 
     if contribution.unsent > 0 {
       place = match next_step(books, holds, id, period, today) {
-        :ready(fund) => "ready for {fund}"
+        :ready(Destination { choice, fund }) if fund != choice.fund =>
+          "ready for {fund} (merged from {choice.fund})"
+        :ready(destination) => "ready for {destination.fund}"
         :stuck(reason) => "stuck: {reason}"
       }
 
@@ -123,15 +125,15 @@ fn describe(books: Books, payment: Payment) -> Text {
 }
 
 // What becomes of an employee's unsent money for a period.
-type NextStep = ready(Fund) | stuck(reason: Text)
+type NextStep = ready(Destination) | stuck(reason: Text)
 
 fn next_step(books: Books, holds: Holds, id: Str, period: Period, today: Date) -> NextStep {
   if holds.get((id, period)) is some(batch) {
     return :stuck("in dispute with the service (batch {batch})")
   }
 
-  match books.employees[id].route(today) {
-    :to(destination) => :ready(destination.fund)
+  match books.employees[id].route(books.mergers, today) {
+    :to(destination) => :ready(destination)
     :stuck(obstacle) => :stuck(explain(obstacle))
   }
 }
@@ -140,8 +142,11 @@ fn explain(obstacle: Obstacle) -> Text {
   match obstacle {
     :no_choice => "needs a fund choice dated today or earlier"
     :closed(fund) => "{fund} closed the account; needs a choice of another fund"
-    :bounced(Destination { choice, fund }, bounce) =>
+    :refused(Destination { choice, fund }, bounce) =>
       "{fund} bounced a payment ({why(bounce)}); needs a choice dated after {choice.date}"
+    :merged(Destination { choice, fund }, bounce) =>
+      "{fund} bounced a payment ({why(bounce)}); needs a merger dated today or earlier, "
+        + "or a choice dated after {choice.date}"
   }
 }
 

@@ -51,6 +51,7 @@ pub spec fn Books.counts_bounce(self, id: Text, payment: Payment, outcome: Outco
 
 pub spec fn Books.has_same_pay_and_choices(self, earlier: Books) -> Bool {
   identical(@deadlines, earlier.deadlines)
+    and identical(@mergers, earlier.mergers)
     and every id: Text {
       @employees.get(id)?.choices == earlier.employees.get(id)?.choices
     }

@@ -53,7 +53,11 @@ fn Totals.add(edit self, contribution: Contribution, is_stuck: Bool) {
 pub spec fn share_in(books: Books, id: Text, period: Period, today: Date, column: Column) -> Int {
   payee = books.employees.get(id) else return 0
   contribution = payee.contributions.get(period) else return 0
-  share(contribution, payee.route(today) is :stuck(_) or books.is_held(id, period), column)
+  share(
+    contribution,
+    payee.route(books.mergers, today) is :stuck(_) or books.is_held(id, period),
+    column,
+  )
 }
 
 pub fn of_employee(books: Books, id: Text, today: Date) -> Totals {
@@ -67,7 +71,7 @@ pub fn of_employee(books: Books, id: Text, today: Date) -> Totals {
 
   var totals = Totals {}
   payee = books.employees[id]
-  has_no_fund = payee.route(today) is :stuck(_)
+  has_no_fund = payee.route(books.mergers, today) is :stuck(_)
   holds = books.holds()
   spec var done = 0
   for period, each in payee.contributions {
@@ -164,7 +168,7 @@ fn add_employee(edit sums: Map<Period, Totals>, books: Books, id: Text, today: D
   }
 
   payee = books.employees[id]
-  has_no_fund = payee.route(today) is :stuck(_)
+  has_no_fund = payee.route(books.mergers, today) is :stuck(_)
   for period, each in payee.contributions {
     invariant every other: Period, column: Column {
       sum_under(sums, other, column)
