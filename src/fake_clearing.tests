@@ -127,7 +127,7 @@ pub fn FakeClearing.bounce(
   }
 }
 
-pub type Answer = delivers | closes | merges | closes_late | gives_back_part | gives_back
+pub type Answer = delivers | closes | merges | refuses | closes_late | gives_back_part | gives_back
 
 // Gives the answer for each of the employee's lines that it applies to.
 pub fn FakeClearing.answer_all(edit self, employee: Str, answer: Answer) {
@@ -138,6 +138,7 @@ pub fn FakeClearing.answer_all(edit self, employee: Str, answer: Answer) {
         ("pending", :delivers) => line.status = "delivered"
         ("pending", :closes) => (line.status, line.reason) = ("bounced", "account_closed")
         ("pending", :merges) => (line.status, line.reason) = ("bounced", "fund_merged")
+        ("pending", :refuses) => (line.status, line.reason) = ("bounced", "unknown_member")
         ("delivered", :closes_late) => (line.status, line.reason) = ("bounced", "account_closed")
         ("bounced", :gives_back_part) =>
           line.returned_cents = line.returned_cents else (line.cents - 1)

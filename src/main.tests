@@ -1380,6 +1380,8 @@ type Link =
 type Step =
   | earn(Worker, Week, dollars: u8)
   | choose(Worker, FundName, Start)
+  | merge(FundName, successor: FundName, Start)
+  | cancel_merger(FundName)
   | answer(Worker, Answer)
   | deliver_all  // and poll, so that no money is in transit unless it has bounced
   | pass(Span)
@@ -1407,6 +1409,16 @@ fn take_step(edit model: Model, step: Step) {
       }
     }
     :choose(worker, fund, start) => choose(edit model, worker, fund.name, start.days_ahead)
+    :merge(fund, successor, start) => record_merger(
+      edit model,
+      fund.name.upper_ascii(),
+      successor.name.upper_ascii(),
+      start.days_ahead,
+    )
+    :cancel_merger(fund) => {
+      expect load_mergers("{fund},,", "--amend").exit_code == 0
+      _ = model.mergers.swap_remove(fund.name.upper_ascii())
+    }
     :answer(worker, answer) => Peers.answer_all(worker.name, answer)
     :deliver_all => {
       for worker in Worker.all { Peers.answer_all(worker.name, :delivers) }
@@ -1424,8 +1436,20 @@ fn take_step(edit model: Model, step: Step) {
 
 fn choose(edit model: Model, worker: Worker, fund: Str, days_ahead: Int) {
   date = days_from_now(days_ahead)
-  expect load_choices("{worker},{date},{fund},{account_for(date)}", "--amend").exit_code == 0
+  account = account_for(date, fund.upper_ascii())
+  expect load_choices("{worker},{date},{fund},{account}", "--amend").exit_code == 0
   model.funds[("{worker}", date)] = fund.upper_ascii()
+}
+
+fn record_merger(edit model: Model, fund: Str, successor: Str, days_ahead: Int) {
+  date = days_from_now(days_ahead)
+  loaded = load_mergers("{fund},{date},{successor}", "--amend")
+  if model.leads_to(successor, fund) {
+    expect loaded.exit_code == 1 and loaded.stderr.contains("circle")
+  } else {
+    expect loaded.exit_code == 0
+    model.mergers[fund] = (date, successor)
+  }
 }
 
 // Tells the model what a poll over this link will find out. Returns false if that isn't everything.
@@ -1551,6 +1575,20 @@ test "returned money waits for the day that a future choice begins" {
     :choose(:ann, each(FundName.a, FundName.b), each(Start.tomorrow, Start.next_month)),
     :send,
     :pass(each(Span.one_day, Span.thirty_days)),
+  ])
+}
+
+test "whatever two funds on a path say, money goes only where the model sends it" {
+  play([
+    :answer(:ann, each(Answer.merges, Answer.refuses, Answer.closes)),
+    :answer(:ann, :gives_back),
+    :merge(:a, :b, each(Start.today, Start.tomorrow)),
+    :earn(:bob, 2, 50),
+    :send,
+    :answer(:bob, each(Answer.merges, Answer.refuses, Answer.closes)),
+    :answer(:bob, :gives_back),
+    each(Step.merge(:b, :c, :last_week), Step.cancel_merger(:a), Step.choose(:bob, :b, :today)),
+    :pass(:one_day),
   ])
 }
 

@@ -28,8 +28,9 @@ pub fn ModelBatch.hear(edit self, reply: [FakeLine]) {
 }
 
 pub data Model {
-  owed: Map<(Text, Text), Int> = Map(),    // by employee and the end of the period
-  funds: Map<(Text, Date), Text> = Map(),  // by employee and the date of the choice
+  owed: Map<(Text, Text), Int> = Map(),      // by employee and the end of the period
+  funds: Map<(Text, Date), Text> = Map(),    // by employee and the date of the choice
+  mergers: Map<Text, (Date, Text)> = Map(),  // each fund's date and successor
   batches: List<ModelBatch> = [],
 }
 
@@ -39,7 +40,7 @@ pub fn start_of(period_end: Str) -> Text {
 }
 
 // Each choice has an account of its own, so a line shows which one it was sent under.
-pub fn account_for(date: Date) -> Text { "from-{date}" }
+pub fn account_for(date: Date, fund: Str) -> Text { "{fund}-from-{date}" }
 
 pub fn is_out(line: FakeLine) -> Bool { line.returned_cents != line.cents }
 pub fn is_delivered(line: FakeLine) -> Bool { line.status == "delivered" }
@@ -67,14 +68,27 @@ fn Model.destination(self, employee: Str, today: Date) -> (Text, Text)? {
   dates = @funds.keys()
     .filter_map(((id, date)) => if id == employee and date <= today { date } else { none })
   latest = try dates.max()
-  fund = @funds[(employee, latest)]
-  is_barred = @lines().any(
-    line => line.employee == employee
-      and line.fund == fund
-      and line.status == "bounced"
-      and (line.reason == "account_closed" or line.account == account_for(latest))
-  )
-  if is_barred { none } else { (fund, account_for(latest)) }
+  chosen = @funds[(employee, latest)]
+  account = account_for(latest, chosen)
+  bounces = @lines().filter(line => line.employee == employee and line.status == "bounced")
+  var fund = copy chosen
+  loop {
+    here = bounces.filter(line => line.fund == fund)
+    if here.any(line => line.reason == "account_closed") { return none }
+
+    under_choice = here.filter(line => line.account == account)
+    if under_choice.any(line => line.reason != "fund_merged") { return none }
+
+    match @mergers.get(fund) {
+      some((date, successor)) if date <= today => fund = successor
+      else => return if under_choice.is_empty() { (fund, account) } else { none }
+    }
+  }
+}
+
+// Whether following the mergers from `start` reaches `fund`, whatever their dates.
+pub fn Model.leads_to(self, start: Str, fund: Str) -> Bool {
+  start == fund or (@mergers.get(start) is some((_, successor)) and @leads_to(successor, fund))
 }
 
 // The lines of a batch that's started today.
