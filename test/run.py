@@ -125,6 +125,39 @@ def test_long(employees=1000, periods=26):
     assert run(*books, "report").count("in dispute with the service (batch 1)") == 1
 
 
+# One employee in twenty bounces from a fund that has merged, and a long chain of mergers leads all
+# of their money on.
+def test_merger(employees=5000, periods=26, chain=2000):
+    service.batches.clear()
+    books = ["--books", "merger"]
+    starts = [datetime.date(2025, 7, 1) + datetime.timedelta(14 * at) for at in range(periods)]
+    rows = [f"e{number},{day},{day},{day},1000,12" for number in range(employees) for day in starts]
+    header = "employee,period_start,period_end,deadline,pay,rate_percent"
+    run(*books, "pay", write_csv("pay.csv", header, rows))
+    chosen = ["WATTLE01" if number % 20 else "MERGED01" for number in range(employees)]
+    rows = [f"e{number},2025-07-01,{fund},{number}" for number, fund in enumerate(chosen)]
+    run(*books, "choices", write_csv("choices.csv", "employee,date,fund,account", rows))
+    run(*books, "send")
+    stuck = employees // 20 * periods
+    assert run(*books, "poll").count("needs a merger") == stuck
+
+    def merge(funds, **ending):
+        rows = [f"{fund},2026-07-01,{successor}" for fund, successor in zip(funds, funds[1:])]
+        run(*books, "mergers", write_csv("mergers.csv", "fund,date,successor", rows), **ending)
+
+    funds = ["MERGED01", *(f"FUND{number}" for number in range(chain))]
+    merge(funds + funds[:1], exit_code=1, warnings=1)
+    merge(funds)
+    assert [row.split()[-1] for row in run(*books, "mergers").splitlines()[1:]] == funds[-1:] * chain
+    assert "stuck:" not in run(*books, "report")
+    assert run(*books, "history", "e0").count(f"{funds[-1]} (merged from MERGED01)") == periods
+
+    run(*books, "send")
+    assert [line["fund"] for line in service.batches[2]["lines"]] == funds[-1:] * stuck
+    assert run(*books, "poll").count("done\n") == periods
+
+
 test_example()
 test_large()
 test_long()
+test_merger()
