@@ -3,7 +3,7 @@ import time { Date }
 import unicode
 import ./books { Books }
 import ./contribution { Payment }
-import ./employee { Holds, Obstacle, Period }
+import ./employee { Holds, Obstacle, Period, Route }
 import ./funds { Bounce, Destination }
 import ./mergers { path }
 import ./money
@@ -23,7 +23,8 @@ pub fn by_deadline(books: Books, today: Date) -> Text {
 
   summary = unicode.format_table(rows, [:left, :left, :right, :right, :right, :right, :right])
   holds = books.holds()
-  held_up = periods.flat_map(row => held_up_in(books, holds, row.period, today))
+  routes = Map.of_pairs(books.employees.map((id, payee) => (id, payee.route(books.mergers, today))))
+  held_up = periods.flat_map(row => held_up_in(books, holds, routes, row.period))
   if held_up.is_empty() { return summary }
 
   heading: List<List<Text>> = [["Pay period", "Employee", "Amount", "Held up"]]
@@ -35,7 +36,12 @@ fn status(row: PeriodTotals, today: Date) -> Text {
   if today > row.deadline { "OVERDUE" } else { "open" }
 }
 
-fn held_up_in(books: Books, holds: Holds, period: Period, today: Date) -> List<List<Text>> {
+fn held_up_in(
+  books: Books,
+  holds: Holds,
+  routes: Map<Text, Route>,
+  period: Period,
+) -> List<List<Text>> {
   var rows = List<List<Text>>()
   for id, payee in books.employees {
     contribution = payee.contributions.get(period) else continue
@@ -51,7 +57,7 @@ fn held_up_in(books: Books, holds: Holds, period: Period, today: Date) -> List<L
       }
     }
 
-    if contribution.unsent > 0 and next_step(books, holds, id, period, today) is :stuck(reason) {
+    if contribution.unsent > 0 and next_step(holds, routes[id], id, period) is :stuck(reason) {
       rows.push(["{period}", id, money.show(contribution.unsent), "stuck: {reason}"])
     }
   }
@@ -76,6 +82,7 @@ pub fn history(books: Books, id: Str, today: Date) -> Text {
 
   var amounts: List<List<Text>> = [["Pay period", "Amount", "Sent", "Where it is"]]
   holds = books.holds()
+  route = payee.route(books.mergers, today)
   periods = payee.contributions.keys()
   for period in periods.sorted_by(each => (books.deadlines[each], each.start, each.end)) {
     contribution = payee.contributions[period]
@@ -85,7 +92,7 @@ pub fn history(books: Books, id: Str, today: Date) -> Text {
     }
 
     if contribution.unsent > 0 {
-      place = match next_step(books, holds, id, period, today) {
+      place = match next_step(holds, route, id, period) {
         :ready(Destination { choice, fund }) if fund != choice.fund =>
           "ready for {fund} (merged from {choice.fund})"
         :ready(destination) => "ready for {destination.fund}"
@@ -127,12 +134,12 @@ fn describe(books: Books, payment: Payment) -> Text {
 // What becomes of an employee's unsent money for a period.
 type NextStep = ready(Destination) | stuck(reason: Text)
 
-fn next_step(books: Books, holds: Holds, id: Str, period: Period, today: Date) -> NextStep {
+fn next_step(holds: Holds, route: Route, id: Str, period: Period) -> NextStep {
   if holds.get((id, period)) is some(batch) {
     return :stuck("in dispute with the service (batch {batch})")
   }
 
-  match books.employees[id].route(books.mergers, today) {
+  match route {
     :to(destination) => :ready(destination)
     :stuck(obstacle) => :stuck(explain(obstacle))
   }
