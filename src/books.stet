@@ -23,9 +23,7 @@ pub data NewBatch { number: BatchNumber, lines: List<Line> }
 
 // It pays the employee for that period, or for one that shares a day with it.
 pub spec fn NewBatch.pays_any_of(self, id: Text, period: Period) -> Bool {
-  any line in @lines {
-    line.employee == id and (line.period == period or line.period.overlaps(period))
-  }
+  any line in @lines { line.employee == id and period.touches(line.period) }
 }
 
 pub type Books {
@@ -289,18 +287,22 @@ pub fn Books.has_dispute(self, id: Str, period: Period) -> Bool {
 pub fn Books.has_any_dispute(self) -> Bool {
   claim result == any id: Text, period: Period { @is_disputed(id, period) }
 
+  prove every batch in @batches {
+    if batch.disputed.keys().first() is some((id, period)) { @is_disputed(id, period) }
+  }
+
   @batches.any(batch => not batch.disputed.is_empty())
 }
 
 // That batch has a dispute for this employee, over this period or one that shares a day with it.
 pub spec fn Books.is_held_by(self, number: Int, id: Text, period: Period) -> Bool {
   any disputed: Period {
-    @is_disputed_in(number, id, disputed) and disputed.holds_up(period)
+    @is_disputed_in(number, id, disputed) and disputed.touches(period)
   }
 }
 
 pub spec fn Books.is_held(self, id: Text, period: Period) -> Bool {
-  any number: Int { @is_held_by(number, id, period) }
+  any disputed: Period { @is_disputed(id, disputed) and disputed.touches(period) }
 }
 
 pub fn Books.holds(self) -> Holds {
@@ -314,16 +316,74 @@ pub fn Books.holds(self) -> Holds {
   }
 
   var holds: Holds = Map()
-  for at, batch in @batches {
-    for (id, disputed) in batch.disputed {
-      payee = @employees.get(id) else continue
-      for period, _ in payee.contributions {
-        if disputed.holds_up(period) { _ = holds.get_or_insert((id, period), at + 1) }
+  for number in 1..@batches.size + 1 {
+    invariant every id: Text, period: Period {
+      match holds.get((id, period)) {
+        some(lowest) => @earnings_of(id, period) is not none
+          and @is_held_by(lowest, id, period)
+          and every earlier in 1..lowest { not @is_held_by(earlier, id, period) }
+        none => @earnings_of(id, period) is none
+          or every earlier in 1..number { not @is_held_by(earlier, id, period) }
       }
     }
+
+    @add_holds(edit holds, number)
   }
 
   holds
+}
+
+// Adds what that batch's disputes hold up, unless it's held already.
+fn Books.add_holds(self, edit holds: Holds, number: BatchNumber) {
+  proved require number <= @batches.size
+  claim every id: Text, period: Period {
+    if not (old holds).has((id, period))
+        and @earnings_of(id, period) is not none
+        and @is_held_by(number, id, period) {
+      holds.get((id, period)) == number
+    } else {
+      holds.get((id, period)) == (old holds).get((id, period))
+    }
+  }
+
+  disputes = @batch(number).disputed.keys()
+  for at, (id, disputed) in disputes {
+    invariant every who: Text, period: Period {
+      holds.get((who, period)) == (old holds).get((who, period))
+        or (holds.get((who, period)) == number
+          and not (old holds).has((who, period))
+          and @earnings_of(who, period) is not none
+          and @is_held_by(number, who, period))
+    }
+
+    invariant every (who, done) in disputes[..at] {
+      every period: Period {
+        if done.touches(period) {
+          @earnings_of(who, period) is none or holds.has((who, period))
+        }
+      }
+    }
+
+    payee = @employees.get(id) else continue
+    spec earlier = holds
+    for period, _ in payee.contributions {
+      invariant every who: Text, other: Period {
+        if who == id
+            and payee.contributions.has(other)
+            and not _rest.has(other)
+            and disputed.touches(other)
+            and not earlier.has((who, other)) {
+          holds.get((who, other)) == number
+        } else {
+          holds.get((who, other)) == earlier.get((who, other))
+        }
+      }
+
+      if period == disputed or disputed.overlaps(period) {
+        _ = holds.get_or_insert((id, period), number)
+      }
+    }
+  }
 }
 
 // Moves all the money that can be sent today into a new batch. Returns none if there isn't any.

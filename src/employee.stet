@@ -24,8 +24,8 @@ pub fn Period.overlaps(self, other: Period) -> Bool {
   first_shared <= @end and first_shared <= other.end
 }
 
-// Whether a dispute over this period holds up the same employee's pay for the other.
-pub fn Period.holds_up(self, other: Period) -> Bool { self == other or @overlaps(other) }
+// It's the same period, or shares a day with it.
+pub spec fn Period.touches(self, other: Period) -> Bool { self == other or @overlaps(other) }
 
 // A payment as the clearing service sees it.
 pub data Line { employee: Text, period: Period, fund: Fund, account: Text, cents: Cents }

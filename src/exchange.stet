@@ -170,6 +170,19 @@ pub fn send(store: Storage, service: Clearing, anyway: Bool) -> Bool {
     warn("no more is sent for the lines in dispute, until the service agrees with the books")
   }
 
+  prove every Books.record(_, number, _) returned lines {
+    every line in lines {
+      books.is_disputed_in(number, line.employee, line.period)
+        and books.is_disputed(line.employee, line.period)
+    }
+  }
+
+  prove every Books.record(known, number, _) failed _ {
+    every line: Line {
+      if known.has_line(number, line) { books.is_disputed(line.employee, line.period) }
+    }
+  }
+
   today = calendar.today()
   is_sent = send_batch(store, service, edit books, today)
   stuck = totals.by_period(books, today).sum(row => row.totals.stuck)
@@ -201,8 +214,9 @@ fn send_batch(store: Storage, service: Clearing, edit books: Books, today: Date)
 
   // Nothing that a dispute holds up is in it.
   claim before Clearing.submit(_, batch) {
-    Books.record never called
-      and every line in batch.lines { not (old books).is_held(line.employee, line.period) }
+    Books.record never called and every id: Text, period: Period {
+      not (old books).is_disputed(id, period) or not batch.pays_any_of(id, period)
+    }
   }
 
   claim before Storage.save(_, now) { follows(now, old books) }

@@ -19,6 +19,16 @@ pub spec fn has_circle(mergers: Mergers) -> Bool {
   any funds: List<Fund> { is_circle(mergers, funds) }
 }
 
+spec fn is_on_circle(mergers: Mergers, fund: Fund) -> Bool {
+  any funds: List<Fund> { is_circle(mergers, funds) and funds.has(fund) }
+}
+
+proof fn circle_goes_on(mergers: Mergers, fund: Fund) {
+  claim if is_on_circle(mergers, fund) {
+    mergers.get(fund) is some(merger) and is_on_circle(mergers, merger.successor)
+  }
+}
+
 pub fn find_circle(mergers: Mergers) -> List<Fund>? {
   claim match result {
     some(funds) => is_circle(mergers, funds)
@@ -28,13 +38,35 @@ pub fn find_circle(mergers: Mergers) -> List<Fund>? {
   // Each fund is visited once, since a trail stops at any that an earlier trail has cleared.
   var visited = Set<Fund>()
   for start, _ in mergers {
+    invariant every each in visited { not is_on_circle(mergers, each) }
+    invariant every each, _ in mergers { _rest.has(each) or visited.has(each) }
+
+    spec cleared = visited
     var trail = List<Fund>(), fund = start
-    while mergers.get(fund) is some(merger) and visited.add(fund) {
+    while mergers.get(fund) is some(merger) and not visited.has(fund) {
+      invariant every each: Fund { visited.has(each) == (cleared.has(each) or trail.has(each)) }
+      invariant every each in trail {
+        not is_on_circle(mergers, each) or is_on_circle(mergers, fund)
+      }
+
+      invariant every at, each in trail {
+        mergers.get(each)?.successor == (trail.get(at + 1) else fund)
+      }
+
+      invariant fund == start or trail.has(start)
+
+      proof circle_goes_on(mergers, fund)
+      visited.add(fund)
       trail.push(fund)
       fund = merger.successor
     }
 
+    proof circle_goes_on(mergers, fund)
     if trail.find(fund) is some(at) { return copy trail[at..] }
+  }
+
+  prove every funds: List<Fund> {
+    if is_circle(mergers, funds) { is_on_circle(mergers, funds[0]) and mergers.has(funds[0]) }
   }
 
   none
