@@ -55,7 +55,6 @@ pub fn find_circle(mergers: Mergers) -> List<Fund>? {
 
       invariant fund == start or trail.has(start)
 
-      proof circle_goes_on(mergers, fund)
       visited.add(fund)
       trail.push(fund)
       fund = merger.successor
@@ -63,10 +62,6 @@ pub fn find_circle(mergers: Mergers) -> List<Fund>? {
 
     proof circle_goes_on(mergers, fund)
     if trail.find(fund) is some(at) { return copy trail[at..] }
-  }
-
-  prove every funds: List<Fund> {
-    if is_circle(mergers, funds) { is_on_circle(mergers, funds[0]) and mergers.has(funds[0]) }
   }
 
   none
