@@ -30,13 +30,15 @@ The first `poll` prints:
     2026-12-01 to 2026-12-14  ann       480.00  stuck: CLOSED01 closed the account; needs a choice of another fund
 
 *Traveling* money is in transit, which includes a bounce whose money isn't back yet. Unsent money is
-*ready* if it has a fund to go to and isn't in dispute, and otherwise *stuck*.
+*ready* if it has a fund to go to and no dispute holds it up, and otherwise *stuck*.
 
 ## Commands
 | Command | What it does |
 |-|-|
 | `pay FILE` | Records a CSV file of `employee,period_start,period_end,deadline,pay,rate_percent` |
 | `choices FILE` | Records a CSV file of `employee,date,fund,account`. A choice applies from its date |
+| `mergers FILE` | Records a CSV file of `fund,date,successor`. From that date, the fund's accounts are with its successor |
+| `mergers` | Lists the mergers by fund, with where each fund's money is paid today |
 | `send` | Polls, and then sends all that's ready in one batch, returned money included |
 | `poll` | Asks the service what became of the batches, and prints the report |
 | `report` | Shows each pay period by deadline, and what's held up, without calling the service |
@@ -50,9 +52,19 @@ The first `poll` prints:
   sent, amend the wrong row's pay to 0 and add the right row, which one file can do. For a bonus
   run, add `--overlap`. Rows that already overlap can be reloaded or amended without it. A period
   that's in dispute counts even at 0, since its money may have been paid.
+- A fund has one merger at most. A row with a blank date and successor cancels it, with `--amend`.
+  `mergers` refuses a file that would leave a fund leading back to itself, whatever the dates.
+- Money's *path* starts at the fund in the employee's latest choice that has begun, and follows each
+  merger dated today or earlier. The money goes to the last fund, with the choice's account number,
+  so a member whose number changes needs a new choice. It's stuck, with the first reason that
+  applies, if:
+  1. a fund on its path has closed that employee's account;
+  2. a fund on its path has bounced their money under this choice, for any reason but a merger; or
+  3. the last fund has bounced their money under this choice as merged.
 - A line is *in dispute* if the service goes back on its status, or if its batch's reply differs
-  from the books. Until a reply for the same batch agrees on that line, nothing is sent for its
-  employee and period, and each `poll` and `send` exits with 3.
+  from the books. Until a reply for the same batch agrees on that line, its employee is sent
+  nothing for its period or for one that shares a day with it, and each `poll` and `send` exits
+  with 3.
 - `send` pays everything else, unless an earlier batch can't be polled or its reply differs from the
   books. `send --anyway` goes on even then.
 - `poll` and `send` ask about every batch, however old, in case a line has bounced late.
@@ -67,9 +79,11 @@ can't be written, or 141 if it's a pipe that has closed, and the command's work 
 ## Limits
 - The clearing service is the API below, and it keeps every batch for good.
 - A fund that closed an account is never tried again for that employee, whatever the account number.
-- Money doesn't follow a merger on the service's word alone. It waits for a newer choice.
+- Money doesn't follow a merger on the service's word alone. It waits until you record the merger,
+  or a newer choice.
 - `--anyway` is at the clerk's risk for news that hasn't been heard. A batch that can't be polled
   may say that an account is closed, or that a return was delivered after all.
+- A dispute can't hold up money that was sent again before the dispute was heard.
 - Only the service can end a dispute, or complete a short return.
 - The books aren't tied to one account at the service. After a run with another employer's token,
   only a backup may mend them.
@@ -104,11 +118,13 @@ answered with `{"batch": N, "status": "withdrawn"}`, or with
 
 **Sending**
 - A new batch has all the money that's ready, once, each amount under its own period, apart from
-  what's marked as in dispute. Its lines are the payments that the books record under its number,
-  one for one.
-- Each line goes to the employee's latest choice that has begun, by a date that's read after the
-  polling. None goes to a fund that the books have as closed for them, or under a choice that has
-  bounced.
+  what a dispute holds up. Its lines are the payments that the books record under its number, one
+  for one.
+- Each line goes to the end of its path, with the account number of the employee's latest choice
+  that has begun, by a date that's read after the polling. None goes to a fund that's recorded as
+  merged by then, or to or through one that the books have as closed for them.
+- Money that has a choice and no dispute is stuck just when one of the three reasons applies. The
+  first is picked, with the earliest such fund on the path.
 - Before a batch is submitted, the books are saved with just its lines as pending, and with no
   other batch unconfirmed. A `send` submits at most one batch, and never one that was in the books
   when it began.
@@ -116,12 +132,18 @@ answered with `{"batch": N, "status": "withdrawn"}`, or with
   batch. If every call gets a statement that the books take, `send` goes on to make a batch of
   what's ready, unless the books or the date can't be read or saved.
 
+**Mergers**
+- Recording, amending or cancelling mergers changes nothing else in the books, and so nothing that's
+  owed, delivered or in transit. Without `--amend`, no file changes or cancels a recorded merger.
+- The books take a set of mergers just when it has no circle, and no command saves one that has.
+
 **Disputes**
 - A statement that the books take leaves just the lines that it goes back on in dispute for that
   batch. One that they refuse puts all of the batch's lines in dispute. Neither changes another
   batch's disputes.
-- Even with `--anyway`, nothing is sent for an employee and period that's in dispute, whether that
-  was heard in this run or is in the books from an earlier one.
+- Even with `--anyway`, nothing is sent for an employee and period that's in dispute, or for a
+  period of theirs that shares a day with it, whether that was heard in this run or is in the books
+  from an earlier one. A dispute holds up nothing else, and the batch that's picked is the lowest.
 - A new dispute is saved before the next call to the service. No command saves books that have lost
   a dispute that it loaded, unless a statement for that same batch has agreed on that line.
 
@@ -133,20 +155,20 @@ answered with `{"batch": N, "status": "withdrawn"}`, or with
   on its word, and no other payment changes. Nothing counts as delivered unless its line says so.
 - Money is freed only if all of it is back or its batch was withdrawn. It's freed once, and for its
   own employee and period.
-- An "account closed" line marks that fund as closed for that employee, and for no one else. Any
-  bounce bars the choice that it was sent under.
+- An "account closed" line marks the fund that it went to as closed for that employee, and for no
+  one else. Any bounce counts against that fund, under the choice that it was sent under.
 
 **The books**
-- No command saves books that have lost a closed fund, a barred choice or a payment from the ones
-  that it loaded or last saved, or in which a payment has another employee, period, batch, amount or
-  destination.
+- No command saves books that have lost a closed fund, a bounce or a payment from the ones that it
+  loaded or last saved, or in which a refusal has become a merger, or a payment has another employee,
+  period, batch, amount or destination.
 - No command saves books that name a missing deadline or batch, or that have two payments in one
   batch for the same employee and period.
 
 **Totals**
 - Delivered, traveling, ready and stuck are each the right sum, for an employee and for a period,
-  with disputed money that's unsent counted as stuck. Each period has one row, which counts every
-  employee, and the rows are in order of deadline.
+  with unsent money that a dispute holds up counted as stuck. Each period has one row, which counts
+  every employee, and the rows are in order of deadline.
 
 ### Where the proofs stop
 - They're about what the books know. With `--anyway`, a closed account or a dispute that hasn't been
@@ -154,26 +176,30 @@ answered with `{"batch": N, "status": "withdrawn"}`, or with
 - They're about one run, from the books that it loads and the date that it reads to the calls that
   it makes. They don't cover the lock, the disk, the JSON on it or on the wire, or the clock.
 - They say what holds if a batch is submitted or the books are saved, and not that a batch gets
-  as far as the service, or that a command never panics.
+  as far as the service, or that a command never panics or hangs.
 
 ### Checked on every run
 As the books are read, each contribution has to add up, and each deadline and batch that's named has
-to be there. So does every list that the program has always written, even an empty one. If not,
-they're reported as damaged, and left alone.
+to be there. So does every list that the program has always written, even an empty one, and no
+mergers may go in a circle. If not, they're reported as damaged, and left alone.
 
 ### Only tested
 - Reading the CSV files, and so that a whole file that's loaded twice changes nothing, and that no
-  other file is refused as an overlap.
+  other file is refused as an overlap. That includes turning a file's rows into its mergers, and the
+  line that's named for a circle.
+- That books from before mergers open, with their bounces.
 - Writing and reading the books' file and the service's JSON, including that a reply is about the
   batch that was asked for, and that what a poll hears is saved and used for the next batch.
 - That a dispute that the clerk was warned of outlasts a kill, a power cut or a failing disk.
 - That polling gives up on a service that hangs.
-- The options, the local date, the exit codes, and the text of the report and the history, "done"
-  and "OVERDUE" included.
+- The options, the local date, the exit codes, and the text of the report, the history and the list
+  of mergers, "done" and "OVERDUE" included.
 - That nothing is lost or paid twice across kills, power cuts, lost replies and runs that overlap,
   by simulation against a fake service. It has never met a real one.
 - That every cent arrives in the end. Random stories that span months compare each batch with a
-  model's, through future choices, late and short returns, disputes, outages and `--anyway`.
+  model's, through future choices, mergers, late and short returns, disputes, outages and
+  `--anyway`.
 - That a year of fortnightly pay goes through, for 5,000 employees in one batch and for 1,000 in 26.
   By hand, with 5,000 either way, each command took under two seconds. Polling grows with the
   history: after five such years, a `send` to a local service took five seconds.
+- That a year of returns for 250 of those 5,000 follows a chain of 2,000 mergers.
