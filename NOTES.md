@@ -1,8 +1,10 @@
 # Notes
 
 ## Open questions
-- **If the service changes a line's reason to `fund_merged`, does its first reason still count?** It
-  does, as a closed account always has. So that money waits for a newer choice, even after a merger.
+- **Should `retry` reopen a closed account?** It doesn't. The ticket lifts bounces "whatever the
+  reason given", but SPEC.md and rule 4 say that a fund that reported the account closed isn't tried
+  again. So that money stays stuck until there's a choice of another fund, and isn't in the total
+  that `retry` prints. That also goes for a lifted line that the service later reports as closed.
 
 ## Rules that must always hold
 1. For each employee, the cents owed equal the cents delivered, in transit and unsent.
@@ -10,7 +12,7 @@
    or gets lost on the way.
 3. Money that is sent again keeps its original pay period.
 4. A fund that reported an employee's account closed is never sent that employee's money again, and
-   no merger takes their money to it or through it.
+   no merger takes their money to it or through it. No retry changes that.
 5. Money goes only to the end of its path on the day it's sent, and so never to a fund that's
    recorded as merged by then. The path starts at the employee's latest choice that has begun, and
    follows each merger dated that day or earlier.
@@ -22,6 +24,8 @@
    share a day with it. It holds up nothing else.
 10. Recording, amending or cancelling a merger changes nothing that's owed, delivered or in transit.
 11. No fund's mergers lead back to itself, whatever their dates.
+12. A retry changes nothing that's owed, delivered or in transit, and no choice or merger.
+13. A retry lifts no other fund's bounces, and none that's first heard after it.
 
 ## Other rules
 - Today is the machine's local date, or the one in TZ. A `send` reads it once, after it polls, and
@@ -44,7 +48,14 @@
   under. A newer choice may name the same fund and account, unless the fund reported the account
   closed.
 - If a fund has bounced several lines under one choice, the reason and note that are shown are the
-  last ones heard, except that a merger never replaces another reason.
+  last ones heard for a line that isn't lifted, except that a merger never replaces another reason.
+  So a line's first reason still counts if the service changes it to a merger, until a retry.
+- A lifted line stays lifted whatever the service says of it later, even with another reason.
+- A fund whose bounces are all lifted, or were all for closed accounts, has still bounced a line, so
+  `retry` takes it and prints $0.00.
+- A retry ends no dispute. It lifts a disputed line's bounce, but the money that's held up stays
+  stuck, and isn't in the total.
+- `retry` refuses a badly spelled fund before it looks for the books.
 - For a circle, the line that's named is the first one that adds or amends a merger on that circle.
 - Listing mergers needs books, as `report` does, and ignores `--amend`.
 - A line that comes back short, or over, stays in transit until the service reports the exact amount.
