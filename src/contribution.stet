@@ -30,11 +30,15 @@ pub data Payment {
   choice: Choice,
   successor: Fund? = none,  // where it went, if that wasn't the chosen fund
   state: State,
+  is_lifted: Bool = false,  // It has bounced, and a retry has said that the bounce doesn't count.
 }
+
+pub Payment is Json { omits_defaults = true }
 
 pub fn Payment.new(batch: BatchNumber, cents: Cents, destination: Destination) -> Payment {
   claim result.destination() == destination
   claim result.batch == batch and result.cents == cents and result.state is :pending
+  claim not result.is_lifted
 
   Destination { choice, fund } = destination
   successor: Fund? = if fund == choice.fund { none } else { fund }
@@ -43,6 +47,17 @@ pub fn Payment.new(batch: BatchNumber, cents: Cents, destination: Destination) -
 
 pub fn Payment.destination(self) -> Destination {
   Destination { choice: @choice, fund: @successor else @choice.fund }
+}
+
+// The fund that it was sent to is this one, and has been heard to bounce it.
+pub fn Payment.is_bounced_by(self, fund: Fund) -> Bool {
+  @state is :bounced(_) | :returned(_) and @destination().fund == fund
+}
+
+// The payment as the books have to show it once that fund has been retried.
+pub spec fn Payment.after_retry(self, fund: Fund) -> Payment {
+  if @state is :pending | :delivered | :withdrawn { return self }
+  if (@successor else @choice.fund) == fund { Payment { ..self, is_lifted: true } } else { self }
 }
 
 pub table State.is_in_transit(self) -> Bool {
@@ -199,4 +214,25 @@ pub fn Contribution.record(edit self, index: Size, outcome: Outcome) -> Bool {
   if state.is_back() { @unsent += payment.cents_out() }
   @payments[index].state = state
   true
+}
+
+// This is `earlier` with the payments that the fund had bounced marked as lifted, and no other
+// change.
+pub spec fn Contribution.is_after_retry(self, earlier: Contribution, fund: Fund) -> Bool {
+  @earnings == earlier.earnings
+    and @unsent == earlier.unsent
+    and @payments.size == earlier.payments.size
+    and every at, was in earlier.payments { @payments[at] == was.after_retry(fund) }
+}
+
+pub fn Contribution.retry(edit self, fund: Fund) {
+  claim @is_after_retry(old self, fund)
+
+  // No money moves.
+  claim @cents_delivered() == (old self).cents_delivered()
+  claim @cents_in_transit() == (old self).cents_in_transit()
+
+  for edit payment in @payments {
+    if payment.is_bounced_by(fund) { payment.is_lifted = true }
+  }
 }

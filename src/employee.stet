@@ -57,6 +57,7 @@ pub type Obstacle =
 pub type Route = to(Destination) | stuck(Obstacle)
 
 // The last bounce from each fund under each choice, though a merger never replaces another reason.
+// Those that a retry has lifted aren't here.
 pub type Bounces = Map<Destination, Bounce>
 
 // The fund has bounced money under that choice, for some reason other than a merger.
@@ -351,17 +352,18 @@ pub fn Employee.record(edit self, period: Period, index: Size, outcome: Outcome)
     and now.earnings == was.earnings
     and now.payments == was.payments.with_item_at(index, payment.given(outcome))
 
-  // A bounce counts against the fund that the payment went to, under its choice, and a closed
-  // account counts under any choice. Nothing else is barred.
+  // Unless it's lifted, a bounce counts against the fund that the payment went to, under its
+  // choice. A closed account always counts, under any choice. Nothing else is barred.
   claim every each: Destination {
     @bounces.has(each)
-      == ((old @bounces).has(each) or (outcome is :bounced(_) and each == payment.destination()))
+      == ((old @bounces).has(each)
+        or (outcome is :bounced(_) and not payment.is_lifted and each == payment.destination()))
   }
 
   claim every each: Destination {
     is_refused(@bounces, each)
       == (is_refused(old @bounces, each)
-        or (outcome.is_refusal() and each == payment.destination()))
+        or (outcome.is_refusal() and not payment.is_lifted and each == payment.destination()))
   }
 
   claim every fund: Fund {
@@ -378,10 +380,36 @@ pub fn Employee.record(edit self, period: Period, index: Size, outcome: Outcome)
   }
 
   if outcome is :bounced(bounce) {
-    destination = @contributions[period].payments[index].destination()
+    sent = @contributions[period].payments[index]
+    destination = sent.destination()
     if bounce.reason is :account_closed { @closed_funds.add(destination.fund) }
-    add_bounce(edit @bounces, destination, bounce)
+    if not sent.is_lifted { add_bounce(edit @bounces, destination, bounce) }
   }
 
   @contributions[period].record(index, outcome)
+}
+
+// This is `earlier` with that fund's bounces lifted, and no other change.
+pub spec fn Employee.is_after_retry(self, earlier: Employee, fund: Fund) -> Bool {
+  identical(self, Employee { ..earlier, contributions: @contributions, bounces: @bounces })
+    and every period, _ in @contributions { earlier.contributions.has(period) }
+    and every period, was in earlier.contributions {
+      @contributions.get(period) is some(now) and now.is_after_retry(was, fund)
+    }
+    and every to: Destination {
+      if to.fund == fund {
+        not @bounces.has(to)
+      } else {
+        @bounces.get(to) == earlier.bounces.get(to)
+      }
+    }
+}
+
+// Lifts the bounces that have been heard from that fund, though an account that it closed stays
+// closed. Each payment is marked, since every later poll will report its bounce again.
+pub fn Employee.retry(edit self, fund: Fund) {
+  claim @is_after_retry(old self, fund)
+
+  @bounces.retain((destination, _) => destination.fund != fund)
+  for _, edit each in @contributions { each.retry(fund) }
 }

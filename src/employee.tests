@@ -72,3 +72,33 @@ test "returned money is resent under its own period, apart from newer pay" {
   )
   expect sent == [["1 A 12000", "2 B 12000"], ["2 B 6000"]]
 }
+
+test "a lifted bounce stays lifted, whatever reason it's heard with again" {
+  var employee = paid_to_a()
+  bounce_first_payment(edit employee, each(Reason.fund_merged, Reason.other), each(0, 12_000))
+  employee.retry("B")
+  expect employee.route(Map(), january(10)) is :stuck(_)
+
+  employee.retry("A")
+  expect employee.route(Map(), january(10)) == to_own_fund("A", 2)
+  bounce_first_payment(edit employee, each(Reason.fund_merged, Reason.other))
+  expect employee.route(Map(), january(10)) == to_own_fund("A", 2)
+}
+
+test "a retry doesn't lift a bounce that's first heard after it" {
+  var employee = paid_to_a()
+  expect employee.record(first_week, 0, each(Outcome.pending, Outcome.delivered))
+  employee.retry("A")
+  bounce_first_payment(edit employee, :other)
+  expect employee.route(Map(), january(10)) is :stuck(:refused(_, _))
+}
+
+test "a retry doesn't reopen a closed account, whether that's heard before it or after" {
+  var employee = paid_to_a()
+  (first, second) =
+    each((Reason.account_closed, Reason.other), (Reason.other, Reason.account_closed))
+  bounce_first_payment(edit employee, first)
+  employee.retry("A")
+  bounce_first_payment(edit employee, second)
+  expect employee.route(Map(), january(10)) == :stuck(:closed("A"))
+}

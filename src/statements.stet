@@ -43,10 +43,11 @@ pub spec fn Books.is_contradicted(self, number: BatchNumber, line: Line, outcome
   }
 }
 
-// If the outcome is a bounce, it counts against where that payment went.
+// If the outcome is a bounce that isn't lifted, it counts against where that payment went.
 pub spec fn Books.counts_bounce(self, id: Text, payment: Payment, outcome: Outcome) -> Bool {
-  (outcome is not :bounced(_) or @has_bounced(id, payment.destination()))
-    and (not outcome.is_refusal() or @has_refused(id, payment.destination()))
+  payment.is_lifted
+    or ((outcome is not :bounced(_) or @has_bounced(id, payment.destination()))
+      and (not outcome.is_refusal() or @has_refused(id, payment.destination())))
 }
 
 pub spec fn Books.has_same_pay_and_choices(self, earlier: Books) -> Bool {
@@ -127,7 +128,8 @@ pub fn Books.record(edit self, number: BatchNumber, take statement: Statement) -
     }
   }
 
-  // Any bounce counts against the fund that its payment went to, under the same choice.
+  // Unless it's lifted, a bounce counts against the fund that its payment went to, under its
+  // choice.
   claim if succeeds {
     every id: Text, period: Period, index: Int {
       if (old self).payment(id, period, index) is some(was)
