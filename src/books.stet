@@ -37,7 +37,7 @@ pub type Books {
     if (old self).is_sound() { @is_sound() }
   }
 
-  claim every method { @keeps_history_of(old self) }
+  claim every method except [retry] { @keeps_history_of(old self) }
 
 pub Books is Json { is_saved = true }
 
@@ -58,7 +58,7 @@ pub spec fn Books.is_sound(self) -> Bool {
 }
 
 // Nothing that `earlier` knows is lost: a closed fund stays closed, a bounce still counts, and
-// each payment keeps its employee, period, batch, amount and destination.
+// each payment keeps its employee, period, batch, amount and destination, and whether it's lifted.
 pub spec fn Books.keeps_history_of(self, earlier: Books) -> Bool {
   every id: Text, fund: Fund { not earlier.is_closed(id, fund) or @is_closed(id, fund) }
     and every id: Text, to: Destination { not earlier.has_bounced(id, to) or @has_bounced(id, to) }
@@ -229,6 +229,33 @@ pub spec fn Books.has_bounced(self, id: Text, destination: Destination) -> Bool 
 
 pub spec fn Books.has_refused(self, id: Text, destination: Destination) -> Bool {
   @employees.get(id) is some(payee) and is_refused(payee.bounces, destination)
+}
+
+// ## Retries
+
+// The books have never heard that fund bounce a line.
+pub data NeverBounced {}
+
+// This is `earlier` with that fund's bounces lifted for every employee, and no other change.
+pub spec fn Books.is_after_retry(self, earlier: Books, fund: Fund) -> Bool {
+  identical(self, Books { ..earlier, employees: @employees })
+    and every id, _ in @employees { earlier.employees.has(id) }
+    and every id, was in earlier.employees {
+      @employees.get(id) is some(now) and now.is_after_retry(was, fund)
+    }
+}
+
+pub fn Books.retry(edit self, fund: Fund) {
+  claim succeeds == any id: Text, period: Period, index: Int {
+    (old self).payment(id, period, index) is some(payment)
+      and payment.state is :bounced(_) | :returned(_)
+      and line_of(id, period, payment).fund == fund
+  }
+
+  claim if succeeds { @is_after_retry(old self, fund) } else { identical(self, old self) }
+
+  if not @employees.any((_, payee) => payee.has_bounce_from(fund)) { fail NeverBounced {} }
+  for _, edit payee in @employees { payee.retry(fund) }
 }
 
 // ## Batches

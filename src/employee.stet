@@ -389,6 +389,11 @@ pub fn Employee.record(edit self, period: Period, index: Size, outcome: Outcome)
   @contributions[period].record(index, outcome)
 }
 
+// Lifted bounces count here too.
+pub fn Employee.has_bounce_from(self, fund: Fund) -> Bool {
+  @contributions.any((_, each) => each.payments.any(payment => payment.is_bounced_by(fund)))
+}
+
 // This is `earlier` with that fund's bounces lifted, and no other change.
 pub spec fn Employee.is_after_retry(self, earlier: Employee, fund: Fund) -> Bool {
   identical(self, Employee { ..earlier, contributions: @contributions, bounces: @bounces })

@@ -185,7 +185,7 @@ pub fn send(store: Storage, service: Clearing, anyway: Bool) -> Bool {
 
   today = calendar.today()
   is_sent = send_batch(store, service, edit books, today)
-  stuck = totals.by_period(books, today).sum(row => row.totals.stuck)
+  stuck = totals.cents_stuck(books, today)
   if stuck > 0 {
     Console.print("${money.show(stuck)} is stuck. The report says why.")
   }

@@ -127,6 +127,12 @@ pub fn FakeClearing.bounce(
   }
 }
 
+pub fn FakeClearing.give_back(edit self, batch: Int, employee: Str, cents: Int) {
+  for edit line in @batches[batch].lines {
+    if line.employee == employee { line.returned_cents = cents }
+  }
+}
+
 pub type Answer = delivers | closes | merges | refuses | closes_late | gives_back_part | gives_back
 
 // Gives the answer for each of the employee's lines that it applies to.

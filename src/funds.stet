@@ -8,6 +8,8 @@ pub type Fund = Text where not it.is_empty() and it.bytes.all(is_capital_or_digi
 
 fn is_capital_or_digit(byte: u8) -> Bool { byte is 'A'..='Z' | '0'..='9' }
 
+pub const spelling_rule = "a fund is an identifier made of letters and digits"
+
 // Ignores case and spaces.
 pub fn read_fund(text: Str) -> Fund? { Fund.of(text.replace(" ", "").upper_ascii()) }
 

@@ -6,20 +6,26 @@ import client
 import csv
 import io
 import system
-import ./books { Books }
+import ./books { Books, NeverBounced }
 import ./calendar { BadZone }
 import ./clearing { Clearing }
 import ./contribution { Contribution }
 import ./exchange
+import ./funds
+import ./money
 import ./report
 import ./sheets { BadRow, Tally }
 import ./storage { Damaged, NoBooks, Storage }
+import ./totals
 
-// Whatever a command saves is sound, and keeps the history in the books that it loaded. It starts
-// afresh only if there were none.
+// Whatever a command saves is sound, and keeps the history in the books that it loaded, apart from
+// what a retry lifts. It starts afresh only if there were none.
 claim before Storage.save(_, now) {
   now.is_sound()
     and ((last Storage.load returned was and now.keeps_history_of(was))
+      or (last Storage.load returned was
+        and last Books.retry(_, fund) returned _
+        and now.is_after_retry(was, fund))
       or Storage.load failed NoBooks)
 }
 
@@ -64,6 +70,7 @@ type Command =
   | mergers(file: cli.File?, Mergers)  // record funds' mergers from a CSV file, or list them
   | send(Send)  // poll, and then send all the money that has a fund to go to
   | poll  // ask the clearing service what became of the batches, and report
+  | retry(fund: Text)  // lift the bounces heard so far from a fund, apart from closed accounts
   | report  // show where each pay period's money is, by deadline
   | history(employee: Text)  // show one employee's choices and payments
 
@@ -125,7 +132,35 @@ fn print_history(books: Books, id: Str) {
   Console.print(report.history(books, id, calendar.today()).trim_end())
 }
 
+fn retry(folder: Path, name: Str) {
+  // If it goes well, the retry is saved.
+  claim if succeeds {
+    last Storage.load returned was
+      and last Storage.save(_, now) returned _
+      and funds.read_fund(name) is some(fund)
+      and now.is_after_retry(was, fund)
+  }
+
+  fund = funds.read_fund(name) else fail Refused { message: funds.spelling_rule }
+  store = storage.open(folder)
+  var books = store.load()
+  today = calendar.today()
+  was_stuck = totals.cents_stuck(books, today)
+  books.retry(fund) catch NeverBounced(_) {
+    fail Refused { message: "{fund} has never bounced a line, as far as the books have heard" }
+  }
+
+  freed = was_stuck - totals.cents_stuck(books, today)
+  store.save(books)
+  Console.print("${money.show(freed)} is no longer stuck.")
+}
+
 fn run(options: Options) -> u8 {
+  // Bounces are lifted only for a fund that the clerk names in a retry.
+  claim before Books.retry(_, fund) {
+    options.command is :retry(name) and funds.read_fund(name) == fund
+  }
+
   folder: Path = options.books?.path() else "books"
   match options.command {
     :pay(file, pay) => load_sheet(folder, file.path(), (edit books, text) => {
@@ -142,6 +177,7 @@ fn run(options: Options) -> u8 {
     :send(send) =>
       return with_service(service => { exchange.send(storage.open(folder), service, send.anyway) })
     :poll => return with_service(service => { exchange.poll(storage.open(folder), service) })
+    :retry(name) => retry(folder, name)
     :report => Console.print(report.by_deadline(storage.read(folder), calendar.today()).trim_end())
     :history(id) => print_history(storage.read(folder), id)
   }

@@ -239,8 +239,7 @@ fn merger_in(row: MergerRow, line: Int) -> Merger? {
 }
 
 fn fund_in(cell: Str, line: Int) -> Fund {
-  funds.read_fund(cell)
-    else fail BadRow { line, problem: "a fund is an identifier made of letters and digits" }
+  funds.read_fund(cell) else fail BadRow { line, problem: funds.spelling_rule }
 }
 
 fn conflict(line: Int, problem: Str) -> BadRow {

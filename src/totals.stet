@@ -122,6 +122,10 @@ pub fn by_period(books: Books, today: Date) -> List<PeriodTotals> {
   rows.sorted_by(row => (row.deadline, row.period.start, row.period.end))
 }
 
+pub fn cents_stuck(books: Books, today: Date) -> i128 {
+  by_period(books, today).sum(row => row.totals.stuck)
+}
+
 spec fn sum_under(sums: Map<Period, Totals>, period: Period, column: Column) -> Int {
   if sums.get(period) is some(totals) { totals.under(column) } else { 0 }
 }
