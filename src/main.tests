@@ -1220,6 +1220,47 @@ test "a retry frees no money that a dispute holds up, until the service agrees" 
   })
 }
 
+test "whatever fails, a retry happens whole or not at all" {
+  with_pending_lines(() => {
+    Peers.bounce(1, "bob", "unavailable")
+    hear_ann_bounce(1)
+    check_all_or_nothing("retry A")
+  })
+}
+
+test "of two retries at once, just one frees the money" {
+  with_pending_lines(() => {
+    hear_ann_bounce(1)
+    check_concurrent("retry A", "retry A")
+  })
+}
+
+test "whatever fails, retried money is sent once" {
+  with_pending_lines(() => {
+    hear_ann_bounce(1)
+    expect_retry("A", "240.00")
+    _ = simulate(() => run_command("send"))
+    expect run_command("send").exit_code == 0
+    wait(1m)
+    expect Peers.taken() == bounced_lines + ["ann 2026-12-14 A 24000"]
+  })
+}
+
+test "a retry during a send is kept, and so is its batch" {
+  with_pending_lines(() => {
+    hear_ann_bounce(1)
+    _ = load_pay("bob,{next_fortnight},500,12")
+    set_peer("clearing", :slow(1s))
+    commands: List<Text> = ["send", "retry A"]
+    results = simulate(only: [], () => tasks.map_index(2, at => run_command(commands[at])))
+    expect results[0].exit_code == 0
+    expect results[1] == CommandResult { stdout: "$240.00 is no longer stuck.\n" }
+
+    expect run_command("send").exit_code == 0
+    expect Peers.taken()[2..].sorted() == ["ann 2026-12-14 A 24000", "bob 2026-12-28 A 6000"]
+  })
+}
+
 // ## Reports
 
 test "the report is ordered by deadline, and says what holds each amount up" {
@@ -1411,6 +1452,102 @@ test "a refusal in older books counts, though a bounce for a merger came after i
   })
 }
 
+// These are as the program wrote them before there were retries. Of batch 1's lines to fund A,
+// Ann's is back as refused, Bob's is refused and isn't back, Cat's is back as merged, and Eve's was
+// delivered. Dan's is back from fund B.
+fn books_before_retries() -> Text {
+  employees = [
+    ("ann", 2000, "A", "returned", "other"),
+    ("bob", 1000, "A", "bounced", "other"),
+    ("cat", 500, "A", "returned", "fund_merged"),
+    ("dan", 300, "B", "returned", "other"),
+    ("eve", 100, "A", "delivered", ""),
+  ]
+
+  var entries = List<Text>()
+  for at, (id, pay, fund, state, reason) in employees {
+    is_delivered = state == "delivered"
+    entry = `"ID":{"stet_version":2,"contributions":[[PERIOD,{"earnings":{"pay":PAY.00,`
+      + `"rate":12.0000},"unsent":BACK,"payments":[{"batch":1,"cents":CENTS,"choice":CHOICE,`
+      + `"state":STATE}]}]],"choices":[CHOICE],"closed_funds":[],"bounced_choices":[BARRED]}`
+    entries.push(
+      entry
+        .replace("STATE", if is_delivered { `"delivered"` } else { "\{\"{state}\":BOUNCE}" })
+        .replace(
+          "BARRED",
+          if is_delivered { "" } else { `[{"choice":CHOICE,"fund":"FUND"},BOUNCE]` },
+        )
+        .replace("BOUNCE", `{"reason":"REASON","note":"","returned_cents":BACK}`)
+        .replace("CHOICE", `{"date":"2026-01-01","fund":"FUND","account":"ACCOUNT"}`)
+        .replace("BACK", if state == "returned" { "CENTS" } else { "0" })
+        .replace("CENTS", "{pay * 12}")
+        .replace("ACCOUNT", "{at + 1}")
+        .replace("REASON", reason)
+        .replace("FUND", fund)
+        .replace("PAY", "{pay}")
+        .replace("ID", id)
+    )
+  }
+
+  books = `{"employees":{EMPLOYEES},"deadlines":[[PERIOD,"2026-12-23"]],`
+    + `"batches":[{"date":"2026-12-15","status":"accepted","disputed":[]}],"mergers":{}}`
+  books
+    .replace("EMPLOYEES", entries.join(","))
+    .replace("PERIOD", `{"start":"2026-12-01","end":"2026-12-14"}`)
+}
+
+test "a retry works on books from before retries, and the history keeps each bounce" {
+  with_tool(() => {
+    write_file("books/books.json", books_before_retries())
+    expect_never_bounced("Z")
+    expect_retry("a", "300.00")
+    after_retry = """
+      Deadline    Pay period                  Owed  Delivered  Traveling   Ready  Stuck  Status
+      2026-12-23  2026-12-01 to 2026-12-14  468.00      12.00     120.00  300.00  36.00  OVERDUE
+
+      Pay period                Employee  Amount  Held up
+      2026-12-01 to 2026-12-14  bob       120.00  traveling: batch 1 to A, bounced (refused), with 0.00 back
+      2026-12-01 to 2026-12-14  dan        36.00  stuck: B bounced a payment (refused); needs a choice dated after 2026-01-01
+      """
+    expect run_command("report") == CommandResult { stdout: "{after_retry}\n" }
+
+    cat = """
+      Owed 60.00 = delivered 0.00 + in transit 0.00 + unsent 60.00
+
+      Chosen from  Fund  Account
+      2026-01-01   A     3
+
+      Pay period                Amount  Sent        Where it is
+      2026-12-01 to 2026-12-14   60.00  2026-12-15  batch 1 to A, returned (fund merged)
+      2026-12-01 to 2026-12-14   60.00              ready for A
+      """
+    expect run_command("history cat") == CommandResult { stdout: "{cat}\n" }
+
+    expect_retry("A", "0.00")
+    merge("B", "C")
+    expect_retry("B", "36.00")
+    dan = """
+      Owed 36.00 = delivered 0.00 + in transit 0.00 + unsent 36.00
+
+      Chosen from  Fund  Account
+      2026-01-01   B     4
+
+      Pay period                Amount  Sent        Where it is
+      2026-12-01 to 2026-12-14   36.00  2026-12-15  batch 1 to B, returned (refused)
+      2026-12-01 to 2026-12-14   36.00              ready for C (merged from B)
+      """
+    expect run_command("history dan") == CommandResult { stdout: "{dan}\n" }
+  })
+}
+
+test "a retry works on books from before mergers" {
+  with_tool(() => {
+    write_file("books/books.json", books_before_mergers(each("other", "fund_merged")))
+    expect_retry("A", "480.00")
+    expect run_command("history ann").stdout.count("ready for A") == 2
+  })
+}
+
 test "damaged books are reported, and not replaced" {
   with_tool(() => {
     _ = run_command("pay pay.csv")
@@ -1426,7 +1563,7 @@ test "damaged books are reported, and not replaced" {
 test "books that hold only an empty object are damaged, and not empty" {
   with_tool(() => {
     write_file("books/books.json", "\{}")
-    result = run_command(each("report", "history ann", "pay pay.csv", "poll", "send"))
+    result = run_command(each("report", "history ann", "pay pay.csv", "poll", "send", "retry A"))
     expect result.exit_code == 2 and result.stdout == "" and result.stderr.contains("damaged")
     expect read_file("books/books.json") == "\{}"
   })
