@@ -1700,6 +1700,7 @@ type Step =
   | choose(Worker, FundName, Start)
   | merge(FundName, successor: FundName, Start)
   | cancel_merger(FundName)
+  | retry(FundName)
   | answer(Worker, Answer)
   | deliver_all  // and poll, so that no money is in transit unless it has bounced
   | pass(Span)
@@ -1737,6 +1738,7 @@ fn take_step(edit model: Model, step: Step) {
       expect load_mergers("{fund},,", "--amend").exit_code == 0
       _ = model.mergers.swap_remove(fund.name.upper_ascii())
     }
+    :retry(fund) => retry_fund(edit model, fund.name.upper_ascii())
     :answer(worker, answer) => Peers.answer_all(worker.name, answer)
     :deliver_all => {
       for worker in Worker.all { Peers.answer_all(worker.name, :delivers) }
@@ -1768,6 +1770,15 @@ fn record_merger(edit model: Model, fund: Str, successor: Str, days_ahead: Int) 
     expect loaded.exit_code == 0
     model.mergers[fund] = (date, successor)
   }
+}
+
+fn retry_fund(edit model: Model, fund: Str) {
+  today = days_from_now(0)
+  was_ready = model.lines_due(today)
+  if not model.retry(fund) { return expect_never_bounced(fund) }
+
+  freed = model.lines_due(today).filter(line => not was_ready.has(line))
+  expect_retry(fund, dollars(freed.sum(line => line.cents)))
 }
 
 // Tells the model what a poll over this link will find out. Returns false if that isn't everything.
@@ -1907,6 +1918,26 @@ test "whatever two funds on a path say, money goes only where the model sends it
     :answer(:bob, :gives_back),
     each(Step.merge(:b, :c, :last_week), Step.cancel_merger(:a), Step.choose(:bob, :b, :today)),
     :pass(:one_day),
+  ])
+}
+
+test "whatever is heard before and after a retry, money goes only where the model sends it" {
+  set_time_limit(120s)
+  play([
+    :answer(:ann, each(Answer.merges, Answer.refuses, Answer.closes)),
+    :answer(:ann, each(Answer.gives_back_part, Answer.gives_back)),
+    :earn(:ann, 3, 50),
+    :poll,
+    :answer(:bob, :refuses),
+    each(Step.poll, Step.merge(:a, :b, :today), Step.send_over(:going_back, true)),
+    :retry(:a),
+    :answer(:ann, :gives_back),
+    :answer(:bob, :gives_back),
+    :send,
+    :answer(:ann, :refuses),
+    :answer(:ann, :gives_back),
+    :poll,
+    :retry(each(FundName.a, FundName.b)),
   ])
 }
 

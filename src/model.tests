@@ -5,7 +5,12 @@ import ./fake_clearing { FakeLine }
 
 // `lines` are as the service last reported them without going back on its word, and a withdrawn
 // batch has none.
-pub data ModelBatch { is_confirmed: Bool, lines: List<FakeLine>, disputed: List<FakeLine> = [] }
+pub data ModelBatch {
+  is_confirmed: Bool,
+  lines: List<FakeLine>,
+  disputed: List<FakeLine> = [],
+  lifted: List<FakeLine> = [],
+}
 
 fn is_for_same_pay(one: FakeLine, other: FakeLine) -> Bool {
   one.employee == other.employee and one.period_end == other.period_end
@@ -63,6 +68,23 @@ fn Model.is_held(self, employee: Str, period_end: Str) -> Bool {
   )
 }
 
+// Returns false if that fund has never been heard to bounce a line.
+pub fn Model.retry(edit self, fund: Str) -> Bool {
+  for edit batch in @batches {
+    batch.lifted += batch.lines.filter(line => line.fund == fund and line.status == "bounced")
+  }
+
+  @batches.any(batch => batch.lifted.any(line => line.fund == fund))
+}
+
+// A closed account counts even after a retry.
+fn ModelBatch.bounces_that_count(self) -> List<FakeLine> {
+  @lines.filter(
+    line => line.status == "bounced"
+      and (line.reason == "account_closed" or not @lifted.any(each => is_for_same_pay(each, line)))
+  )
+}
+
 // The fund and account that the employee's money may go to today.
 fn Model.destination(self, employee: Str, today: Date) -> (Text, Text)? {
   dates = @funds.keys()
@@ -70,7 +92,8 @@ fn Model.destination(self, employee: Str, today: Date) -> (Text, Text)? {
   latest = try dates.max()
   chosen = @funds[(employee, latest)]
   account = account_for(latest, chosen)
-  bounces = @lines().filter(line => line.employee == employee and line.status == "bounced")
+  bounces =
+    @batches.flat_map(batch => batch.bounces_that_count()).filter(line => line.employee == employee)
   var fund = copy chosen
   loop {
     here = bounces.filter(line => line.fund == fund)
