@@ -157,7 +157,33 @@ def test_merger(employees=5000, periods=26, chain=2000):
     assert run(*books, "poll").count("done\n") == periods
 
 
+# A fund bounces everyone's year, and says that one account in twenty is closed. One retry frees
+# the rest, though each later poll hears those bounces again.
+def test_retry(employees=5000, periods=26):
+    service.batches.clear()
+    books = ["--books", "retry"]
+    starts = [datetime.date(2025, 7, 1) + datetime.timedelta(14 * at) for at in range(periods)]
+    rows = [f"e{number},{day},{day},{day},1000,12" for number in range(employees) for day in starts]
+    header = "employee,period_start,period_end,deadline,pay,rate_percent"
+    run(*books, "pay", write_csv("pay.csv", header, rows))
+    rows = [f"e{number},2025-07-01,WATTLE01,{number}" for number in range(employees)]
+    run(*books, "choices", write_csv("choices.csv", "employee,date,fund,account", rows))
+    run(*books, "send")
+    for line in service.batches[1]["lines"]:
+        reason = "unavailable" if int(line["account"]) % 20 else "account_closed"
+        line.update(status="bounced", reason=reason, returned_cents=line["cents"])
+    assert run(*books, "poll").count("stuck: ") == employees * periods
+
+    closed = employees // 20 * periods
+    freed = employees * periods - closed
+    assert run(*books, "retry", "wattle 01") == f"${120 * freed}.00 is no longer stuck.\n"
+    assert run(*books, "send").startswith(f"Sent batch 2 ({freed:,} lines, ${120 * freed}.00)")
+    report = run(*books, "poll")
+    assert report.count("stuck: ") == report.count("closed the account") == closed
+
+
 test_example()
 test_large()
 test_long()
 test_merger()
+test_retry()
