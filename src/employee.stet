@@ -415,6 +415,14 @@ pub spec fn Employee.is_after_retry(self, earlier: Employee, fund: Fund) -> Bool
 pub fn Employee.retry(edit self, fund: Fund) {
   claim @is_after_retry(old self, fund)
 
+  // Money that had somewhere to go still goes there, and money that a closed account stopped is
+  // still stuck.
+  claim every mergers: Mergers, today: Date {
+    if (old self).route(mergers, today) is :to(_) | :stuck(:closed(_)) {
+      @route(mergers, today) == (old self).route(mergers, today)
+    }
+  }
+
   @bounces.retain((destination, _) => destination.fund != fund)
   for _, edit each in @contributions { each.retry(fund) }
 }

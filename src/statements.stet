@@ -50,6 +50,20 @@ pub spec fn Books.counts_bounce(self, id: Text, payment: Payment, outcome: Outco
       and (not outcome.is_refusal() or @has_refused(id, payment.destination())))
 }
 
+// Each bounce or refusal that didn't count in `earlier` is for a payment that wasn't lifted.
+pub spec fn Books.adds_no_lifted_bounce(self, earlier: Books) -> Bool {
+  every id: Text, to: Destination {
+    if (@has_bounced(id, to) and not earlier.has_bounced(id, to))
+        or (@has_refused(id, to) and not earlier.has_refused(id, to)) {
+      any period: Period, index: Int {
+        @payment(id, period, index) is some(payment)
+          and payment.destination() == to
+          and not payment.is_lifted
+      }
+    }
+  }
+}
+
 pub spec fn Books.has_same_pay_and_choices(self, earlier: Books) -> Bool {
   identical(@deadlines, earlier.deadlines)
     and identical(@mergers, earlier.mergers)
@@ -139,6 +153,9 @@ pub fn Books.record(edit self, number: BatchNumber, take statement: Statement) -
       }
     }
   }
+
+  // A lifted bounce doesn't count again, however often it's heard.
+  claim @adds_no_lifted_bounce(old self)
 
   // Each line on which the service has gone back on its word is reported, and no other.
   claim if succeeds {
@@ -246,12 +263,14 @@ fn Books.record_outcomes(
       and @counts_bounce(line.employee, was, outcome)
   }
 
+  claim @adds_no_lifted_bounce(old self)
   claim every line in result { sent.has(line) }
 
   var contradicted = List<Line>()
   for at, (line, outcome) in outcomes {
     invariant @has_taken(outcomes[..at], sent, old self)
     invariant @has_same_pay_and_choices(old self)
+    invariant @adds_no_lifted_bounce(old self)
     invariant every id: Text, fund: Fund {
       @is_closed(id, fund) == ((old self).is_closed(id, fund) or closes(outcomes[..at], id, fund))
     }
