@@ -41,6 +41,7 @@ The first `poll` prints:
 | `mergers` | Lists the mergers by fund, with where each fund's money is paid today |
 | `send` | Polls, and then sends all that's ready in one batch, returned money included |
 | `poll` | Asks the service what became of the batches, and prints the report |
+| `retry FUND` | Lifts the bounces heard so far from that fund, and prints how much is no longer stuck |
 | `report` | Shows each pay period by deadline, and what's held up, without calling the service |
 | `history EMPLOYEE` | Shows one employee's totals, choices and payments |
 
@@ -61,6 +62,11 @@ The first `poll` prints:
   1. a fund on its path has closed that employee's account;
   2. a fund on its path has bounced their money under this choice, for any reason but a merger; or
   3. the last fund has bounced their money under this choice as merged.
+- `retry` is for a fund that has put right a fault of its own. Name the fund that the lines were sent
+  to, which after a merger is the successor. Its bounces are *lifted* for every employee and choice,
+  so reasons 2 and 3 no longer count them, and the next `send` sends what's ready. A closed account
+  stays closed. A line that's first heard to bounce afterwards counts as usual, so `poll` first:
+  `retry` doesn't call the service. It refuses a fund that has never been heard to bounce a line.
 - A line is *in dispute* if the service goes back on its status, or if its batch's reply differs
   from the books. Until a reply for the same batch agrees on that line, its employee is sent
   nothing for its period or for one that shares a day with it, and each `poll` and `send` exits
@@ -78,9 +84,10 @@ can't be written, or 141 if it's a pipe that has closed, and the command's work 
 
 ## Limits
 - The clearing service is the API below, and it keeps every batch for good.
-- A fund that closed an account is never tried again for that employee, whatever the account number.
+- A fund that closed an account is never tried again for that employee, whatever the account number,
+  and even after a `retry`.
 - Money doesn't follow a merger on the service's word alone. It waits until you record the merger,
-  or a newer choice.
+  or a newer choice, or retry the fund.
 - `--anyway` is at the clerk's risk for news that hasn't been heard. A batch that can't be polled
   may say that an account is closed, or that a return was delivered after all.
 - A dispute can't hold up money that was sent again before the dispute was heard.
@@ -137,6 +144,16 @@ answered with `{"batch": N, "status": "withdrawn"}`, or with
   owed, delivered or in transit. Without `--amend`, no file changes or cancels a recorded merger.
 - The books take a set of mergers just when it has no circle, and no command saves one that has.
 
+**Retries**
+- A retry changes nothing that's owed, delivered or in transit, and no choice, merger, closed account
+  or dispute. Money that was ready still goes to the same place.
+- It lifts every bounce that the books have heard from the fund that's named, and no other fund's.
+  It lifts no line that hasn't yet been heard to bounce, and no other command lifts any.
+- A lifted line stays lifted, and no later statement makes its bounce count again, unless it says
+  that the account is closed.
+- The books take a retry just when they have a line that the fund has bounced. A retry that succeeds
+  has been saved.
+
 **Disputes**
 - A statement that the books take leaves just the lines that it goes back on in dispute for that
   batch. One that they refuse puts all of the batch's lines in dispute. Neither changes another
@@ -156,12 +173,13 @@ answered with `{"batch": N, "status": "withdrawn"}`, or with
 - Money is freed only if all of it is back or its batch was withdrawn. It's freed once, and for its
   own employee and period.
 - An "account closed" line marks the fund that it went to as closed for that employee, and for no
-  one else. Any bounce counts against that fund, under the choice that it was sent under.
+  one else. Any bounce that isn't lifted counts against that fund, under the choice that it was sent
+  under.
 
 **The books**
 - No command saves books that have lost a closed fund, a bounce or a payment from the ones that it
   loaded or last saved, or in which a refusal has become a merger, or a payment has another employee,
-  period, batch, amount or destination.
+  period, batch, amount or destination. The one exception is the bounces that a retry lifts.
 - No command saves books that name a missing deadline or batch, or that have two payments in one
   batch for the same employee and period.
 
@@ -187,7 +205,8 @@ mergers may go in a circle. If not, they're reported as damaged, and left alone.
 - Reading the CSV files, and so that a whole file that's loaded twice changes nothing, and that no
   other file is refused as an overlap. That includes turning a file's rows into its mergers, and the
   line that's named for a circle.
-- That books from before mergers open, with their bounces.
+- That books from before mergers or retries open, with their bounces.
+- The total that `retry` prints.
 - Writing and reading the books' file and the service's JSON, including that a reply is about the
   batch that was asked for, and that what a poll hears is saved and used for the next batch.
 - That a dispute that the clerk was warned of outlasts a kill, a power cut or a failing disk.
@@ -197,9 +216,10 @@ mergers may go in a circle. If not, they're reported as damaged, and left alone.
 - That nothing is lost or paid twice across kills, power cuts, lost replies and runs that overlap,
   by simulation against a fake service. It has never met a real one.
 - That every cent arrives in the end. Random stories that span months compare each batch with a
-  model's, through future choices, mergers, late and short returns, disputes, outages and
+  model's, through future choices, mergers, retries, late and short returns, disputes, outages and
   `--anyway`.
 - That a year of fortnightly pay goes through, for 5,000 employees in one batch and for 1,000 in 26.
   By hand, with 5,000 either way, each command took under two seconds. Polling grows with the
   history: after five such years, a `send` to a local service took five seconds.
 - That a year of returns for 250 of those 5,000 follows a chain of 2,000 mergers.
+- That one retry frees a year of returns for those 5,000, apart from the closed accounts.
