@@ -50,7 +50,8 @@ pub spec fn Books.counts_bounce(self, id: Text, payment: Payment, outcome: Outco
       and (not outcome.is_refusal() or @has_refused(id, payment.destination())))
 }
 
-// Each bounce or refusal that didn't count in `earlier` is for a payment that wasn't lifted.
+// Each bounce or refusal that didn't count in `earlier` is for a payment that has failed, and
+// isn't lifted.
 pub spec fn Books.adds_no_lifted_bounce(self, earlier: Books) -> Bool {
   every id: Text, to: Destination {
     if (@has_bounced(id, to) and not earlier.has_bounced(id, to))
@@ -58,6 +59,7 @@ pub spec fn Books.adds_no_lifted_bounce(self, earlier: Books) -> Bool {
       any period: Period, index: Int {
         @payment(id, period, index) is some(payment)
           and payment.destination() == to
+          and payment.state is not (:pending | :delivered)
           and not payment.is_lifted
       }
     }
