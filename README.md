@@ -113,6 +113,8 @@ answered with `{"batch": N, "status": "withdrawn"}`, or with
   `returned_cents`, which is how much is back so far. The return is confirmed when that equals `cents`.
 
 ## What's proved and what's tested
+A *statement* is the service's reply about one batch, which the books either take or refuse.
+
 ### Proved, for every input
 **What's owed**
 - A contribution is the pay times the rate, to the nearest cent, with half a cent rounded up.
@@ -130,14 +132,14 @@ answered with `{"batch": N, "status": "withdrawn"}`, or with
 - Each line goes to the end of its path, with the account number of the employee's latest choice
   that has begun, by a date that's read after the polling. None goes to a fund that's recorded as
   merged by then, or to or through one that the books have as closed for them.
-- Money that has a choice and no dispute is stuck just when one of the three reasons applies. The
-  first is picked, with the earliest such fund on the path.
+- Money that has a choice and no dispute is stuck just when one of the three reasons under Commands
+  applies. Its reason is the first that applies, at the earliest such fund on the path.
 - Before a batch is submitted, the books are saved with just its lines as pending, and with no
   other batch unconfirmed. A `send` submits at most one batch, and never one that was in the books
   when it began.
-- Without `--anyway`, nothing is submitted until a statement has been recorded for every earlier
-  batch. If every call gets a statement that the books take, `send` goes on to make a batch of
-  what's ready, unless the books or the date can't be read or saved.
+- Without `--anyway`, nothing is submitted until the books have taken a statement for every earlier
+  batch, in the same run. If they take them all, the polling doesn't stop the `send`. That it then
+  makes a batch and submits it is only tested.
 
 **Mergers**
 - Recording, amending or cancelling mergers changes nothing else in the books, and so nothing that's
@@ -151,16 +153,17 @@ answered with `{"batch": N, "status": "withdrawn"}`, or with
   It lifts no line that hasn't yet been heard to bounce, and no other command lifts any.
 - A lifted line stays lifted, and no later statement makes its bounce count again, unless it says
   that the account is closed.
-- The books take a retry just when they have a line that the fund has bounced. A retry that succeeds
-  has been saved.
+- The books refuse a retry just when they have no line that the fund has bounced. A retry that
+  succeeds has been saved.
 
 **Disputes**
-- A statement that the books take leaves just the lines that it goes back on in dispute for that
-  batch. One that they refuse puts all of the batch's lines in dispute. Neither changes another
-  batch's disputes.
+- Once the books take a statement, that batch's disputes are just the lines on which the service has
+  gone back on its word. If they refuse it, all of the batch's lines are in dispute. No other
+  batch's disputes change.
 - Even with `--anyway`, nothing is sent for an employee and period that's in dispute, or for a
   period of theirs that shares a day with it, whether that was heard in this run or is in the books
-  from an earlier one. A dispute holds up nothing else, and the batch that's picked is the lowest.
+  from an earlier one. A dispute holds up nothing else. If several batches hold up the same money,
+  its reason is the one with the lowest number.
 - A new dispute is saved before the next call to the service. No command saves books that have lost
   a dispute that it loaded, unless a statement for that same batch has agreed on that line.
 
@@ -170,16 +173,16 @@ answered with `{"batch": N, "status": "withdrawn"}`, or with
   accepted or withdrawn. Otherwise only its disputes change.
 - Each payment in the batch then has the status of its own line, unless the service has gone back
   on its word, and no other payment changes. Nothing counts as delivered unless its line says so.
-- Money is freed only if all of it is back or its batch was withdrawn. It's freed once, and for its
-  own employee and period.
-- An "account closed" line marks the fund that it went to as closed for that employee, and for no
-  one else. Any bounce that isn't lifted counts against that fund, under the choice that it was sent
-  under.
+- A payment's money becomes unsent again only if all of it is back or its batch was withdrawn. That
+  happens once, and for its own employee and period.
+- In a statement that's taken, an "account closed" line marks the fund that it went to as closed for
+  that employee, and for no one else. Any bounce that isn't lifted counts against the fund that its
+  line went to, under the choice that it was sent under.
 
 **The books**
-- No command saves books that have lost a closed fund, a bounce or a payment from the ones that it
-  loaded or last saved, or in which a refusal has become a merger, or a payment has another employee,
-  period, batch, amount or destination. The one exception is the bounces that a retry lifts.
+- Each save keeps every closed account, bounce and payment that the command loaded or last saved,
+  apart from the bounces that a retry lifts. A payment keeps its employee, period, batch, amount and
+  destination, and a bounce for some other reason never comes to count as only a merger.
 - No command saves books that name a missing deadline or batch, or that have two payments in one
   batch for the same employee and period.
 
@@ -206,7 +209,8 @@ mergers may go in a circle. If not, they're reported as damaged, and left alone.
   other file is refused as an overlap. That includes turning a file's rows into its mergers, and the
   line that's named for a circle.
 - That books from before mergers or retries open, with their bounces.
-- The total that `retry` prints.
+- Reading a fund's name, in a file or for `retry`, and so that case and spaces make no other fund.
+- The totals that `retry` and `send` print.
 - Writing and reading the books' file and the service's JSON, including that a reply is about the
   batch that was asked for, and that what a poll hears is saved and used for the next batch.
 - That a dispute that the clerk was warned of outlasts a kill, a power cut or a failing disk.
