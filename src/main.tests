@@ -1261,6 +1261,80 @@ test "a retry during a send is kept, and so is its batch" {
   })
 }
 
+// ## Closed accounts
+
+const closed_at_a = "A closed the account; needs a choice of another fund"
+
+// Ann's $240 and Bob's $120 are pending in batch 1, and Ann is owed another $60.
+fn with_more_for_ann(story: fn()) {
+  with_pending_lines(() => {
+    expect load_pay("ann,{next_fortnight},500,12").exit_code == 0
+    story()
+  })
+}
+
+const line_to_a = `"period_start":"2026-12-01","period_end":"2026-12-14","fund":"A"`
+
+const ann_closed = `{"employee":"ann",`
+  + line_to_a
+  + `,"account":"1","cents":24000,`
+  + `"status":"bounced","reason":"account_closed","returned_cents":24000}`
+
+const bob_pending =
+  `{"employee":"bob",` + line_to_a + `,"account":"2","cents":12000,"status":"pending"}`
+
+// It agrees with the books, and says that Ann's account is closed.
+const closing_reply =
+  `{"batch":1,"status":"accepted","lines":[` + ann_closed + "," + bob_pending + "]}"
+
+const differing_reply = closing_reply.replace(`"account":"2"`, `"account":"02"`)
+
+fn answer_for_first_batch(body: Text) {
+  set_peer_behavior("clearing", Behavior { path: "/batches/1", body })
+}
+
+fn stop_answering_for_first_batch() {
+  set_peer_behavior("clearing", Behavior { path: "/batches/1", response: :status(404) })
+}
+
+test "a reply that differs from the books still closes an account, and nothing else is taken" {
+  with_more_for_ann(() => {
+    answer_for_first_batch(differing_reply)
+    expect run_command("send --anyway").exit_code == 3 and Peers.taken() == bounced_lines
+    expected = """
+      Deadline    Pay period                  Owed  Delivered  Traveling  Ready  Stuck  Status
+      2026-12-23  2026-12-01 to 2026-12-14  360.00       0.00     360.00   0.00   0.00  OVERDUE
+      2027-01-06  2026-12-15 to 2026-12-28   60.00       0.00       0.00   0.00  60.00  OVERDUE
+
+      Pay period                Employee  Amount  Held up
+      2026-12-15 to 2026-12-28  ann        60.00  stuck: {closed_at_a}
+      """
+    expect run_command("report") == CommandResult { stdout: "{expected}\n" }
+    expect_never_bounced("A")
+  })
+}
+
+test "an account that a differing reply closed stays closed through an outage" {
+  with_more_for_ann(() => {
+    answer_for_first_batch(differing_reply)
+    expect run_command(each("poll", "send")).exit_code == 3
+    stop_answering_for_first_batch()
+    expect run_command("send --anyway").exit_code == 3 and Peers.taken() == bounced_lines
+
+    _ = load_choices("ann,2027-03-01,B,1")
+    expect run_command("send --anyway").exit_code == 3
+    expect Peers.taken() == bounced_lines + ["ann 2026-12-28 B 6000"]
+  })
+}
+
+test "a line that was never sent closes nothing" {
+  with_more_for_ann(() => {
+    answer_for_first_batch(closing_reply.replace(`"cents":24000`, `"cents":24001`))
+    expect run_command("send --anyway").exit_code == 3
+    expect Peers.taken() == bounced_lines + ["ann 2026-12-28 A 6000"]
+  })
+}
+
 // ## Reports
 
 test "the report is ordered by deadline, and says what holds each amount up" {
