@@ -1289,17 +1289,9 @@ const closing_reply =
 
 const differing_reply = closing_reply.replace(`"account":"2"`, `"account":"02"`)
 
-fn answer_for_first_batch(body: Text) {
-  set_peer_behavior("clearing", Behavior { path: "/batches/1", body })
-}
-
-fn stop_answering_for_first_batch() {
-  set_peer_behavior("clearing", Behavior { path: "/batches/1", response: :status(404) })
-}
-
 test "a reply that differs from the books still closes an account, and nothing else is taken" {
   with_more_for_ann(() => {
-    answer_for_first_batch(differing_reply)
+    Peers.answer_with(1, differing_reply)
     expect run_command("send --anyway").exit_code == 3 and Peers.taken() == bounced_lines
     expected = """
       Deadline    Pay period                  Owed  Delivered  Traveling  Ready  Stuck  Status
@@ -1316,9 +1308,9 @@ test "a reply that differs from the books still closes an account, and nothing e
 
 test "an account that a differing reply closed stays closed through an outage" {
   with_more_for_ann(() => {
-    answer_for_first_batch(differing_reply)
+    Peers.answer_with(1, differing_reply)
     expect run_command(each("poll", "send")).exit_code == 3
-    stop_answering_for_first_batch()
+    Peers.hide(1)
     expect run_command("send --anyway").exit_code == 3 and Peers.taken() == bounced_lines
 
     _ = load_choices("ann,2027-03-01,B,1")
@@ -1329,10 +1321,142 @@ test "an account that a differing reply closed stays closed through an outage" {
 
 test "a line that was never sent closes nothing" {
   with_more_for_ann(() => {
-    answer_for_first_batch(closing_reply.replace(`"cents":24000`, `"cents":24001`))
+    Peers.answer_with(1, closing_reply.replace(`"cents":24000`, `"cents":24001`))
     expect run_command("send --anyway").exit_code == 3
     expect Peers.taken() == bounced_lines + ["ann 2026-12-28 A 6000"]
   })
+}
+
+// The first eight say which line this is, and that its account is closed.
+type Member =
+  | employee
+  | period_start
+  | period_end
+  | fund
+  | account
+  | cents
+  | status
+  | reason
+  | note
+  | returned_cents
+
+// No line of the reply has one of these values to begin with.
+table Junk   | json: Str {
+  nothing    | "null"
+  lower_case | `"a"`
+  digits     | `"02"`
+  date       | `"2026-12-02"`
+  number     | "24001"
+  negative   | "-1"
+  fraction   | "0.5"
+  list       | "[[]]"
+}
+
+type Flaw =
+  | changes(Worker, Member, Junk?)  // With none, the member is left out.
+  | repeats_anns_line_as_pending
+  | lacks_bobs_line
+  | has_stray_line(Junk)
+  | has_number(Junk)
+  | has_status(Junk)
+  | says_withdrawn
+
+type Flaws = List<Flaw> where it.size <= 3
+
+fn with_flaws(reply: Str, flaws: [Flaw]) -> Text {
+  parsed = json.parse(reply)
+  var number = "1", status = `"accepted"`, strays = List<Text>()
+  var lines = Map.of(Worker.all, worker => (worker, Map<Text, Text>()))
+  for worker, edit line in lines {
+    for member in parsed.at("lines").item(Int(worker)).entries() {
+      line[member.name] = member.value.json()
+    }
+  }
+
+  for flaw in flaws {
+    match flaw {
+      :changes(worker, member, junk) => if edit lines.get(worker) is some(line) {
+        match junk {
+          some(value) => line[member.name] = value.json
+          none => _ = line.swap_remove(member.name)
+        }
+      }
+      :repeats_anns_line_as_pending => strays.push(ann_closed.replace("bounced", "pending"))
+      :lacks_bobs_line => _ = lines.swap_remove(:bob)
+      :has_stray_line(junk) => strays.push(junk.json)
+      :has_number(junk) => number = junk.json
+      :has_status(junk) => status = junk.json
+      :says_withdrawn => status = `"withdrawn"`
+    }
+  }
+
+  objects = lines.map((_, line) => "\{{line.map((name, value) => "\"{name}\":{value}").join(",")}}")
+  "\{\"batch\":{number},\"status\":{status},\"lines\":[{(strays + objects).join(",")}]}"
+}
+
+// How a run hears the reply for batch 1. Batch 2 is asked about after it.
+type Hearing = poll | send | send_anyway | killed_poll
+
+fn expect_closing(flaws: [Flaw], hearing: Hearing, is_disputed: Bool) {
+  with_pending_lines(() => {
+    _ = load_pay("bob,2026-11-01,2026-11-14,2026-11-23,100,12")
+    expect run_command("send").exit_code == 0
+    if is_disputed {
+      Peers.misreport(:without_last_line(1))
+      expect run_command("poll").exit_code == 3
+      Peers.misreport(none)
+    }
+
+    _ = load_pay("ann,{next_fortnight},500,12\nbob,{next_fortnight},100,12")
+    Peers.answer_with(1, with_flaws(closing_reply, flaws))
+    match hearing {
+      :poll => _ = run_command("poll")
+      :send => _ = run_command("send")
+      :send_anyway => _ = run_command("send --anyway")
+      :killed_poll => {
+        set_peer_behavior("clearing", Behavior { path: "/batches/2", response: :slow(2m) })
+        process = start_command("poll")
+        wait(30s)
+        process.signal(:kill)
+        expect process.wait_for_exit(1s) == 137
+        set_peer("clearing", :ok)
+      }
+    }
+
+    Peers.hide(1)
+    _ = run_command("send --anyway")
+    is_closed = not flaws.any(
+      flaw => flaw is :changes(:ann, member, _) and member is not (:note | :returned_cents)
+    )
+    expect Peers.taken().has("ann 2026-12-28 A 6000") == not is_closed
+    expect Peers.taken().has("bob 2026-12-28 A 1200")
+  })
+}
+
+test "an account is closed just when its own line says so, whatever else the reply says" (
+  flaws: Flaws,
+  hearing: Hearing,
+  is_disputed: Bool,
+) {
+  set_time_limit(120s)
+  expect_closing(flaws, hearing, is_disputed)
+}
+
+test "each kind of flaw in a reply still lets it close an account" {
+  flaw = each<Flaw>(
+    :changes(:bob, :fund, :lower_case),
+    :changes(:bob, :status, none),
+    :changes(:ann, :returned_cents, :negative),
+    :repeats_anns_line_as_pending,
+    :has_stray_line(:nothing),
+    :has_number(:number),
+    :says_withdrawn,
+  )
+  expect_closing([flaw], :killed_poll, each(false, true))
+}
+
+test "a closed account is kept if its run is killed, though the reply agreed with the books" {
+  expect_closing([], :killed_poll, false)
 }
 
 // ## Reports
