@@ -1,18 +1,16 @@
 # Notes
 
 ## Open questions
-- **Should `retry` reopen a closed account?** It doesn't. The ticket lifts bounces "whatever the
-  reason given", but SPEC.md and rule 4 say that a fund that reported the account closed isn't tried
-  again. So that money stays stuck until there's a choice of another fund, and isn't in the total
-  that `retry` prints. That also goes for a lifted line that the service later reports as closed.
+None.
 
 ## Rules that must always hold
 1. For each employee, the cents owed equal the cents delivered, in transit and unsent.
 2. No cent is paid twice: money is sent again only after its return is confirmed, whatever crashes
    or gets lost on the way.
 3. Money that is sent again keeps its original pay period.
-4. A fund that reported an employee's account closed is never sent that employee's money again, and
-   no merger takes their money to it or through it. No retry changes that.
+4. A fund that reported an employee's account closed, on a line that was sent in that batch, is never
+   sent that employee's money again, whatever else the reply says. No merger takes their money to it
+   or through it, and no retry changes that.
 5. Money goes only to the end of its path on the day it's sent, and so never to a fund that's
    recorded as merged by then. The path starts at the employee's latest choice that has begun, and
    follows each merger dated that day or earlier.
@@ -66,7 +64,12 @@
   doesn't have it, and no batch is started until that's settled, even with `--anyway`.
 - A reply whose lines differ from the books changes no payment, as happens if the books were
   restored from an old backup. No command reconciles the two: put the newer books back.
+- A reply that has another batch's number, or that has parts which can't be read, counts as a batch
+  that couldn't be polled, and starts no dispute. Its closed accounts still count, as do those in a
+  reply that says "withdrawn". They're matched with the lines of the batch that was asked about.
+- A closed account in a reply that isn't taken doesn't count as a bounce for `retry`.
 - If the service goes back on a line's status, the books keep the earlier one.
-- A dispute counts as heard once it's saved, which is before it's reported or the next call is made.
+- A dispute or a closed account counts as heard once it's saved, which is before it's reported or
+  the next call is made.
 - The reason given for disputed money comes ahead of any other, and names the lowest batch with a
   dispute that holds it up.

@@ -71,6 +71,9 @@ The first `poll` prints:
   from the books. Until a reply for the same batch agrees on that line, its employee is sent
   nothing for its period or for one that shares a day with it, and each `poll` and `send` exits
   with 3.
+- Even in a reply that differs from the books, a line that bounced as `account_closed` closes that
+  fund for that employee, if it matches one of that batch's lines in all six fields. Nothing else in
+  that reply is taken.
 - `send` pays everything else, unless an earlier batch can't be polled or its reply differs from the
   books. `send --anyway` goes on even then.
 - `poll` and `send` ask about every batch, however old, in case a line has bounced late.
@@ -86,6 +89,8 @@ can't be written, or 141 if it's a pipe that has closed, and the command's work 
 - The clearing service is the API below, and it keeps every batch for good.
 - A fund that closed an account is never tried again for that employee, whatever the account number,
   and even after a `retry`.
+- An `account_closed` line that doesn't match a line of its batch closes nothing, even if it's only
+  a cent out. Nor does a reply that isn't JSON.
 - Money doesn't follow a merger on the service's word alone. It waits until you record the merger,
   or a newer choice, or retry the fund.
 - `--anyway` is at the clerk's risk for news that hasn't been heard. A batch that can't be polled

@@ -13,26 +13,30 @@ import ./money { Cents }
 
 pub type Clearing { api: web.Client }
 
-// The call gave no statement. It may or may not have had an effect.
-pub data NoStatement { why: Text }
+// What a call found out. The lines that say that an account is closed are kept apart, because they
+// count even if the rest of the reply is of no use.
+pub data News { closed: List<Line> = [], answer: Answer }
+
+// A call that gave no statement may or may not have had an effect.
+pub type Answer = statement(Statement) | no_statement(why: Text)
 
 pub fn from_env() -> Clearing {
   api = web.from_env(url: "CLEARING_URL", bearer: "CLEARING_TOKEN")
   Clearing { api: web.Client { ..api, timeout: 60s, retry: web.Retry { max_attempts: 3 } } }
 }
 
-pub fn Clearing.submit(self, batch: NewBatch) -> Statement {
+pub fn Clearing.submit(self, batch: NewBatch) -> News {
   body = json.encode(Submission { lines: batch.lines.map(to_wire) })
   @ask("PUT", "/batches/{batch.number}", batch.number, :json(body))
 }
 
-pub fn Clearing.statement(self, number: BatchNumber) -> Statement {
+pub fn Clearing.statement(self, number: BatchNumber) -> News {
   @ask("GET", "/batches/{number}", number)
 }
 
 // Settles a batch that the service may or may not have. If it has it, nothing changes. Otherwise it
 // promises never to take it, even if the submission is still on its way.
-pub fn Clearing.withdraw(self, number: BatchNumber) -> Statement {
+pub fn Clearing.withdraw(self, number: BatchNumber) -> News {
   @ask("PUT", "/batches/{number}/withdrawal", number)
 }
 
@@ -42,21 +46,49 @@ fn Clearing.ask(
   path: Url,
   number: BatchNumber,
   body: web.Body = :empty,
-) -> Statement {
+) -> News {
   // A statement is as long as its batch, and a batch has no limit.
   call = web.Request { method, body, max_body: system.no_limit }
-  reply = @api.request(path, call).parse_json<Reply>() catch e {
-    fail NoStatement { why: e.operator_message() }
+  response = @api.request(path, call) catch e {
+    return News { answer: :no_statement(e.operator_message()) }
   }
 
-  if reply.batch != number {
-    fail NoStatement { why: "the reply is about batch {reply.batch}" }
+  reply = response.parse_json<Reply>() catch e {
+    closed = salvage_closed_lines(response.lossy_text())
+    return News { closed, answer: :no_statement(e.operator_message()) }
   }
 
-  match reply.status {
-    :accepted => :accepted(reply.lines.map(from_wire))
-    :withdrawn => :withdrawn
+  read_reply(reply, number)
+}
+
+fn read_reply(reply: Reply, number: BatchNumber) -> News {
+  // Whatever else the reply says, no closed account is left out, and none is made up.
+  claim every line: Line {
+    result.closed.has(line) == any each in reply.lines {
+      from_wire(each).0 == line and each.status is :bounced and each.reason == "account_closed"
+    }
   }
+
+  listed = reply.lines.map(from_wire)
+  closed = listed.filter(((_, outcome)) => outcome.closes_account()).map(((line, _)) => line)
+  answer: Answer = match reply.status {
+    _ if reply.batch != number => :no_statement("the reply is about batch {reply.batch}")
+    :accepted => :statement(:accepted(listed))
+    :withdrawn => :statement(:withdrawn)
+  }
+
+  News { closed, answer }
+}
+
+// Reads each line on its own, so that one which can't be read hides no other.
+fn salvage_closed_lines(body: Str) -> List<Line> {
+  reply = json.parse_with(body, json.Options { allow_duplicates: true }) catch _ { return [] }
+  items = reply.at("lines").items() catch _ { return [] }
+  items.filter_map(item => {
+    line = item.decode<BareLine>() catch _ { return none }
+    is_closed = line.status == "bounced" and line.reason == "account_closed"
+    if is_closed { line.sent.value.line() } else { none }
+  })
 }
 
 // ## What goes over the wire
@@ -84,6 +116,14 @@ data ReplyLine {
 
 type LineStatus = pending | delivered | bounced
 
+// As much of a ReplyLine as it takes to close an account.
+data BareLine is Json { sent: format.Flat<WireLine>, status: Text, reason: Text }
+
+fn WireLine.line(self) -> Line {
+  WireLine { employee, period_start, period_end, fund, account, cents } = self
+  Line { employee, period: Period { start: period_start, end: period_end }, fund, account, cents }
+}
+
 fn to_wire(line: Line) -> WireLine {
   Line { employee, period, fund, account, cents } = line
   WireLine { employee, period_start: period.start, period_end: period.end, fund, account, cents }
@@ -102,8 +142,6 @@ fn from_wire(reply: ReplyLine) -> (Line, Outcome) {
     :withdrawn => false
   }
 
-  WireLine { employee, period_start, period_end, fund, account, cents } = reply.sent.value
-  period = Period { start: period_start, end: period_end }
   outcome: Outcome = match reply.status {
     :pending => :pending
     :delivered => :delivered
@@ -114,5 +152,5 @@ fn from_wire(reply: ReplyLine) -> (Line, Outcome) {
     })
   }
 
-  (Line { employee, period, fund, account, cents }, outcome)
+  (reply.sent.value.line(), outcome)
 }

@@ -389,6 +389,18 @@ pub fn Employee.record(edit self, period: Period, index: Size, outcome: Outcome)
   @contributions[period].record(index, outcome)
 }
 
+// Returns false if that fund was known to have closed the account already.
+pub fn Employee.close_account(edit self, fund: Fund) -> Bool {
+  claim result == not (old @closed_funds).has(fund)
+  claim every each: Fund {
+    @closed_funds.has(each) == (each == fund or (old @closed_funds).has(each))
+  }
+
+  claim identical(self, Employee { ..old self, closed_funds: @closed_funds })
+
+  @closed_funds.add(fund)
+}
+
 // Lifted bounces count here too.
 pub fn Employee.has_bounce_from(self, fund: Fund) -> Bool {
   @contributions.any((_, each) => each.payments.any(payment => payment.is_bounced_by(fund)))

@@ -1,9 +1,9 @@
 // The order in which the books are saved and the clearing service is called.
 import system
 import time { Date }
-import ./books { Books, Mismatch, NewBatch, Statement, has_line_for }
+import ./books { Books, Mismatch, NewBatch, has_line_for }
 import ./calendar
-import ./clearing { Clearing, NoStatement }
+import ./clearing { Clearing, News }
 import ./contribution { BatchNumber }
 import ./employee { Line, Period }
 import ./mergers { has_merged }
@@ -246,14 +246,9 @@ fn send_batch(store: Storage, service: Clearing, edit books: Books, today: Date)
   books.batch(batch.number).status is :accepted
 }
 
-// Records the statement that `ask` gets, and reports any trouble. Returns false if it gets no
-// statement, or one that the books refuse.
-fn update(
-  store: Storage,
-  edit books: Books,
-  number: BatchNumber,
-  ask: fn() -> Statement fails NoStatement,
-) -> Bool {
+// Records the news that `ask` gets, and reports any trouble. Returns false if it gets no statement,
+// or one that the books refuse.
+fn update(store: Storage, edit books: Books, number: BatchNumber, ask: fn() -> News) -> Bool {
   proved require books.is_sound()
   claim books.is_sound() and books.keeps_history_of(old books)
   claim books.batches.size == (old books).batches.size
@@ -280,16 +275,22 @@ fn update(
     }
   }
 
-  statement = ask() catch failure {
-    warn("batch {number}: {failure.why}")
-    return false
+  news = ask()
+  has_closed_more = books.close_accounts(number, news.closed)
+  statement = match take news.answer {
+    :statement(statement) => statement
+    :no_statement(why) => {
+      if has_closed_more { store.save(books) }
+      warn("batch {number}: {why}")
+      return false
+    }
   }
 
   was_disputed = copy books.batch(number).disputed
   taken: List<Line>? = books.record(number, statement) catch Mismatch(_) { none }
 
   // The run may not last until its next save, and the next run may not hear this batch.
-  if books.batch(number).disputed != was_disputed { store.save(books) }
+  if has_closed_more or books.batch(number).disputed != was_disputed { store.save(books) }
 
   contradicted = taken else {
     warn("batch {number}: the service's copy differs from the books")
@@ -312,7 +313,10 @@ spec fn follows_last_save(books: Books) -> Bool {
   if last Storage.save(_, saved) returned _ { books.keeps_history_of(saved) }
 }
 
-spec fn is_every_reply_taken() -> Bool { Clearing.ask never failed and Books.record never failed }
+spec fn is_every_reply_taken() -> Bool {
+  every Clearing.ask(_, _, _, _, _) returned news { news.answer is :statement(_) }
+    and Books.record never failed
+}
 
 spec fn disputes_just(books: Books, number: Int, lines: [Line]) -> Bool {
   every id: Text, period: Period {

@@ -27,7 +27,7 @@ pub shared type FakeClearing {
   hidden_batch: Int? = none,  // It can't be polled.
   unpolled: List<Int> = [],   // The resender isn't expected to know these batches' latest news.
   fib: Fib? = none,
-  bodies: Map<Int, Text> = Map(),  // These replace their batches' replies.
+  bodies: Map<Int, List<u8>> = Map(),  // These replace their batches' replies.
 }
 
 pub fn FakeClearing.new() -> FakeClearing { FakeClearing {} }
@@ -54,7 +54,7 @@ pub FakeClearing is Peers {
       else => return FakeResponse { status: 404 }
     }
 
-    FakeResponse { body: @bodies.get(number) else json.encode(@reply(number)) }
+    FakeResponse { body: json.encode(@reply(number)), binary_body: @bodies.get(number) }
   }
 }
 
@@ -86,7 +86,7 @@ pub fn FakeClearing.hide(edit self, batch: Int?) { @hidden_batch = batch }
 
 pub fn FakeClearing.misreport(edit self, take fib: Fib?) { @fib = fib }
 
-pub fn FakeClearing.answer_with(edit self, batch: Int, body: Str) { @bodies[batch] = body }
+pub fn FakeClearing.answer_with(edit self, batch: Int, body: [u8]) { @bodies[batch] = body }
 
 pub fn FakeClearing.expect_polls(edit self, numbers: [Int]) {
   @unpolled = @batches.keys().filter(number => not numbers.has(number))

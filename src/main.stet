@@ -43,7 +43,14 @@ claim never uses files except [files.read, storage.open, storage.open_or_create,
 
 // The books take no statement but the one that the service has just given for that batch.
 claim before Books.record(_, number, statement) {
-  last Clearing.ask(_, _, _, asked, _) returned answer and asked == number and answer == statement
+  last Clearing.ask(_, _, _, asked, _) returned news
+    and asked == number
+    and news.answer == :statement(statement)
+}
+
+// Nor do they close an account on anything but that reply's word.
+claim before Books.close_accounts(_, number, lines) {
+  last Clearing.ask(_, _, _, asked, _) returned news and asked == number and news.closed == lines
 }
 
 // Nothing but a statement may settle a payment, and so free its money.

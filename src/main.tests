@@ -1459,6 +1459,27 @@ test "a closed account is kept if its run is killed, though the reply agreed wit
   expect_closing([], :killed_poll, false)
 }
 
+test "an account is closed by a reply that has a repeated name, or bytes that aren't UTF-8" {
+  with_more_for_ann(() => {
+    flaw: List<u8> = each(copy `"note":"","note":""`.bytes, concat([`"note":"`, [0xE9], `"`]))
+    Peers.answer_with(1, closing_reply.bytes.replace(`"status":"pending"`, flaw))
+    expect run_command("send --anyway").exit_code == 3 and Peers.taken() == bounced_lines
+  })
+}
+
+test "a closed account is kept if only the second reply about a new batch reports it" {
+  with_tool(() => {
+    _ = load_pay("ann,{fortnight},2000,12\nbob,{fortnight},1000,12")
+    _ = load_choices("ann,2026-01-01,A,1\nbob,2026-01-01,A,2")
+    Peers.answer_with(1, differing_reply.replace("account_closed", "unavailable"))
+    set_peer_behavior("clearing", Behavior { path: "/batches/1/withdrawal", body: differing_reply })
+    expect run_command("send").stderr.count("differs from the books") == 2
+
+    _ = load_pay("ann,{next_fortnight},500,12")
+    expect run_command("history ann").stdout.ends_with("stuck: {closed_at_a}\n")
+  })
+}
+
 // ## Reports
 
 test "the report is ordered by deadline, and says what holds each amount up" {

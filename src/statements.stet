@@ -187,6 +187,62 @@ pub fn Books.record(edit self, number: BatchNumber, take statement: Statement) -
   contradicted
 }
 
+// One of these lines is the employee's line to that fund in that batch.
+pub spec fn Books.has_line_among(
+  self,
+  number: BatchNumber,
+  lines: [Line],
+  id: Text,
+  fund: Fund,
+) -> Bool {
+  any line in lines {
+    line.employee == id and line.fund == fund and @has_line(number, line)
+  }
+}
+
+// Closes the account of each of these lines that was sent in that batch. Returns false if they were
+// all closed already.
+pub fn Books.close_accounts(edit self, number: BatchNumber, lines: [Line]) -> Bool {
+  claim every id: Text, fund: Fund {
+    @is_closed(id, fund)
+      == ((old self).is_closed(id, fund) or (old self).has_line_among(number, lines, id, fund))
+  }
+
+  claim result
+    or every id: Text, fund: Fund { @is_closed(id, fund) == (old self).is_closed(id, fund) }
+  claim @differs_only_in_closed_funds(old self)
+
+  var has_news = false
+  for line in lines {
+    if @was_sent(number, line) and @employees[line.employee].close_account(line.fund) {
+      has_news = true
+    }
+  }
+
+  has_news
+}
+
+pub spec fn Books.differs_only_in_closed_funds(self, earlier: Books) -> Bool {
+  identical(self, Books { ..earlier, employees: @employees })
+    and every id, _ in @employees { earlier.employees.has(id) }
+    and every id, was in earlier.employees {
+      @employees.get(id) is some(now)
+        and identical(now.contributions, was.contributions)
+        and identical(now.choices, was.choices)
+        and identical(now.bounces, was.bounces)
+    }
+}
+
+fn Books.was_sent(self, number: BatchNumber, line: Line) -> Bool {
+  claim result == @has_line(number, line)
+
+  owing = @employees.get(line.employee)?.contributions.get(line.period) else return false
+  owing.payments.any(
+    payment => payment.batch == number
+      and line == Line(line.employee, line.period, payment.destination(), payment.cents)
+  )
+}
+
 fn as_disputed(lines: [Line]) -> Disputed {
   claim every id: Text, period: Period {
     result.has((id, period)) == has_line_for(lines, id, period)
