@@ -160,6 +160,32 @@ test "one file can move a wrong row, and a bonus run that overlaps can be amende
   })
 }
 
+test "pay that's loaded again under another spelling of an id isn't paid again" {
+  with_payroll(() => {
+    _ = run_command("send")
+    _ = load_choices("Ann,2027-01-01,A,1")
+    expect load_pay("Ann,{february},1000,12", each("", "--amend")) == refusal(
+      "line 2: Ann's pay for 2027-02-01 to 2027-02-28 overlaps ann's for 2027-02-01 to 2027-02-28; "
+        + "use --overlap if both are owed"
+    )
+    expect run_command("send").stdout == "Nothing to send.\n"
+  })
+}
+
+test "one file can't have a period under two ids that count as one, without --overlap" {
+  with_tool(() => {
+    rows = "007,{february},1000,12\n7,{february},500,12"
+    expect load_pay(rows) == refusal(
+      "line 2: 007's pay for 2027-02-01 to 2027-02-28 overlaps 7's for 2027-02-01 to 2027-02-28; "
+        + "use --overlap if both are owed"
+    )
+    expect load_pay(rows, "--overlap").stdout == "2 added, 0 amended, 0 unchanged.\n"
+    expect load_pay(rows).stdout == "0 added, 0 amended, 2 unchanged.\n"
+    expect run_command("history 7").stdout.starts_with("Owed 60.00 ")
+    expect run_command("history 07").exit_code == 1
+  })
+}
+
 // ## Choices
 
 test "an employee has one choice for each date" {
@@ -803,6 +829,21 @@ test "disputed money can't be moved to a corrected period until the service agre
     _ = run_command("poll")
     expect load_pay(moved, "--amend").exit_code == 0
     expect run_command("send") == CommandResult { stdout: "Sent batch 2 (2 lines, $360.00).\n" }
+  })
+}
+
+test "disputed money can't be moved to another spelling of its id until the service agrees" {
+  with_return_taken_back(() => {
+    _ = run_command("poll")
+    moved = "ann,{fortnight},0,12\nAnn,{fortnight},2000,12"
+    expect load_pay(moved, "--amend") == refusal(
+      "line 3: Ann's pay for 2026-12-01 to 2026-12-14 overlaps ann's for 2026-12-01 to 2026-12-14, "
+        + "which is in dispute; use --overlap if both are owed"
+    )
+
+    Peers.bounce(1, "ann", "fund_merged")
+    _ = run_command("poll")
+    expect load_pay(moved, "--amend").stdout == "1 added, 1 amended, 0 unchanged.\n"
   })
 }
 
