@@ -27,6 +27,9 @@ pub fn Period.overlaps(self, other: Period) -> Bool {
 // It's the same period, or shares a day with it.
 pub spec fn Period.touches(self, other: Period) -> Bool { self == other or @overlaps(other) }
 
+// Ids with the same plain form count as one employee in the check for overlaps, and nowhere else.
+pub fn plain_id(id: Str) -> Text { id.trim_start_chars("0").lower_ascii() }
+
 // A payment as the clearing service sees it.
 pub data Line { employee: Text, period: Period, fund: Fund, account: Text, cents: Cents }
 

@@ -3,7 +3,7 @@
 import csv
 import time { Date }
 import ./books { Books, Circle }
-import ./employee { Period }
+import ./employee { Period, plain_id }
 import ./funds { Choice, Fund }
 import ./mergers { Merger }
 import ./money { Dollars, Earnings, Percent }
@@ -45,6 +45,14 @@ fn each_row<Row: csv.Csv + Owned>(text: Str, handle: fn(Row, Int) fails BadRow) 
   }
 }
 
+// These are two rows of pay, for one employee, that both cover that day.
+spec fn are_for_same_day(id: Text, one: Period, alias: Text, other: Period, day: Date) -> Bool {
+  (id, one) != (alias, other)
+    and plain_id(id) == plain_id(alias)
+    and one.has(day)
+    and other.has(day)
+}
+
 pub fn load_pay(edit books: Books, text: Str, may_amend: Bool, may_overlap: Bool) -> Tally {
   proved require books.is_sound()
   claim books.is_sound() and books.keeps_history_of(old books)
@@ -61,12 +69,13 @@ pub fn load_pay(edit books: Books, text: Str, may_amend: Bool, may_overlap: Bool
     may_amend or books.deadlines.get(period) == deadline
   }
 
-  // Unless the clerk allows it, no file makes an employee owed twice for the same day.
+  // Unless the clerk allows it, no file makes an employee owed twice for the same day, under any
+  // ids that count as one.
   claim if succeeds and not may_overlap {
-    every id: Text, one: Period, other: Period, day: Date {
-      if one != other and one.has(day) and other.has(day) {
-        if books.owes(id, one) and books.owes(id, other) {
-          (old books).owes(id, one) and (old books).owes(id, other)
+    every id: Text, one: Period, alias: Text, other: Period, day: Date {
+      if are_for_same_day(id, one, alias, other, day) {
+        if books.owes(id, one) and books.owes(alias, other) {
+          (old books).owes(id, one) and (old books).owes(alias, other)
         }
       }
     }
@@ -74,9 +83,11 @@ pub fn load_pay(edit books: Books, text: Str, may_amend: Bool, may_overlap: Bool
 
   // Nor newly owed for a day whose money the service may have paid already.
   claim if succeeds and not may_overlap {
-    every id: Text, one: Period, other: Period, day: Date {
-      if one != other and one.has(day) and other.has(day) {
-        if books.owes(id, one) and books.has_disputed_pay(id, other) { (old books).owes(id, one) }
+    every id: Text, one: Period, alias: Text, other: Period, day: Date {
+      if are_for_same_day(id, one, alias, other, day) {
+        if books.owes(id, one) and books.has_disputed_pay(alias, other) {
+          (old books).owes(id, one)
+        }
       }
     }
   }

@@ -50,14 +50,24 @@ table Amount     | cells: Str | is_owed: Bool {
   twelve_dollars | "100,12"   | true
 }
 
-type Entries = List<((Worker, Span), Amount)> where not it.is_empty()
+// Ids with the same `person` count as one.
+table Id       | cell: Str | person: Int {
+  ann          | "ann"     | 1
+  capital_ann  | "Ann"     | 1
+  padded_ann   | "0ANN"    | 1
+  seven        | "7"       | 2
+  padded_seven | "007"     | 2
+  seventy      | "70"      | 3
+}
 
-fn load_spans(edit books: Books, rows: Map<(Worker, Span), Amount>, may_overlap: Bool) {
+type Entries = List<((Id, Span), Amount)> where not it.is_empty()
+
+fn load_spans(edit books: Books, rows: Map<(Id, Span), Amount>, may_overlap: Bool) {
   lines = rows.map(
     (
       (worker, span),
       amount,
-    ) => "{worker},2027-02-0{span.first},2027-02-0{span.last},2027-03-09,{amount.cells}\n"
+    ) => "{worker.cell},2027-02-0{span.first},2027-02-0{span.last},2027-03-09,{amount.cells}\n"
   )
   text = "employee,period_start,period_end,deadline,pay,rate_percent\n{lines.join("")}"
   _ = load_pay(edit books, text, true, may_overlap)
@@ -73,7 +83,7 @@ test "a file is refused just when it newly owes a day twice" (first: Entries, se
     if not rows[(worker, span)].is_owed or was.get((worker, span))?.is_owed == true { continue }
     for day in span.first..=span.last {
       times_owed = now.count(
-        ((who, other), amount) => who == worker
+        ((who, other), amount) => who.person == worker.person
           and amount.is_owed
           and other.first <= day <= other.last
       )
@@ -87,5 +97,30 @@ test "a file is refused just when it newly owes a day twice" (first: Entries, se
       ..,
     }
     none => load_spans(edit books, rows, may_overlap: false)
+  }
+}
+
+test "ids count as one if they differ only in the case of A to Z, and in leading zeros" {
+  people: List<List<Text>> = [
+    ["az", "AZ", "00aZ"],
+    ["0", "000"],
+    ["7", "007"],
+    ["70"],
+    ["e7"],
+    ["e07"],
+    ["é"],
+    ["É"],
+    ["a z"],
+  ]
+  (id, other) = (each(people.join([])), each(people.join([])))
+  var books = Books()
+  header = "employee,period_start,period_end,deadline,pay,rate_percent"
+  _ = load_pay(edit books, "{header}\n{id},2027-02-01,2027-02-03,2027-03-09,100,12", false, false)
+
+  later = "{header}\n{other},2027-02-03,2027-02-05,2027-03-09,100,12"
+  if people.any(ids => ids.has(id) and ids.has(other)) {
+    expect load_pay(edit books, later, false, false) fails BadRow { line: 2, .. }
+  } else {
+    expect load_pay(edit books, later, false, false) == Tally { added: 1 }
   }
 }
