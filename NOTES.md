@@ -16,7 +16,7 @@ None.
    follows each merger dated that day or earlier.
 6. What's owed is the pay times the rate, to the nearest cent, and loading a file twice doesn't
    owe it twice.
-7. Without `--overlap`, no pay file makes an employee owed twice for the same day.
+7. Without `--overlap`, no pay file makes anyone owed twice for a day, under ids that count as one.
 8. Money that's known to be in dispute is never sent, whatever the options, outages or crashes.
 9. A line that the service went back on holds up its own period, and that employee's periods that
    share a day with it. It holds up nothing else.
@@ -38,8 +38,8 @@ None.
   sends the difference under the same period.
 - Pay can't be negative, and a rate is from 0 to 100, with up to four decimal places. No cap on
   earnings is applied, so supply the pay that attracts contributions.
-- Employees' ids and account numbers are compared exactly. A fund's identifier is letters and
-  digits, and its case and spaces are ignored.
+- Account numbers are compared exactly. A fund's identifier is letters and digits, and its case and
+  spaces are ignored.
 - Money follows the choice in force on the day it's sent, whatever its pay period, and never falls
   back to an older one.
 - A bounce counts against the fund that the line was sent to, under the choice that it was sent

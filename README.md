@@ -53,6 +53,9 @@ The first `poll` prints:
   sent, amend the wrong row's pay to 0 and add the right row, which one file can do. For a bonus
   run, add `--overlap`. Rows that already overlap can be reloaded or amended without it. A period
   that's in dispute counts even at 0, since its money may have been paid.
+- In that check, ids count as one employee if they differ only in the case of A to Z and in leading
+  zeros, as `Ann` and `ann` or `007` and `7` do. The same period under both is an overlap. Everywhere
+  else, ids are exact.
 - A fund has one merger at most. A row with a blank date and successor cancels it, with `--amend`.
   `mergers` refuses a file that would leave a fund leading back to itself, whatever the dates.
 - Money's *path* starts at the fund in the employee's latest choice that has begun, and follows each
@@ -91,11 +94,13 @@ can't be written, or 141 if it's a pipe that has closed, and the command's work 
   and even after a `retry`.
 - An `account_closed` line that doesn't match a line of its batch closes nothing, even if it's only
   a cent out. Nor does a reply that isn't JSON.
+- Other respellings of an id, such as `E007` for `E7` or `É` for `é`, aren't caught as overlaps.
 - Money doesn't follow a merger on the service's word alone. It waits until you record the merger,
   or a newer choice, or retry the fund.
 - `--anyway` is at the clerk's risk for news that hasn't been heard. A batch that can't be polled
   may say that an account is closed, or that a return was delivered after all.
-- A dispute can't hold up money that was sent again before the dispute was heard.
+- A dispute can't hold up money that was sent again before the dispute was heard, or that was moved
+  to another spelling of its id before then.
 - Only the service can end a dispute, or complete a short return.
 - The books aren't tied to one account at the service. After a run with another employer's token,
   only a backup may mend them.

@@ -157,23 +157,29 @@ pub spec fn Books.has_disputed_pay(self, id: Text, period: Period) -> Bool {
   @earnings_of(id, period) is not none and @is_disputed(id, period)
 }
 
-// Another period that shares a day with this one, and for which the employee is owed something, or
-// is in dispute and so may have been paid.
-pub fn Books.find_overlap(self, id: Str, period: Period) -> Period? {
+// Other pay, under one of `aliases`, that shares a day with this employee's period. It counts if
+// something is owed for it, or if it's in dispute and so may have been paid.
+pub fn Books.find_overlap(self, id: Text, period: Period, aliases: [Text]) -> (Text, Period)? {
   claim match result {
-    some(other) => other != period
+    some((alias, other)) => aliases.has(alias)
+      and (alias, other) != (id, period)
       and other.overlaps(period)
-      and (@owes(id, other) or @has_disputed_pay(id, other))
-    none => every other: Period {
-      if other != period and other.overlaps(period) {
-        not @owes(id, other) and not @has_disputed_pay(id, other)
+      and (@owes(alias, other) or @has_disputed_pay(alias, other))
+    none => every alias in aliases {
+      every other: Period {
+        if (alias, other) != (id, period) and other.overlaps(period) {
+          not @owes(alias, other) and not @has_disputed_pay(alias, other)
+        }
       }
     }
   }
 
-  for other, each in (try @employees.get(id)).contributions {
-    if not other.overlaps(period) or other == period { continue }
-    if each.earnings.owed() > 0 or @has_dispute(id, other) { return other }
+  for alias in aliases {
+    payee = @employees.get(alias) else continue
+    for other, each in payee.contributions {
+      if not other.overlaps(period) or (alias == id and other == period) { continue }
+      if each.earnings.owed() > 0 or @has_dispute(alias, other) { return (alias, other) }
+    }
   }
 
   none

@@ -156,13 +156,21 @@ pub fn load_pay(edit books: Books, text: Str, may_amend: Bool, may_overlap: Bool
 }
 
 fn refuse_overlaps(books: Books, newly_owed: Map<(Text, Period), Int>) {
-  claim succeeds == every (id, period), _ in newly_owed { books.find_overlap(id, period) is none }
+  claim succeeds == every (id, period), _ in newly_owed {
+    every alias: Text, other: Period, day: Date {
+      if are_for_same_day(id, period, alias, other, day) {
+        not books.owes(alias, other) and not books.has_disputed_pay(alias, other)
+      }
+    }
+  }
 
+  aliases = books.employees.keys().group_by(id => plain_id(id))
   for (id, period), line in newly_owed {
-    other = books.find_overlap(id, period) else continue
-    dispute = if books.has_dispute(id, other) { ", which is in dispute" } else { "" }
-    problem = "{id}'s pay for {period} overlaps {other}{dispute}; use --overlap if both are owed"
-    fail BadRow { line, problem }
+    (alias, other) = books.find_overlap(id, period, aliases[plain_id(id)]) else continue
+    whose = if alias == id { "" } else { "{alias}'s for " }
+    dispute = if books.has_dispute(alias, other) { ", which is in dispute" } else { "" }
+    problem = "{id}'s pay for {period} overlaps {whose}{other}{dispute}"
+    fail BadRow { line, problem: "{problem}; use --overlap if both are owed" }
   }
 }
 
