@@ -186,6 +186,22 @@ test "one file can't have a period under two ids that count as one, without --ov
   })
 }
 
+test "a period of over 366 days, or a deadline before its period, keeps the whole file out" {
+  (dates, problem) = each(
+    ("2026-12-01,2062-12-14,2026-12-23", "2026-12-01 to 2062-12-14 has more than 366 days"),
+    ("2025-12-01,2026-12-02,2026-12-11", "2025-12-01 to 2026-12-02 has more than 366 days"),
+    ("2025-12-01,2026-12-02,2024-12-11", "2025-12-01 to 2026-12-02 has more than 366 days"),
+    ("2026-11-01,2026-11-14,2026-10-31", "the deadline is before the period's first day"),
+    ("2027-02-01,2027-02-28,2026-03-09", "the deadline is before the period's first day"),
+  )
+  with_payroll(() => {
+    saved = read_file("books/books.json")
+    rows = "cy,2025-12-01,2026-12-01,2025-12-01,100,12\nann,{dates},1000,12"
+    expect load_pay(rows, each("", "--amend --overlap")) == refusal("line 3: {problem}")
+    expect read_file("books/books.json") == saved
+  })
+}
+
 // ## Choices
 
 test "an employee has one choice for each date" {
