@@ -53,6 +53,16 @@ spec fn are_for_same_day(id: Text, one: Period, alias: Text, other: Period, day:
     and other.has(day)
 }
 
+spec fn has_no_new_absurd_dates(books: Books, earlier: Books) -> Bool {
+  every id: Text, period: Period {
+    if books.earnings_of(id, period) is not none and books.deadlines.get(period) is some(deadline) {
+      (0 <= period.end.day_number() - period.start.day_number() <= 365 and period.start <= deadline)
+        or (earlier.earnings_of(id, period) is not none
+          and earlier.deadlines.get(period) == deadline)
+    }
+  }
+}
+
 pub fn load_pay(edit books: Books, text: Str, may_amend: Bool, may_overlap: Bool) -> Tally {
   proved require books.is_sound()
   claim books.is_sound() and books.keeps_history_of(old books)
@@ -91,6 +101,9 @@ pub fn load_pay(edit books: Books, text: Str, may_amend: Bool, may_overlap: Bool
       }
     }
   }
+
+  // Whatever the options, absurd dates are only in the books if that employee had them before.
+  claim has_no_new_absurd_dates(books, old books)
 
   // A file whose rows are all reported as unchanged has changed nothing.
   claim if succeeds and result.added == 0 and result.amended == 0 {

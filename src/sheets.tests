@@ -124,3 +124,40 @@ test "ids count as one if they differ only in the case of A to Z, and in leading
     expect load_pay(edit books, later, false, false) == Tally { added: 1 }
   }
 }
+
+// Periods that start on 2027-03-01, and so may take in 2028-02-29.
+table End   | date: Str    | days: Int {
+  same_day  | "2027-03-01" | 1
+  a_year_on | "2028-02-29" | 366
+  too_late  | "2028-03-01" | 367
+}
+
+table Deadline | date: Str    | is_early: Bool {
+  year_before  | "2026-03-09" | true
+  day_before   | "2027-02-28" | true
+  first_day    | "2027-03-01" | false
+}
+
+fn date_in(text: Str) -> Date { Date.parse(text) else panic("it's a date") }
+
+test "absurd dates are refused, unless that employee is recorded with all three" {
+  (worker, end, deadline) = (each(Worker.all), each(End.all), each(Deadline.all))
+  (known_end, known_deadline) = (each(End.all), each(Deadline.all))
+  var books = Books()
+  period = Period { start: date_in("2027-03-01"), end: date_in(known_end.date) }
+  expect books.earn("ann", period, date_in(known_deadline.date), Earnings { pay: 100, rate: 12 })
+
+  header = "employee,period_start,period_end,deadline,pay,rate_percent"
+  text = "{header}\n{worker},2027-03-01,{end.date},{deadline.date},{each(0, 100)},12"
+  var problem = ""
+  _ = load_pay(edit books, text, true, true) catch BadRow(row) { problem = row.problem }
+  if (worker, end, deadline) == (:ann, known_end, known_deadline) {
+    expect problem == ""
+  } else if end.days > 366 {
+    expect problem.contains("366 days")
+  } else if deadline.is_early {
+    expect problem.contains("deadline is before")
+  } else {
+    expect problem == ""
+  }
+}
