@@ -31,6 +31,8 @@ None.
 - A period is overdue from the day after its deadline until all of it is delivered, and is then
   "done", even if that was late.
 - A pay period is its two dates, and has one deadline. Other dates make another period.
+- The limits on a row's dates apply even if it comes to 0 cents. A row is only exempt under its exact
+  id, and with the deadline that its period had before the file.
 - A row that comes to 0 cents overlaps nothing. Of several rows that overlap, the first is named.
 - An employee has one row for a period, and one choice for a date. A file that repeats one is
   refused, and so is a file with no rows.

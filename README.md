@@ -56,6 +56,9 @@ The first `poll` prints:
 - In that check, ids count as one employee if they differ only in the case of A to Z and in leading
   zeros, as `Ann` and `ann` or `007` and `7` do. The same period under both is an overlap. Everywhere
   else, ids are exact.
+- Whatever the options, `pay` refuses a file with a period of more than 366 days, counting both ends,
+  or a deadline before its period's first day. A row whose employee and three dates are already
+  recorded is exempt, so it can still be reloaded or amended.
 - A fund has one merger at most. A row with a blank date and successor cancels it, with `--amend`.
   `mergers` refuses a file that would leave a fund leading back to itself, whatever the dates.
 - Money's *path* starts at the fund in the employee's latest choice that has begun, and follows each
@@ -95,6 +98,7 @@ can't be written, or 141 if it's a pipe that has closed, and the command's work 
 - An `account_closed` line that doesn't match a line of its batch closes nothing, even if it's only
   a cent out. Nor does a reply that isn't JSON.
 - Other respellings of an id, such as `E007` for `E7` or `É` for `é`, aren't caught as overlaps.
+- A period's dates can't be corrected once its money has been sent.
 - Money doesn't follow a merger on the service's word alone. It waits until you record the merger,
   or a newer choice, or retry the fund.
 - `--anyway` is at the clerk's risk for news that hasn't been heard. A batch that can't be polled

@@ -17,6 +17,9 @@ pub Period is Shown {
 
 pub spec fn Period.has(self, day: Date) -> Bool { @start <= day <= @end }
 
+// Counts both ends.
+pub fn Period.days(self) -> Int { @end.day_number() - @start.day_number() + 1 }
+
 pub fn Period.overlaps(self, other: Period) -> Bool {
   claim result == any day: Date { @has(day) and other.has(day) }
 

@@ -8,6 +8,9 @@ import ./funds { Choice, Fund }
 import ./mergers { Merger }
 import ./money { Dollars, Earnings, Percent }
 
+// The longest pay period that a file may add.
+const max_days = 366
+
 pub data BadRow { line: Int, problem: Text }
 
 // How many rows of a file had each effect.
@@ -133,6 +136,12 @@ pub fn load_pay(edit books: Books, text: Str, may_amend: Bool, may_overlap: Bool
       fail BadRow { line, problem: "the period ends before it starts" }
     }
 
+    // Older books may have absurd dates, and such a row can still be reloaded or amended.
+    recorded = books.earnings_of(row.employee, period)
+    if recorded is none or known_deadlines.get(period) != row.deadline {
+      refuse_absurd_dates(period, row.deadline, line)
+    }
+
     if not seen.add((row.employee, period)) {
       fail BadRow { line, problem: "{row.employee} has an earlier row for {period}" }
     }
@@ -146,7 +155,6 @@ pub fn load_pay(edit books: Books, text: Str, may_amend: Bool, may_overlap: Bool
       fail conflict(line, "{period} is already due on {known_deadline}")
     }
 
-    recorded = books.earnings_of(row.employee, period)
     if earnings.owed() > 0 and (recorded?.owed() else 0) == 0 {
       newly_owed[(row.employee, period)] = line
     }
@@ -166,6 +174,16 @@ pub fn load_pay(edit books: Books, text: Str, may_amend: Bool, may_overlap: Bool
   // This waits for the whole file, since a later row may amend the other period's pay to 0.
   if not may_overlap { refuse_overlaps(books, newly_owed) }
   tally
+}
+
+fn refuse_absurd_dates(period: Period, deadline: Date, line: Int) {
+  if period.days() > max_days {
+    fail BadRow { line, problem: "{period} has more than {max_days} days" }
+  }
+
+  if deadline < period.start {
+    fail BadRow { line, problem: "the deadline is before the period's first day" }
+  }
 }
 
 fn refuse_overlaps(books: Books, newly_owed: Map<(Text, Period), Int>) {
