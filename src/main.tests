@@ -1824,6 +1824,95 @@ test "a retry works on books from before mergers" {
   })
 }
 
+// These are as the program wrote them before it showed disputes or checked dates. Ann's line came
+// back from batch 1 and was delivered in batch 2, and the service then went back on the first. A
+// has closed 007's account, and Dan's period ends in 2062.
+fn books_with_faults() -> Text {
+  employees = [
+    `"ann":{"stet_version":2,"contributions":[[FIRST,{"earnings":{"pay":2000.0,"rate":12.0},`
+      + `"unsent":0,"payments":[{"batch":1,"cents":24000,"choice":{TO_A:"1"},"state":{"returned":`
+      + `{"reason":"other","note":"","returned_cents":24000}},"is_lifted":true},`
+      + `{"batch":2,"cents":24000,"choice":{TO_A:"1"},"state":"delivered"}]}]],`
+      + `"choices":[{TO_A:"1"}],"closed_funds":[],"bounced_choices":[]}`,
+    `"bob":{"stet_version":2,"contributions":[[FIRST,{"earnings":{"pay":1000.0,"rate":12.0},`
+      + `"unsent":0,"payments":[{"batch":1,"cents":12000,"choice":{TO_A:"2"},`
+      + `"state":"delivered"}]}]],"choices":[{TO_A:"2"}],"closed_funds":[],"bounced_choices":[]}`,
+    `"007":{"stet_version":2,"contributions":[[SECOND,{"earnings":{"pay":500.0,"rate":12.0},`
+      + `"unsent":6000,"payments":[{"batch":1,"cents":6000,"choice":{TO_A:"3"},"state":{"returned":`
+      + `{"reason":"account_closed","note":"","returned_cents":6000}},"is_lifted":true}]}]],`
+      + `"choices":[{TO_A:"3"}],"closed_funds":["A"],"bounced_choices":[]}`,
+    `"dan":{"stet_version":2,"contributions":[[LONG,{"earnings":{"pay":100.0,"rate":12.0},`
+      + `"unsent":1200,"payments":[]}]],"choices":[],"closed_funds":[],"bounced_choices":[]}`,
+  ]
+
+  books = `{"employees":{EMPLOYEES},`
+    + `"deadlines":[[FIRST,"2026-12-23"],[SECOND,"2027-01-06"],[LONG,"2026-12-24"]],`
+    + `"batches":[{"date":"2026-12-31","status":"accepted","disputed":[["ann",FIRST]]},`
+    + `{"date":"2027-01-04","status":"accepted","disputed":[]}],"mergers":{}}`
+  books
+    .replace("EMPLOYEES", employees.join(","))
+    .replace("FIRST", `{"start":"2026-12-01","end":"2026-12-14"}`)
+    .replace("SECOND", `{"start":"2026-12-15","end":"2026-12-28"}`)
+    .replace("LONG", `{"start":"2026-12-01","end":"2062-12-14"}`)
+    .replace("TO_A", `"date":"2026-01-01","fund":"A","account"`)
+}
+
+test "money that may have been paid twice shows as disputed, and not as done" {
+  with_tool(() => {
+    write_file("books/books.json", books_with_faults())
+    expected = """
+      Deadline    Pay period                  Owed  Delivered  Traveling  Ready  Stuck  Status
+      2026-12-23  2026-12-01 to 2026-12-14  360.00     360.00       0.00   0.00   0.00  DISPUTED
+      2026-12-24  2026-12-01 to 2062-12-14   12.00       0.00       0.00   0.00  12.00  OVERDUE
+      2027-01-06  2026-12-15 to 2026-12-28   60.00       0.00       0.00   0.00  60.00  OVERDUE
+
+      Pay period                Employee  Amount  Held up
+      2026-12-01 to 2026-12-14  ann       240.00  in dispute: batch 1 to A, returned (refused)
+      2026-12-01 to 2062-12-14  dan        12.00  stuck: needs a fund choice dated today or earlier
+      2026-12-15 to 2026-12-28  007        60.00  stuck: {closed_at_a}
+      """
+    expect run_command("report") == CommandResult { stdout: "{expected}\n" }
+
+    history = """
+      Owed 240.00 = delivered 240.00 + in transit 0.00 + unsent 0.00
+
+      Chosen from  Fund  Account
+      2026-01-01   A     1
+
+      Pay period                Amount  Sent        Where it is
+      2026-12-01 to 2026-12-14  240.00  2026-12-31  in dispute: batch 1 to A, returned (refused)
+      2026-12-01 to 2026-12-14  240.00  2027-01-04  batch 2 to A, delivered
+      """
+    expect run_command("history ann") == CommandResult { stdout: "{history}\n" }
+  })
+}
+
+test "older books refuse new faults in pay, and one file can mend the ones that they have" {
+  with_tool(() => {
+    write_file("books/books.json", books_with_faults())
+    for (row, options, problem) in [
+      ("Bob,2026-12-01,2026-12-14,2026-12-23,1000,12", "", "overlaps"),
+      ("7,2026-12-28,2027-01-03,2027-01-06,500,12", "--amend", "overlaps"),
+      ("cy,2025-12-01,2026-12-02,2026-12-11,100,12", "--amend --overlap", "366 days"),
+      ("cy,2026-11-01,2026-11-14,2026-10-31,100,12", "", "deadline is before"),
+    ] {
+      result = load_pay(row, options)
+      expect result.exit_code == 1 and result.stdout == "" and result.stderr.contains(problem)
+    }
+
+    mended = """
+      dan,2026-12-01,2062-12-14,2026-12-24,0,12
+      dan,2026-12-01,2026-12-14,2026-12-23,100,12
+      cy,2025-12-01,2026-12-01,2025-12-01,100,12
+      Bob,2026-12-15,2026-12-28,2027-01-06,1000,12
+      7,2026-12-15,2026-12-28,2027-01-06,500,12
+      007,2026-12-15,2026-12-28,2027-01-06,0,12
+      """
+    expect load_pay(mended, "--amend")
+      == CommandResult { stdout: "4 added, 2 amended, 0 unchanged.\n" }
+  })
+}
+
 test "damaged books are reported, and not replaced" {
   with_tool(() => {
     _ = run_command("pay pay.csv")
