@@ -2190,6 +2190,51 @@ fn send(edit model: Model, link: Link, anyway: Bool) {
 
   // Whatever the model has heard, the service never holds more than is owed.
   for (id, end), cents in model.owed { expect cents_out(Peers.lines(), id, end) <= cents }
+
+  if link is :going_back | :differing or not model.disputed().is_empty() { expect_disputes(model) }
+}
+
+// The cells of each row that a command prints.
+fn rows_of(command: Str) -> List<List<Text>> {
+  run_command(command).stdout
+    .lines()
+    .map(
+      line => line.split_text("  ")
+        .map(cell => copy cell.trim())
+        .filter(cell => not cell.is_empty())
+    )
+}
+
+// A row for a payment in dispute, as far as its fund.
+fn dispute_in(row: [Text]) -> List<Text>? {
+  words = try (try row.last()).strip_prefix("in dispute: ")
+  row[..3] + [copy words.cut(',').0]
+}
+
+// The report and the histories show each line that's in dispute, and no other.
+fn expect_disputes(model: Model) {
+  var expected = List<List<Text>>()
+  for at, batch in model.batches {
+    for line in batch.disputed {
+      period = "{line.period_start} to {line.period_end}"
+      expected.push([period, line.employee, dollars(line.cents), "batch {at + 1} to {line.fund}"])
+    }
+  }
+
+  expected.sort_by(row => (row[0][..], row[1][..]))
+  report = rows_of("report")
+  expect report.filter_map(dispute_in) == expected
+  for worker in Worker.all {
+    expect rows_of("history {worker}").filter_map(dispute_in).map(row => (row[0], row[1], row[3]))
+      == expected.filter(row => row[1] == worker.name).map(row => (row[0], row[2], row[3]))
+  }
+
+  for row in report {
+    [_, period, owed, delivered, _, _, _, status] = row else continue
+    is_disputed = expected.any(dispute => dispute[0] == period)
+    expect (status == "done") == (delivered == owed and not is_disputed)
+    expect (status == "DISPUTED") == (delivered == owed and is_disputed)
+  }
 }
 
 fn in_order(lines: [FakeLine]) -> List<FakeLine> {
@@ -2329,5 +2374,18 @@ test "whatever follows a dispute, its money waits until that batch agrees with t
     :earn(:ann, 2, 50),
     :earn(:ann, 3, 70),
     :send_over(each(Link.all), each(false, true)),
+  ])
+}
+
+test "a line in dispute is shown, whatever had become of it" {
+  play([
+    :earn(:ann, 2, 50),
+    :send,
+    :answer(:ann, each(Answer.delivers, Answer.merges)),
+    :answer(:ann, each(Answer.gives_back_part, Answer.gives_back)),
+    :choose(:ann, :b, :today),
+    :send,
+    :deliver_all,
+    :send_over(each(Link.going_back, Link.differing), false),
   ])
 }
