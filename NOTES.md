@@ -24,12 +24,15 @@ None.
 11. No fund's mergers lead back to itself, whatever their dates.
 12. A retry changes nothing that's owed, delivered or in transit, and no choice or merger.
 13. A retry lifts no other fund's bounces, and none that's first heard after it.
+14. Every line in dispute shows in `report` and `history`.
 
 ## Other rules
 - Today is the machine's local date, or the one in TZ. A `send` reads it once, after it polls, and
   its batch keeps that date even if the service takes it a few minutes after midnight.
 - A period is overdue from the day after its deadline until all of it is delivered, and is then
-  "done", even if that was late.
+  "done", even if that was late, or "DISPUTED" while one of its own lines is in dispute.
+- In the report's lower table, an employee's payments for a period are in order of batch, before any
+  `stuck:` row. A payment that's in dispute has no `traveling:` row.
 - A pay period is its two dates, and has one deadline. Other dates make another period.
 - The limits on a row's dates apply even if it comes to 0 cents. A row is only exempt under its exact
   id, and with the deadline that its period had before the file.

@@ -77,6 +77,8 @@ The first `poll` prints:
   from the books. Until a reply for the same batch agrees on that line, its employee is sent
   nothing for its period or for one that shares a day with it, and each `poll` and `send` exits
   with 3.
+- `history` and the report's lower table show each line that's in dispute, as `in dispute: batch 1
+  to A, …`, whatever had become of it. Its period reads `DISPUTED` where it would have read `done`.
 - Even in a reply that differs from the books, a line that bounced as `account_closed` closes that
   fund for that employee, if it matches one of that batch's lines in all six fields. Nothing else in
   that reply is taken.

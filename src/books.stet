@@ -327,6 +327,10 @@ pub fn Books.has_any_dispute(self) -> Bool {
   @batches.any(batch => not batch.disputed.is_empty())
 }
 
+pub fn Books.disputed_periods(self) -> Set<Period> {
+  Set.of(@batches.flat_map(batch => batch.disputed.map(((_, period)) => period)))
+}
+
 // That batch has a dispute for this employee, over this period or one that shares a day with it.
 pub spec fn Books.is_held_by(self, number: Int, id: Text, period: Period) -> Bool {
   any disputed: Period {

@@ -794,6 +794,7 @@ test "the report and the history show disputed money as stuck" {
       2026-12-23  2026-12-01 to 2026-12-14  360.00       0.00       0.00  120.00  240.00  OVERDUE
 
       Pay period                Employee  Amount  Held up
+      2026-12-01 to 2026-12-14  ann       240.00  in dispute: batch 1 to A, returned (fund merged)
       2026-12-01 to 2026-12-14  ann       240.00  stuck: in dispute with the service (batch 1)
       """
     expect run_command("report") == CommandResult { stdout: "{expected}\n" }
@@ -804,6 +805,19 @@ test "the report and the history show disputed money as stuck" {
     expect run_command("history ann").stdout.lines().last_items(2) == [
       "2026-12-01 to 2026-12-14  240.00              stuck: in dispute with the service (batch 1)",
       "2026-12-15 to 2026-12-28   60.00              ready for C",
+    ]
+  })
+}
+
+test "a disputed line's row takes the place of its traveling row" {
+  with_pending_lines(() => {
+    for employee in ["ann", "bob"] { Peers.bounce(1, employee, "unavailable", is_back: false) }
+    _ = run_command("poll")
+    Peers.misreport(:all_pending("ann"))
+    expect run_command("poll").stdout.lines().last_items(3) == [
+      "Pay period                Employee  Amount  Held up",
+      "2026-12-01 to 2026-12-14  ann       240.00  in dispute: batch 1 to A, bounced (refused), with 0.00 back",
+      "2026-12-01 to 2026-12-14  bob       120.00  traveling: batch 1 to A, bounced (refused), with 0.00 back",
     ]
   })
 }
@@ -1356,6 +1370,8 @@ test "a reply that differs from the books still closes an account, and nothing e
       2027-01-06  2026-12-15 to 2026-12-28   60.00       0.00       0.00   0.00  60.00  OVERDUE
 
       Pay period                Employee  Amount  Held up
+      2026-12-01 to 2026-12-14  ann       240.00  in dispute: batch 1 to A, pending
+      2026-12-01 to 2026-12-14  bob       120.00  in dispute: batch 1 to A, pending
       2026-12-15 to 2026-12-28  ann        60.00  stuck: {closed_at_a}
       """
     expect run_command("report") == CommandResult { stdout: "{expected}\n" }

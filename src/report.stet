@@ -9,16 +9,19 @@ import ./mergers { path }
 import ./money
 import ./totals { PeriodTotals }
 
-// Each pay period's totals, and then each amount that's held up.
+// Each pay period's totals, and then each amount that's held up or in dispute.
 pub fn by_deadline(books: Books, today: Date) -> Text {
   periods = totals.by_period(books, today)
+  disputed = books.disputed_periods()
   var rows: List<List<Text>> = [
     ["Deadline", "Pay period", "Owed", "Delivered", "Traveling", "Ready", "Stuck", "Status"],
   ]
   for row in periods {
     sums = row.totals
     amounts = [sums.owed, sums.delivered, sums.traveling, sums.ready, sums.stuck].map(money.show)
-    rows.push(["{row.deadline}", "{row.period}"] + amounts + [status(row, today)])
+    rows.push(
+      ["{row.deadline}", "{row.period}"] + amounts + [status(row, disputed.has(row.period), today)]
+    )
   }
 
   summary = unicode.format_table(rows, [:left, :left, :right, :right, :right, :right, :right])
@@ -31,8 +34,11 @@ pub fn by_deadline(books: Books, today: Date) -> Text {
   "{summary}\n{unicode.format_table(heading + held_up, [:left, :left, :right])}"
 }
 
-fn status(row: PeriodTotals, today: Date) -> Text {
-  if row.totals.delivered == row.totals.owed { return "done" }
+fn status(row: PeriodTotals, is_disputed: Bool, today: Date) -> Text {
+  if row.totals.delivered == row.totals.owed {
+    return if is_disputed { "DISPUTED" } else { "done" }
+  }
+
   if today > row.deadline { "OVERDUE" } else { "open" }
 }
 
@@ -46,14 +52,8 @@ fn held_up_in(
   for id, payee in books.employees {
     contribution = payee.contributions.get(period) else continue
     for payment in contribution.payments {
-      is_unconfirmed = books.batch(payment.batch).status is :unconfirmed
-      if payment.state is :bounced(_) or is_unconfirmed {
-        rows.push([
-          "{period}",
-          id,
-          money.show(payment.cents),
-          "traveling: {describe(books, payment)}",
-        ])
+      if trouble_with(books, id, period, payment) is some(trouble) {
+        rows.push(["{period}", id, money.show(payment.cents), trouble])
       }
     }
 
@@ -63,6 +63,17 @@ fn held_up_in(
   }
 
   rows.sorted_by(row => row[1][..])
+}
+
+fn trouble_with(books: Books, id: Text, period: Period, payment: Payment) -> Text? {
+  if describe_dispute(books, id, period, payment) is some(dispute) { return dispute }
+
+  is_unconfirmed = books.batch(payment.batch).status is :unconfirmed
+  if payment.state is :bounced(_) or is_unconfirmed {
+    "traveling: {describe(books, payment)}"
+  } else {
+    none
+  }
 }
 
 // One employee's totals and choices, and every payment that's been made for them.
@@ -88,7 +99,8 @@ pub fn history(books: Books, id: Str, today: Date) -> Text {
     contribution = payee.contributions[period]
     for payment in contribution.payments {
       sent = books.batch(payment.batch).date
-      amounts.push(["{period}", money.show(payment.cents), "{sent}", describe(books, payment)])
+      place = describe_dispute(books, id, period, payment) else describe(books, payment)
+      amounts.push(["{period}", money.show(payment.cents), "{sent}", place])
     }
 
     if contribution.unsent > 0 {
@@ -129,6 +141,12 @@ fn describe(books: Books, payment: Payment) -> Text {
   }
 
   "batch {payment.batch} to {payment.destination().fund}, {fate}"
+}
+
+// Returns none unless that payment's own line is in dispute.
+fn describe_dispute(books: Books, id: Text, period: Period, payment: Payment) -> Text? {
+  is_disputed = books.batch(payment.batch).disputed.has((id, period))
+  if is_disputed { "in dispute: {describe(books, payment)}" } else { none }
 }
 
 // What becomes of an employee's unsent money for a period.

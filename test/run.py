@@ -77,7 +77,8 @@ def test_large(employees=5000, periods=26):
     for line in bounced:
         line["status"] = "delivered"
     assert run(*books, "send", exit_code=3, warnings=len(bounced) + 1).startswith("Nothing to")
-    assert run(*books, "report").count("in dispute") == len(bounced)
+    report = run(*books, "report")
+    assert report.count("stuck: in dispute") == report.count("in dispute: batch 1") == len(bounced)
     for line in bounced:
         line["status"] = "bounced"
 
