@@ -2172,9 +2172,9 @@ fn hear(edit model: Model, link: Link) -> Bool {
   })
 
   for number in heard { model.batches[number - 1].hear(Peers.lines_in(number)) }
-  if link is :differing { model.batches[0].disputed = model.batches[0].lines }
+  if link is :differing { model.batches[0].hear_part(Peers.lines_in(1)) }
 
-  Peers.expect_polls(heard)
+  Peers.expect_polls(if link is :differing { wanted } else { heard })
   heard == wanted
 }
 
@@ -2403,5 +2403,15 @@ test "a line in dispute is shown, whatever had become of it" {
     :send,
     :deliver_all,
     :send_over(each(Link.going_back, Link.differing), false),
+  ])
+}
+
+test "whatever follows a closed account in a differing reply, no money goes there" {
+  play([
+    :answer(:ann, :closes),
+    :earn(:ann, 3, 70),
+    :send_over(:differing, each(false, true)),
+    :retry(:a),
+    :send_over(each(Link.all), true),
   ])
 }

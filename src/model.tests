@@ -10,6 +10,7 @@ pub data ModelBatch {
   lines: List<FakeLine>,
   disputed: List<FakeLine> = [],
   lifted: List<FakeLine> = [],
+  closed: List<FakeLine> = [],  // by replies that differed from the books
 }
 
 fn is_for_same_pay(one: FakeLine, other: FakeLine) -> Bool {
@@ -30,6 +31,12 @@ pub fn ModelBatch.hear(edit self, reply: [FakeLine]) {
       known = said
     }
   }
+}
+
+// Takes a reply that has only some of the lines that were sent.
+pub fn ModelBatch.hear_part(edit self, reply: [FakeLine]) {
+  @disputed = @lines
+  @closed += reply.filter(line => line.reason == "account_closed")
 }
 
 pub data Model {
@@ -79,7 +86,7 @@ pub fn Model.retry(edit self, fund: Str) -> Bool {
 
 // A closed account counts even after a retry.
 fn ModelBatch.bounces_that_count(self) -> List<FakeLine> {
-  @lines.filter(
+  @closed + @lines.filter(
     line => line.status == "bounced"
       and (line.reason == "account_closed" or not @lifted.any(each => is_for_same_pay(each, line)))
   )
