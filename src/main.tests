@@ -1400,6 +1400,39 @@ test "a line that was never sent closes nothing" {
   })
 }
 
+fn closed_warning(line: Int, id: Str, fund: Str) -> Text {
+  "resender: line {line}: {fund} has closed {id}'s account, so nothing can be sent under this choice\n"
+}
+
+// A has closed Ann's account, and X has merged into A.
+fn with_closed_account(story: fn()) {
+  with_more_for_ann(() => {
+    hear_ann_bounce(1, "account_closed")
+    expect load_mergers("X,2026-06-01,A").exit_code == 0
+    story()
+  })
+}
+
+test "a choice that leads to a closed account is recorded, with a warning the first time" {
+  with_closed_account(() => {
+    fund = each("A", "X")
+    rows = "bob,2027-03-01,{fund},2\nann,2027-03-01,{fund},1"
+    expect load_choices(rows) == CommandResult {
+      stdout: "2 added, 0 amended, 0 unchanged.\n",
+      stderr: closed_warning(3, "ann", "A"),
+    }
+
+    expect load_choices(rows) == CommandResult { stdout: "0 added, 0 amended, 2 unchanged.\n" }
+  })
+}
+
+test "a file of choices that's refused gives no warning" {
+  with_closed_account(() => {
+    expect load_choices("ann,2027-03-01,A,1\nann,2027-03-01,B,1")
+      == refusal("line 3: ann has an earlier row for 2027-03-01")
+  })
+}
+
 // The first eight say which line this is, and that its account is closed.
 type Member =
   | employee
@@ -1900,6 +1933,16 @@ test "money that may have been paid twice shows as disputed, and not as done" {
       2026-12-01 to 2026-12-14  240.00  2027-01-04  batch 2 to A, delivered
       """
     expect run_command("history ann") == CommandResult { stdout: "{history}\n" }
+  })
+}
+
+test "a choice of a fund that older books have as closed gives a warning" {
+  with_tool(() => {
+    write_file("books/books.json", books_with_faults())
+    expect load_choices("007,2027-01-01,a,9\n7,2027-01-01,a,9") == CommandResult {
+      stdout: "2 added, 0 amended, 0 unchanged.\n",
+      stderr: closed_warning(2, "007", "A"),
+    }
   })
 }
 
