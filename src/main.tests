@@ -2181,7 +2181,15 @@ fn take_step(edit model: Model, step: Step) {
 fn choose(edit model: Model, worker: Worker, fund: Str, days_ahead: Int) {
   date = days_from_now(days_ahead)
   account = account_for(date, fund.upper_ascii())
-  expect load_choices("{worker},{date},{fund},{account}", "--amend").exit_code == 0
+  is_new = model.funds.get(("{worker}", date)) != fund.upper_ascii()
+  loaded = load_choices("{worker},{date},{fund},{account}", "--amend")
+  expect loaded.exit_code == 0
+  expect loaded.stderr
+    == match model.first_closed(worker.name, fund.upper_ascii(), days_from_now(0)) {
+      some(closed) if is_new => closed_warning(2, worker.name, closed)
+      else => ""
+    }
+
   model.funds[("{worker}", date)] = fund.upper_ascii()
 }
 
@@ -2456,5 +2464,20 @@ test "whatever follows a closed account in a differing reply, no money goes ther
     :send_over(:differing, each(false, true)),
     :retry(:a),
     :send_over(each(Link.all), true),
+  ])
+}
+
+test "a choice is warned of just when today's mergers lead it to a closed account" {
+  play([
+    :answer(:ann, :closes),
+    :answer(:ann, :gives_back),
+    :choose(:ann, :b, :today),
+    :send,
+    :answer(:ann, each(Answer.closes, Answer.refuses)),
+    :poll,
+    :merge(:c, :b, each(Start.today, Start.tomorrow)),
+    :merge(:b, :a, :last_week),
+    :choose(:ann, each(FundName.b, FundName.c), each(Start.today, Start.next_month)),
+    :choose(:bob, :c, :today),
   ])
 }
