@@ -47,6 +47,9 @@ None.
   spaces are ignored.
 - Money follows the choice in force on the day it's sent, whatever its pay period, and never falls
   back to an older one.
+- `choices` warns of a closed fund even for a choice that isn't in force, and goes by today's
+  mergers whatever the choice's date. If the time zone can't be read, it records the file, and says
+  that it couldn't check.
 - A bounce counts against the fund that the line was sent to, under the choice that it was sent
   under. A newer choice may name the same fund and account, unless the fund reported the account
   closed.

@@ -59,6 +59,8 @@ The first `poll` prints:
 - Whatever the options, `pay` refuses a file with a period of more than 366 days, counting both ends,
   or a deadline before its period's first day. A row whose employee and three dates are already
   recorded is exempt, so it can still be reloaded or amended.
+- `choices` warns of each added or amended row whose fund, or one that its mergers lead to by today,
+  has closed that employee's account. The row is still recorded, and the exit code is 0.
 - A fund has one merger at most. A row with a blank date and successor cancels it, with `--amend`.
   `mergers` refuses a file that would leave a fund leading back to itself, whatever the dates.
 - Money's *path* starts at the fund in the employee's latest choice that has begun, and follows each

@@ -181,12 +181,24 @@ pub fn Employee.route(self, mergers: Mergers, today: Date) -> Route {
   @route_along(choice, path(mergers, choice.fund, today))
 }
 
-spec fn Employee.is_open_along(self, funds: [Fund]) -> Bool {
+pub spec fn Employee.is_open_along(self, funds: [Fund]) -> Bool {
   every fund in funds { not @closed_funds.has(fund) }
 }
 
 spec fn Employee.is_unrefused_along(self, choice: Choice, funds: [Fund]) -> Bool {
   every fund in funds { not is_refused(@bounces, Destination { choice, fund }) }
+}
+
+// The first of these funds that has closed the account.
+pub fn Employee.first_closed(self, funds: [Fund]) -> Fund? {
+  claim match result {
+    some(closed) => any at, fund in funds {
+      fund == closed and @closed_funds.has(fund) and @is_open_along(funds[..at])
+    }
+    none => @is_open_along(funds)
+  }
+
+  funds.first_where(fund => @closed_funds.has(fund))
 }
 
 // Gives the first kind of obstacle that the path has, at the earliest fund that has it.
@@ -210,9 +222,7 @@ fn Employee.route_along(self, choice: Choice, funds: [Fund]) -> Route {
       destination == end and is_clear and @bounces.get(end) == bounce
   }
 
-  if funds.first_where(fund => @closed_funds.has(fund)) is some(closed) {
-    return :stuck(:closed(closed))
-  }
+  if @first_closed(funds) is some(closed) { return :stuck(:closed(closed)) }
 
   for fund in funds {
     destination = Destination { choice, fund }

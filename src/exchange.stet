@@ -1,5 +1,4 @@
 // The order in which the books are saved and the clearing service is called.
-import system
 import time { Date }
 import ./books { Books, Mismatch, NewBatch, has_line_for }
 import ./calendar
@@ -8,7 +7,7 @@ import ./contribution { BatchNumber }
 import ./employee { Line, Period }
 import ./mergers { has_merged }
 import ./money
-import ./report
+import ./report { warn }
 import ./storage { Storage }
 import ./totals
 
@@ -354,5 +353,3 @@ fn describe(batch: NewBatch) -> Text {
   total = batch.lines.sum(line => i128(line.cents))
   "batch {batch.number} ({batch.lines.size.with_noun("line", "lines")}, ${money.show(total)})"
 }
-
-fn warn(message: Str) { Log.line("resender: {system.unquoted_line(message)}") }

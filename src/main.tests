@@ -1426,6 +1426,25 @@ test "a choice that leads to a closed account is recorded, with a warning the fi
   })
 }
 
+test "an amended choice is warned of too" {
+  with_closed_account(() => {
+    expect load_choices("ann,2026-01-01,A,9", "--amend") == CommandResult {
+      stdout: "0 added, 1 amended, 0 unchanged.\n",
+      stderr: closed_warning(2, "ann", "A"),
+    }
+  })
+}
+
+test "a bad time zone stops no choice, and is only mentioned if a warning may be missing" {
+  with_closed_account(() => {
+    id = each("ann", "bob")
+    write_file("rows.csv", "employee,date,fund,account\n{id},2027-03-01,X,1\n")
+    result = run_command("TZ=Nowhere/Else choices rows.csv")
+    expect result.exit_code == 0 and result.stdout == "1 added, 0 amended, 0 unchanged.\n"
+    expect if id == "ann" { result.stderr.contains("couldn't check") } else { result.stderr == "" }
+  })
+}
+
 test "a file of choices that's refused gives no warning" {
   with_closed_account(() => {
     expect load_choices("ann,2027-03-01,A,1\nann,2027-03-01,B,1")

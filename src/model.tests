@@ -118,9 +118,11 @@ fn Model.destination(self, employee: Str, today: Date) -> (Text, Text)? {
 
 // The first fund that has closed the employee's account, from this one along today's mergers.
 pub fn Model.first_closed(self, employee: Str, fund: Str, today: Date) -> Text? {
-  is_closed = @batches.flat_map(batch => batch.bounces_that_count()).any(
-    line => line.employee == employee and line.fund == fund and line.reason == "account_closed"
-  )
+  is_closed = @batches
+    .flat_map(batch => batch.bounces_that_count())
+    .any(
+      line => line.employee == employee and line.fund == fund and line.reason == "account_closed"
+    )
   if is_closed { return fund }
 
   (date, successor) = try @mergers.get(fund)

@@ -1,4 +1,5 @@
 // What the clerk reads.
+import system
 import time { Date }
 import unicode
 import ./books { Books }
@@ -8,6 +9,8 @@ import ./funds { Bounce, Destination }
 import ./mergers { path }
 import ./money
 import ./totals { PeriodTotals }
+
+pub fn warn(message: Str) { Log.line("resender: {system.unquoted_line(message)}") }
 
 // Each pay period's totals, and then each amount that's held up or in dispute.
 pub fn by_deadline(books: Books, today: Date) -> Text {

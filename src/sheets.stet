@@ -205,7 +205,15 @@ fn refuse_overlaps(books: Books, newly_owed: Map<(Text, Period), Int>) {
   }
 }
 
-pub fn load_choices(edit books: Books, text: Str, may_amend: Bool) -> Tally {
+// A row that added or amended a choice.
+pub data NewChoice { line: Int, employee: Text, fund: Fund }
+
+pub fn load_choices(
+  edit books: Books,
+  text: Str,
+  may_amend: Bool,
+  edit changed: List<NewChoice>,
+) -> Tally {
   proved require books.is_sound()
   claim books.is_sound() and books.keeps_history_of(old books)
   claim identical(books.batches, (old books).batches)
@@ -218,11 +226,16 @@ pub fn load_choices(edit books: Books, text: Str, may_amend: Bool) -> Tally {
     }
 
     choice = Choice { date: row.date, fund, account: row.account }
-    match books.choice_dated(row.employee, row.date) {
+    recorded = books.choice_dated(row.employee, row.date)
+    match recorded {
       none => tally.added += 1
       some(known) if known == choice => tally.unchanged += 1
       some(_) if may_amend => tally.amended += 1
       some(_) => fail conflict(line, "{row.employee} already has another choice dated {row.date}")
+    }
+
+    if recorded != choice {
+      changed.push(NewChoice { line, employee: row.employee, fund })
     }
 
     books.choose(row.employee, choice)
