@@ -183,8 +183,47 @@ def test_retry(employees=5000, periods=26):
     assert report.count("stuck: ") == report.count("closed the account") == closed
 
 
+# A year's reply has one line that can't be read, and then one that differs from the books. Each time
+# it closes the accounts of half the employees. Their year can't be loaded again under other ids.
+def test_faults(employees=5000, periods=26):
+    service.batches.clear()
+    books = ["--books", "faults"]
+    days = [datetime.date(2025, 7, 1) + datetime.timedelta(14 * at) for at in range(periods + 1)]
+
+    def pay(prefix, days, **ending):
+        ids = [f"{prefix}{number}" for number in range(employees)]
+        rows = [f"{id},{day},{day},{day},1000,12" for id in ids for day in days]
+        header = "employee,period_start,period_end,deadline,pay,rate_percent"
+        run(*books, "pay", write_csv("pay.csv", header, rows), **ending)
+
+    def choose(date, **ending):
+        rows = [f"e{number},{date},WATTLE01,{number}" for number in range(employees)]
+        run(*books, "choices", write_csv("choices.csv", "employee,date,fund,account", rows), **ending)
+
+    pay("e", days[:-1])
+    choose("2025-07-01")
+    run(*books, "send")
+    pay("0E", days[:-1], exit_code=1, warnings=1)
+    pay("e", days[-1:])
+
+    for half, cents in enumerate(["unreadable", 1]):
+        lines = service.batches[1]["lines"]
+        for line in lines:
+            if int(line["account"]) % 2 == half:
+                line.update(status="bounced", reason="account_closed")
+        lines[0]["cents"] = cents
+        report = run(*books, "poll", exit_code=3, warnings=1)
+        assert report.count("closed the account") == employees // 2 * (half + 1)
+
+    assert report.count("in dispute: batch 1") == employees * periods
+    assert run(*books, "history", "e0").count("in dispute: batch 1") == periods
+    choose("2026-07-01", warnings=employees)
+    assert run(*books, "send", "--anyway", exit_code=3, warnings=2).startswith("Nothing to send")
+
+
 test_example()
 test_large()
 test_long()
 test_merger()
 test_retry()
+test_faults()
