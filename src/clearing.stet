@@ -15,10 +15,15 @@ pub type Clearing { api: web.Client }
 
 // What a call found out. The lines that say that an account is closed are kept apart, because they
 // count even if the rest of the reply is of no use.
-pub data News { closed: List<Line> = [], answer: Answer }
+pub type News { pub readonly closed: List<Line> = [], pub readonly answer: Answer }
+  claim if @answer is :statement(:accepted(listed)) {
+    every (line, outcome) in listed { not outcome.closes_account() or @closed.has(line) }
+  }
 
 // A call that gave no statement may or may not have had an effect.
 pub type Answer = statement(Statement) | no_statement(why: Text)
+
+pub fn News.into_answer(take self) -> Answer { take @answer }
 
 pub fn from_env() -> Clearing {
   api = web.from_env(url: "CLEARING_URL", bearer: "CLEARING_TOKEN")

@@ -5,6 +5,7 @@ import ./calendar
 import ./clearing { Clearing, News }
 import ./contribution { BatchNumber }
 import ./employee { Line, Period }
+import ./funds { Fund }
 import ./mergers { has_merged }
 import ./money
 import ./report { warn }
@@ -39,6 +40,7 @@ fn catch_up(store: Storage, service: Clearing, edit books: Books, patience: Dura
   }
 
   claim has_heard_disputes(books) and keeps_disputes(books, old books)
+  claim has_heard_closed_accounts(books, old books)
   claim if succeeds and is_every_reply_taken() { result and books.is_all_confirmed() }
 
   // What it saves on the way never goes back on the books that it was given, or on another save.
@@ -63,6 +65,7 @@ fn catch_up(store: Storage, service: Clearing, edit books: Books, patience: Dura
 
     invariant books.is_sound() and books.keeps_history_of(old books) and follows_last_save(books)
     invariant has_heard_disputes(books) and keeps_disputes(books, old books)
+    invariant has_heard_closed_accounts(books, old books)
     invariant every Books.record(_, recorded, _) returned _ { recorded < number }
     invariant every Books.record(_, refused, _) failed _ { refused < number }
 
@@ -121,6 +124,16 @@ pub fn send(store: Storage, service: Clearing, anyway: Bool) -> Bool {
         is_settled(number, id, period)
       }
     }
+  }
+
+  // Nor to a fund that any reply has said closed the account, whatever else that reply said.
+  claim before Clearing.submit(_, batch) {
+    last Storage.load returned was
+      and every Clearing.ask(_, _, _, number, _) returned news {
+        every line in batch.lines {
+          not was.has_line_among(number, news.closed, line.employee, line.fund)
+        }
+      }
   }
 
   // Nothing stops a send but a batch that can't be polled, or whose reply differs from the books.
@@ -264,7 +277,16 @@ fn update(store: Storage, edit books: Books, number: BatchNumber, ask: fn() -> N
   claim Storage.save.calls.size <= 1
   claim every Storage.save(_, saved) returned _ { identical(saved, books) }
 
-  // A new dispute is on disk before anything else is asked or sent.
+  // A newly closed account is on disk before anything else is asked or sent.
+  claim if succeeds {
+    every id: Text, fund: Fund {
+      if books.is_closed(id, fund) and not (old books).is_closed(id, fund) {
+        last Storage.save(_, saved) returned _ and saved.is_closed(id, fund)
+      }
+    }
+  }
+
+  // So is a new dispute.
   claim if succeeds {
     every id: Text, period: Period {
       if books.is_disputed_in(number, id, period)
@@ -276,7 +298,7 @@ fn update(store: Storage, edit books: Books, number: BatchNumber, ask: fn() -> N
 
   news = ask()
   has_closed_more = books.close_accounts(number, news.closed)
-  statement = match take news.answer {
+  statement = match news.into_answer() {
     :statement(statement) => statement
     :no_statement(why) => {
       if has_closed_more { store.save(books) }
@@ -332,6 +354,15 @@ spec fn has_heard_disputes(books: Books) -> Bool {
         if known.has_line(number, line) { books.is_disputed_in(number, line.employee, line.period) }
       }
     }
+}
+
+// The books have each account that a reply has closed, on a line that `earlier` has in that batch.
+spec fn has_heard_closed_accounts(books: Books, earlier: Books) -> Bool {
+  every Clearing.ask(_, _, _, number, _) returned news {
+    every line in news.closed {
+      if earlier.has_line(number, line) { books.is_closed(line.employee, line.fund) }
+    }
+  }
 }
 
 // Each dispute in `earlier` still stands, unless a reply for its own batch has agreed on its line.

@@ -130,6 +130,17 @@ pub fn load_pay(edit books: Books, text: Str, may_amend: Bool, may_overlap: Bool
       not books.owes(id, period) or (old books).owes(id, period) or newly_owed.has((id, period))
     }
 
+    invariant has_no_new_absurd_dates(books, old books)
+    invariant every id: Text, period: Period {
+      if not seen.has((id, period)) {
+        books.earnings_of(id, period) == (old books).earnings_of(id, period)
+      }
+    }
+
+    invariant every period: Period {
+      books.deadlines.get(period) == (deadlines.get(period) else (old books).deadlines.get(period))
+    }
+
     period = Period { start: row.period_start, end: row.period_end }
     earnings = Earnings { pay: row.pay, rate: row.rate_percent }
     if period.end < period.start {
