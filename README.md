@@ -79,8 +79,8 @@ The first `poll` prints:
   from the books. Until a reply for the same batch agrees on that line, its employee is sent
   nothing for its period or for one that shares a day with it, and each `poll` and `send` exits
   with 3.
-- `history` and the report's lower table show each line that's in dispute, as `in dispute: batch 1
-  to A, …`, whatever had become of it. Its period reads `DISPUTED` where it would have read `done`.
+- `history` and the report's lower table mark each such line with `in dispute:`, whatever had become
+  of it. Its period reads `DISPUTED` where it would have read `done`.
 - Even in a reply that differs from the books, a line that bounced as `account_closed` closes that
   fund for that employee, if it matches one of that batch's lines in all six fields. Nothing else in
   that reply is taken.
@@ -141,7 +141,10 @@ A *statement* is the service's reply about one batch, which the books either tak
   owed once. What's owed never falls below what's delivered and in transit. Without `--amend`, no
   pay file changes pay or a deadline that's already recorded.
 - Without `--overlap`, no pay file makes an employee owed twice for the same day, or newly owed for
-  a period that shares a day with another that's in dispute.
+  a period that shares a day with another that's in dispute, under any ids that count as one. Which
+  ids those are is only tested.
+- No pay file gives an employee a period of more than 366 days, or a deadline before its period,
+  unless they had those same three dates before it.
 
 **Sending**
 - A new batch has all the money that's ready, once, each amount under its own period, apart from
@@ -188,14 +191,21 @@ A *statement* is the service's reply about one batch, which the books either tak
 **The service's statements**
 - The books take only the statement that the service has just given for that batch. They take it
   just when it lists exactly the lines that were sent, and doesn't reverse whether the batch was
-  accepted or withdrawn. Otherwise only its disputes change.
+  accepted or withdrawn. Otherwise only its disputes and closed accounts change.
 - Each payment in the batch then has the status of its own line, unless the service has gone back
   on its word, and no other payment changes. Nothing counts as delivered unless its line says so.
 - A payment's money becomes unsent again only if all of it is back or its batch was withdrawn. That
   happens once, and for its own employee and period.
-- In a statement that's taken, an "account closed" line marks the fund that it went to as closed for
-  that employee, and for no one else. Any bounce that isn't lifted counts against the fund that its
-  line went to, under the choice that it was sent under.
+- In a statement that's taken, any bounce that isn't lifted counts against the fund that its line
+  went to, under the choice that it was sent under.
+
+**Closed accounts**
+- An "account closed" line that matches a line of its batch marks that fund as closed for that
+  employee, and for no one else, whether or not the books take the statement. A line that doesn't
+  match closes nothing. Finding such lines in a reply that can't be read whole is only tested.
+- A newly closed account is saved before the next call to the service. Even with `--anyway`, a `send`
+  pays nothing into an account that a reply has closed in that same run, or that the books have as
+  closed.
 
 **The books**
 - Each save keeps every closed account, bounce and payment that the command loaded or last saved,
@@ -211,7 +221,7 @@ A *statement* is the service's reply about one batch, which the books either tak
 
 ### Where the proofs stop
 - They're about what the books know. With `--anyway`, a closed account or a dispute that hasn't been
-  heard doesn't stop any money, and nor does a closed account in a refused statement.
+  heard doesn't stop any money.
 - They're about one run, from the books that it loads and the date that it reads to the calls that
   it makes. They don't cover the lock, the disk, the JSON on it or on the wire, or the clock.
 - They say what holds if a batch is submitted or the books are saved, and not that a batch gets
@@ -224,17 +234,20 @@ mergers may go in a circle. If not, they're reported as damaged, and left alone.
 
 ### Only tested
 - Reading the CSV files, and so that a whole file that's loaded twice changes nothing, and that no
-  other file is refused as an overlap. That includes turning a file's rows into its mergers, and the
-  line that's named for a circle.
+  other file is refused as an overlap or for its dates. That includes turning a file's rows into its
+  mergers, and the line that's named for a circle.
+- That `choices` warns of just the rows that lead to a closed account.
+- That the report and the history show each line that's in dispute, and no other.
 - That books from before mergers or retries open, with their bounces.
 - Reading a fund's name, in a file or for `retry`, and so that case and spaces make no other fund.
 - The totals that `retry` and `send` print.
 - Writing and reading the books' file and the service's JSON, including that a reply is about the
   batch that was asked for, and that what a poll hears is saved and used for the next batch.
-- That a dispute that the clerk was warned of outlasts a kill, a power cut or a failing disk.
+- That a dispute that the clerk was warned of outlasts a kill, a power cut or a failing disk, and
+  that a closed account outlasts a kill.
 - That polling gives up on a service that hangs.
 - The options, the local date, the exit codes, and the text of the report, the history and the list
-  of mergers, "done" and "OVERDUE" included.
+  of mergers, "done", "DISPUTED" and "OVERDUE" included.
 - That nothing is lost or paid twice across kills, power cuts, lost replies and runs that overlap,
   by simulation against a fake service. It has never met a real one.
 - That every cent arrives in the end. Random stories that span months compare each batch with a
@@ -245,3 +258,4 @@ mergers may go in a circle. If not, they're reported as damaged, and left alone.
   history: after five such years, a `send` to a local service took five seconds.
 - That a year of returns for 250 of those 5,000 follows a chain of 2,000 mergers.
 - That one retry frees a year of returns for those 5,000, apart from the closed accounts.
+- That replies which are flawed in one line of such a year still close 5,000 accounts.
