@@ -1548,6 +1548,8 @@ fn expect_closing(flaws: [Flaw], hearing: Hearing, is_disputed: Bool) {
       }
     }
 
+    // A newer choice of the same fund gets past a bounce for any other reason.
+    _ = load_choices("ann,2027-03-01,A,1")
     Peers.hide(1)
     _ = run_command("send --anyway")
     is_closed = not flaws.any(
@@ -1578,6 +1580,10 @@ test "each kind of flaw in a reply still lets it close an account" {
     :says_withdrawn,
   )
   expect_closing([flaw], :killed_poll, each(false, true))
+}
+
+test "a bounce that gives no reason closes nothing" {
+  expect_closing([:changes(:ann, :reason, none)], :killed_poll, true)
 }
 
 test "a closed account is kept if its run is killed, though the reply agreed with the books" {
