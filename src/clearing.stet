@@ -75,7 +75,9 @@ fn read_reply(reply: Reply, number: BatchNumber) -> News {
   }
 
   listed = reply.lines.map(from_wire)
-  closed = listed.filter(((_, outcome)) => outcome.closes_account()).map(((line, _)) => line)
+  closed = listed
+    .filter(((_, outcome)) => outcome is :bounced(bounce) and bounce.reason is :account_closed)
+    .map(((line, _)) => line)
   answer: Answer = match reply.status {
     _ if reply.batch != number => :no_statement("the reply is about batch {reply.batch}")
     :accepted => :statement(:accepted(listed))

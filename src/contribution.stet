@@ -16,7 +16,7 @@ pub type State =
 // What the clearing service says of a payment.
 pub type Outcome = pending | delivered | bounced(Bounce) | withdrawn
 
-pub fn Outcome.closes_account(self) -> Bool {
+pub spec fn Outcome.closes_account(self) -> Bool {
   self is :bounced(bounce) and bounce.reason is :account_closed
 }
 

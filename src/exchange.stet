@@ -126,7 +126,8 @@ pub fn send(store: Storage, service: Clearing, anyway: Bool) -> Bool {
     }
   }
 
-  // Nor to a fund that any reply has said closed the account, whatever else that reply said.
+  // No money goes to a fund that a reply has said closed the account, whatever else that reply
+  // said.
   claim before Clearing.submit(_, batch) {
     last Storage.load returned was
       and every Clearing.ask(_, _, _, number, _) returned news {
