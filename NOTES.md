@@ -8,9 +8,9 @@ None.
 2. No cent is paid twice: money is sent again only after its return is confirmed, whatever crashes
    or gets lost on the way.
 3. Money that is sent again keeps its original pay period.
-4. A fund that reported an employee's account closed, on a line that was sent in that batch, is never
-   sent that employee's money again, whatever else the reply says. No merger takes their money to it
-   or through it, and no retry changes that.
+4. A fund that reported an employee's account closed, on a line that was sent in that batch, is
+   never sent that employee's money again, whatever else the reply says. No merger takes their money
+   to it or through it, and no retry changes that.
 5. Money goes only to the end of its path on the day it's sent, and so never to a fund that's
    recorded as merged by then. The path starts at the employee's latest choice that has begun, and
    follows each merger dated that day or earlier.
@@ -34,8 +34,8 @@ None.
 - In the report's lower table, an employee's payments for a period are in order of batch, before any
   `stuck:` row. A payment that's in dispute has no `traveling:` row.
 - A pay period is its two dates, and has one deadline. Other dates make another period.
-- The limits on a row's dates apply even if it comes to 0 cents. A row is only exempt under its exact
-  id, and with the deadline that its period had before the file.
+- The limits on a row's dates apply even if it comes to 0 cents. A row is only exempt under its
+  exact id, and with the deadline that its period had before the file.
 - A row that comes to 0 cents overlaps nothing. Of several rows that overlap, the first is named.
 - An employee has one row for a period, and one choice for a date. A file that repeats one is
   refused, and so is a file with no rows.

@@ -54,11 +54,11 @@ The first `poll` prints:
   run, add `--overlap`. Rows that already overlap can be reloaded or amended without it. A period
   that's in dispute counts even at 0, since its money may have been paid.
 - In that check, ids count as one employee if they differ only in the case of A to Z and in leading
-  zeros, as `Ann` and `ann` or `007` and `7` do. The same period under both is an overlap. Everywhere
-  else, ids are exact.
-- Whatever the options, `pay` refuses a file with a period of more than 366 days, counting both ends,
-  or a deadline before its period's first day. A row whose employee and three dates are already
-  recorded is exempt, so it can still be reloaded or amended.
+  zeros, as `Ann` and `ann` or `007` and `7` do. The same period under both is an overlap.
+  Everywhere else, ids are exact.
+- Whatever the options, `pay` refuses a file with a period of more than 366 days, counting both
+  ends, or a deadline before its period's first day. A row whose employee and three dates are
+  already recorded is exempt, so it can still be reloaded or amended.
 - `choices` warns of each added or amended row whose fund, or one that its mergers lead to by today,
   has closed that employee's account. The row is still recorded, and the exit code is 0.
 - A fund has one merger at most. A row with a blank date and successor cancels it, with `--amend`.
@@ -203,9 +203,9 @@ A *statement* is the service's reply about one batch, which the books either tak
 - An "account closed" line that matches a line of its batch marks that fund as closed for that
   employee, and for no one else, whether or not the books take the statement. A line that doesn't
   match closes nothing. Finding such lines in a reply that can't be read whole is only tested.
-- A newly closed account is saved before the next call to the service. Even with `--anyway`, a `send`
-  pays nothing into an account that a reply has closed in that same run, or that the books have as
-  closed.
+- A newly closed account is saved before the next call to the service. Even with `--anyway`, a
+  `send` pays nothing into an account that a reply has closed in that same run, or that the books
+  have as closed.
 
 **The books**
 - Each save keeps every closed account, bounce and payment that the command loaded or last saved,
