@@ -31,7 +31,7 @@ fn with_payroll(story: fn()) {
   })
 }
 
-const first_lines: List<Text> = ["ann 2027-02-28 A 12000", "bob 2027-02-28 A 23006"]
+const february_lines: List<Text> = ["ann 2027-02-28 A 12000", "bob 2027-02-28 A 23006"]
 
 fn load_pay(rows: Str, options: Str = "") -> CommandResult {
   write_file("rows.csv", "{pay_header}{rows}\n")
@@ -336,7 +336,7 @@ test "what's owed is sent once, and an amendment sends only the difference" {
   with_payroll(() => {
     expect run_command("send") == CommandResult { stdout: "Sent batch 1 (2 lines, $350.06).\n" }
     expect run_command("send") == CommandResult { stdout: "Nothing to send.\n" }
-    expect Peers.taken() == first_lines
+    expect Peers.taken() == february_lines
 
     expect load_pay("ann,{february},900,12", "--amend")
       == refusal("line 2: ann has already been sent more than that")
@@ -362,7 +362,7 @@ test "a send whose polling passes midnight follows the new day's choices" {
     wait(15h - 30s)
     set_peer("clearing", :slow(50s))
     expect run_command("send").exit_code == 0
-    expect Peers.taken() == first_lines + ["ann 2027-02-28 C 12000"]
+    expect Peers.taken() == february_lines + ["ann 2027-02-28 C 12000"]
   })
 }
 
@@ -375,7 +375,7 @@ test "a batch whose replies are lost is found, and isn't sent again" {
 
     set_peer("clearing", :ok)
     expect run_command("send") == CommandResult { stdout: "Nothing to send.\n" }
-    expect Peers.taken() == first_lines
+    expect Peers.taken() == february_lines
   })
 }
 
@@ -410,7 +410,7 @@ test "books from an old backup can't pay the same money again" {
       expect run_command("send").stderr.contains("differs from the books")
     }
 
-    expect Peers.taken() == first_lines
+    expect Peers.taken() == february_lines
   })
 }
 
@@ -427,7 +427,7 @@ test "whatever fails, each amount is sent once" {
     _ = simulate(() => run_command("send"))
     expect run_command("send").exit_code == 0
     wait(1m)
-    expect Peers.taken() == first_lines
+    expect Peers.taken() == february_lines
   })
 }
 
@@ -439,7 +439,7 @@ test "two clerks can send at once" {
     set_peer("clearing", :ok)
     expect run_command("send").exit_code == 0
     wait(1m)
-    expect Peers.taken() == first_lines
+    expect Peers.taken() == february_lines
   })
 }
 
@@ -453,7 +453,7 @@ test "pay and choices that are loaded during a send are kept, and so is its batc
     expect results.all(result => result.exit_code == 0)
 
     expect run_command("send").exit_code == 0
-    expect Peers.taken() == first_lines + ["cy 2027-02-28 C 1200"]
+    expect Peers.taken() == february_lines + ["cy 2027-02-28 C 1200"]
   })
 }
 
@@ -468,7 +468,7 @@ fn with_first_batch(story: fn()) {
   })
 }
 
-const with_resend: List<Text> = first_lines + ["ann 2027-02-28 B 12000"]
+const with_resend: List<Text> = february_lines + ["ann 2027-02-28 B 12000"]
 
 test "a bounced amount is resent once it's back, under its own period" {
   with_first_batch(() => {
@@ -477,7 +477,7 @@ test "a bounced amount is resent once it's back, under its own period" {
     expect run_command("send").stdout == "Nothing to send.\n"
 
     Peers.bounce(1, "ann", reason)
-    expect run_command("poll").exit_code == 0 and Peers.taken() == first_lines
+    expect run_command("poll").exit_code == 0 and Peers.taken() == february_lines
     for _ in 0..2 { expect run_command("send").exit_code == 0 }
     expect Peers.taken() == with_resend
   })
@@ -506,7 +506,7 @@ test "new pay doesn't follow a bounce into a closed account, and colleagues are 
       "ann,2027-03-01,2027-03-07,2027-03-16,100,12\nbob,2027-03-01,2027-03-07,2027-03-16,100,12"
     )
     expect run_command("send").exit_code == 0
-    expect Peers.taken() == first_lines + ["bob 2027-03-07 A 1200"]
+    expect Peers.taken() == february_lines + ["bob 2027-03-07 A 1200"]
   })
 }
 
@@ -515,7 +515,7 @@ test "a batch that can't be polled stops the sending, unless the clerk insists" 
     _ = load_pay("bob,2027-03-01,2027-03-07,2027-03-16,100,12")
     set_peer_behavior("clearing", Behavior { path: "/batches/1", response: :status(404) })
     expect run_command("poll").exit_code == 3
-    expect run_command("send").stderr.contains("use --anyway") and Peers.taken() == first_lines
+    expect run_command("send").stderr.contains("use --anyway") and Peers.taken() == february_lines
 
     insisted = run_command("send --anyway")
     expect insisted.exit_code == 3 and insisted.stdout == "Sent batch 2 (1 line, $12.00).\n"
@@ -566,7 +566,7 @@ test "money isn't resent if the service says that it was delivered after all" {
     _ = run_command("poll")
     Peers.deliver(1, "ann")
     expect run_command("send").stderr.contains("went back on what it said of ann")
-    expect Peers.taken() == first_lines
+    expect Peers.taken() == february_lines
   })
 }
 
@@ -593,7 +593,7 @@ test "a monthly payroll hears of an account that closed after the last poll" {
     _ = load_pay("ann,2027-03-01,2027-03-31,2027-04-09,100,12")
     expect run_command("send").stdout
       == "Nothing to send.\n$132.00 is stuck. The report says why.\n"
-    expect Peers.taken() == first_lines
+    expect Peers.taken() == february_lines
   })
 }
 
@@ -606,7 +606,7 @@ test "a return that the service has taken back isn't resent a month later" {
     expect run_command("send").exit_code == 3
 
     wait(24h * 31)
-    expect run_command("send").exit_code == 3 and Peers.taken() == first_lines
+    expect run_command("send").exit_code == 3 and Peers.taken() == february_lines
   })
 }
 
@@ -625,7 +625,7 @@ test "a batch that was withdrawn at the wrong account isn't paid again" {
   with_payroll(() => {
     withdraw_at_wrong_account()
     expect run_command("send").stderr.contains("batch 1: the service's copy differs from the books")
-    expect Peers.taken() == first_lines
+    expect Peers.taken() == february_lines
   })
 }
 
@@ -636,7 +636,7 @@ test "--anyway pays the rest, but not a return that the service has taken back" 
     Peers.deliver(1, "ann")
     _ = load_pay("ann,2027-03-01,2027-03-07,2027-03-16,100,12")
     expect run_command("send --anyway").exit_code == 3
-    expect Peers.taken() == first_lines + ["ann 2027-03-07 B 1200"]
+    expect Peers.taken() == february_lines + ["ann 2027-03-07 B 1200"]
 
     Peers.bounce(1, "ann", "fund_merged")
     expect run_command("send") == CommandResult { stdout: "Sent batch 3 (1 line, $120.00).\n" }
@@ -648,7 +648,7 @@ test "--anyway pays the rest, but not a withdrawn batch that the service turns o
     withdraw_at_wrong_account()
     _ = load_pay("ann,2027-03-01,2027-03-07,2027-03-16,100,12")
     expect run_command("send --anyway").exit_code == 3
-    expect Peers.taken() == first_lines + ["ann 2027-03-07 A 1200"]
+    expect Peers.taken() == february_lines + ["ann 2027-03-07 A 1200"]
   })
 }
 
@@ -667,7 +667,7 @@ test "whatever fails, a return is resent once" {
 
 const fortnight = "2026-12-01,2026-12-14,2026-12-23"
 const next_fortnight = "2026-12-15,2026-12-28,2027-01-06"
-const bounced_lines: List<Text> = ["ann 2026-12-14 A 24000", "bob 2026-12-14 A 12000"]
+const fortnight_lines: List<Text> = ["ann 2026-12-14 A 24000", "bob 2026-12-14 A 12000"]
 
 const ann_went_back =
   "batch 1: the service went back on what it said of ann, 2026-12-01 to 2026-12-14"
@@ -675,12 +675,9 @@ const ann_went_back =
 // Ann's $240 and Bob's $120 have come back from batch 1, and both have since chosen fund C. Now the
 // service says that Ann's line was delivered, which the books haven't heard yet.
 fn with_return_taken_back(story: fn()) {
-  with_tool(() => {
-    _ = load_pay("ann,{fortnight},2000,12\nbob,{fortnight},1000,12")
-    _ = load_choices("ann,2026-12-01,A,1\nbob,2026-12-01,A,2")
-    _ = run_command("send")
+  with_pending_lines(() => {
     for employee in ["ann", "bob"] { Peers.bounce(1, employee, "fund_merged") }
-    expect run_command("poll").exit_code == 0 and Peers.taken() == bounced_lines
+    expect run_command("poll").exit_code == 0 and Peers.taken() == fortnight_lines
     _ = load_choices("ann,2027-01-01,C,1\nbob,2027-01-01,C,2")
     Peers.deliver(1, "ann")
     story()
@@ -694,7 +691,7 @@ test "a disputed line holds up neither the rest of its batch nor the employee's 
     expect result.exit_code == 3 and result.stderr.contains(ann_went_back)
     expect result.stdout
       == "Sent batch 2 (2 lines, $180.00).\n$240.00 is stuck. The report says why.\n"
-    expect Peers.taken() == bounced_lines + ["ann 2026-12-28 C 6000", "bob 2026-12-14 C 12000"]
+    expect Peers.taken() == fortnight_lines + ["ann 2026-12-28 C 6000", "bob 2026-12-14 C 12000"]
   })
 }
 
@@ -713,9 +710,9 @@ test "a dispute lasts through an outage, until the service agrees with the books
   with_return_taken_back(() => {
     expect run_command("poll").exit_code == 3
     Peers.hide(1)
-    expect run_command("send").exit_code == 3 and Peers.taken() == bounced_lines
+    expect run_command("send").exit_code == 3 and Peers.taken() == fortnight_lines
     for _ in 0..2 { expect run_command("send --anyway").exit_code == 3 }
-    expect Peers.taken() == bounced_lines + ["bob 2026-12-14 C 12000"]
+    expect Peers.taken() == fortnight_lines + ["bob 2026-12-14 C 12000"]
 
     Peers.hide(none)
     Peers.bounce(1, "ann", "fund_merged")
@@ -729,7 +726,7 @@ test "a batch whose reply differed from the books stays in dispute through an ou
     withdraw_at_wrong_account()
     expect run_command("poll").exit_code == 3
     Peers.hide(1)
-    expect run_command("send --anyway").exit_code == 3 and Peers.taken() == first_lines
+    expect run_command("send --anyway").exit_code == 3 and Peers.taken() == february_lines
   })
 }
 
@@ -882,7 +879,7 @@ test "a dispute holds up a return that was moved to corrected dates before it wa
     moved = "ann,{fortnight},0,12\nann,2026-12-02,2026-12-14,2026-12-23,2000,12"
     expect load_pay(moved, "--amend").exit_code == 0
     expect run_command(each("send", "send --anyway")).exit_code == 3
-    expect Peers.taken() == bounced_lines + ["bob 2026-12-14 C 12000"]
+    expect Peers.taken() == fortnight_lines + ["bob 2026-12-14 C 12000"]
     expect_reason("in dispute with the service (batch 1)")
 
     Peers.bounce(1, "ann", "fund_merged")
@@ -897,7 +894,7 @@ test "a dispute holds up a period that shares one day with it, but not that peri
     expect run_command("send").stdout
       == "Sent batch 2 (3 lines, $192.00).\n$252.00 is stuck. The report says why.\n"
     expect Peers.taken()
-      == bounced_lines
+      == fortnight_lines
         + ["ann 2026-12-28 C 6000", "bob 2026-12-14 C 12000", "bob 2026-12-15 C 1200"]
 
     // A row of 0 that's only held up, and isn't in dispute itself, overlaps nothing.
@@ -930,7 +927,7 @@ test "a dispute outlasts amending its pay to 0 and back" {
 
     Peers.hide(1)
     _ = run_command("send --anyway")
-    expect Peers.taken() == bounced_lines + ["bob 2026-12-14 C 12000"]
+    expect Peers.taken() == fortnight_lines + ["bob 2026-12-14 C 12000"]
   })
 }
 
@@ -938,13 +935,10 @@ test "a dispute outlasts amending its pay to 0 and back" {
 
 // Ann's $240 and Bob's $120 have bounced from fund A as merged, and only Ann's is back.
 fn with_merged_bounces(story: fn()) {
-  with_tool(() => {
-    _ = load_pay("ann,{fortnight},2000,12\nbob,{fortnight},1000,12")
-    _ = load_choices("ann,2026-01-01,A,1\nbob,2026-01-01,A,2")
-    _ = run_command("send")
+  with_pending_lines(() => {
     Peers.bounce(1, "ann", "fund_merged")
     Peers.bounce(1, "bob", "fund_merged", is_back: false)
-    expect run_command("poll").exit_code == 0 and Peers.taken() == bounced_lines
+    expect run_command("poll").exit_code == 0 and Peers.taken() == fortnight_lines
     story()
   })
 }
@@ -1033,7 +1027,7 @@ test "a merger frees no money that a dispute holds up" {
     merge("A", "B")
     Peers.deliver(1, "ann")
     expect run_command("send").exit_code == 3
-    expect Peers.taken() == bounced_lines + ["ann 2026-12-28 B 6000"]
+    expect Peers.taken() == fortnight_lines + ["ann 2026-12-28 B 6000"]
     expect run_command("report").stdout
       .lines()
       .has(
@@ -1091,7 +1085,7 @@ test "whatever fails, a return is sent to the successor once" {
     _ = simulate(() => run_command("send"))
     expect run_command("send").exit_code == 0
     wait(1m)
-    expect Peers.taken() == bounced_lines + ["ann 2026-12-14 B 24000"]
+    expect Peers.taken() == fortnight_lines + ["ann 2026-12-14 B 24000"]
   })
 }
 
@@ -1112,11 +1106,18 @@ test "a merger that's recorded during a send is kept, and so is its batch" {
 
 // ## Retries
 
-// Ann's $240 and Bob's $120 are pending in batch 1, and both have chosen fund A.
-fn with_pending_lines(story: fn(), merger: Str? = none) {
+// Ann is owed $240 and Bob $120, and both have chosen fund A.
+fn with_fortnight_owed(story: fn()) {
   with_tool(() => {
     _ = load_pay("ann,{fortnight},2000,12\nbob,{fortnight},1000,12")
     _ = load_choices("ann,2026-01-01,A,1\nbob,2026-01-01,A,2")
+    story()
+  })
+}
+
+// Ann's $240 and Bob's $120 are pending in batch 1, and both have chosen fund A.
+fn with_pending_lines(story: fn(), merger: Str? = none) {
+  with_fortnight_owed(() => {
     if merger is some(row) { expect load_mergers(row).exit_code == 0 }
     expect run_command("send").stdout == "Sent batch 1 (2 lines, $360.00).\n"
     story()
@@ -1284,7 +1285,7 @@ test "a retry frees no money that a dispute holds up, until the service agrees" 
     _ = load_pay("ann,{next_fortnight},500,12")
     expect_retry("A", "60.00")
     expect run_command("send").exit_code == 3
-    expect Peers.taken() == bounced_lines + ["ann 2026-12-28 A 6000"]
+    expect Peers.taken() == fortnight_lines + ["ann 2026-12-28 A 6000"]
 
     Peers.bounce(1, "ann", "unavailable")
     expect send_lines() == ["ann 2026-12-14 A 1 24000"]
@@ -1313,7 +1314,7 @@ test "whatever fails, retried money is sent once" {
     _ = simulate(() => run_command("send"))
     expect run_command("send").exit_code == 0
     wait(1m)
-    expect Peers.taken() == bounced_lines + ["ann 2026-12-14 A 24000"]
+    expect Peers.taken() == fortnight_lines + ["ann 2026-12-14 A 24000"]
   })
 }
 
@@ -1363,7 +1364,7 @@ const differing_reply = closing_reply.replace(`"account":"2"`, `"account":"02"`)
 test "a reply that differs from the books still closes an account, and nothing else is taken" {
   with_more_for_ann(() => {
     Peers.answer_with(1, differing_reply)
-    expect run_command("send --anyway").exit_code == 3 and Peers.taken() == bounced_lines
+    expect run_command("send --anyway").exit_code == 3 and Peers.taken() == fortnight_lines
     expected = """
       Deadline    Pay period                  Owed  Delivered  Traveling  Ready  Stuck  Status
       2026-12-23  2026-12-01 to 2026-12-14  360.00       0.00     360.00   0.00   0.00  OVERDUE
@@ -1384,11 +1385,11 @@ test "an account that a differing reply closed stays closed through an outage" {
     Peers.answer_with(1, differing_reply)
     expect run_command(each("poll", "send")).exit_code == 3
     Peers.hide(1)
-    expect run_command("send --anyway").exit_code == 3 and Peers.taken() == bounced_lines
+    expect run_command("send --anyway").exit_code == 3 and Peers.taken() == fortnight_lines
 
     _ = load_choices("ann,2027-03-01,B,1")
     expect run_command("send --anyway").exit_code == 3
-    expect Peers.taken() == bounced_lines + ["ann 2026-12-28 B 6000"]
+    expect Peers.taken() == fortnight_lines + ["ann 2026-12-28 B 6000"]
   })
 }
 
@@ -1396,7 +1397,7 @@ test "a line that was never sent closes nothing" {
   with_more_for_ann(() => {
     Peers.answer_with(1, closing_reply.replace(`"cents":24000`, `"cents":24001`))
     expect run_command("send --anyway").exit_code == 3
-    expect Peers.taken() == bounced_lines + ["ann 2026-12-28 A 6000"]
+    expect Peers.taken() == fortnight_lines + ["ann 2026-12-28 A 6000"]
   })
 }
 
@@ -1594,14 +1595,12 @@ test "an account is closed by a reply that has a repeated name, or bytes that ar
   with_more_for_ann(() => {
     flaw: List<u8> = each(copy `"note":"","note":""`.bytes, concat([`"note":"`, [0xE9], `"`]))
     Peers.answer_with(1, closing_reply.bytes.replace(`"status":"pending"`, flaw))
-    expect run_command("send --anyway").exit_code == 3 and Peers.taken() == bounced_lines
+    expect run_command("send --anyway").exit_code == 3 and Peers.taken() == fortnight_lines
   })
 }
 
 test "a closed account is kept if only the second reply about a new batch reports it" {
-  with_tool(() => {
-    _ = load_pay("ann,{fortnight},2000,12\nbob,{fortnight},1000,12")
-    _ = load_choices("ann,2026-01-01,A,1\nbob,2026-01-01,A,2")
+  with_fortnight_owed(() => {
     Peers.answer_with(1, differing_reply.replace("account_closed", "unavailable"))
     set_peer_behavior("clearing", Behavior { path: "/batches/1/withdrawal", body: differing_reply })
     expect run_command("send").stderr.count("differs from the books") == 2
