@@ -15,15 +15,15 @@ with Peers = FakeClearing()
 
 type Worker = ann | bob
 
-const pay_header = "employee,period_start,period_end,deadline,pay,rate_percent\n"
+pub const pay_header = "employee,period_start,period_end,deadline,pay,rate_percent\n"
 
 // Pay periods, as a row's first day, last day and deadline.
-const february = "2027-02-01,2027-02-28,2027-03-09"
+pub const february = "2027-02-01,2027-02-28,2027-03-09"
 const fortnight = "2026-12-01,2026-12-14,2026-12-23"
 const next_fortnight = "2026-12-15,2026-12-28,2027-01-06"
 
 // There are no books yet, and pay.csv has Ann's and Bob's pay for February.
-fn with_tool(story: fn()) {
+pub fn with_tool(story: fn()) {
   pay = "{pay_header}ann,{february},1000,12\nbob,{february},2000.50,11.5\n"
   settings: [Str] = ["CLEARING_URL={peer_address("clearing")}", "CLEARING_TOKEN=placeholder-token"]
   scenarios.run(main, autostart: false, settings: settings, files: [("pay.csv", pay)], story)
@@ -31,17 +31,17 @@ fn with_tool(story: fn()) {
 
 // ## Running commands
 
-fn load_pay(rows: Str, options: Str = "") -> CommandResult {
+pub fn load_pay(rows: Str, options: Str = "") -> CommandResult {
   write_file("rows.csv", "{pay_header}{rows}\n")
   run_command("pay rows.csv {options}")
 }
 
-fn load_choices(rows: Str, options: Str = "") -> CommandResult {
+pub fn load_choices(rows: Str, options: Str = "") -> CommandResult {
   write_file("rows.csv", "employee,date,fund,account\n{rows}\n")
   run_command("choices rows.csv {options}")
 }
 
-fn load_mergers(rows: Str, options: Str = "") -> CommandResult {
+pub fn load_mergers(rows: Str, options: Str = "") -> CommandResult {
   write_file("rows.csv", "fund,date,successor\n{rows}\n")
   run_command("mergers rows.csv {options}")
 }
@@ -59,7 +59,7 @@ fn send_lines() -> List<Text> {
 }
 
 // Ann's line in that batch bounces with all of it back, and a poll hears that.
-fn hear_ann_bounce(batch: Int, reason: Str = "unavailable") {
+pub fn hear_ann_bounce(batch: Int, reason: Str = "unavailable") {
   Peers.bounce(batch, "ann", reason)
   expect run_command("poll").exit_code == 0
 }
@@ -93,12 +93,12 @@ fn withdraw_at_wrong_account() {
 
 // ## What the commands say
 
-fn refusal(problem: Str) -> CommandResult {
+pub fn refusal(problem: Str) -> CommandResult {
   CommandResult { exit_code: 1, stderr: "resender: nothing was recorded: {problem}\n" }
 }
 
 // What `choices` says of a row that leads to a closed account.
-fn closed_warning(line: Int, id: Str, fund: Str) -> Text {
+pub fn closed_warning(line: Int, id: Str, fund: Str) -> Text {
   "resender: line {line}: {fund} has closed {id}'s account, so nothing can be sent under this choice\n"
 }
 
@@ -110,7 +110,7 @@ const needs_merger = "A bounced a payment (fund merged); needs a merger dated to
 // ## Fixtures for February's pay
 
 // Ann is owed $120.00 and Bob $230.06, and both have chosen fund A.
-fn with_payroll(story: fn()) {
+pub fn with_payroll(story: fn()) {
   with_tool(() => {
     expect run_command("pay pay.csv").exit_code == 0
     expect load_choices("ann,2027-01-01,A,1\nbob,2027-01-01,A,2").exit_code == 0
@@ -164,7 +164,7 @@ fn with_pending_lines(story: fn(), merger: Str? = none) {
 }
 
 // Ann's $240 and Bob's $120 are pending in batch 1, and Ann is owed another $60.
-fn with_more_for_ann(story: fn()) {
+pub fn with_more_for_ann(story: fn()) {
   with_pending_lines(() => {
     expect load_pay("ann,{next_fortnight},500,12").exit_code == 0
     story()
@@ -174,181 +174,6 @@ fn with_more_for_ann(story: fn()) {
 fn expect_ann_stuck(reason: Str) {
   row = "2026-12-01 to 2026-12-14  ann       240.00  stuck: {reason}"
   expect run_command("report").stdout.lines().has(row)
-}
-
-// ## Pay
-
-test "a pay file that's loaded twice is owed once" {
-  with_tool(() => {
-    expect run_command("pay pay.csv").stdout == "2 added, 0 amended, 0 unchanged.\n"
-    saved = read_file("books/books.json")
-    expect run_command("pay pay.csv").stdout == "0 added, 0 amended, 2 unchanged.\n"
-    expect read_file("books/books.json") == saved
-  })
-}
-
-test "a change to recorded pay or a deadline needs --amend" {
-  with_tool(() => {
-    _ = run_command("pay pay.csv")
-    row = each("ann,{february},1100,12", "ann,2027-02-01,2027-02-28,2027-03-10,1000,12")
-    expect load_pay(row).stderr.contains("use --amend")
-    expect load_pay(row, "--amend").stdout == "0 added, 1 amended, 0 unchanged.\n"
-    expect load_pay(row).stdout == "0 added, 0 amended, 1 unchanged.\n"
-  })
-}
-
-test "one bad row keeps the whole file out" {
-  (row, problem) = each(
-    ("cy,{february},1,12", "cy has an earlier row for 2027-02-01 to 2027-02-28"),
-    ("di,2027-02-28,2027-02-01,2027-03-09,1,12", "the period ends before it starts"),
-    ("di,2027-02-01,2027-02-28,2027-03-10,1,12", "another deadline"),
-    ("di,2027-02-01,2027-02-29,2027-03-09,1,12", "period_end"),
-    (" ,{february},1,12", "can't be blank"),
-    ("di,{february},-1,12", "pay"),
-    ("di,{february},1.005,12", "pay"),
-    ("di,{february},1,100.01", "rate_percent"),
-    ("di,{february},1,000,12", "cell"),
-  )
-  with_tool(() => {
-    result = load_pay("cy,{february},1,12\n{row}")
-    expect result.exit_code == 1 and result.stderr.contains("line 3")
-    expect result.stderr.contains(problem)
-    expect read_file("books/books.json") is none
-  })
-}
-
-test "a spreadsheet's spaces and empty rows are ignored, but a file needs a row" {
-  with_tool(() => {
-    expect load_pay(" ann , {february} , 1000 , 12\r\n,,,,,\r").exit_code == 0
-    expect run_command("pay pay.csv").stdout == "1 added, 0 amended, 1 unchanged.\n"
-    expect load_pay(",,,,,") == refusal("line 2: the file has no rows")
-  })
-}
-
-test "a row that's reloaded with a corrected date isn't paid again" {
-  with_payroll(() => {
-    _ = run_command("send")
-    saved = read_file("books/books.json")
-    corrected = "2027-02-02,2027-02-28,2027-03-09"
-    expect load_pay("cy,{corrected},1000,12\nann,{corrected},1000,12", each("", "--amend"))
-      == refusal(
-        "line 3: ann's pay for 2027-02-02 to 2027-02-28 overlaps 2027-02-01 to 2027-02-28; "
-          + "use --overlap if both are owed"
-      )
-    expect read_file("books/books.json") == saved
-    expect run_command("send").stdout == "Nothing to send.\n"
-  })
-}
-
-test "two periods in one file can't share even a day" {
-  with_tool(() => {
-    result = load_pay(
-      "ann,2026-12-01,2026-12-14,2026-12-23,2000,12\nann,2026-12-14,2026-12-28,2027-01-06,2000,12"
-    )
-    expect result.exit_code == 1 and result.stdout == "" and result.stderr.contains("overlaps")
-    expect read_file("books/books.json") is none
-  })
-}
-
-test "one file can move a wrong row, and a bonus run that overlaps can be amended later" {
-  with_tool(() => {
-    first = "ann,2026-12-01,2026-12-14,2026-12-23"
-    corrected = "2026-12-02,2026-12-14,2026-12-23"
-    bonus = "ann,2026-12-10,2026-12-10,2026-12-21"
-    expect load_pay(
-      "{first},2000,12\nann,2026-12-15,2026-12-28,2027-01-06,2000,12\nbob,{corrected},1000,12"
-    ) == CommandResult { stdout: "3 added, 0 amended, 0 unchanged.\n" }
-
-    moved = each("ann,{corrected},2000,12\n{first},0,12", "{first},0,12\nann,{corrected},2000,12")
-    expect load_pay(moved, "--overlap").stderr.contains("use --amend")
-    expect load_pay(moved, "--amend").stdout == "1 added, 1 amended, 0 unchanged.\n"
-    expect load_pay("{first},2000,12", "--amend").stderr.contains("overlaps")
-    expect load_pay("{bonus},400,12", "--overlap").stdout == "1 added, 0 amended, 0 unchanged.\n"
-    expect load_pay("{bonus},500,12\nann,{corrected},2000,12", "--amend").stdout
-      == "0 added, 1 amended, 1 unchanged.\n"
-
-    expected = """
-      Deadline    Pay period                  Owed  Delivered  Traveling  Ready   Stuck  Status
-      2026-12-21  2026-12-10 to 2026-12-10   60.00       0.00       0.00   0.00   60.00  OVERDUE
-      2026-12-23  2026-12-01 to 2026-12-14    0.00       0.00       0.00   0.00    0.00  done
-      2026-12-23  2026-12-02 to 2026-12-14  360.00       0.00       0.00   0.00  360.00  OVERDUE
-      2027-01-06  2026-12-15 to 2026-12-28  240.00       0.00       0.00   0.00  240.00  OVERDUE
-
-      Pay period                Employee  Amount  Held up
-      2026-12-10 to 2026-12-10  ann        60.00  stuck: needs a fund choice dated today or earlier
-      2026-12-02 to 2026-12-14  ann       240.00  stuck: needs a fund choice dated today or earlier
-      2026-12-02 to 2026-12-14  bob       120.00  stuck: needs a fund choice dated today or earlier
-      2026-12-15 to 2026-12-28  ann       240.00  stuck: needs a fund choice dated today or earlier
-      """
-    expect run_command("report") == CommandResult { stdout: "{expected}\n" }
-  })
-}
-
-test "pay that's loaded again under another spelling of an id isn't paid again" {
-  with_payroll(() => {
-    _ = run_command("send")
-    _ = load_choices("Ann,2027-01-01,A,1")
-    expect load_pay("Ann,{february},1000,12", each("", "--amend")) == refusal(
-      "line 2: Ann's pay for 2027-02-01 to 2027-02-28 overlaps ann's for 2027-02-01 to 2027-02-28; "
-        + "use --overlap if both are owed"
-    )
-    expect run_command("send").stdout == "Nothing to send.\n"
-  })
-}
-
-test "one file can't have a period under two ids that count as one, without --overlap" {
-  with_tool(() => {
-    rows = "007,{february},1000,12\n7,{february},500,12"
-    expect load_pay(rows) == refusal(
-      "line 2: 007's pay for 2027-02-01 to 2027-02-28 overlaps 7's for 2027-02-01 to 2027-02-28; "
-        + "use --overlap if both are owed"
-    )
-    expect load_pay(rows, "--overlap").stdout == "2 added, 0 amended, 0 unchanged.\n"
-    expect load_pay(rows).stdout == "0 added, 0 amended, 2 unchanged.\n"
-    expect run_command("history 7").stdout.starts_with("Owed 60.00 ")
-    expect run_command("history 07").exit_code == 1
-  })
-}
-
-test "a period of over 366 days, or a deadline before its period, keeps the whole file out" {
-  (dates, problem) = each(
-    ("2026-12-01,2062-12-14,2026-12-23", "2026-12-01 to 2062-12-14 has more than 366 days"),
-    ("2025-12-01,2026-12-02,2026-12-11", "2025-12-01 to 2026-12-02 has more than 366 days"),
-    ("2025-12-01,2026-12-02,2024-12-11", "2025-12-01 to 2026-12-02 has more than 366 days"),
-    ("2026-11-01,2026-11-14,2026-10-31", "the deadline is before the period's first day"),
-    ("2027-02-01,2027-02-28,2026-03-09", "the deadline is before the period's first day"),
-  )
-  with_payroll(() => {
-    saved = read_file("books/books.json")
-    rows = "cy,2025-12-01,2026-12-01,2025-12-01,100,12\nann,{dates},1000,12"
-    expect load_pay(rows, each("", "--amend --overlap")) == refusal("line 3: {problem}")
-    expect read_file("books/books.json") == saved
-  })
-}
-
-// ## Choices
-
-test "an employee has one choice for each date" {
-  with_tool(() => {
-    expect load_choices("ann,2027-01-01,A,1\nann,2027-02-01,B,2").stdout
-      == "2 added, 0 amended, 0 unchanged.\n"
-    expect load_choices("ann,2027-01-01,a,1").stdout == "0 added, 0 amended, 1 unchanged.\n"
-    expect load_choices("ann,2027-01-01,C,1") == refusal(
-      "line 2: ann already has another choice dated 2027-01-01; use --amend to replace it"
-    )
-    expect load_choices("ann,2027-01-01,C,1\nann,2027-01-01,D,1", "--amend")
-      == refusal("line 3: ann has an earlier row for 2027-01-01")
-    expect load_choices("ann,2027-01-01,C,1", "--amend").stdout
-      == "0 added, 1 amended, 0 unchanged.\n"
-    expect load_choices("ann,2027-01-01,C,1").stdout == "0 added, 0 amended, 1 unchanged.\n"
-  })
-}
-
-test "a choice needs a fund's identifier and an account" {
-  with_tool(() => {
-    row = each("ann,2027-01-01,,1", "ann,2027-01-01,A & B,1", "ann,2027-01-01,A,")
-    expect load_choices(row).exit_code == 1
-  })
 }
 
 // ## Recording mergers
@@ -1419,54 +1244,6 @@ test "a line that was never sent closes nothing" {
   })
 }
 
-// A has closed Ann's account, and X has merged into A.
-fn with_closed_account(story: fn()) {
-  with_more_for_ann(() => {
-    hear_ann_bounce(1, "account_closed")
-    expect load_mergers("X,2026-06-01,A").exit_code == 0
-    story()
-  })
-}
-
-test "a choice that leads to a closed account is recorded, with a warning the first time" {
-  with_closed_account(() => {
-    fund = each("A", "X")
-    rows = "bob,2027-03-01,{fund},2\nann,2027-03-01,{fund},1"
-    expect load_choices(rows) == CommandResult {
-      stdout: "2 added, 0 amended, 0 unchanged.\n",
-      stderr: closed_warning(3, "ann", "A"),
-    }
-
-    expect load_choices(rows) == CommandResult { stdout: "0 added, 0 amended, 2 unchanged.\n" }
-  })
-}
-
-test "an amended choice is warned of too" {
-  with_closed_account(() => {
-    expect load_choices("ann,2026-01-01,A,9", "--amend") == CommandResult {
-      stdout: "0 added, 1 amended, 0 unchanged.\n",
-      stderr: closed_warning(2, "ann", "A"),
-    }
-  })
-}
-
-test "a bad time zone stops no choice, and is only mentioned if a warning may be missing" {
-  with_closed_account(() => {
-    id = each("ann", "bob")
-    write_file("rows.csv", "employee,date,fund,account\n{id},2027-03-01,X,1\n")
-    result = run_command("TZ=Nowhere/Else choices rows.csv")
-    expect result.exit_code == 0 and result.stdout == "1 added, 0 amended, 0 unchanged.\n"
-    expect if id == "ann" { result.stderr.contains("couldn't check") } else { result.stderr == "" }
-  })
-}
-
-test "a file of choices that's refused gives no warning" {
-  with_closed_account(() => {
-    expect load_choices("ann,2027-03-01,A,1\nann,2027-03-01,B,1")
-      == refusal("line 3: ann has an earlier row for 2027-03-01")
-  })
-}
-
 // The first eight say which line this is, and that its account is closed.
 type Member =
   | employee
@@ -2116,17 +1893,6 @@ test "two files of mergers that are loaded at once can't make a circle between t
     write_file("there.csv", "fund,date,successor\nA,2027-01-01,B\n")
     write_file("back.csv", "fund,date,successor\nB,2027-01-01,A\n")
     check_concurrent("mergers there.csv", "mergers back.csv")
-  })
-}
-
-test "whatever fails, a pay file is loaded whole or not at all" {
-  with_tool(() => check_all_or_nothing("pay pay.csv"))
-}
-
-test "two files that are loaded at once are both kept" {
-  with_tool(() => {
-    write_file("more.csv", "{pay_header}cy,{february},1,12\n")
-    check_concurrent("pay pay.csv", "pay more.csv")
   })
 }
 
