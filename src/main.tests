@@ -119,10 +119,10 @@ pub fn with_payroll(story: fn()) {
   })
 }
 
-const february_lines: List<Text> = ["ann 2027-02-28 A 12000", "bob 2027-02-28 A 23006"]
+pub const february_lines: List<Text> = ["ann 2027-02-28 A 12000", "bob 2027-02-28 A 23006"]
 
 // Ann's first line has gone to fund A, and she has since chosen fund B.
-fn with_first_batch(story: fn()) {
+pub fn with_first_batch(story: fn()) {
   with_payroll(() => {
     expect run_command("send").exit_code == 0
     expect load_choices("ann,2027-03-01,B,1").exit_code == 0
@@ -131,7 +131,7 @@ fn with_first_batch(story: fn()) {
 }
 
 // Batches 1 to 9 have been sent, and Bob has $12.00 that's ready.
-fn with_nine_batches(story: fn()) {
+pub fn with_nine_batches(story: fn()) {
   with_payroll(() => {
     for day in 1..=9 {
       expect run_command("send").exit_code == 0
@@ -177,214 +177,7 @@ pub fn expect_ann_stuck(reason: Str) {
   expect run_command("report").stdout.lines().has(row)
 }
 
-// ## Sending
-
-test "what's owed is sent once, and an amendment sends only the difference" {
-  with_payroll(() => {
-    expect run_command("send") == CommandResult { stdout: "Sent batch 1 (2 lines, $350.06).\n" }
-    expect run_command("send") == CommandResult { stdout: "Nothing to send.\n" }
-    expect Peers.taken() == february_lines
-
-    expect load_pay("ann,{february},900,12", "--amend")
-      == refusal("line 2: ann has already been sent more than that")
-    _ = load_pay("ann,{february},1100,12", "--amend")
-    expect run_command("send").stdout == "Sent batch 2 (1 line, $12.00).\n"
-  })
-}
-
-test "a choice begins on the clerk's own date" {
-  with_payroll(() => {
-    _ = load_choices("ann,2027-03-02,B,1")
-    wait(5h)  // It's now 01:00 on the 2nd in Sydney, and still the 1st in UTC.
-    (time_zone, fund) = each(("AEDT-11", "B"), ("UTC", "A"))
-    expect run_command("TZ={time_zone} send").exit_code == 0
-    expect Peers.lines()[0].fund == fund
-  })
-}
-
-test "a send whose polling passes midnight follows the new day's choices" {
-  with_first_batch(() => {
-    Peers.bounce(1, "ann", "fund_merged")
-    _ = load_choices("ann,2027-03-02,C,1")
-    wait(15h - 30s)
-    set_peer("clearing", :slow(50s))
-    expect run_command("send").exit_code == 0
-    expect Peers.taken() == february_lines + ["ann 2027-02-28 C 12000"]
-  })
-}
-
-test "a batch whose replies are lost is found, and isn't sent again" {
-  with_payroll(() => {
-    set_peer("clearing", :slow(2m))
-    lost = run_command("send")
-    expect lost.exit_code == 3 and lost.stderr.contains("couldn't confirm batch 1")
-    expect run_command("send").stderr.contains("batch 1 has to be confirmed first")
-
-    set_peer("clearing", :ok)
-    expect run_command("send") == CommandResult { stdout: "Nothing to send.\n" }
-    expect Peers.taken() == february_lines
-  })
-}
-
-test "a batch that never arrived is withdrawn, and its money follows the newest choices" {
-  with_payroll(() => {
-    set_peer("clearing", each(:down, :status(401), :status(503)))
-    expect run_command("send").exit_code == 3
-    _ = load_choices("ann,2027-03-01,B,1")
-
-    set_peer("clearing", :ok)
-    expect run_command("send").stdout == "Sent batch 2 (2 lines, $350.06).\n"
-    expect Peers.taken() == ["ann 2027-02-28 B 12000", "bob 2027-02-28 A 23006"]
-  })
-}
-
-test "a reply that's unreadable, or about another batch, frees no money" {
-  with_payroll(() => {
-    body: Text =
-      each("<html>", `{"batch":2,"status":"withdrawn"}`, `{"batch":1,"status":"accepted"}`)
-    set_peer_behavior("clearing", Behavior { body })
-    expect run_command("send").stderr.contains("couldn't confirm batch 1")
-  })
-}
-
-test "books from an old backup can't pay the same money again" {
-  with_payroll(() => {
-    backup = read_file("books/books.json") else panic("the books were saved")
-    _ = run_command("send")
-    write_file("books/books.json", backup)
-    _ = load_choices("ann,2027-03-01,B,1")
-    for _ in 0..2 {
-      expect run_command("send").stderr.contains("differs from the books")
-    }
-
-    expect Peers.taken() == february_lines
-  })
-}
-
-test "sending needs books, an address and a token" {
-  with_tool(() => {
-    expect run_command("send").stderr.contains("there are no books")
-    _ = run_command("pay pay.csv")
-    expect run_command(each("CLEARING_URL= send", "CLEARING_TOKEN= send")).exit_code == 2
-  })
-}
-
-test "whatever fails, each amount is sent once" {
-  with_payroll(() => {
-    _ = simulate(() => run_command("send"))
-    expect run_command("send").exit_code == 0
-    wait(1m)
-    expect Peers.taken() == february_lines
-  })
-}
-
-test "two clerks can send at once" {
-  with_payroll(() => {
-    set_peer("clearing", :flaky(30))
-    _ = simulate(only: [], () => tasks.map_index(2, _ => run_command("send")))
-
-    set_peer("clearing", :ok)
-    expect run_command("send").exit_code == 0
-    wait(1m)
-    expect Peers.taken() == february_lines
-  })
-}
-
-test "pay and choices that are loaded during a send are kept, and so is its batch" {
-  with_payroll(() => {
-    write_file("more.csv", "{pay_header}cy,{february},100,12\n")
-    write_file("chosen.csv", "employee,date,fund,account\ncy,2027-01-01,C,3\n")
-    set_peer("clearing", :slow(1s))
-    commands: List<Text> = ["send", "pay more.csv", "choices chosen.csv"]
-    results = simulate(only: [], () => tasks.map_index(3, at => run_command(commands[at])))
-    expect results.all(result => result.exit_code == 0)
-
-    expect run_command("send").exit_code == 0
-    expect Peers.taken() == february_lines + ["cy 2027-02-28 C 1200"]
-  })
-}
-
-// ## Returns
-
-const with_resend: List<Text> = february_lines + ["ann 2027-02-28 B 12000"]
-
-test "a bounced amount is resent once it's back, under its own period" {
-  with_first_batch(() => {
-    reason = each("account_closed", "fund_merged", "something_new")
-    Peers.bounce(1, "ann", reason, is_back: false)
-    expect run_command("send").stdout == "Nothing to send.\n"
-
-    Peers.bounce(1, "ann", reason)
-    expect run_command("poll").exit_code == 0 and Peers.taken() == february_lines
-    for _ in 0..2 { expect run_command("send").exit_code == 0 }
-    expect Peers.taken() == with_resend
-  })
-}
-
-test "a fund's refusal isn't forgotten when it bounces another line as merged" {
-  with_payroll(() => {
-    _ = run_command("send")
-    _ = load_pay("ann,2027-03-01,2027-03-07,2027-03-16,100,12")
-    _ = run_command("send")
-    (refused, merged) = each((1, 2), (2, 1), (1, 1))
-    Peers.bounce(refused, "ann", "unknown_member")
-    _ = run_command("poll")
-    Peers.bounce(merged, "ann", "fund_merged")
-    expect run_command("poll").stdout
-      .ends_with("A bounced a payment (refused); needs a choice dated after 2027-01-01\n")
-  })
-}
-
-test "new pay doesn't follow a bounce into a closed account, and colleagues are still paid there" {
-  with_payroll(() => {
-    _ = run_command("send")
-    Peers.bounce(1, "ann", "account_closed", is_back: false)
-    _ = load_choices("ann,2027-03-01,a,99")
-    _ = load_pay(
-      "ann,2027-03-01,2027-03-07,2027-03-16,100,12\nbob,2027-03-01,2027-03-07,2027-03-16,100,12"
-    )
-    expect run_command("send").exit_code == 0
-    expect Peers.taken() == february_lines + ["bob 2027-03-07 A 1200"]
-  })
-}
-
-test "a batch that can't be polled stops the sending, unless the clerk insists" {
-  with_first_batch(() => {
-    _ = load_pay("bob,2027-03-01,2027-03-07,2027-03-16,100,12")
-    set_peer_behavior("clearing", Behavior { path: "/batches/1", response: :status(404) })
-    expect run_command("poll").exit_code == 3
-    expect run_command("send").stderr.contains("use --anyway") and Peers.taken() == february_lines
-
-    insisted = run_command("send --anyway")
-    expect insisted.exit_code == 3 and insisted.stdout == "Sent batch 2 (1 line, $12.00).\n"
-  })
-}
-
-test "a service that hangs isn't waited for at every batch" {
-  with_nine_batches(() => {
-    set_peer("clearing", :slow(2m))
-    began = Clock.now()
-    result = run_command(each("poll", "send"))
-    expect Clock.now() - began < 10m
-    expect result.exit_code == 3 and result.stderr.contains("gave up at batch 3")
-    expect Peers.lines_in(10).is_empty()
-  })
-}
-
-test "one batch that hangs doesn't hide the later ones" {
-  with_nine_batches(() => {
-    set_peer_behavior("clearing", Behavior { path: "/batches/1", response: :slow(2m) })
-    Peers.bounce(9, "bob", "account_closed")
-    expect run_command("poll").stdout.contains("A closed the account")
-  })
-}
-
-test "--anyway hears every batch that it can, however long that takes" {
-  with_nine_batches(() => {
-    set_peer_behavior("clearing", Behavior { response: :slow(2m) })
-    expect run_command("send --anyway").stderr.contains("batch 9: ")
-  })
-}
+// ## Disputes
 
 test "money isn't resent if the service says that it was delivered after all" {
   with_first_batch(() => {
@@ -392,33 +185,6 @@ test "money isn't resent if the service says that it was delivered after all" {
     _ = run_command("poll")
     Peers.deliver(1, "ann")
     expect run_command("send").stderr.contains("went back on what it said of ann")
-    expect Peers.taken() == february_lines
-  })
-}
-
-test "a delivered batch is watched however old it is" {
-  with_first_batch(() => {
-    for employee in ["ann", "bob"] { Peers.deliver(1, employee) }
-    _ = run_command("poll")
-    wait(24h * each(30, 31, 3000))
-    Peers.bounce(1, "ann", "account_closed")
-    _ = run_command("send")
-    expect Peers.taken() == with_resend
-  })
-}
-
-test "a monthly payroll hears of an account that closed after the last poll" {
-  with_payroll(() => {
-    _ = run_command("send")
-    for employee in ["ann", "bob"] { Peers.deliver(1, employee) }
-    _ = run_command("poll")
-    wait(24h * 3)
-    Peers.bounce(1, "ann", "account_closed")
-
-    wait(24h * 28)
-    _ = load_pay("ann,2027-03-01,2027-03-31,2027-04-09,100,12")
-    expect run_command("send").stdout
-      == "Nothing to send.\n$132.00 is stuck. The report says why.\n"
     expect Peers.taken() == february_lines
   })
 }
@@ -466,19 +232,6 @@ test "--anyway pays the rest, but not a withdrawn batch that the service turns o
     expect Peers.taken() == february_lines + ["ann 2027-03-07 A 1200"]
   })
 }
-
-test "whatever fails, a return is resent once" {
-  with_first_batch(() => {
-    Peers.bounce(1, "ann", "account_closed")
-    command = each("poll", "send")
-    _ = simulate(() => run_command(command))
-    expect run_command("send").exit_code == 0
-    wait(1m)
-    expect Peers.taken() == with_resend
-  })
-}
-
-// ## Disputes
 
 const ann_went_back =
   "batch 1: the service went back on what it said of ann, 2026-12-01 to 2026-12-14"
