@@ -65,12 +65,12 @@ pub fn hear_ann_bounce(batch: Int, reason: Str = "unavailable") {
 }
 
 // It has no address for the service, so it can't have called it.
-fn expect_retry(fund: Str, freed: Str) {
+pub fn expect_retry(fund: Str, freed: Str) {
   expect run_command("CLEARING_URL= retry {fund}")
     == CommandResult { stdout: "${freed} is no longer stuck.\n" }
 }
 
-fn expect_never_bounced(fund: Str) {
+pub fn expect_never_bounced(fund: Str) {
   saved = read_file("books/books.json")
   expect run_command("retry {fund}") == CommandResult {
     exit_code: 1,
@@ -175,195 +175,6 @@ pub fn with_more_for_ann(story: fn()) {
 pub fn expect_ann_stuck(reason: Str) {
   row = "2026-12-01 to 2026-12-14  ann       240.00  stuck: {reason}"
   expect run_command("report").stdout.lines().has(row)
-}
-
-// ## Retries
-
-const refused_by_a = "A bounced a payment (refused); needs a choice dated after 2026-01-01"
-
-test "a retry frees a fund's returns, and lines that bounce after it need another" {
-  with_pending_lines(() => {
-    hear_ann_bounce(1)
-    expect_retry("A", "240.00")
-    expect send_lines() == ["ann 2026-12-14 A 1 24000"]
-
-    Peers.bounce(2, "ann", "unavailable")
-    Peers.bounce(1, "bob", "unavailable")
-    expect run_command("poll").stdout.lines().last_items(2) == [
-      "2026-12-01 to 2026-12-14  ann       240.00  stuck: {refused_by_a}",
-      "2026-12-01 to 2026-12-14  bob       120.00  stuck: {refused_by_a}",
-    ]
-    expect send_lines().is_empty()
-
-    expect_retry("A", "360.00")
-    expect send_lines() == ["ann 2026-12-14 A 1 24000", "bob 2026-12-14 A 2 12000"]
-  })
-}
-
-test "a bounce stays lifted when the rest of its money comes back" {
-  with_pending_lines(() => {
-    Peers.bounce(1, "ann", "unavailable")
-    Peers.give_back(1, "ann", 10_000)
-    _ = run_command("poll")
-    _ = load_pay("ann,{next_fortnight},500,12")
-    expect_retry("A", "60.00")
-    expect send_lines() == ["ann 2026-12-28 A 1 6000"]
-
-    Peers.give_back(1, "ann", 24_000)
-    expect send_lines() == ["ann 2026-12-14 A 1 24000"]
-  })
-}
-
-test "a retry names the fund that the line was sent to, and not the chosen one" {
-  with_pending_lines(merger: "A,2026-06-01,B", story: () => {
-    hear_ann_bounce(1)
-    expect_never_bounced("A")
-    expect_retry("B", "240.00")
-    expect send_lines() == ["ann 2026-12-14 B 1 24000"]
-  })
-}
-
-test "a retry needs books" {
-  with_tool(() => {
-    expect run_command("retry A") == run_command("report")
-    expect run_command("retry A").exit_code == 2 and read_file("books/books.json") is none
-  })
-}
-
-test "a retry refuses a fund that's badly spelled, or whose bounce hasn't been heard" {
-  with_pending_lines(() => {
-    Peers.bounce(1, "ann", "unavailable")
-    expect_never_bounced("A")
-    _ = run_command("poll")
-    expect run_command("retry {each("A-1", "''", "' '", "Ä")}") == CommandResult {
-      exit_code: 1,
-      stderr: "resender: a fund is an identifier made of letters and digits\n",
-    }
-
-    expect_retry("' a '", "240.00")
-  })
-}
-
-test "a line's first reason counts after it's changed to a merger, until a retry" {
-  with_pending_lines(() => {
-    hear_ann_bounce(1)
-    hear_ann_bounce(1, "fund_merged")
-    merge("A", "B")
-    expect_ann_stuck(refused_by_a)
-    expect_retry("A", "240.00")
-    expect send_lines() == ["ann 2026-12-14 B 1 24000"]
-  })
-}
-
-test "a lifted refusal doesn't come back with a later bounce for a merger" {
-  with_pending_lines(() => {
-    hear_ann_bounce(1)
-    expect_retry("A", "240.00")
-    _ = send_lines()
-    hear_ann_bounce(2, "fund_merged")
-    expect_ann_stuck(needs_merger)
-    merge("A", "B")
-    expect send_lines() == ["ann 2026-12-14 B 1 24000"]
-  })
-}
-
-test "a retry lifts a fund's bounces under every choice" {
-  with_pending_lines(() => {
-    hear_ann_bounce(1)
-    _ = load_choices("ann,2026-01-01,A,9", "--amend")
-    _ = send_lines()
-    hear_ann_bounce(2)
-    expect_retry("A", "240.00")
-    _ = load_choices("ann,2026-01-01,A,1", "--amend")
-    expect send_lines() == ["ann 2026-12-14 A 1 24000"]
-  })
-}
-
-test "money that two funds on its path have refused needs a retry of each" {
-  with_pending_lines(merger: "A,2026-06-01,B", story: () => {
-    hear_ann_bounce(1)
-    _ = load_mergers("A,,", "--amend")
-    _ = send_lines()
-    hear_ann_bounce(2)
-    merge("A", "B")
-
-    (first, second) = each(("A", "B"), ("B", "A"))
-    expect_retry(first, "0.00")
-    expect send_lines().is_empty()
-    expect_retry(second, "240.00")
-    expect send_lines() == ["ann 2026-12-14 B 1 24000"]
-  })
-}
-
-test "a retry sends nothing to a closed account, even one that's reported after it" {
-  with_pending_lines(() => {
-    (first, freed) = each(("account_closed", "0.00"), ("unavailable", "240.00"))
-    hear_ann_bounce(1, first)
-    expect_retry("A", freed)
-    Peers.bounce(1, "ann", "account_closed")
-    Peers.bounce(1, "bob", "unavailable")
-    expect send_lines().is_empty()
-
-    expect_retry("A", "120.00")
-    expect send_lines() == ["bob 2026-12-14 A 2 12000"]
-    expect_ann_stuck("A closed the account; needs a choice of another fund")
-  })
-}
-
-test "a retry frees no money that a dispute holds up, until the service agrees" {
-  with_pending_lines(() => {
-    hear_ann_bounce(1)
-    Peers.deliver(1, "ann")
-    expect run_command("poll").exit_code == 3
-    _ = load_pay("ann,{next_fortnight},500,12")
-    expect_retry("A", "60.00")
-    expect run_command("send").exit_code == 3
-    expect Peers.taken() == fortnight_lines + ["ann 2026-12-28 A 6000"]
-
-    Peers.bounce(1, "ann", "unavailable")
-    expect send_lines() == ["ann 2026-12-14 A 1 24000"]
-  })
-}
-
-test "whatever fails, a retry happens whole or not at all" {
-  with_pending_lines(() => {
-    Peers.bounce(1, "bob", "unavailable")
-    hear_ann_bounce(1)
-    check_all_or_nothing("retry A")
-  })
-}
-
-test "of two retries at once, just one frees the money" {
-  with_pending_lines(() => {
-    hear_ann_bounce(1)
-    check_concurrent("retry A", "retry A")
-  })
-}
-
-test "whatever fails, retried money is sent once" {
-  with_pending_lines(() => {
-    hear_ann_bounce(1)
-    expect_retry("A", "240.00")
-    _ = simulate(() => run_command("send"))
-    expect run_command("send").exit_code == 0
-    wait(1m)
-    expect Peers.taken() == fortnight_lines + ["ann 2026-12-14 A 24000"]
-  })
-}
-
-test "a retry during a send is kept, and so is its batch" {
-  with_pending_lines(() => {
-    hear_ann_bounce(1)
-    _ = load_pay("bob,{next_fortnight},500,12")
-    set_peer("clearing", :slow(1s))
-    commands: List<Text> = ["send", "retry A"]
-    results = simulate(only: [], () => tasks.map_index(2, at => run_command(commands[at])))
-    expect results[0].exit_code == 0
-    expect results[1] == CommandResult { stdout: "$240.00 is no longer stuck.\n" }
-
-    expect run_command("send").exit_code == 0
-    expect Peers.taken()[2..].sorted() == ["ann 2026-12-14 A 24000", "bob 2026-12-28 A 6000"]
-  })
 }
 
 // ## Closed accounts
@@ -578,129 +389,6 @@ test "a closed account is kept if only the second reply about a new batch report
 
     _ = load_pay("ann,{next_fortnight},500,12")
     expect run_command("history ann").stdout.ends_with("stuck: {closed_at_a}\n")
-  })
-}
-
-// ## Reports
-
-test "the report is ordered by deadline, and says what holds each amount up" {
-  with_payroll(() => {
-    january = "2027-01-01,2027-01-31,2027-03-20"
-    _ = load_pay(
-      "bob,{january},100,12\ncy,{january},50,12\ndi,2026-12-01,2026-12-31,2027-02-28,10,12"
-    )
-    _ = load_choices("cy,2027-01-01,C,3")
-    expect run_command("send").stdout
-      == "Sent batch 1 (4 lines, $368.06).\n$1.20 is stuck. The report says why.\n"
-
-    Peers.bounce(1, "ann", "account_closed", is_back: false)
-    Peers.bounce(1, "cy", "fund_merged")
-    Peers.deliver(1, "bob")
-    _ = load_pay("ann,{january},200,12\nbob,{february},2100.50,11.5", "--amend")
-    expected = """
-      Deadline    Pay period                  Owed  Delivered  Traveling  Ready  Stuck  Status
-      2027-02-28  2026-12-01 to 2026-12-31    1.20       0.00       0.00   0.00   1.20  OVERDUE
-      2027-03-09  2027-02-01 to 2027-02-28  361.56     230.06     120.00  11.50   0.00  open
-      2027-03-20  2027-01-01 to 2027-01-31   42.00      12.00       0.00   0.00  30.00  open
-
-      Pay period                Employee  Amount  Held up
-      2026-12-01 to 2026-12-31  di          1.20  stuck: needs a fund choice dated today or earlier
-      2027-02-01 to 2027-02-28  ann       120.00  traveling: batch 1 to A, bounced (account closed), with 0.00 back
-      2027-01-01 to 2027-01-31  ann        24.00  stuck: A closed the account; needs a choice of another fund
-      2027-01-01 to 2027-01-31  cy          6.00  stuck: C bounced a payment (fund merged); needs a merger dated today or earlier, or a choice dated after 2027-01-01
-      """
-    expect run_command("poll") == CommandResult { stdout: "{expected}\n" }
-    expect run_command("CLEARING_URL= report") == CommandResult { stdout: "{expected}\n" }
-  })
-}
-
-test "a period is overdue from the day after its deadline, until it's all delivered" {
-  with_payroll(() => {
-    _ = run_command("send")
-    wait(24h * 8)
-    expect run_command("report").stdout.ends_with("open\n")
-    wait(24h)
-    Peers.deliver(1, "ann")
-    expect run_command("poll").stdout.ends_with("OVERDUE\n")
-    Peers.deliver(1, "bob")
-    expect run_command("poll").stdout.ends_with("done\n")
-  })
-}
-
-test "the report shows a batch that the service hasn't confirmed" {
-  with_payroll(() => {
-    set_peer("clearing", :down)
-    _ = run_command("send")
-    expect run_command("report").stdout.count("traveling: batch 1 to A, not confirmed") == 2
-  })
-}
-
-test "the report shows a fund's note and a short return, and a bounce needs no reason" {
-  with_payroll(() => {
-    _ = run_command("send")
-    line = `"period_start":"2027-02-01","period_end":"2027-02-28","fund":"A","status":"bounced"`
-    ann = `"employee":"ann","account":"1","cents":12000,"reason":"fund_merged","note":"now B"`
-    bob = `"employee":"bob","account":"2","cents":23006,"returned_cents":23005`
-    body = `{"batch":1,"status":"accepted","lines":[{LINE,ANN},{LINE,BOB}]}`
-      .replace("LINE", line)
-      .replace("ANN", ann)
-      .replace("BOB", bob)
-    set_peer_behavior("clearing", Behavior { body })
-    expect run_command("poll").stdout.lines().last_items(2) == [
-      "2027-02-01 to 2027-02-28  ann       120.00  traveling: batch 1 to A, bounced (fund merged: now B), with 0.00 back",
-      "2027-02-01 to 2027-02-28  bob       230.06  traveling: batch 1 to A, bounced (refused), with 230.05 back",
-    ]
-  })
-}
-
-test "an employee's history shows a withdrawn payment, and its money as ready again" {
-  with_payroll(() => {
-    set_peer("clearing", :down)
-    _ = run_command("send")
-    set_peer("clearing", :ok)
-    expect run_command("poll").exit_code == 0
-    expect run_command("history ann").stdout.lines().last_items(2) == [
-      "2027-02-01 to 2027-02-28  120.00  2027-03-01  batch 1 to A, withdrawn",
-      "2027-02-01 to 2027-02-28  120.00              ready for A",
-    ]
-  })
-}
-
-test "totals that don't fit in 64 bits are exact" {
-  with_tool(() => {
-    _ = load_pay(["a", "b", "c"].map(id => "{id},{february},90000000000000000,100").join("\n"))
-    expect run_command("report").stdout.count("270000000000000000.00") == 2
-  })
-}
-
-test "an employee's history follows an amount through each bounce" {
-  with_first_batch(() => {
-    Peers.bounce(1, "ann", "account_closed")
-    _ = run_command("send")
-    Peers.bounce(2, "ann", "fund_merged")
-    wait(48h)
-    _ = load_choices("ann,2027-03-03,C,7")
-    _ = run_command("send")
-    Peers.deliver(3, "ann")
-    _ = run_command("poll")
-    _ = load_pay("ann,2027-03-01,2027-03-07,2027-03-16,100,12")
-    expected = """
-      Owed 132.00 = delivered 120.00 + in transit 0.00 + unsent 12.00
-
-      Chosen from  Fund  Account
-      2027-01-01   A     1
-      2027-03-01   B     1
-      2027-03-03   C     7
-
-      Pay period                Amount  Sent        Where it is
-      2027-02-01 to 2027-02-28  120.00  2027-03-01  batch 1 to A, returned (account closed)
-      2027-02-01 to 2027-02-28  120.00  2027-03-01  batch 2 to B, returned (fund merged)
-      2027-02-01 to 2027-02-28  120.00  2027-03-03  batch 3 to C, delivered
-      2027-03-01 to 2027-03-07   12.00              ready for C
-      """
-    expect run_command("history ann") == CommandResult { stdout: "{expected}\n" }
-    expect run_command("history zed")
-      == CommandResult { exit_code: 1, stderr: "resender: the books have no employee zed\n" }
   })
 }
 
