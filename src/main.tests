@@ -13,7 +13,7 @@ import ./model { Model, ModelBatch, account_for, cents_out, dollars, start_of }
 with scenarios
 with Peers = FakeClearing()
 
-type Worker = ann | bob
+pub type Worker = ann | bob
 
 pub const pay_header = "employee,period_start,period_end,deadline,pay,rate_percent\n"
 
@@ -102,7 +102,7 @@ pub fn closed_warning(line: Int, id: Str, fund: Str) -> Text {
   "resender: line {line}: {fund} has closed {id}'s account, so nothing can be sent under this choice\n"
 }
 
-const closed_at_a = "A closed the account; needs a choice of another fund"
+pub const closed_at_a = "A closed the account; needs a choice of another fund"
 
 pub const needs_merger =
   "A bounced a payment (fund merged); needs a merger dated today or earlier, "
@@ -145,7 +145,7 @@ pub fn with_nine_batches(story: fn()) {
 // ## Fixtures for a fortnight's pay
 
 // Ann is owed $240 and Bob $120, and both have chosen fund A.
-fn with_fortnight_owed(story: fn()) {
+pub fn with_fortnight_owed(story: fn()) {
   with_tool(() => {
     _ = load_pay("ann,{fortnight},2000,12\nbob,{fortnight},1000,12")
     _ = load_choices("ann,2026-01-01,A,1\nbob,2026-01-01,A,2")
@@ -175,221 +175,6 @@ pub fn with_more_for_ann(story: fn()) {
 pub fn expect_ann_stuck(reason: Str) {
   row = "2026-12-01 to 2026-12-14  ann       240.00  stuck: {reason}"
   expect run_command("report").stdout.lines().has(row)
-}
-
-// ## Closed accounts
-
-const line_to_a = `"period_start":"2026-12-01","period_end":"2026-12-14","fund":"A"`
-
-const ann_closed = `{"employee":"ann",`
-  + line_to_a
-  + `,"account":"1","cents":24000,`
-  + `"status":"bounced","reason":"account_closed","returned_cents":24000}`
-
-const bob_pending =
-  `{"employee":"bob",` + line_to_a + `,"account":"2","cents":12000,"status":"pending"}`
-
-// It agrees with the books, and says that Ann's account is closed.
-const closing_reply =
-  `{"batch":1,"status":"accepted","lines":[` + ann_closed + "," + bob_pending + "]}"
-
-const differing_reply = closing_reply.replace(`"account":"2"`, `"account":"02"`)
-
-test "a reply that differs from the books still closes an account, and nothing else is taken" {
-  with_more_for_ann(() => {
-    Peers.answer_with(1, differing_reply)
-    expect run_command("send --anyway").exit_code == 3 and Peers.taken() == fortnight_lines
-    expected = """
-      Deadline    Pay period                  Owed  Delivered  Traveling  Ready  Stuck  Status
-      2026-12-23  2026-12-01 to 2026-12-14  360.00       0.00     360.00   0.00   0.00  OVERDUE
-      2027-01-06  2026-12-15 to 2026-12-28   60.00       0.00       0.00   0.00  60.00  OVERDUE
-
-      Pay period                Employee  Amount  Held up
-      2026-12-01 to 2026-12-14  ann       240.00  in dispute: batch 1 to A, pending
-      2026-12-01 to 2026-12-14  bob       120.00  in dispute: batch 1 to A, pending
-      2026-12-15 to 2026-12-28  ann        60.00  stuck: {closed_at_a}
-      """
-    expect run_command("report") == CommandResult { stdout: "{expected}\n" }
-    expect_never_bounced("A")
-  })
-}
-
-test "an account that a differing reply closed stays closed through an outage" {
-  with_more_for_ann(() => {
-    Peers.answer_with(1, differing_reply)
-    expect run_command(each("poll", "send")).exit_code == 3
-    Peers.hide(1)
-    expect run_command("send --anyway").exit_code == 3 and Peers.taken() == fortnight_lines
-
-    _ = load_choices("ann,2027-03-01,B,1")
-    expect run_command("send --anyway").exit_code == 3
-    expect Peers.taken() == fortnight_lines + ["ann 2026-12-28 B 6000"]
-  })
-}
-
-test "a line that was never sent closes nothing" {
-  with_more_for_ann(() => {
-    Peers.answer_with(1, closing_reply.replace(`"cents":24000`, `"cents":24001`))
-    expect run_command("send --anyway").exit_code == 3
-    expect Peers.taken() == fortnight_lines + ["ann 2026-12-28 A 6000"]
-  })
-}
-
-// The first eight say which line this is, and that its account is closed.
-type Member =
-  | employee
-  | period_start
-  | period_end
-  | fund
-  | account
-  | cents
-  | status
-  | reason
-  | note
-  | returned_cents
-
-// No line of the reply has one of these values to begin with.
-table Junk   | json: Str {
-  nothing    | "null"
-  lower_case | `"a"`
-  digits     | `"02"`
-  date       | `"2026-12-02"`
-  number     | "24001"
-  negative   | "-1"
-  fraction   | "0.5"
-  list       | "[[]]"
-}
-
-type Flaw =
-  | changes(Worker, Member, Junk?)  // With none, the member is left out.
-  | repeats_anns_line_as_pending
-  | lacks_bobs_line
-  | has_stray_line(Junk)
-  | has_number(Junk)
-  | has_status(Junk)
-  | says_withdrawn
-
-type Flaws = List<Flaw> where it.size <= 3
-
-fn with_flaws(reply: Str, flaws: [Flaw]) -> Text {
-  parsed = json.parse(reply)
-  var number = "1", status = `"accepted"`, strays = List<Text>()
-  var lines = Map.of(Worker.all, worker => (worker, Map<Text, Text>()))
-  for worker, edit line in lines {
-    for member in parsed.at("lines").item(Int(worker)).entries() {
-      line[member.name] = member.value.json()
-    }
-  }
-
-  for flaw in flaws {
-    match flaw {
-      :changes(worker, member, junk) => if edit lines.get(worker) is some(line) {
-        match junk {
-          some(value) => line[member.name] = value.json
-          none => _ = line.swap_remove(member.name)
-        }
-      }
-      :repeats_anns_line_as_pending => strays.push(ann_closed.replace("bounced", "pending"))
-      :lacks_bobs_line => _ = lines.swap_remove(:bob)
-      :has_stray_line(junk) => strays.push(junk.json)
-      :has_number(junk) => number = junk.json
-      :has_status(junk) => status = junk.json
-      :says_withdrawn => status = `"withdrawn"`
-    }
-  }
-
-  objects = lines.map((_, line) => "\{{line.map((name, value) => "\"{name}\":{value}").join(",")}}")
-  "\{\"batch\":{number},\"status\":{status},\"lines\":[{(strays + objects).join(",")}]}"
-}
-
-// How a run hears the reply for batch 1. Batch 2 is asked about after it.
-type Hearing = poll | send | send_anyway | killed_poll
-
-fn expect_closing(flaws: [Flaw], hearing: Hearing, is_disputed: Bool) {
-  with_pending_lines(() => {
-    _ = load_pay("bob,2026-11-01,2026-11-14,2026-11-23,100,12")
-    expect run_command("send").exit_code == 0
-    if is_disputed {
-      Peers.misreport(:without_last_line(1))
-      expect run_command("poll").exit_code == 3
-      Peers.misreport(none)
-    }
-
-    _ = load_pay("ann,{next_fortnight},500,12\nbob,{next_fortnight},100,12")
-    Peers.answer_with(1, with_flaws(closing_reply, flaws))
-    match hearing {
-      :poll => _ = run_command("poll")
-      :send => _ = run_command("send")
-      :send_anyway => _ = run_command("send --anyway")
-      :killed_poll => {
-        set_peer_behavior("clearing", Behavior { path: "/batches/2", response: :slow(2m) })
-        process = start_command("poll")
-        wait(30s)
-        process.signal(:kill)
-        expect process.wait_for_exit(1s) == 137
-        set_peer("clearing", :ok)
-      }
-    }
-
-    // A newer choice of the same fund gets past a bounce for any other reason.
-    _ = load_choices("ann,2027-03-01,A,1")
-    Peers.hide(1)
-    _ = run_command("send --anyway")
-    is_closed = not flaws.any(
-      flaw => flaw is :changes(:ann, member, _) and member is not (:note | :returned_cents)
-    )
-    expect Peers.taken().has("ann 2026-12-28 A 6000") == not is_closed
-    expect Peers.taken().has("bob 2026-12-28 A 1200")
-  })
-}
-
-test "an account is closed just when its own line says so, whatever else the reply says" (
-  flaws: Flaws,
-  hearing: Hearing,
-  is_disputed: Bool,
-) {
-  set_time_limit(120s)
-  expect_closing(flaws, hearing, is_disputed)
-}
-
-test "each kind of flaw in a reply still lets it close an account" {
-  flaw = each<Flaw>(
-    :changes(:bob, :fund, :lower_case),
-    :changes(:bob, :status, none),
-    :changes(:ann, :returned_cents, :negative),
-    :repeats_anns_line_as_pending,
-    :has_stray_line(:nothing),
-    :has_number(:number),
-    :says_withdrawn,
-  )
-  expect_closing([flaw], :killed_poll, each(false, true))
-}
-
-test "a bounce that gives no reason closes nothing" {
-  expect_closing([:changes(:ann, :reason, none)], :killed_poll, true)
-}
-
-test "a closed account is kept if its run is killed, though the reply agreed with the books" {
-  expect_closing([], :killed_poll, false)
-}
-
-test "an account is closed by a reply that has a repeated name, or bytes that aren't UTF-8" {
-  with_more_for_ann(() => {
-    flaw: List<u8> = each(copy `"note":"","note":""`.bytes, concat([`"note":"`, [0xE9], `"`]))
-    Peers.answer_with(1, closing_reply.bytes.replace(`"status":"pending"`, flaw))
-    expect run_command("send --anyway").exit_code == 3 and Peers.taken() == fortnight_lines
-  })
-}
-
-test "a closed account is kept if only the second reply about a new batch reports it" {
-  with_fortnight_owed(() => {
-    Peers.answer_with(1, differing_reply.replace("account_closed", "unavailable"))
-    set_peer_behavior("clearing", Behavior { path: "/batches/1/withdrawal", body: differing_reply })
-    expect run_command("send").stderr.count("differs from the books") == 2
-
-    _ = load_pay("ann,{next_fortnight},500,12")
-    expect run_command("history ann").stdout.ends_with("stuck: {closed_at_a}\n")
-  })
 }
 
 // ## The books
