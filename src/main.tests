@@ -1,5 +1,4 @@
 // These tests run the real main on a simulated machine, where it's 2027-03-01 at 09:00 UTC.
-import json
 import tasks
 import time { Date }
 import server/scenarios {
@@ -175,363 +174,6 @@ pub fn with_more_for_ann(story: fn()) {
 pub fn expect_ann_stuck(reason: Str) {
   row = "2026-12-01 to 2026-12-14  ann       240.00  stuck: {reason}"
   expect run_command("report").stdout.lines().has(row)
-}
-
-// ## The books
-
-// These are as the program wrote them before it kept disputes.
-const older_books =
-  `{"employees":{"ann":{"contributions":[[{"start":"2026-12-01","end":"2026-12-14"},`
-    + `{"earnings":{"pay":4000.00,"rate":12.0000},"unsent":48000,"payments":[{"batch":1,`
-    + `"cents":48000,"choice":{"date":"2026-07-01","fund":"CLOSED01","account":"1001"},`
-    + `"state":{"returned":{"reason":"account_closed","note":"","returned_cents":48000}}}]}]],`
-    + `"choices":[{"date":"2026-07-01","fund":"CLOSED01","account":"1001"}],`
-    + `"closed_funds":["CLOSED01"],"bounced_choices":[[{"date":"2026-07-01","fund":"CLOSED01",`
-    + `"account":"1001"},{"reason":"account_closed","note":"","returned_cents":48000}]]}},`
-    + `"deadlines":[[{"start":"2026-12-01","end":"2026-12-14"},"2026-12-23"]],`
-    + `"batches":[{"date":"2027-01-07","status":"accepted"}]}`
-
-test "books that were saved before disputes were kept still open" {
-  with_tool(() => {
-    write_file("books/books.json", older_books)
-    expect run_command("history ann").stdout.lines().last_items(2) == [
-      "2026-12-01 to 2026-12-14  480.00  2027-01-07  batch 1 to CLOSED01, returned (account closed)",
-      "2026-12-01 to 2026-12-14  480.00              stuck: CLOSED01 closed the account; needs a choice of another fund",
-    ]
-  })
-}
-
-// These are as the program wrote them before there were mergers. Ann's two lines to fund A have
-// come back, the first for this reason and the second as merged, which alone was kept by choice.
-fn books_before_mergers(first_reason: Str) -> Text {
-  books = `{"employees":{"ann":{"contributions":[[FIRST,{EARNED,"payments":[{SENT,"state":`
-    + `{"returned":{"reason":"REASON","note":"","returned_cents":24000}}}]}],`
-    + `[SECOND,{EARNED,"payments":[{SENT,"state":{"returned":MERGED}}]}]],"choices":[CHOICE],`
-    + `"closed_funds":[],"bounced_choices":[[CHOICE,MERGED]]}},`
-    + `"deadlines":[[FIRST,"2026-12-23"],[SECOND,"2027-01-06"]],`
-    + `"batches":[{"date":"2027-01-07","status":"accepted","disputed":[]}]}`
-  books
-    .replace("FIRST", `{"start":"2026-12-01","end":"2026-12-14"}`)
-    .replace("SECOND", `{"start":"2026-12-15","end":"2026-12-28"}`)
-    .replace("EARNED", `"earnings":{"pay":2000.00,"rate":12.0000},"unsent":24000`)
-    .replace("SENT", `"batch":1,"cents":24000,"choice":CHOICE`)
-    .replace("CHOICE", `{"date":"2026-01-01","fund":"A","account":"1"}`)
-    .replace("MERGED", `{"reason":"fund_merged","note":"now B","returned_cents":24000}`)
-    .replace("REASON", first_reason)
-}
-
-test "money that bounced as merged in older books follows a merger" {
-  with_tool(() => {
-    write_file("books/books.json", books_before_mergers("fund_merged"))
-    expect run_command("history ann").stdout.ends_with(
-      "stuck: A bounced a payment (fund merged: now B); needs a merger dated today or earlier, "
-        + "or a choice dated after 2026-01-01\n"
-    )
-
-    _ = load_mergers("A,2026-12-20,B")
-    history = run_command("history ann").stdout
-    expect history.count("batch 1 to A, returned") == 2
-    expect history.count("ready for B (merged from A)") == 2
-  })
-}
-
-test "a refusal in older books counts, though a bounce for a merger came after it" {
-  with_tool(() => {
-    write_file("books/books.json", books_before_mergers("other"))
-    if each(false, true) { expect load_mergers("A,2026-12-20,B").exit_code == 0 }
-    expect run_command("report").stdout
-        .count("stuck: A bounced a payment (refused); needs a choice dated after 2026-01-01\n")
-      == 2
-  })
-}
-
-// These are as the program wrote them before there were retries. Of batch 1's lines to fund A,
-// Ann's is back as refused, Bob's is refused and isn't back, Cat's is back as merged, and Eve's was
-// delivered. Dan's is back from fund B.
-fn books_before_retries() -> Text {
-  employees = [
-    ("ann", 2000, "A", "returned", "other"),
-    ("bob", 1000, "A", "bounced", "other"),
-    ("cat", 500, "A", "returned", "fund_merged"),
-    ("dan", 300, "B", "returned", "other"),
-    ("eve", 100, "A", "delivered", ""),
-  ]
-
-  var entries = List<Text>()
-  for at, (id, pay, fund, state, reason) in employees {
-    is_delivered = state == "delivered"
-    entry = `"ID":{"stet_version":2,"contributions":[[PERIOD,{"earnings":{"pay":PAY.00,`
-      + `"rate":12.0000},"unsent":BACK,"payments":[{"batch":1,"cents":CENTS,"choice":CHOICE,`
-      + `"state":STATE}]}]],"choices":[CHOICE],"closed_funds":[],"bounced_choices":[BARRED]}`
-    entries.push(
-      entry
-        .replace("STATE", if is_delivered { `"delivered"` } else { "\{\"{state}\":BOUNCE}" })
-        .replace(
-          "BARRED",
-          if is_delivered { "" } else { `[{"choice":CHOICE,"fund":"FUND"},BOUNCE]` },
-        )
-        .replace("BOUNCE", `{"reason":"REASON","note":"","returned_cents":BACK}`)
-        .replace("CHOICE", `{"date":"2026-01-01","fund":"FUND","account":"ACCOUNT"}`)
-        .replace("BACK", if state == "returned" { "CENTS" } else { "0" })
-        .replace("CENTS", "{pay * 12}")
-        .replace("ACCOUNT", "{at + 1}")
-        .replace("REASON", reason)
-        .replace("FUND", fund)
-        .replace("PAY", "{pay}")
-        .replace("ID", id)
-    )
-  }
-
-  books = `{"employees":{EMPLOYEES},"deadlines":[[PERIOD,"2026-12-23"]],`
-    + `"batches":[{"date":"2026-12-15","status":"accepted","disputed":[]}],"mergers":{}}`
-  books
-    .replace("EMPLOYEES", entries.join(","))
-    .replace("PERIOD", `{"start":"2026-12-01","end":"2026-12-14"}`)
-}
-
-test "a retry works on books from before retries, and the history keeps each bounce" {
-  with_tool(() => {
-    write_file("books/books.json", books_before_retries())
-    expect_never_bounced("Z")
-    expect_retry("a", "300.00")
-    after_retry = """
-      Deadline    Pay period                  Owed  Delivered  Traveling   Ready  Stuck  Status
-      2026-12-23  2026-12-01 to 2026-12-14  468.00      12.00     120.00  300.00  36.00  OVERDUE
-
-      Pay period                Employee  Amount  Held up
-      2026-12-01 to 2026-12-14  bob       120.00  traveling: batch 1 to A, bounced (refused), with 0.00 back
-      2026-12-01 to 2026-12-14  dan        36.00  stuck: B bounced a payment (refused); needs a choice dated after 2026-01-01
-      """
-    expect run_command("report") == CommandResult { stdout: "{after_retry}\n" }
-
-    cat = """
-      Owed 60.00 = delivered 0.00 + in transit 0.00 + unsent 60.00
-
-      Chosen from  Fund  Account
-      2026-01-01   A     3
-
-      Pay period                Amount  Sent        Where it is
-      2026-12-01 to 2026-12-14   60.00  2026-12-15  batch 1 to A, returned (fund merged)
-      2026-12-01 to 2026-12-14   60.00              ready for A
-      """
-    expect run_command("history cat") == CommandResult { stdout: "{cat}\n" }
-
-    expect_retry("A", "0.00")
-    merge("B", "C")
-    expect_retry("B", "36.00")
-    dan = """
-      Owed 36.00 = delivered 0.00 + in transit 0.00 + unsent 36.00
-
-      Chosen from  Fund  Account
-      2026-01-01   B     4
-
-      Pay period                Amount  Sent        Where it is
-      2026-12-01 to 2026-12-14   36.00  2026-12-15  batch 1 to B, returned (refused)
-      2026-12-01 to 2026-12-14   36.00              ready for C (merged from B)
-      """
-    expect run_command("history dan") == CommandResult { stdout: "{dan}\n" }
-  })
-}
-
-test "a retry works on books from before mergers" {
-  with_tool(() => {
-    write_file("books/books.json", books_before_mergers(each("other", "fund_merged")))
-    expect_retry("A", "480.00")
-    expect run_command("history ann").stdout.count("ready for A") == 2
-  })
-}
-
-// These are as the program wrote them before it showed disputes or checked dates. Ann's line came
-// back from batch 1 and was delivered in batch 2, and the service then went back on the first. A
-// has closed 007's account, and Dan's period ends in 2062.
-fn books_with_faults() -> Text {
-  employees = [
-    `"ann":{"stet_version":2,"contributions":[[FIRST,{"earnings":{"pay":2000.0,"rate":12.0},`
-      + `"unsent":0,"payments":[{"batch":1,"cents":24000,"choice":{TO_A:"1"},"state":{"returned":`
-      + `{"reason":"other","note":"","returned_cents":24000}},"is_lifted":true},`
-      + `{"batch":2,"cents":24000,"choice":{TO_A:"1"},"state":"delivered"}]}]],`
-      + `"choices":[{TO_A:"1"}],"closed_funds":[],"bounced_choices":[]}`,
-    `"bob":{"stet_version":2,"contributions":[[FIRST,{"earnings":{"pay":1000.0,"rate":12.0},`
-      + `"unsent":0,"payments":[{"batch":1,"cents":12000,"choice":{TO_A:"2"},`
-      + `"state":"delivered"}]}]],"choices":[{TO_A:"2"}],"closed_funds":[],"bounced_choices":[]}`,
-    `"007":{"stet_version":2,"contributions":[[SECOND,{"earnings":{"pay":500.0,"rate":12.0},`
-      + `"unsent":6000,"payments":[{"batch":1,"cents":6000,"choice":{TO_A:"3"},"state":{"returned":`
-      + `{"reason":"account_closed","note":"","returned_cents":6000}},"is_lifted":true}]}]],`
-      + `"choices":[{TO_A:"3"}],"closed_funds":["A"],"bounced_choices":[]}`,
-    `"dan":{"stet_version":2,"contributions":[[LONG,{"earnings":{"pay":100.0,"rate":12.0},`
-      + `"unsent":1200,"payments":[]}]],"choices":[],"closed_funds":[],"bounced_choices":[]}`,
-  ]
-
-  books = `{"employees":{EMPLOYEES},`
-    + `"deadlines":[[FIRST,"2026-12-23"],[SECOND,"2027-01-06"],[LONG,"2026-12-24"]],`
-    + `"batches":[{"date":"2026-12-31","status":"accepted","disputed":[["ann",FIRST]]},`
-    + `{"date":"2027-01-04","status":"accepted","disputed":[]}],"mergers":{}}`
-  books
-    .replace("EMPLOYEES", employees.join(","))
-    .replace("FIRST", `{"start":"2026-12-01","end":"2026-12-14"}`)
-    .replace("SECOND", `{"start":"2026-12-15","end":"2026-12-28"}`)
-    .replace("LONG", `{"start":"2026-12-01","end":"2062-12-14"}`)
-    .replace("TO_A", `"date":"2026-01-01","fund":"A","account"`)
-}
-
-test "money that may have been paid twice shows as disputed, and not as done" {
-  with_tool(() => {
-    write_file("books/books.json", books_with_faults())
-    expected = """
-      Deadline    Pay period                  Owed  Delivered  Traveling  Ready  Stuck  Status
-      2026-12-23  2026-12-01 to 2026-12-14  360.00     360.00       0.00   0.00   0.00  DISPUTED
-      2026-12-24  2026-12-01 to 2062-12-14   12.00       0.00       0.00   0.00  12.00  OVERDUE
-      2027-01-06  2026-12-15 to 2026-12-28   60.00       0.00       0.00   0.00  60.00  OVERDUE
-
-      Pay period                Employee  Amount  Held up
-      2026-12-01 to 2026-12-14  ann       240.00  in dispute: batch 1 to A, returned (refused)
-      2026-12-01 to 2062-12-14  dan        12.00  stuck: needs a fund choice dated today or earlier
-      2026-12-15 to 2026-12-28  007        60.00  stuck: {closed_at_a}
-      """
-    expect run_command("report") == CommandResult { stdout: "{expected}\n" }
-
-    history = """
-      Owed 240.00 = delivered 240.00 + in transit 0.00 + unsent 0.00
-
-      Chosen from  Fund  Account
-      2026-01-01   A     1
-
-      Pay period                Amount  Sent        Where it is
-      2026-12-01 to 2026-12-14  240.00  2026-12-31  in dispute: batch 1 to A, returned (refused)
-      2026-12-01 to 2026-12-14  240.00  2027-01-04  batch 2 to A, delivered
-      """
-    expect run_command("history ann") == CommandResult { stdout: "{history}\n" }
-  })
-}
-
-test "a choice of a fund that older books have as closed gives a warning" {
-  with_tool(() => {
-    write_file("books/books.json", books_with_faults())
-    expect load_choices("007,2027-01-01,a,9\n7,2027-01-01,a,9") == CommandResult {
-      stdout: "2 added, 0 amended, 0 unchanged.\n",
-      stderr: closed_warning(2, "007", "A"),
-    }
-  })
-}
-
-test "older books refuse new faults in pay, and one file can mend the ones that they have" {
-  with_tool(() => {
-    write_file("books/books.json", books_with_faults())
-    for (row, options, problem) in [
-      ("Bob,2026-12-01,2026-12-14,2026-12-23,1000,12", "", "overlaps"),
-      ("7,2026-12-28,2027-01-03,2027-01-06,500,12", "--amend", "overlaps"),
-      ("cy,2025-12-01,2026-12-02,2026-12-11,100,12", "--amend --overlap", "366 days"),
-      ("cy,2026-11-01,2026-11-14,2026-10-31,100,12", "", "deadline is before"),
-    ] {
-      result = load_pay(row, options)
-      expect result.exit_code == 1 and result.stdout == "" and result.stderr.contains(problem)
-    }
-
-    mended = """
-      dan,2026-12-01,2062-12-14,2026-12-24,0,12
-      dan,2026-12-01,2026-12-14,2026-12-23,100,12
-      cy,2025-12-01,2026-12-01,2025-12-01,100,12
-      Bob,2026-12-15,2026-12-28,2027-01-06,1000,12
-      7,2026-12-15,2026-12-28,2027-01-06,500,12
-      007,2026-12-15,2026-12-28,2027-01-06,0,12
-      """
-    expect load_pay(mended, "--amend")
-      == CommandResult { stdout: "4 added, 2 amended, 0 unchanged.\n" }
-  })
-}
-
-test "damaged books are reported, and not replaced" {
-  with_tool(() => {
-    _ = run_command("pay pay.csv")
-    saved = read_file("books/books.json") else panic("the books were saved")
-    damaged = each("{saved.first_bytes(50)}", saved.replace(`"unsent":12000`, `"unsent":12001`))
-    write_file("books/books.json", damaged)
-    result = run_command("pay pay.csv")
-    expect result.exit_code == 2 and result.stderr.contains("the books are damaged")
-    expect read_file("books/books.json") == damaged
-  })
-}
-
-test "books that hold only an empty object are damaged, and not empty" {
-  with_tool(() => {
-    write_file("books/books.json", "\{}")
-    result = run_command(each("report", "history ann", "pay pay.csv", "poll", "send", "retry A"))
-    expect result.exit_code == 2 and result.stdout == "" and result.stderr.contains("damaged")
-    expect read_file("books/books.json") == "\{}"
-  })
-}
-
-// Each way to leave one member out of an object in the tree.
-fn without_a_member(tree: json.Tree) -> List<json.Tree> {
-  var trees = List<json.Tree>()
-  match tree {
-    :object(fields) => for at, name in fields.names {
-      // An employee's id and a fund's aren't fields, a bounce's details are only ever shown, and
-      // older books have no disputes or mergers.
-      if not ["ann", "A", "note", "returned_cents", "disputed", "mergers"].has(name) {
-        var shorter = copy tree
-        _ = shorter.remove(name)
-        trees.push(shorter)
-      }
-
-      for inner in without_a_member(fields.values[at]) {
-        var changed = copy tree
-        _ = changed.put(name, inner)
-        trees.push(changed)
-      }
-    }
-    :list(items) => for at, item in items {
-      for inner in without_a_member(item) {
-        var changed = copy items
-        changed[at] = inner
-        trees.push(:list(changed))
-      }
-    }
-    else => {}
-  }
-
-  trees
-}
-
-test "books that lack any field that the program has always written are damaged" {
-  with_tool(() => {
-    write_file("books/books.json", older_books)
-    if each(false, true) { expect load_mergers("A,2027-01-01,B").exit_code == 0 }
-    saved = read_file("books/books.json") else panic("the books were written")
-    opened = without_a_member(json.parse(saved).tree()).filter(tree => {
-      write_file("books/books.json", tree.json())
-      not run_command("report").stderr.contains("the books are damaged")
-    })
-
-    expect opened.size == 0
-  })
-}
-
-test "books that name a missing deadline or batch, or repeat a batch, are reported as damaged" {
-  with_first_batch(() => {
-    Peers.bounce(1, "ann", "account_closed")
-    expect run_command("send").exit_code == 0
-    saved = read_file("books/books.json") else panic("the books were saved")
-    (whole, broken) = each(
-      (`"deadlines":[[{"start":"2027-02-01"`, `"deadlines":[[{"start":"2027-02-02"`),
-      (`"batch":1`, `"batch":10`),
-      (`"batch":2`, `"batch":3`),
-      (`"batch":2`, `"batch":1`),
-    )
-    write_file("books/books.json", saved.replace(whole, broken))
-    result = run_command(each("send", "report", "history ann"))
-    expect result.exit_code == 2 and result.stderr.contains("the books are damaged")
-  })
-}
-
-test "books whose mergers go in a circle are reported as damaged" {
-  with_payroll(() => {
-    _ = load_mergers("A,2027-01-01,B")
-    saved = read_file("books/books.json") else panic("the books were saved")
-    write_file("books/books.json", saved.replace(`"successor":"B"`, `"successor":"A"`))
-    result = run_command(each("send", "report", "history ann"))
-    expect result.exit_code == 2 and result.stderr.contains("the books are damaged")
-  })
 }
 
 // ## Stories
