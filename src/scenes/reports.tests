@@ -1,9 +1,11 @@
 // What `report` and `history` show.
 import server/scenarios {
-  Behavior, CommandResult, Peers, run_command, set_peer, set_peer_behavior, wait,
+  Behavior, CommandResult, Peers, run_command, set_peer, set_peer_behavior, wait, write_file,
 }
 import ../fake_clearing { FakeClearing }
-import ../main { february, load_choices, load_pay, with_first_batch, with_payroll, with_tool }
+import ../main {
+  february, load_choices, load_pay, pay_header, refusal, with_first_batch, with_payroll, with_tool,
+}
 
 with scenarios
 with Peers = FakeClearing()
@@ -126,5 +128,44 @@ test "an employee's history follows an amount through each bounce" {
     expect run_command("history ann") == CommandResult { stdout: "{expected}\n" }
     expect run_command("history zed")
       == CommandResult { exit_code: 1, stderr: "resender: the books have no employee zed\n" }
+  })
+}
+
+test "a spreadsheet's rows, choices and a moved deadline show in the books that --books names" {
+  with_tool(() => {
+    rows = [
+      pay_header.trim_end(),
+      " ann , 2026-12-01 , 2026-12-14 , 2026-12-23 , 2500.50 , 11.5",
+      "bob,2026-12-01,2026-12-14,2026-12-23,0.05,10",
+      ",,,,,",
+      "ann,2026-12-15,2026-12-28,2027-01-06,1000,12.3456",
+      "cy,2026-12-15,2026-12-28,2027-01-06,0.04,12",
+    ]
+    write_file("pay.csv", "{rows.join("\r\n")}\r\n")
+    expect run_command("--books acme pay pay.csv")
+      == CommandResult { stdout: "4 added, 0 amended, 0 unchanged.\n" }
+
+    acme = "--books acme"
+    expect load_choices("ann,2026-01-01,sta 0100au,1\nbob,2099-01-01,B,2", acme)
+      == CommandResult { stdout: "2 added, 0 amended, 0 unchanged.\n" }
+    expect load_choices("bob,2026-01-01,B,2\nann,2026-01-01,STA0100AU,01", acme) == refusal(
+      "line 3: ann already has another choice dated 2026-01-01; use --amend to replace it"
+    )
+    expect load_pay("ann,2026-12-01,2026-12-14,2099-12-23,2500.50,11.5", "{acme} --amend")
+      == CommandResult { stdout: "0 added, 1 amended, 0 unchanged.\n" }
+
+    expected = """
+      Deadline    Pay period                  Owed  Delivered  Traveling   Ready  Stuck  Status
+      2027-01-06  2026-12-15 to 2026-12-28  123.46       0.00       0.00  123.46   0.00  OVERDUE
+      2099-12-23  2026-12-01 to 2026-12-14  287.57       0.00       0.00  287.56   0.01  open
+
+      Pay period                Employee  Amount  Held up
+      2026-12-01 to 2026-12-14  bob         0.01  stuck: needs a fund choice dated today or earlier
+      """
+    expect run_command("{acme} report") == CommandResult { stdout: "{expected}\n" }
+
+    elsewhere = run_command("report")
+    expect elsewhere.exit_code == 2 and elsewhere.stdout == ""
+    expect elsewhere.stderr.contains("no books")
   })
 }

@@ -4,7 +4,7 @@ import server/scenarios { CommandResult, Peers, run_command, set_peer, wait }
 import ../fake_clearing { Answer, FakeClearing, FakeLine }
 import ../main {
   Worker, closed_warning, expect_never_bounced, expect_retry, load_choices, load_mergers, load_pay,
-  merge, with_tool,
+  with_tool,
 }
 import ../model { Model, ModelBatch, account_for, cents_out, dollars, start_of }
 

@@ -139,6 +139,19 @@ test "a choice of a fund that older books have as closed gives a warning" {
   })
 }
 
+test "a choice is warned of if a merger that has begun leads it to a fund that older books closed" {
+  with_tool(() => {
+    write_file("books/books.json", books_with_retries())
+    expect load_mergers("X,2026-06-01,A\nY,2099-01-01,A")
+      == CommandResult { stdout: "2 added, 0 amended, 0 unchanged.\n" }
+    expect load_choices("bob,2027-01-01,X,2\n007,2027-01-01,Y,3\n007,2027-01-02,x,3")
+      == CommandResult {
+        stdout: "3 added, 0 amended, 0 unchanged.\n",
+        stderr: closed_warning(4, "007", "A"),
+      }
+  })
+}
+
 test "older books refuse new faults in pay, and one file can mend the ones that they have" {
   with_tool(() => {
     write_file("books/books.json", books_with_retries())
