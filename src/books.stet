@@ -4,10 +4,12 @@ part statements
 import json { Json }
 import time { Date }
 import ./contribution { BatchNumber, Outcome, Payment }
-import ./employee { Disputed, Employee, Holds, Line, Period, is_refused, line_of }
+import ./employee { Disputed, Employee, Holds, is_refused }
 import ./funds { Choice, Destination, Fund }
+import ./lines { Line, line_of }
 import ./mergers { Mergers, find_circle, has_circle }
 import ./money { Earnings }
+import ./periods { Period }
 
 // A batch is saved before it's sent, and is unconfirmed until the clearing service has said whether
 // it took it. Its lines are the payments that have its number.

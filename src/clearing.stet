@@ -7,9 +7,10 @@ import time { Date }
 import web
 import ./books { NewBatch, Statement }
 import ./contribution { BatchNumber, Outcome }
-import ./employee { Line, Period }
 import ./funds { Bounce, Fund, Reason }
+import ./lines { Line }
 import ./money { Cents }
+import ./periods { Period }
 
 pub type Clearing { api: web.Client }
 

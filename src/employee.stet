@@ -3,48 +3,10 @@ import json { Json }
 import time { Date }
 import ./contribution { BatchNumber, Contribution, Outcome, Payment }
 import ./funds { Bounce, Choice, Destination, Fund }
+import ./lines { Line, line_of }
 import ./mergers { Mergers, has_merged, is_path, path }
-import ./money { Cents, Earnings }
-
-// A pay period, by its first and last days.
-pub data Period { start: Date, end: Date }
-
-pub Period is Json
-
-pub Period is Shown {
-  fn text(self) -> Text { "{@start} to {@end}" }
-}
-
-pub spec fn Period.has(self, day: Date) -> Bool { @start <= day <= @end }
-
-// Counts both ends.
-pub fn Period.days(self) -> Int { @end.day_number() - @start.day_number() + 1 }
-
-pub fn Period.overlaps(self, other: Period) -> Bool {
-  claim result == any day: Date { @has(day) and other.has(day) }
-
-  first_shared = if @start < other.start { other.start } else { @start }
-  first_shared <= @end and first_shared <= other.end
-}
-
-// It's the same period, or shares a day with it.
-pub spec fn Period.touches(self, other: Period) -> Bool { self == other or @overlaps(other) }
-
-// Ids with the same plain form count as one employee in the check for overlaps, and nowhere else.
-pub fn plain_id(id: Str) -> Text { id.trim_start_chars("0").lower_ascii() }
-
-// A payment as the clearing service sees it.
-pub data Line { employee: Text, period: Period, fund: Fund, account: Text, cents: Cents }
-
-pub fn Line.new(employee: Str, period: Period, destination: Destination, cents: Cents) -> Line {
-  Line { employee, period, fund: destination.fund, account: destination.choice.account, cents }
-}
-
-// The line that stands for a payment.
-pub spec fn line_of(employee: Text, period: Period, payment: Payment) -> Line {
-  fund = payment.successor else payment.choice.fund
-  Line { employee, period, fund, account: payment.choice.account, cents: payment.cents }
-}
+import ./money { Earnings }
+import ./periods { Period }
 
 // The employees and periods for which the service contradicts the books.
 pub type Disputed = Set<(Text, Period)>

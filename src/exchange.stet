@@ -4,10 +4,11 @@ import ./books { Books, Mismatch, NewBatch, has_line_for }
 import ./calendar
 import ./clearing { Clearing, News }
 import ./contribution { BatchNumber }
-import ./employee { Line, Period }
 import ./funds { Fund }
+import ./lines { Line }
 import ./mergers { has_merged }
 import ./money
+import ./periods { Period }
 import ./report { warn }
 import ./storage { Storage }
 import ./totals

@@ -4,10 +4,11 @@ import time { Date }
 import unicode
 import ./books { Books }
 import ./contribution { Payment }
-import ./employee { Holds, Obstacle, Period, Route }
+import ./employee { Holds, Obstacle, Route }
 import ./funds { Bounce, Destination }
 import ./mergers { path }
 import ./money
+import ./periods { Period }
 import ./totals { PeriodTotals }
 
 pub fn warn(message: Str) { Log.line("resender: {system.unquoted_line(message)}") }

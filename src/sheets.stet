@@ -3,10 +3,10 @@
 import csv
 import time { Date }
 import ./books { Books, Circle }
-import ./employee { Period, plain_id }
 import ./funds { Choice, Fund }
 import ./mergers { Merger }
 import ./money { Dollars, Earnings, Percent }
+import ./periods { Period }
 
 // The longest pay period that a file may add.
 const max_days = 366
@@ -47,6 +47,9 @@ fn each_row<Row: csv.Csv + Owned>(text: Str, handle: fn(Row, Int) fails BadRow) 
     fail BadRow { line: reader.line, problem: "the file has no rows" }
   }
 }
+
+// Ids with the same plain form count as one employee in the check for overlaps, and nowhere else.
+fn plain_id(id: Str) -> Text { id.trim_start_chars("0").lower_ascii() }
 
 // These are two rows of pay, for one employee, that both cover that day.
 spec fn are_for_same_day(id: Text, one: Period, alias: Text, other: Period, day: Date) -> Bool {

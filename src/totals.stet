@@ -2,7 +2,8 @@
 import time { Date }
 import ./books { Books }
 import ./contribution { Contribution }
-import ./employee { Holds, Period }
+import ./employee { Holds }
+import ./periods { Period }
 
 // Money in transit is `traveling`, and unsent money is either `ready` or `stuck`.
 pub type Totals {
