@@ -1,10 +1,10 @@
 // Everything that one employer owes and has sent.
-part statements
+part disputes, statements
 
 import json { Json }
 import time { Date }
 import ./contribution { BatchNumber, Outcome, Payment }
-import ./employee { Disputed, Employee, Holds, is_refused }
+import ./employee { Employee, is_refused }
 import ./funds { Choice, Destination, Fund }
 import ./lines { Line, line_of }
 import ./mergers { Mergers, find_circle, has_circle }
@@ -155,10 +155,6 @@ pub spec fn Books.owes(self, id: Text, period: Period) -> Bool {
   @earnings_of(id, period) is some(earnings) and earnings.owed() > 0
 }
 
-pub spec fn Books.has_disputed_pay(self, id: Text, period: Period) -> Bool {
-  @earnings_of(id, period) is not none and @is_disputed(id, period)
-}
-
 // Other pay, under one of `aliases`, that shares a day with this employee's period. It counts if
 // something is owed for it, or if it's in dispute and so may have been paid.
 pub fn Books.find_overlap(self, id: Text, period: Period, aliases: [Text]) -> (Text, Period)? {
@@ -302,127 +298,6 @@ pub spec fn Books.holds_as_unconfirmed(self, batch: NewBatch) -> Bool {
         payment.state is :pending
       }
     }
-}
-
-pub spec fn Books.is_disputed_in(self, number: Int, id: Text, period: Period) -> Bool {
-  1 <= number <= @batches.size and @batches[number - 1].disputed.has((id, period))
-}
-
-pub spec fn Books.is_disputed(self, id: Text, period: Period) -> Bool {
-  any batch in @batches { batch.disputed.has((id, period)) }
-}
-
-pub fn Books.has_dispute(self, id: Str, period: Period) -> Bool {
-  claim result == @is_disputed(id, period)
-
-  key: (Text, Period) = (id, period)
-  @batches.any(batch => batch.disputed.has(key))
-}
-
-pub fn Books.has_any_dispute(self) -> Bool {
-  claim result == any id: Text, period: Period { @is_disputed(id, period) }
-
-  prove every batch in @batches {
-    if batch.disputed.keys().first() is some((id, period)) { @is_disputed(id, period) }
-  }
-
-  @batches.any(batch => not batch.disputed.is_empty())
-}
-
-pub fn Books.disputed_periods(self) -> Set<Period> {
-  Set.of(@batches.flat_map(batch => batch.disputed.map(((_, period)) => period)))
-}
-
-// That batch has a dispute for this employee, over this period or one that shares a day with it.
-pub spec fn Books.is_held_by(self, number: Int, id: Text, period: Period) -> Bool {
-  any disputed: Period {
-    @is_disputed_in(number, id, disputed) and disputed.touches(period)
-  }
-}
-
-pub spec fn Books.is_held(self, id: Text, period: Period) -> Bool {
-  any disputed: Period { @is_disputed(id, disputed) and disputed.touches(period) }
-}
-
-pub fn Books.holds(self) -> Holds {
-  claim every id: Text, period: Period {
-    result.has((id, period)) == (@earnings_of(id, period) is not none and @is_held(id, period))
-  }
-
-  claim every (id, period), number in result {
-    @is_held_by(number, id, period)
-      and every earlier in 1..number { not @is_held_by(earlier, id, period) }
-  }
-
-  var holds: Holds = Map()
-  for number in 1..@batches.size + 1 {
-    invariant every id: Text, period: Period {
-      match holds.get((id, period)) {
-        some(lowest) => @earnings_of(id, period) is not none
-          and @is_held_by(lowest, id, period)
-          and every earlier in 1..lowest { not @is_held_by(earlier, id, period) }
-        none => @earnings_of(id, period) is none
-          or every earlier in 1..number { not @is_held_by(earlier, id, period) }
-      }
-    }
-
-    @add_holds(edit holds, number)
-  }
-
-  holds
-}
-
-// Adds what that batch's disputes hold up, unless it's held already.
-fn Books.add_holds(self, edit holds: Holds, number: BatchNumber) {
-  proved require number <= @batches.size
-  claim every id: Text, period: Period {
-    if not (old holds).has((id, period))
-        and @earnings_of(id, period) is not none
-        and @is_held_by(number, id, period) {
-      holds.get((id, period)) == number
-    } else {
-      holds.get((id, period)) == (old holds).get((id, period))
-    }
-  }
-
-  disputes = @batch(number).disputed.keys()
-  for at, (id, disputed) in disputes {
-    invariant every who: Text, period: Period {
-      holds.get((who, period)) == (old holds).get((who, period))
-        or (holds.get((who, period)) == number
-          and not (old holds).has((who, period))
-          and @earnings_of(who, period) is not none
-          and @is_held_by(number, who, period))
-    }
-
-    invariant every (who, done) in disputes[..at] {
-      every period: Period {
-        if done.touches(period) {
-          @earnings_of(who, period) is none or holds.has((who, period))
-        }
-      }
-    }
-
-    payee = @employees.get(id) else continue
-    spec earlier = holds
-    for period, _ in payee.contributions {
-      invariant every who: Text, other: Period {
-        if who == id
-            and payee.contributions.has(other)
-            and not _rest.has(other)
-            and disputed.touches(other)
-            and not earlier.has((who, other)) {
-          holds.get((who, other)) == number
-        } else {
-          holds.get((who, other)) == earlier.get((who, other))
-        }
-      }
-
-      if period == disputed or disputed.overlaps(period) {
-        _ = holds.get_or_insert((id, period), number)
-      }
-    }
-  }
 }
 
 // Moves all the money that can be sent today into a new batch. Returns none if there isn't any.

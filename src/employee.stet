@@ -1,19 +1,13 @@
 // One employee's contributions, and the rules for where their money may be sent.
 import json { Json }
 import time { Date }
+import ./books { Holds }
 import ./contribution { BatchNumber, Contribution, Outcome, Payment }
 import ./funds { Bounce, Choice, Destination, Fund }
 import ./lines { Line, line_of }
 import ./mergers { Mergers, has_merged, is_path, path }
 import ./money { Earnings }
 import ./periods { Period }
-
-// The employees and periods for which the service contradicts the books.
-pub type Disputed = Set<(Text, Period)>
-
-// The employees and periods that a dispute holds up, each with the lowest batch that does so. Their
-// unsent money may really have been paid, so it's left out of a batch.
-pub type Holds = Map<(Text, Period), BatchNumber>
 
 // Why an employee's unsent money has nowhere to go.
 pub type Obstacle =

@@ -2,9 +2,9 @@
 import system
 import time { Date }
 import unicode
-import ./books { Books }
+import ./books { Books, Holds }
 import ./contribution { Payment }
-import ./employee { Holds, Obstacle, Route }
+import ./employee { Obstacle, Route }
 import ./funds { Bounce, Destination }
 import ./mergers { path }
 import ./money
@@ -149,7 +149,7 @@ fn describe(books: Books, payment: Payment) -> Text {
 
 // Returns none unless that payment's own line is in dispute.
 fn describe_dispute(books: Books, id: Text, period: Period, payment: Payment) -> Text? {
-  is_disputed = books.batch(payment.batch).disputed.has((id, period))
+  is_disputed = books.has_dispute_in(payment.batch, id, period)
   if is_disputed { "in dispute: {describe(books, payment)}" } else { none }
 }
 

@@ -77,10 +77,6 @@ pub spec fn Books.has_same_pay_and_choices(self, earlier: Books) -> Bool {
     }
 }
 
-pub spec fn has_line_for(lines: [Line], id: Text, period: Period) -> Bool {
-  any line in lines { line.employee == id and line.period == period }
-}
-
 // Applies a statement, and returns the lines that it left alone and put in dispute, because it
 // contradicts an earlier one. Unless it lists exactly the lines that were sent, this only puts the
 // whole batch in dispute, and fails.
@@ -241,16 +237,6 @@ fn Books.was_sent(self, number: BatchNumber, line: Line) -> Bool {
     payment => payment.batch == number
       and line == Line(line.employee, line.period, payment.destination(), payment.cents)
   )
-}
-
-fn as_disputed(lines: [Line]) -> Disputed {
-  claim every id: Text, period: Period {
-    result.has((id, period)) == has_line_for(lines, id, period)
-  }
-
-  var disputed: Disputed = Set()
-  for line in lines { disputed.add((line.employee, line.period)) }
-  disputed
 }
 
 // Maps each line of a batch to its payment's position among those for the same period.

@@ -1,8 +1,7 @@
 // Adds up where the money is.
 import time { Date }
-import ./books { Books }
+import ./books { Books, Holds }
 import ./contribution { Contribution }
-import ./employee { Holds }
 import ./periods { Period }
 
 // Money in transit is `traveling`, and unsent money is either `ready` or `stuck`.
