@@ -77,11 +77,8 @@ fn catch_up(store: Storage, service: Clearing, edit books: Books, patience: Dura
 
     began = Clock.monotonic()
     is_unconfirmed = books.batch(number).status is :unconfirmed
-    is_updated = update(store, edit books, number, () => {
-      if is_unconfirmed { service.withdraw(number) } else { service.statement(number) }
-    })
-
-    if not is_updated {
+    news = if is_unconfirmed { service.withdraw(number) } else { service.statement(number) }
+    if not hear_reply(store, edit books, number, news) {
       is_current = false
       wasted += Clock.monotonic() - began
     }
@@ -244,11 +241,11 @@ fn send_batch(store: Storage, service: Clearing, edit books: Books, today: Date)
   spec started = books
 
   // Not even a refusal frees the money, since an earlier attempt may have got through.
-  is_answered = update(store, edit books, batch.number, () => service.submit(batch))
-    or update(store, edit books, batch.number, () => service.withdraw(batch.number))
+  has_taken_statement = hear_reply(store, edit books, batch.number, service.submit(batch))
+    or hear_reply(store, edit books, batch.number, service.withdraw(batch.number))
   prove books.keeps_history_of(started)
   prove follows_last_save(books)
-  if is_answered { store.save(books) }
+  if has_taken_statement { store.save(books) }
 
   match books.batch(batch.number).status {
     :accepted => Console.print("Sent {describe(batch)}.")
@@ -260,9 +257,22 @@ fn send_batch(store: Storage, service: Clearing, edit books: Books, today: Date)
   books.batch(batch.number).status is :accepted
 }
 
-// Records the news that `ask` gets, and reports any trouble. Returns false if it gets no statement,
-// or one that the books refuse.
-fn update(store: Storage, edit books: Books, number: BatchNumber, ask: fn() -> News) -> Bool {
+fn describe(batch: NewBatch) -> Text {
+  total = batch.lines.sum(line => i128(line.cents))
+  "batch {batch.number} ({batch.lines.size.with_noun("line", "lines")}, ${money.show(total)})"
+}
+
+// ## Hearing a reply
+
+// What the books made of a call's answer. With `taken` are the lines that the service went back on.
+type Verdict = taken(contradicted: List<Line>) | refused | no_statement(why: Text)
+
+// News is urgent if it has closed another account, or changed which lines are in dispute.
+data Heard { verdict: Verdict, is_urgent: Bool }
+
+// Records what a call found out about a batch, saves it if it's urgent, and then warns of any
+// trouble. Returns true if the books took a statement.
+fn hear_reply(store: Storage, edit books: Books, number: BatchNumber, take news: News) -> Bool {
   proved require books.is_sound()
   claim books.is_sound() and books.keeps_history_of(old books)
   claim books.batches.size == (old books).batches.size
@@ -298,34 +308,40 @@ fn update(store: Storage, edit books: Books, number: BatchNumber, ask: fn() -> N
     }
   }
 
-  news = ask()
+  heard = record_news(edit books, number, news)
+
+  // The run may not last until its next save, and the next run may not hear this batch.
+  if heard.is_urgent { store.save(books) }
+  warn_of_trouble(number, heard.verdict)
+  heard.verdict is :taken(_)
+}
+
+fn record_news(edit books: Books, number: BatchNumber, take news: News) -> Heard {
+  proved require books.is_sound()
+
+  // This comes first, since a closed account counts even if the books take no statement.
   has_closed_more = books.close_accounts(number, news.closed)
   statement = match news.into_answer() {
     :statement(statement) => statement
-    :no_statement(why) => {
-      if has_closed_more { store.save(books) }
-      warn("batch {number}: {why}")
-      return false
-    }
+    :no_statement(why) => return Heard { verdict: :no_statement(why), is_urgent: has_closed_more }
   }
 
   was_disputed = copy books.batch(number).disputed
-  taken: List<Line>? = books.record(number, statement) catch Mismatch(_) { none }
-
-  // The run may not last until its next save, and the next run may not hear this batch.
-  if has_closed_more or books.batch(number).disputed != was_disputed { store.save(books) }
-
-  contradicted = taken else {
-    warn("batch {number}: the service's copy differs from the books")
-    return false
-  }
-
-  for line in contradicted {
-    warn("batch {number}: the service went back on what it said of {line.employee}, {line.period}")
-  }
-
-  true
+  verdict = Verdict.taken(books.record(number, statement)) catch Mismatch(_) { Verdict.refused }
+  Heard { verdict, is_urgent: has_closed_more or books.batch(number).disputed != was_disputed }
 }
+
+fn warn_of_trouble(number: BatchNumber, verdict: Verdict) {
+  match verdict {
+    :taken(contradicted) => for Line { employee, period, .. } in contradicted {
+      warn("batch {number}: the service went back on what it said of {employee}, {period}")
+    }
+    :refused => warn("batch {number}: the service's copy differs from the books")
+    :no_statement(why) => warn("batch {number}: {why}")
+  }
+}
+
+// ## Terms for the claims
 
 // The books are sound, and have lost nothing that `earlier` or the last save has.
 spec fn follows(books: Books, earlier: Books) -> Bool {
@@ -380,9 +396,4 @@ spec fn is_settled(number: Int, id: Text, period: Period) -> Bool {
   any Books.record(_, recorded, _) returned contradicted {
     recorded == number and not has_line_for(contradicted, id, period)
   }
-}
-
-fn describe(batch: NewBatch) -> Text {
-  total = batch.lines.sum(line => i128(line.cents))
-  "batch {batch.number} ({batch.lines.size.with_noun("line", "lines")}, ${money.show(total)})"
 }

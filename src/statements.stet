@@ -16,7 +16,8 @@ spec fn outcome_in(listed: [(Line, Outcome)], line: Line) -> Outcome? {
   (try listed.first_where(((each, _)) => each == line)).1
 }
 
-// A statement that's about some other batch than the one in the books.
+// The statement differs from the books: it doesn't list exactly the lines that were sent, or it
+// reverses whether the batch was accepted or withdrawn.
 pub data Mismatch {}
 
 // The statement lists just the lines that were sent, and doesn't go back on the batch's status.
