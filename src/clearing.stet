@@ -76,9 +76,9 @@ fn read_reply(reply: Reply, number: BatchNumber) -> News {
   }
 
   listed = reply.lines.map(from_wire)
-  closed = listed
-    .filter(((_, outcome)) => outcome is :bounced(bounce) and bounce.reason is :account_closed)
-    .map(((line, _)) => line)
+  closed = reply.lines
+    .filter(line => says_closed(line.status.name, line.reason else ""))
+    .map(line => line.sent.value.line())
   answer: Answer = match reply.status {
     _ if reply.batch != number => :no_statement("the reply is about batch {reply.batch}")
     :accepted => :statement(:accepted(listed))
@@ -94,9 +94,13 @@ fn salvage_closed_lines(body: Str) -> List<Line> {
   items = reply.at("lines").items() catch _ { return [] }
   items.filter_map(item => {
     line = item.decode<BareLine>() catch _ { return none }
-    is_closed = line.status == "bounced" and line.reason == "account_closed"
-    if is_closed { line.sent.value.line() } else { none }
+    if says_closed(line.status, line.reason) { line.sent.value.line() } else { none }
   })
+}
+
+// Whether a line with this status and reason reports that its account is closed.
+fn says_closed(status: Str, reason: Str) -> Bool {
+  status == "bounced" and reason == "account_closed"
 }
 
 // ## What goes over the wire

@@ -354,7 +354,10 @@ pub fn Employee.record(edit self, period: Period, index: Size, outcome: Outcome)
   if outcome is :bounced(bounce) {
     sent = @contributions[period].payments[index]
     destination = sent.destination()
-    if bounce.reason is :account_closed { @closed_funds.add(destination.fund) }
+
+    // In a run, `Books.close_accounts` has done this already. It's repeated so that no caller can
+    // record a closed account as only a bounce, which a retry or a newer choice would get past.
+    if bounce.reason is :account_closed { _ = @close_account(destination.fund) }
     if not sent.is_lifted { add_bounce(edit @bounces, destination, bounce) }
   }
 

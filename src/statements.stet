@@ -198,7 +198,7 @@ pub spec fn Books.has_line_among(
 }
 
 // Closes the account of each of these lines that was sent in that batch. Returns false if they were
-// all closed already.
+// all closed already. Unlike `record`, this needs no statement that agrees with the books.
 pub fn Books.close_accounts(edit self, number: BatchNumber, lines: [Line]) -> Bool {
   claim every id: Text, fund: Fund {
     @is_closed(id, fund)
