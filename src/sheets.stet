@@ -8,28 +8,22 @@ import ./mergers { Merger }
 import ./money { Dollars, Earnings, Percent }
 import ./periods { Period }
 
-// The longest pay period that a file may add.
-const max_days = 366
-
 pub data BadRow { line: Int, problem: Text }
 
 // How many rows of a file had each effect.
 pub data Tally { added: Int = 0, amended: Int = 0, unchanged: Int = 0 }
 
-type Name = Text where not it.is_empty(), "can't be blank"
+type Effect = added | amended | unchanged
 
-data PayRow is csv.Csv {
-  employee: Name,
-  period_start: Date,
-  period_end: Date,
-  deadline: Date,
-  pay: Dollars,
-  rate_percent: Percent,
+fn Tally.count(edit self, effect: Effect) {
+  match effect {
+    :added => @added += 1
+    :amended => @amended += 1
+    :unchanged => @unchanged += 1
+  }
 }
 
-data ChoiceRow is csv.Csv { employee: Name, date: Date, fund: Text, account: Name }
-
-data MergerRow is csv.Csv { fund: Text, date: Date?, successor: Text? }
+type Name = Text where not it.is_empty(), "can't be blank"
 
 // Passes on each row with its line number. Spreadsheets leave rows of empty cells, which are
 // skipped.
@@ -47,6 +41,31 @@ fn each_row<Row: csv.Csv + Owned>(text: Str, handle: fn(Row, Int) fails BadRow) 
     fail BadRow { line: reader.line, problem: "the file has no rows" }
   }
 }
+
+fn fund_in(cell: Str, line: Int) -> Fund {
+  funds.read_fund(cell) else fail BadRow { line, problem: funds.spelling_rule }
+}
+
+fn conflict(line: Int, problem: Str) -> BadRow {
+  BadRow { line, problem: "{problem}; use --amend to replace it" }
+}
+
+// ## Pay
+
+// The longest pay period that a file may add.
+const max_days = 366
+
+data PayRow is csv.Csv {
+  employee: Name,
+  period_start: Date,
+  period_end: Date,
+  deadline: Date,
+  pay: Dollars,
+  rate_percent: Percent,
+}
+
+fn PayRow.period(self) -> Period { Period { start: @period_start, end: @period_end } }
+fn PayRow.earnings(self) -> Earnings { Earnings { pay: @pay, rate: @rate_percent } }
 
 // Ids with the same plain form count as one employee in the check for overlaps, and nowhere else.
 fn plain_id(id: Str) -> Text { id.trim_start_chars("0").lower_ascii() }
@@ -116,9 +135,30 @@ pub fn load_pay(edit books: Books, text: Str, may_amend: Bool, may_overlap: Bool
     identical(books.employees, (old books).employees)
   }
 
-  var tally = Tally {}, seen = Set<(Text, Period)>(), deadlines = Map<Period, Date>()
-  var newly_owed = Map<(Text, Period), Int>()  // with each row's line
-  known_deadlines = copy books.deadlines
+  var newly_owed: NewlyOwed = Map()
+  tally = record_pay_rows(edit books, text, may_amend, edit newly_owed)
+
+  // This waits for the whole file, since a later row may amend the other period's pay to 0.
+  if not may_overlap { refuse_overlaps(books, newly_owed) }
+  tally
+}
+
+// The line of each row that owes something for an employee and period that were owed nothing.
+type NewlyOwed = Map<(Text, Period), Int>
+
+// What the books had for a row's employee and period before its file was loaded.
+data Recorded { earnings: Earnings?, deadline: Date? }
+
+fn record_pay_rows(
+  edit books: Books,
+  text: Str,
+  may_amend: Bool,
+  edit newly_owed: NewlyOwed,
+) -> Tally {
+  proved require books.is_sound()
+
+  var tally = Tally {}, earlier_rows = EarlierRows {}
+  deadlines_before_file = copy books.deadlines
   each_row<PayRow>(text, (row, line) => {
     invariant tally.added >= 0 and tally.amended >= 0
     invariant if tally.added == 0 and tally.amended == 0 {
@@ -134,73 +174,88 @@ pub fn load_pay(edit books: Books, text: Str, may_amend: Bool, may_overlap: Bool
     }
 
     invariant has_no_new_absurd_dates(books, old books)
-    invariant every id: Text, period: Period {
-      if not seen.has((id, period)) {
-        books.earnings_of(id, period) == (old books).earnings_of(id, period)
-      }
+    invariant earlier_rows.explain(books, old books)
+
+    (period, earnings) = (row.period(), row.earnings())
+    recorded = Recorded {
+      earnings: books.earnings_of(row.employee, period),
+      deadline: deadlines_before_file.get(period),
     }
 
-    invariant every period: Period {
-      books.deadlines.get(period) == (deadlines.get(period) else (old books).deadlines.get(period))
-    }
-
-    period = Period { start: row.period_start, end: row.period_end }
-    earnings = Earnings { pay: row.pay, rate: row.rate_percent }
-    if period.end < period.start {
-      fail BadRow { line, problem: "the period ends before it starts" }
-    }
-
-    // Older books may have absurd dates, and such a row can still be reloaded or amended.
-    recorded = books.earnings_of(row.employee, period)
-    if recorded is none or known_deadlines.get(period) != row.deadline {
-      refuse_absurd_dates(period, row.deadline, line)
-    }
-
-    if not seen.add((row.employee, period)) {
-      fail BadRow { line, problem: "{row.employee} has an earlier row for {period}" }
-    }
-
-    if deadlines.get_or_insert(period, row.deadline) != row.deadline {
-      fail BadRow { line, problem: "an earlier row gives {period} another deadline" }
-    }
-
-    known_deadline = known_deadlines.get(period) else row.deadline
-    if known_deadline != row.deadline and not may_amend {
-      fail conflict(line, "{period} is already due on {known_deadline}")
-    }
-
-    if earnings.owed() > 0 and (recorded?.owed() else 0) == 0 {
-      newly_owed[(row.employee, period)] = line
-    }
-
-    match recorded {
-      none => tally.added += 1
-      some(known) if known == earnings and known_deadline == row.deadline => tally.unchanged += 1
-      some(_) if may_amend => tally.amended += 1
-      some(_) => fail conflict(line, "{row.employee} already has another pay or rate for {period}")
-    }
-
+    refuse_bad_dates(row, recorded, line)
+    earlier_rows.add(row, line)
+    tally.count(effect_of(row, recorded, may_amend, line))
     if not books.earn(row.employee, period, row.deadline, earnings) {
       fail BadRow { line, problem: "{row.employee} has already been sent more than that" }
     }
+
+    if earnings.owed() > 0 and (recorded.earnings?.owed() else 0) == 0 {
+      newly_owed[(row.employee, period)] = line
+    }
   })
 
-  // This waits for the whole file, since a later row may amend the other period's pay to 0.
-  if not may_overlap { refuse_overlaps(books, newly_owed) }
   tally
 }
 
-fn refuse_absurd_dates(period: Period, deadline: Date, line: Int) {
+fn refuse_bad_dates(row: PayRow, recorded: Recorded, line: Int) {
+  period = row.period()
+  if period.end < period.start {
+    fail BadRow { line, problem: "the period ends before it starts" }
+  }
+
+  // Older books may have absurd dates, and such a row can still be reloaded or amended.
+  if recorded.earnings is not none and recorded.deadline == row.deadline { return }
+
   if period.days() > max_days {
     fail BadRow { line, problem: "{period} has more than {max_days} days" }
   }
 
-  if deadline < period.start {
+  if row.deadline < period.start {
     fail BadRow { line, problem: "the deadline is before the period's first day" }
   }
 }
 
-fn refuse_overlaps(books: Books, newly_owed: Map<(Text, Period), Int>) {
+// Whose pay a file has given so far, and the deadlines that it has given.
+data EarlierRows { seen: Set<(Text, Period)> = Set(), deadlines: Map<Period, Date> = Map() }
+
+// Refuses a row that repeats an earlier one's employee and period, or contradicts its deadline.
+fn EarlierRows.add(edit self, row: PayRow, line: Int) {
+  period = row.period()
+  if not @seen.add((row.employee, period)) {
+    fail BadRow { line, problem: "{row.employee} has an earlier row for {period}" }
+  }
+
+  if @deadlines.get_or_insert(period, row.deadline) != row.deadline {
+    fail BadRow { line, problem: "an earlier row gives {period} another deadline" }
+  }
+}
+
+// No pay or deadline has changed since `earlier`, except by these rows.
+spec fn EarlierRows.explain(self, books: Books, earlier: Books) -> Bool {
+  every id: Text, period: Period {
+    @seen.has((id, period)) or books.earnings_of(id, period) == earlier.earnings_of(id, period)
+  }
+    and every period: Period {
+      books.deadlines.get(period) == (@deadlines.get(period) else earlier.deadlines.get(period))
+    }
+}
+
+// Refuses a row that differs from what's recorded, unless the clerk is amending it.
+fn effect_of(row: PayRow, recorded: Recorded, may_amend: Bool, line: Int) -> Effect {
+  period = row.period()
+  if recorded.deadline is some(due) and due != row.deadline and not may_amend {
+    fail conflict(line, "{period} is already due on {due}")
+  }
+
+  match recorded.earnings {
+    none => :added
+    some(known) if known == row.earnings() and recorded.deadline == row.deadline => :unchanged
+    some(_) if may_amend => :amended
+    some(_) => fail conflict(line, "{row.employee} already has another pay or rate for {period}")
+  }
+}
+
+fn refuse_overlaps(books: Books, newly_owed: NewlyOwed) {
   claim succeeds == every (id, period), _ in newly_owed {
     every alias: Text, other: Period, day: Date {
       if are_for_same_day(id, period, alias, other, day) {
@@ -218,6 +273,10 @@ fn refuse_overlaps(books: Books, newly_owed: Map<(Text, Period), Int>) {
     fail BadRow { line, problem: "{problem}; use --overlap if both are owed" }
   }
 }
+
+// ## Choices
+
+data ChoiceRow is csv.Csv { employee: Name, date: Date, fund: Text, account: Name }
 
 // A row that added or amended a choice.
 pub data NewChoice { line: Int, employee: Text, fund: Fund }
@@ -257,6 +316,10 @@ pub fn load_choices(
 
   tally
 }
+
+// ## Mergers
+
+data MergerRow is csv.Csv { fund: Text, date: Date?, successor: Text? }
 
 pub fn load_mergers(edit books: Books, text: Str, may_amend: Bool) -> Tally {
   proved require books.is_sound()
@@ -313,12 +376,4 @@ fn merger_in(row: MergerRow, line: Int) -> Merger? {
     (none, none) => none
     else => fail BadRow { line, problem: "give both a date and a successor, or neither to cancel" }
   }
-}
-
-fn fund_in(cell: Str, line: Int) -> Fund {
-  funds.read_fund(cell) else fail BadRow { line, problem: funds.spelling_rule }
-}
-
-fn conflict(line: Int, problem: Str) -> BadRow {
-  BadRow { line, problem: "{problem}; use --amend to replace it" }
 }
