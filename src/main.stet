@@ -12,10 +12,9 @@ import ./clearing { Clearing }
 import ./contribution { Contribution }
 import ./exchange
 import ./funds
-import ./mergers { path }
 import ./money
 import ./report { warn }
-import ./sheets { BadRow, NewChoice, Tally }
+import ./sheets { BadRow, Receipt }
 import ./storage { Damaged, NoBooks, Storage }
 import ./totals
 
@@ -104,16 +103,16 @@ Options is cli.Cli { books as "--books FOLDER", command as "COMMAND" }
 // Input that the command refuses, with the message for the user.
 data Refused { message: Text }
 
-// Returns the books as they were saved.
+// Records a file whole or not at all.
 fn load_sheet(
   folder: Path,
   file: Path,
-  load: fn(edit Books, Str) -> Tally fails BadRow | csv.ParseError | csv.RecordError,
-) -> Books {
+  load: fn(edit Books, Str) -> Receipt fails BadRow | csv.ParseError | csv.RecordError,
+) {
   text = io.read_text(file) catch e { fail Refused { message: e.unquoted() } }
   store = storage.open_or_create(folder)
   var books = store.load() catch NoBooks(_) { Books() }
-  tally = load(edit books, text) catch e {
+  receipt = load(edit books, text) catch e {
     problem = match e {
       BadRow(row) => "line {row.line}: {row.problem}"
       csv.ParseError(error) => "{error}"
@@ -124,30 +123,11 @@ fn load_sheet(
   }
 
   store.save(books)
-  Console.print("{tally.added} added, {tally.amended} amended, {tally.unchanged} unchanged.")
-  books
-}
+  Console.print("{receipt.added} added, {receipt.amended} amended, {receipt.unchanged} unchanged.")
 
-fn record_choices(folder: Path, file: Path, may_amend: Bool) {
-  var changed = List<NewChoice>()
-  saved = load_sheet(folder, file, (edit books, text) => {
-    sheets.load_choices(edit books, text, may_amend, edit changed)
-  })
-
-  changed.retain(row => not saved.employees[row.employee].closed_funds.is_empty())
-  if changed.is_empty() { return }
-
-  // The file is recorded by now, so a bad time zone mustn't look like a refusal.
-  today = calendar.today() catch BadZone(bad) {
-    return warn("couldn't check these choices for closed accounts: {bad.message}")
-  }
-
-  for NewChoice { line, employee, fund } in changed {
-    closed = saved.employees[employee].first_closed(path(saved.mergers, fund, today)) else continue
-    warn(
-      "line {line}: {closed} has closed {employee}'s account, so nothing can be sent under this choice"
-    )
-  }
+  // There may be thousands of warnings, and other runs needn't wait while they're read.
+  drop(store)
+  for warning in receipt.warnings { warn(warning) }
 }
 
 // A setting in the environment that's missing or wrong.
@@ -195,11 +175,13 @@ fn run(options: Options) -> u8 {
 
   folder: Path = options.books?.path() else "books"
   match options.command {
-    :pay(file, pay) => _ = load_sheet(folder, file.path(), (edit books, text) => {
+    :pay(file, pay) => load_sheet(folder, file.path(), (edit books, text) => {
       sheets.load_pay(edit books, text, pay.amend, pay.overlap)
     })
-    :choices(file, choices) => record_choices(folder, file.path(), choices.amend)
-    :mergers(some(file), mergers) => _ = load_sheet(folder, file.path(), (edit books, text) => {
+    :choices(file, choices) => load_sheet(folder, file.path(), (edit books, text) => {
+      sheets.load_choices(edit books, text, choices.amend)
+    })
+    :mergers(some(file), mergers) => load_sheet(folder, file.path(), (edit books, text) => {
       sheets.load_mergers(edit books, text, mergers.amend)
     })
     :mergers(none, _) =>

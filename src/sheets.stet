@@ -3,19 +3,20 @@
 import csv
 import time { Date }
 import ./books { Books, Circle }
+import ./calendar { BadZone }
 import ./funds { Choice, Fund }
-import ./mergers { Merger }
+import ./mergers { Merger, path }
 import ./money { Dollars, Earnings, Percent }
 import ./periods { Period }
 
 pub data BadRow { line: Int, problem: Text }
 
-// How many rows of a file had each effect.
-pub data Tally { added: Int = 0, amended: Int = 0, unchanged: Int = 0 }
+// How many rows of a file had each effect, and what to warn the clerk of once it's saved.
+pub data Receipt { added: Int = 0, amended: Int = 0, unchanged: Int = 0, warnings: List<Text> = [] }
 
 type Effect = added | amended | unchanged
 
-fn Tally.count(edit self, effect: Effect) {
+fn Receipt.count(edit self, effect: Effect) {
   match effect {
     :added => @added += 1
     :amended => @amended += 1
@@ -88,7 +89,7 @@ spec fn has_no_new_absurd_dates(books: Books, earlier: Books) -> Bool {
   }
 }
 
-pub fn load_pay(edit books: Books, text: Str, may_amend: Bool, may_overlap: Bool) -> Tally {
+pub fn load_pay(edit books: Books, text: Str, may_amend: Bool, may_overlap: Bool) -> Receipt {
   proved require books.is_sound()
   claim books.is_sound() and books.keeps_history_of(old books)
   claim identical(books.batches, (old books).batches)
@@ -136,11 +137,11 @@ pub fn load_pay(edit books: Books, text: Str, may_amend: Bool, may_overlap: Bool
   }
 
   var newly_owed: NewlyOwed = Map()
-  tally = record_pay_rows(edit books, text, may_amend, edit newly_owed)
+  receipt = record_pay_rows(edit books, text, may_amend, edit newly_owed)
 
   // This waits for the whole file, since a later row may amend the other period's pay to 0.
   if not may_overlap { refuse_overlaps(books, newly_owed) }
-  tally
+  receipt
 }
 
 // The line of each row that owes something for an employee and period that were owed nothing.
@@ -154,14 +155,14 @@ fn record_pay_rows(
   text: Str,
   may_amend: Bool,
   edit newly_owed: NewlyOwed,
-) -> Tally {
+) -> Receipt {
   proved require books.is_sound()
 
-  var tally = Tally {}, earlier_rows = EarlierRows {}
+  var receipt = Receipt {}, earlier_rows = EarlierRows {}
   deadlines_before_file = copy books.deadlines
   each_row<PayRow>(text, (row, line) => {
-    invariant tally.added >= 0 and tally.amended >= 0
-    invariant if tally.added == 0 and tally.amended == 0 {
+    invariant receipt.added >= 0 and receipt.amended >= 0
+    invariant if receipt.added == 0 and receipt.amended == 0 {
       identical(books.employees, (old books).employees)
     }
 
@@ -184,7 +185,7 @@ fn record_pay_rows(
 
     refuse_bad_dates(row, recorded, line)
     earlier_rows.add(row, line)
-    tally.count(effect_of(row, recorded, may_amend, line))
+    receipt.count(effect_of(row, recorded, may_amend, line))
     if not books.earn(row.employee, period, row.deadline, earnings) {
       fail BadRow { line, problem: "{row.employee} has already been sent more than that" }
     }
@@ -194,7 +195,7 @@ fn record_pay_rows(
     }
   })
 
-  tally
+  receipt
 }
 
 fn refuse_bad_dates(row: PayRow, recorded: Recorded, line: Int) {
@@ -279,19 +280,14 @@ fn refuse_overlaps(books: Books, newly_owed: NewlyOwed) {
 data ChoiceRow is csv.Csv { employee: Name, date: Date, fund: Text, account: Name }
 
 // A row that added or amended a choice.
-pub data NewChoice { line: Int, employee: Text, fund: Fund }
+data NewChoice { line: Int, employee: Text, fund: Fund }
 
-pub fn load_choices(
-  edit books: Books,
-  text: Str,
-  may_amend: Bool,
-  edit changed: List<NewChoice>,
-) -> Tally {
+pub fn load_choices(edit books: Books, text: Str, may_amend: Bool) -> Receipt {
   proved require books.is_sound()
   claim books.is_sound() and books.keeps_history_of(old books)
   claim identical(books.batches, (old books).batches)
 
-  var tally = Tally {}, seen = Set<(Text, Date)>()
+  var receipt = Receipt {}, seen = Set<(Text, Date)>(), changed = List<NewChoice>()
   each_row<ChoiceRow>(text, (row, line) => {
     fund = fund_in(row.fund, line)
     if not seen.add((row.employee, row.date)) {
@@ -301,9 +297,9 @@ pub fn load_choices(
     choice = Choice { date: row.date, fund, account: row.account }
     recorded = books.choice_dated(row.employee, row.date)
     match recorded {
-      none => tally.added += 1
-      some(known) if known == choice => tally.unchanged += 1
-      some(_) if may_amend => tally.amended += 1
+      none => receipt.added += 1
+      some(known) if known == choice => receipt.unchanged += 1
+      some(_) if may_amend => receipt.amended += 1
       some(_) => fail conflict(line, "{row.employee} already has another choice dated {row.date}")
     }
 
@@ -314,14 +310,37 @@ pub fn load_choices(
     books.choose(row.employee, choice)
   })
 
-  tally
+  receipt.warnings = closed_account_warnings(books, changed)
+  receipt
+}
+
+// One for each choice whose fund, or one that today's mergers lead it to, has closed the account.
+fn closed_account_warnings(books: Books, choices: [NewChoice]) -> List<Text> {
+  // Only these need today's date. If there are none, a bad time zone hides no warning, and so it
+  // isn't mentioned.
+  at_risk = choices.filter(row => not books.employees[row.employee].closed_funds.is_empty())
+  if at_risk.is_empty() { return [] }
+
+  // Nor is a bad time zone ever a reason to refuse the file.
+  today = calendar.today() catch BadZone(bad) {
+    return ["couldn't check these choices for closed accounts: {bad.message}"]
+  }
+
+  var warnings = List<Text>()
+  for NewChoice { line, employee, fund } in at_risk {
+    closed = books.employees[employee].first_closed(path(books.mergers, fund, today)) else continue
+    problem = "{closed} has closed {employee}'s account"
+    warnings.push("line {line}: {problem}, so nothing can be sent under this choice")
+  }
+
+  warnings
 }
 
 // ## Mergers
 
 data MergerRow is csv.Csv { fund: Text, date: Date?, successor: Text? }
 
-pub fn load_mergers(edit books: Books, text: Str, may_amend: Bool) -> Tally {
+pub fn load_mergers(edit books: Books, text: Str, may_amend: Bool) -> Receipt {
   proved require books.is_sound()
   claim books.is_sound() and books.keeps_history_of(old books)
 
@@ -333,7 +352,7 @@ pub fn load_mergers(edit books: Books, text: Str, may_amend: Bool) -> Tally {
   // Unless the clerk amends it, no file changes or cancels a merger that's already recorded.
   claim every fund, merger in (old books).mergers { may_amend or books.mergers.get(fund) == merger }
 
-  var tally = Tally {}, seen = Set<Fund>(), merged = copy books.mergers
+  var receipt = Receipt {}, seen = Set<Fund>(), merged = copy books.mergers
   var changed = Map<Fund, Int>()  // with each row's line
   each_row<MergerRow>(text, (row, line) => {
     fund = fund_in(row.fund, line)
@@ -341,13 +360,13 @@ pub fn load_mergers(edit books: Books, text: Str, may_amend: Bool) -> Tally {
     if not seen.add(fund) { fail BadRow { line, problem: "{fund} has an earlier row" } }
 
     if merged.get(fund) == wanted {
-      tally.unchanged += 1
+      receipt.unchanged += 1
       return
     }
 
     match merged.get(fund) {
-      none => tally.added += 1
-      some(_) if may_amend => tally.amended += 1
+      none => receipt.added += 1
+      some(_) if may_amend => receipt.amended += 1
       some(known) =>
         fail conflict(line, "{fund} already has a merger into {known.successor} dated {known.date}")
     }
@@ -366,7 +385,7 @@ pub fn load_mergers(edit books: Books, text: Str, may_amend: Bool) -> Tally {
     fail BadRow { line, problem: "{fund}'s mergers would go in a circle" }
   }
 
-  tally
+  receipt
 }
 
 // Returns none for a row that cancels its fund's merger.

@@ -25,7 +25,7 @@ test "any file that's loaded twice is owed once" (first: Rows, second: Rows, may
 
   once = copy books
   expect load_pay(edit books, pay_file(second), may_amend, may_overlap: false)
-    == Tally { unchanged: dollars_in(second).size }
+    == Receipt { unchanged: dollars_in(second).size }
   expect books == once
 
   owed = books.employees.values().flat_map(payee => payee.contributions.values())
@@ -121,7 +121,7 @@ test "ids count as one if they differ only in the case of A to Z, and in leading
   if people.any(ids => ids.has(id) and ids.has(other)) {
     expect load_pay(edit books, later, false, false) fails BadRow { line: 2, .. }
   } else {
-    expect load_pay(edit books, later, false, false) == Tally { added: 1 }
+    expect load_pay(edit books, later, false, false) == Receipt { added: 1 }
   }
 }
 
