@@ -1,3 +1,5 @@
+const pay_header = "employee,period_start,period_end,deadline,pay,rate_percent"
+
 type Worker = ann | bob
 type Day = Int where 1 <= it <= 3
 
@@ -13,7 +15,7 @@ fn pay_file(rows: [Pay]) -> Text {
   lines = dollars_in(rows).map(
     ((worker, day), dollars) => "{worker},2027-02-01,2027-02-0{day},2027-03-0{day},{dollars},10\n"
   )
-  "employee,period_start,period_end,deadline,pay,rate_percent\n{lines.join("")}"
+  "{pay_header}\n{lines.join("")}"
 }
 
 type Rows = List<Pay> where not it.is_empty()
@@ -69,7 +71,7 @@ fn load_spans(edit books: Books, rows: Map<(Id, Span), Amount>, may_overlap: Boo
       amount,
     ) => "{worker.cell},2027-02-0{span.first},2027-02-0{span.last},2027-03-09,{amount.cells}\n"
   )
-  text = "employee,period_start,period_end,deadline,pay,rate_percent\n{lines.join("")}"
+  text = "{pay_header}\n{lines.join("")}"
   _ = load_pay(edit books, text, true, may_overlap)
 }
 
@@ -114,10 +116,14 @@ test "ids count as one if they differ only in the case of A to Z, and in leading
   ]
   (id, other) = (each(people.join([])), each(people.join([])))
   var books = Books()
-  header = "employee,period_start,period_end,deadline,pay,rate_percent"
-  _ = load_pay(edit books, "{header}\n{id},2027-02-01,2027-02-03,2027-03-09,100,12", false, false)
+  _ = load_pay(
+    edit books,
+    "{pay_header}\n{id},2027-02-01,2027-02-03,2027-03-09,100,12",
+    false,
+    false,
+  )
 
-  later = "{header}\n{other},2027-02-03,2027-02-05,2027-03-09,100,12"
+  later = "{pay_header}\n{other},2027-02-03,2027-02-05,2027-03-09,100,12"
   if people.any(ids => ids.has(id) and ids.has(other)) {
     expect load_pay(edit books, later, false, false) fails BadRow { line: 2, .. }
   } else {
@@ -147,8 +153,7 @@ test "absurd dates are refused, unless that employee is recorded with all three"
   period = Period { start: date_in("2027-03-01"), end: date_in(known_end.date) }
   expect books.earn("ann", period, date_in(known_deadline.date), Earnings { pay: 100, rate: 12 })
 
-  header = "employee,period_start,period_end,deadline,pay,rate_percent"
-  text = "{header}\n{worker},2027-03-01,{end.date},{deadline.date},{each(0, 100)},12"
+  text = "{pay_header}\n{worker},2027-03-01,{end.date},{deadline.date},{each(0, 100)},12"
   var problem = ""
   _ = load_pay(edit books, text, true, true) catch BadRow(row) { problem = row.problem }
   if (worker, end, deadline) == (:ann, known_end, known_deadline) {
