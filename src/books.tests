@@ -5,7 +5,7 @@ const period = Period { start: Date { year: 2027, month: 2, day: 1 }, end: today
 const returned = Outcome.bounced(Bounce { reason: :account_closed, returned_cents: 12_000 })
 
 // The batch of each payment that's in transit, without repeats.
-fn Books.open_batches(self) -> List<BatchNumber> {
+fn Books.batches_in_transit(self) -> List<BatchNumber> {
   contributions = @employees.values().flat_map(payee => payee.contributions.values())
   payments = contributions.flat_map(each => each.payments)
   Set.of(payments.filter(each => each.state.is_in_transit()).map(each => each.batch)).keys()
@@ -29,16 +29,16 @@ test "a batch has each amount that can be sent, once" {
   (started, lines) = first_batch()
   var books = started
   expect lines.map(line => "{line.employee} {line.cents}") == ["ann 12000", "bob 12000"]
-  expect books.start_batch(today) is none and books.open_batches() == [1]
+  expect books.start_batch(today) is none and books.batches_in_transit() == [1]
 }
 
-test "a batch is open until all its money is delivered or back" {
+test "a batch has money in transit until all of it is delivered or back" {
   (started, lines) = first_batch()
   var books = started
   expect books.record(1, :accepted([(lines[1], :pending), (lines[0], returned)])).is_empty()
-  expect books.open_batches() == [1] and books.batch(1).status is :accepted
+  expect books.batches_in_transit() == [1] and books.batch(1).status is :accepted
   expect books.record(1, :accepted([(lines[0], returned), (lines[1], :delivered)])).is_empty()
-  expect books.open_batches().is_empty()
+  expect books.batches_in_transit().is_empty()
 }
 
 test "a withdrawn batch's money goes in the next one" {
@@ -75,5 +75,5 @@ test "a line that contradicts an earlier statement doesn't hold up the others" {
   var books = started
   _ = books.record(1, :accepted([(lines[0], returned), (lines[1], :pending)]))
   expect books.record(1, :accepted(lines.map(line => (line, Outcome.delivered)))) == [lines[0]]
-  expect books.open_batches().is_empty()
+  expect books.batches_in_transit().is_empty()
 }

@@ -45,6 +45,9 @@ pub type Employee {
 
 pub Employee is Json {
   version = 2
+
+  // Version 1 kept bounces by choice, under this name. Saved books of both versions have it, and
+  // storage's Outline looks for it in either, so it has to stay.
   bounces as "bounced_choices"
 
   // Version 1 kept only a choice's last bounce, so an earlier refusal may be in its payment alone.
