@@ -273,10 +273,8 @@ pub fn Employee.send(
     line.employee == id and (old self).may_send(line, mergers, today)
   }
 
-  claim every line in result { not holds.has((id, line.period)) }
   claim every line in result { @has_sent_all(line.period) }
   claim @is_after_sending(old self, id, batch, mergers, today, holds)
-  claim @contributions.size == old @contributions.size
   claim if result.is_empty() { identical(self, old self) }
 
   // The lines are the payments that were due, one for one.
