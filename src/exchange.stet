@@ -318,6 +318,12 @@ fn hear_reply(store: Storage, edit books: Books, number: BatchNumber, take news:
 
 fn record_news(edit books: Books, number: BatchNumber, take news: News) -> Heard {
   proved require books.is_sound()
+  claim result.is_urgent
+    or every id: Text, fund: Fund { books.is_closed(id, fund) == (old books).is_closed(id, fund) }
+
+  claim result.is_urgent or every id: Text, period: Period {
+    books.is_disputed_in(number, id, period) == (old books).is_disputed_in(number, id, period)
+  }
 
   // This comes first, since a closed account counts even if the books take no statement.
   has_closed_more = books.close_accounts(number, news.closed)

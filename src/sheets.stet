@@ -136,8 +136,7 @@ pub fn load_pay(edit books: Books, text: Str, may_amend: Bool, may_overlap: Bool
     identical(books.employees, (old books).employees)
   }
 
-  var newly_owed: NewlyOwed = Map()
-  receipt = record_pay_rows(edit books, text, may_amend, edit newly_owed)
+  (receipt, newly_owed) = record_pay_rows(edit books, text, may_amend)
 
   // This waits for the whole file, since a later row may amend the other period's pay to 0.
   if not may_overlap { refuse_overlaps(books, newly_owed) }
@@ -150,15 +149,11 @@ type NewlyOwed = Map<(Text, Period), Int>
 // What the books had for a row's employee and period before its file was loaded.
 data Recorded { earnings: Earnings?, deadline: Date? }
 
-fn record_pay_rows(
-  edit books: Books,
-  text: Str,
-  may_amend: Bool,
-  edit newly_owed: NewlyOwed,
-) -> Receipt {
+fn record_pay_rows(edit books: Books, text: Str, may_amend: Bool) -> (Receipt, NewlyOwed) {
   proved require books.is_sound()
+  claim books.is_sound() and books.keeps_history_of(old books)
 
-  var receipt = Receipt {}, earlier_rows = EarlierRows {}
+  var receipt = Receipt {}, earlier_rows = EarlierRows {}, newly_owed: NewlyOwed = Map()
   deadlines_before_file = copy books.deadlines
   each_row<PayRow>(text, (row, line) => {
     invariant receipt.added >= 0 and receipt.amended >= 0
@@ -175,7 +170,16 @@ fn record_pay_rows(
     }
 
     invariant has_no_new_absurd_dates(books, old books)
-    invariant earlier_rows.explain(books, old books)
+    invariant every id: Text, period: Period {
+      if not earlier_rows.seen.has((id, period)) {
+        books.earnings_of(id, period) == (old books).earnings_of(id, period)
+      }
+    }
+
+    invariant every period: Period {
+      books.deadlines.get(period)
+        == (earlier_rows.deadlines.get(period) else (old books).deadlines.get(period))
+    }
 
     (period, earnings) = (row.period(), row.earnings())
     recorded = Recorded {
@@ -186,6 +190,8 @@ fn record_pay_rows(
     refuse_bad_dates(row, recorded, line)
     earlier_rows.add(row, line)
     receipt.count(effect_of(row, recorded, may_amend, line))
+    prove recorded.earnings == (old books).earnings_of(row.employee, period)
+    prove recorded.deadline == (old books).deadlines.get(period)
     if not books.earn(row.employee, period, row.deadline, earnings) {
       fail BadRow { line, problem: "{row.employee} has already been sent more than that" }
     }
@@ -195,7 +201,7 @@ fn record_pay_rows(
     }
   })
 
-  receipt
+  (receipt, newly_owed)
 }
 
 fn refuse_bad_dates(row: PayRow, recorded: Recorded, line: Int) {
@@ -221,6 +227,20 @@ data EarlierRows { seen: Set<(Text, Period)> = Set(), deadlines: Map<Period, Dat
 
 // Refuses a row that repeats an earlier one's employee and period, or contradicts its deadline.
 fn EarlierRows.add(edit self, row: PayRow, line: Int) {
+  spec key = (row.employee, row.period())
+  claim succeeds
+    == (not (old @seen).has(key)
+      and ((old @deadlines).get(key.1) else row.deadline) == row.deadline)
+  claim if succeeds {
+    every other: (Text, Period) { @seen.has(other) == (other == key or (old @seen).has(other)) }
+  }
+
+  claim if succeeds {
+    @deadlines.get(key.1) == row.deadline and every other: Period {
+      other == key.1 or @deadlines.get(other) == (old @deadlines).get(other)
+    }
+  }
+
   period = row.period()
   if not @seen.add((row.employee, period)) {
     fail BadRow { line, problem: "{row.employee} has an earlier row for {period}" }
@@ -229,16 +249,6 @@ fn EarlierRows.add(edit self, row: PayRow, line: Int) {
   if @deadlines.get_or_insert(period, row.deadline) != row.deadline {
     fail BadRow { line, problem: "an earlier row gives {period} another deadline" }
   }
-}
-
-// No pay or deadline has changed since `earlier`, except by these rows.
-spec fn EarlierRows.explain(self, books: Books, earlier: Books) -> Bool {
-  every id: Text, period: Period {
-    @seen.has((id, period)) or books.earnings_of(id, period) == earlier.earnings_of(id, period)
-  }
-    and every period: Period {
-      books.deadlines.get(period) == (@deadlines.get(period) else earlier.deadlines.get(period))
-    }
 }
 
 // Refuses a row that differs from what's recorded, unless the clerk is amending it.
