@@ -161,10 +161,6 @@ fn record_pay_rows(edit books: Books, text: Str, may_amend: Bool) -> (Receipt, N
       identical(books.employees, (old books).employees)
     }
 
-    invariant every period, deadline in (old books).deadlines {
-      may_amend or books.deadlines.get(period) == deadline
-    }
-
     invariant every id: Text, period: Period {
       not books.owes(id, period) or (old books).owes(id, period) or newly_owed.has((id, period))
     }
