@@ -75,6 +75,11 @@ fn catch_up(store: Storage, service: Clearing, edit books: Books, patience: Dura
       return false
     }
 
+    // The books lose no line, so the reply is matched with all that this batch had at the start.
+    prove every line: Line {
+      if (old books).has_line(number, line) { books.has_line(number, line) }
+    }
+
     began = Clock.monotonic()
     is_unconfirmed = books.batch(number).status is :unconfirmed
     news = if is_unconfirmed { service.withdraw(number) } else { service.statement(number) }
@@ -288,6 +293,11 @@ fn hear_reply(store: Storage, edit books: Books, number: BatchNumber, take news:
   claim before Storage.save(_, now) { follows(now, old books) }
   claim Storage.save.calls.size <= 1
   claim every Storage.save(_, saved) returned _ { identical(saved, books) }
+
+  // Whatever the verdict, each closed line that was sent in this batch closes its account.
+  claim every line in (old news).closed {
+    if (old books).has_line(number, line) { books.is_closed(line.employee, line.fund) }
+  }
 
   // A newly closed account is on disk before anything else is asked or sent.
   claim if succeeds {
