@@ -1,33 +1,76 @@
 # Returned Contribution Resender
 
-`resender` works out employees' retirement contributions, sends them in batches through a clearing
-service, and follows each amount that bounces until it reaches the right fund.
+`resender` is a command for an Australian payroll clerk. It works out each employee's retirement
+contribution, and sends the contributions in batches to a clearing service, which passes them on to
+the funds that the employees have chosen. Days later a fund may send some money back, because an
+account has closed or two funds have merged. `resender` follows each such amount until it reaches
+the right fund, and shows where every pay period's money is in the meantime.
 
 ## Try it
-Build it, and start the pretend clearing service, which needs Python 3:
+In this example Ann's fund has closed her account, so her money comes back, and then goes to the
+fund that she chooses next. Run it from this folder, with no ./books folder there yet.
+
+First build the program, which takes a few minutes, and start the pretend clearing service, which
+needs Python 3 and a moment to start:
 
     stet release -o out/resender
     python3 demo/clearing.py 8765 &
+    sleep 2
     export CLEARING_URL=http://127.0.0.1:8765 CLEARING_TOKEN=demo
 
-Ann's fund has closed her account, so her money comes back, and waits for her new choice:
+The file demo/pay.csv has a fortnight's pay for Ann and Bob:
+
+    employee,period_start,period_end,deadline,pay,rate_percent
+    ann,2026-12-01,2026-12-14,2026-12-23,4000.00,12
+    bob,2026-12-01,2026-12-14,2026-12-23,2500.50,12
+
+The file demo/choices.csv has the funds that they have chosen:
+
+    employee,date,fund,account
+    ann,2026-07-01,CLOSED01,1001
+    bob,2026-07-01,WATTLE01,2002
+
+Record both files, send the money, and ask the service what became of it:
 
     out/resender pay demo/pay.csv
     out/resender choices demo/choices.csv
     out/resender send
     out/resender poll
-    out/resender choices demo/new-choice.csv
-    out/resender send
-    out/resender poll
-    out/resender history ann
 
-The first `poll` prints:
+The `poll` shows that Bob's money was delivered, and that Ann's has come back and is stuck:
 
     Deadline    Pay period                  Owed  Delivered  Traveling  Ready   Stuck  Status
     2026-12-23  2026-12-01 to 2026-12-14  780.06     300.06       0.00   0.00  480.00  OVERDUE
 
     Pay period                Employee  Amount  Held up
     2026-12-01 to 2026-12-14  ann       480.00  stuck: CLOSED01 closed the account; needs a choice of another fund
+
+The file demo/new-choice.csv has Ann's new fund:
+
+    employee,date,fund,account
+    ann,2026-12-20,BANKSIA01,3003
+
+Record it, and send again:
+
+    out/resender choices demo/new-choice.csv
+    out/resender send
+    out/resender poll
+    out/resender history ann
+
+Her history shows that her money has arrived. Under Sent, you'll see the day that you ran this.
+
+    Owed 480.00 = delivered 480.00 + in transit 0.00 + unsent 0.00
+
+    Chosen from  Fund       Account
+    2026-07-01   CLOSED01   1001
+    2026-12-20   BANKSIA01  3003
+
+    Pay period                Amount  Sent        Where it is
+    2026-12-01 to 2026-12-14  480.00  2027-01-07  batch 1 to CLOSED01, returned (account closed)
+    2026-12-01 to 2026-12-14  480.00  2027-01-07  batch 2 to BANKSIA01, delivered
+
+When you've finished, stop the pretend service with `kill $!`, and delete ./books, which now has the
+example's records.
 
 *Traveling* money is in transit, which includes a bounce whose money isn't back yet. Unsent money is
 *ready* if it has a fund to go to and no dispute holds it up, and otherwise *stuck*.

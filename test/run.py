@@ -10,8 +10,10 @@ import collections
 import datetime
 import os
 import pathlib
+import re
 import subprocess
 import sys
+import textwrap
 import time
 
 demo = pathlib.Path(__file__).resolve().parent.parent / "demo"
@@ -71,15 +73,23 @@ class Employer:
         self.load("choices", rows, **ending)
 
 
+def is_shown_in_readme(text):
+    return textwrap.indent(text, "    ") in (demo.parent / "README.md").read_text()
+
+
 def test_readme_example():
+    assert all(is_shown_in_readme(file.read_text()) for file in demo.glob("*.csv"))
     run("pay", demo / "pay.csv")
     run("choices", demo / "choices.csv")
     assert run("send") == "Sent batch 1 (2 lines, $780.06).\n"
-    assert "CLOSED01 closed the account" in run("poll")
+    report = run("poll")
+    assert "CLOSED01 closed the account" in report and is_shown_in_readme(report)
     run("choices", demo / "new-choice.csv")
     assert run("send") == "Sent batch 2 (1 line, $480.00).\n"
     assert run("poll").endswith("done\n")
-    assert run("history", "ann").startswith("Owed 480.00 = delivered 480.00 ")
+    history = run("history", "ann")
+    assert history.startswith("Owed 480.00 = delivered 480.00 ")
+    assert is_shown_in_readme(re.sub(r"\S+(?=  batch)", "2027-01-07", history))
 
     with open("/dev/full", "w") as full:
         lost = subprocess.run([os.environ["PROGRAM"], "report"], stdout=full, stderr=full)
