@@ -20,13 +20,6 @@
    only lifts bounces: those of the fund that it names, which were heard before it.
 
 ## Other rules
-### Dates
-- Today is the machine's local date, or the one in TZ. A `send` reads it once, after it polls, and
-  its batch keeps that date even if the service takes it a few minutes after midnight.
-- A pay period is its two dates, and has one deadline. Other dates make another period.
-- A period is overdue from the day after its deadline until all of it is delivered, and is then
-  "done", even if that was late.
-
 ### Loading files
 - An employee has one row for a period, and one choice for a date. A file that repeats one is
   refused, and so is a file with no rows.
@@ -45,6 +38,8 @@
   that it couldn't check if a row's employee has a closed account.
 
 ### Polling and sending
+- Today is the machine's local date, or the one in TZ. A `send` reads it once, after it polls, and
+  its batch keeps that date even if the service takes it a few minutes after midnight.
 - Polling gives up once it has spent five minutes on batches that couldn't be polled, or whose
   replies differ from the books. `send --anyway` doesn't, so that it hears all that it can before
   it sends.

@@ -72,80 +72,128 @@ Her history shows that her money has arrived. Under Sent, you'll see the day tha
 When you've finished, stop the pretend service with `kill $!`, and delete ./books, which now has the
 example's records.
 
-*Traveling* money is in transit, which includes a bounce whose money isn't back yet. Unsent money is
-*ready* if it has a fund to go to and no dispute holds it up, and otherwise *stuck*.
-
 ## Commands
-| Command | What it does |
-|-|-|
-| `pay FILE` | Records a CSV file of `employee,period_start,period_end,deadline,pay,rate_percent` |
-| `choices FILE` | Records a CSV file of `employee,date,fund,account`. A choice applies from its date |
-| `mergers FILE` | Records a CSV file of `fund,date,successor`. From that date, the fund's accounts are with its successor |
-| `mergers` | Lists the mergers by fund, with where each fund's money is paid today |
-| `send` | Polls, and then sends all that's ready in one batch, returned money included |
-| `poll` | Asks the service what became of the batches, and prints the report |
-| `retry FUND` | Lifts the bounces heard so far from that fund, and prints how much is no longer stuck |
-| `report` | Shows each pay period by deadline, and what's held up, without calling the service |
-| `history EMPLOYEE` | Shows one employee's totals, choices and payments |
+The program's records are called the *books*. They're kept in ./books, or in the folder that
+`--books FOLDER` names. Back them up, and keep one folder for each account at the clearing service.
 
-- Dates are written as 2026-12-14, pay in dollars as 2500.50, and a rate of 12% as 12.
+On each pay day, record the pay with `pay` and any new choices of fund with `choices`, and then run
+`send`. Over the next days, run `poll` to see what has arrived. After a crash or an outage, run the
+same command again.
+
+### Recording pay
+`pay FILE` records a CSV file with the columns
+`employee,period_start,period_end,deadline,pay,rate_percent`. Write a date as 2026-12-14, pay in
+dollars as 2500.50, and a rate of 12% as 12. The employee is *owed* the pay times the rate.
+
+- A *pay period* is its first and last days, so other dates make another period. It has one
+  deadline, by which its money should have reached the funds.
 - A file is recorded whole or not at all, and loading it again changes nothing. To replace what's
-  recorded, add `--amend`.
-- `pay` refuses a file that newly owes an employee for a period that shares a day with another that
-  they're owed for, going by the amounts after the whole file. To correct a date before the money is
-  sent, amend the wrong row's pay to 0 and add the right row, which one file can do. For a bonus
-  run, add `--overlap`. Rows that already overlap can be reloaded or amended without it. A period
-  that's in dispute counts even at 0, since its money may have been paid.
+  recorded, add `--amend`. The same goes for the other files below.
+- An amendment can't take what's owed below what has been sent and hasn't come back.
+- Two periods *overlap* if they share a day. `pay` refuses a file that newly owes an employee for a
+  period that overlaps another that they're owed for, going by the amounts after the whole file. For
+  a bonus run, add `--overlap`. Rows that already overlap can be reloaded or amended without it.
 - In that check, ids count as one employee if they differ only in the case of A to Z and in leading
   zeros, as `Ann` and `ann` or `007` and `7` do. The same period under both is an overlap.
   Everywhere else, ids are exact.
+- To correct a date before the money is sent, amend the wrong row's pay to 0 and add the right row.
+  One file can do both.
 - Whatever the options, `pay` refuses a file with a period of more than 366 days, counting both
   ends, or a deadline before its period's first day. A row whose employee and three dates are
   already recorded is exempt, so it can still be reloaded or amended.
-- `choices` warns of each added or amended row whose fund, or one that its mergers lead to by today,
-  has closed that employee's account. The row is still recorded, and the exit code is 0.
+
+### Recording where the money goes
+A *choice* is the fund and account that an employee wants from a given date. `choices FILE` records
+a CSV file of them, with the columns `employee,date,fund,account`.
+
+A *merger* moves a fund's accounts to another fund, its *successor*, from a given date.
+`mergers FILE` records a CSV file of them, with the columns `fund,date,successor`. With no file,
+`mergers` lists them by fund, with where each fund's money is paid today.
+
 - A fund has one merger at most. A row with a blank date and successor cancels it, with `--amend`.
   `mergers` refuses a file that would leave a fund leading back to itself, whatever the dates.
 - Money's *path* starts at the fund in the employee's latest choice that has begun, and follows each
   merger dated today or earlier. The money goes to the last fund, with the choice's account number,
-  so a member whose number changes needs a new choice. It's stuck, with the first reason that
-  applies, if:
-  1. a fund on its path has closed that employee's account;
-  2. a fund on its path has bounced their money under this choice, for any reason but a merger; or
-  3. the last fund has bounced their money under this choice as merged.
-- `retry` is for a fund that has put right a fault of its own. Name the fund that the lines were sent
-  to, which after a merger is the successor. Its bounces are *lifted* for every employee and choice,
-  so reasons 2 and 3 no longer count them, and the next `send` sends what's ready. A closed account
-  stays closed. A line that's first heard to bounce afterwards counts as usual, so `poll` first:
-  `retry` doesn't call the service. It refuses a fund that has never been heard to bounce a line.
-- A line is *in dispute* if the service goes back on its status, or if its batch's reply differs
-  from the books. Until a reply for the same batch agrees on that line, its employee is sent
-  nothing for its period or for one that shares a day with it, and each `poll` and `send` exits
-  with 3.
+  so a member whose number changes needs a new choice.
+- `choices` warns of each added or amended row whose fund, or one that its mergers lead to by today,
+  has closed that employee's account. The row is still recorded.
+
+### Sending the money
+Money goes to the service in numbered *batches*. Each *line* of a batch is one employee's amount for
+one period. The line's fund either takes it, and then it's *delivered*, or *bounces* it. A bounced
+line's money can be sent again only once the service confirms that all of it is back.
+
+- `poll` asks the service what became of every batch, however old, in case a line has bounced late.
+  It then prints the report.
+- `send` polls, and then sends all that it can in one new batch, returned money included. It sends
+  nothing if an earlier batch can't be polled, or if the service's reply about one *differs from the
+  books*, by listing other lines or by changing whether it took the batch. `send --anyway` goes on
+  even then.
+- Both need the service's address in CLEARING_URL, and your token for it in CLEARING_TOKEN.
+
+### Seeing where the money is
+`report` shows each pay period in order of deadline, and a lower table of what's held up.
+`history EMPLOYEE` shows one employee's totals, choices and payments. Neither calls the service.
+
+- Money is *traveling*, or in transit, from when it's sent until it's delivered or all back.
+- Unsent money is *ready* if `send` can pay it today, and otherwise it's *stuck*.
+- A period is `open` up to its deadline, and `OVERDUE` from the next day. It's `done` once all of it
+  is delivered, even if that was late.
+
+### Freeing stuck money
+Money is stuck if its employee has no choice that has begun. It's also stuck for these reasons, and
+the report gives the first that applies:
+1. A fund on its path has closed that employee's account. They need to choose another fund.
+2. A fund on its path has bounced their money under this choice, for any reason but a merger. They
+   need a newer choice, which may name the same fund and account.
+3. The last fund on its path has bounced their money under this choice as merged. Record the merger,
+   or a newer choice.
+
+If a fund has put right a fault of its own, run `retry FUND`. That *lifts* the bounces heard so far
+from that fund, for every employee and choice, so reasons 2 and 3 no longer count them. It prints
+how much is no longer stuck, and the next `send` sends that.
+
+- Name the fund that the lines were sent to, which after a merger is the successor. `retry` refuses
+  a fund that has never been heard to bounce a line.
+- Run `poll` first, since `retry` doesn't call the service, and a line that's first heard to bounce
+  afterwards counts as usual.
+- A lifted line stays lifted, whatever the service says of it later. But a closed account stays
+  closed, whether that's heard before the retry or after it.
+
+### When the service contradicts the books
+A line is *in dispute* if the service goes back on what it said of it, as when it calls a returned
+line delivered after all. If a reply differs from the books, every line of its batch is in dispute.
+The dispute lasts until a reply for the same batch agrees with the books on that line.
+
+- Meanwhile the employee's unsent money for that period, and for any that overlaps it, is stuck,
+  even with `--anyway`. Each `poll` and `send` ends with the exit code 3.
 - `history` and the report's lower table mark each such line with `in dispute:`, whatever had become
   of it. Its period reads `DISPUTED` where it would have read `done`.
+- `pay` counts a period that's in dispute as an overlap even at 0, since its money may have been
+  paid.
 - Even in a reply that differs from the books, a line that bounced as `account_closed` closes that
-  fund for that employee, if it matches one of that batch's lines in all six fields. Nothing else in
-  that reply is taken.
-- `send` pays everything else, unless an earlier batch can't be polled or its reply differs from the
-  books. `send --anyway` goes on even then.
-- `poll` and `send` ask about every batch, however old, in case a line has bounced late.
-- The books are kept in ./books, or in `--books FOLDER`. Back them up, and keep one folder for each
-  account at the service.
-- After a crash or an outage, run the command again.
+  fund for that employee, if it has the same employee, period, fund, account and amount as one of
+  that batch's lines. Nothing else in that reply is taken.
 
+### Exit codes
 The exit code is 1 for refused input, 2 for a problem with the options, the settings or the books,
-and 3 for trouble with the service. Stuck or overdue money doesn't change it. It's 101 if the output
-can't be written, or 141 if it's a pipe that has closed, and the command's work is then still saved.
+and 3 for trouble with the service. Stuck or overdue money doesn't change it, and nor does a warning
+from `choices`. It's 101 if the output can't be written, or 141 if it's a pipe that has closed, and
+the command's work is then still saved.
 
 ## Limits
-- The clearing service is the API below, and it keeps every batch for good.
+**Recording**
+- A choice can be amended, but not cancelled.
+- `pay --amend` on one row moves that period's deadline for everyone, without saying so.
+- A period's dates can't be corrected once its money has been sent.
+- Other respellings of an id, such as `E007` for `E7` or `É` for `é`, aren't caught as overlaps.
+
+**Sending and returns**
+- A batch that the service rejects holds up everyone in it, and the service's reason isn't shown.
 - A fund that closed an account is never tried again for that employee, whatever the account number,
   and even after a `retry`.
 - An `account_closed` line that doesn't match a line of its batch closes nothing, even if it's only
   a cent out. Nor does a reply that isn't JSON.
-- Other respellings of an id, such as `E007` for `E7` or `É` for `é`, aren't caught as overlaps.
-- A period's dates can't be corrected once its money has been sent.
 - Money doesn't follow a merger on the service's word alone. It waits until you record the merger,
   or a newer choice, or retry the fund.
 - `--anyway` is at the clerk's risk for news that hasn't been heard. A batch that can't be polled
@@ -153,8 +201,15 @@ can't be written, or 141 if it's a pipe that has closed, and the command's work 
 - A dispute can't hold up money that was sent again before the dispute was heard, or that was moved
   to another spelling of its id before then.
 - Only the service can end a dispute, or complete a short return.
-- The books aren't tied to one account at the service. After a run with another employer's token,
-  only a backup may mend them.
+
+**The books and the service**
+- The clearing service has to have the API below, and keep every batch for good.
+- Books restored from an old backup can block sending until the newer ones are put back.
+- The books aren't tied to one account at the service. A run with another employer's token can pay
+  the same money twice, and afterwards only a backup may mend them.
+- A poll slows down with many batches, or when many of them bring a dispute or a closed account at
+  once.
+- A reply's size has no limit, so a faulty service can use much memory.
 
 ## The clearing service
 Calls go to CLEARING_URL, with CLEARING_TOKEN as a bearer token. An employer's batches are numbered
