@@ -229,131 +229,58 @@ answered with `{"batch": N, "status": "withdrawn"}`, or with
   `returned_cents`, which is how much is back so far. The return is confirmed when that equals `cents`.
 
 ## What's proved and what's tested
-A *statement* is the service's reply about one batch, which the books either take or refuse.
+Stet's prover checks the program's code for every input, while a test tries only some. SPEC.md has
+three rules, and the heart of each is proved:
+1. **The cents add up.** For each employee and period, the cents owed equal those delivered, in
+   transit and unsent.
+2. **Money is resent only after its return is confirmed.** A payment's money becomes unsent again
+   only if the service says that all of it is back, or that its batch was withdrawn. That happens
+   once, and under its original period. A batch is saved before it's sent, and no later run sends it
+   again. That this survives crashes and lost replies is only tested.
+3. **A fund that closed an account isn't tried again.** A line that says so, and matches one that
+   was sent, is saved before the next call to the service. No later save loses it, and no `send`
+   pays that employee's money to or through that fund. Finding such lines in a reply that can't be
+   read whole is only tested.
 
-### Proved, for every input
-**What's owed**
-- A contribution is the pay times the rate, to the nearest cent, with half a cent rounded up.
-- For each employee and period, the cents owed equal those delivered, in transit and unsent.
-- Recording pay replaces what's owed for that employee and period alone, so the same row twice is
-  owed once. What's owed never falls below what's delivered and in transit. Without `--amend`, no
-  pay file changes pay or a deadline that's already recorded.
-- Without `--overlap`, no pay file makes an employee owed twice for the same day, or newly owed for
-  a period that shares a day with another that's in dispute, under any ids that count as one. Which
-  ids those are is only tested.
-- No pay file gives an employee a period of more than 366 days, or a deadline before its period,
-  unless they had those same three dates before it.
-
-**Sending**
-- A new batch has all the money that's ready, once, each amount under its own period, apart from
-  what a dispute holds up. Its lines are the payments that the books record under its number, one
-  for one.
-- Each line goes to the end of its path, with the account number of the employee's latest choice
-  that has begun, by a date that's read after the polling. None goes to a fund that's recorded as
-  merged by then, or to or through one that the books have as closed for them.
-- Money that has a choice and no dispute is stuck just when one of the three reasons under Commands
-  applies. Its reason is the first that applies, at the earliest such fund on the path.
-- Before a batch is submitted, the books are saved with just its lines as pending, and with no
-  other batch unconfirmed. A `send` submits at most one batch, and never one that was in the books
-  when it began.
-- Without `--anyway`, nothing is submitted until the books have taken a statement for every earlier
-  batch, in the same run. If they take them all, the polling doesn't stop the `send`. That it then
-  makes a batch and submits it is only tested.
-
-**Mergers**
-- Recording, amending or cancelling mergers changes nothing else in the books, and so nothing that's
-  owed, delivered or in transit. Without `--amend`, no file changes or cancels a recorded merger.
-- The books take a set of mergers just when it has no circle, and no command saves one that has.
-
-**Retries**
-- A retry changes nothing that's owed, delivered or in transit, and no choice, merger, closed account
-  or dispute. Money that was ready still goes to the same place.
-- It lifts every bounce that the books have heard from the fund that's named, and no other fund's.
-  It lifts no line that hasn't yet been heard to bounce, and no other command lifts any.
-- A lifted line stays lifted, and no later statement makes its bounce count again, unless it says
-  that the account is closed.
-- The books refuse a retry just when they have no line that the fund has bounced. A retry that
-  succeeds has been saved.
-
-**Disputes**
-- Once the books take a statement, that batch's disputes are just the lines on which the service has
-  gone back on its word. If they refuse it, all of the batch's lines are in dispute. No other
-  batch's disputes change.
-- Even with `--anyway`, nothing is sent for an employee and period that's in dispute, or for a
-  period of theirs that shares a day with it, whether that was heard in this run or is in the books
-  from an earlier one. A dispute holds up nothing else. If several batches hold up the same money,
-  its reason is the one with the lowest number.
-- A new dispute is saved before the next call to the service. No command saves books that have lost
-  a dispute that it loaded, unless a statement for that same batch has agreed on that line.
-
-**The service's statements**
-- The books take only the statement that the service has just given for that batch. They take it
-  just when it lists exactly the lines that were sent, and doesn't reverse whether the batch was
-  accepted or withdrawn. Otherwise only its disputes and closed accounts change.
-- Each payment in the batch then has the status of its own line, unless the service has gone back
-  on its word, and no other payment changes. Nothing counts as delivered unless its line says so.
-- A payment's money becomes unsent again only if all of it is back or its batch was withdrawn. That
-  happens once, and for its own employee and period.
-- In a statement that's taken, any bounce that isn't lifted counts against the fund that its line
-  went to, under the choice that it was sent under.
-
-**Closed accounts**
-- An "account closed" line that matches a line of its batch marks that fund as closed for that
-  employee, and for no one else, whether or not the books take the statement. A line that doesn't
-  match closes nothing. Finding such lines in a reply that can't be read whole is only tested.
-- A newly closed account is saved before the next call to the service. Even with `--anyway`, a
-  `send` pays nothing into an account that a reply has closed in that same run, or that the books
-  have as closed.
-
-**The books**
-- Each save keeps every closed account, bounce and payment that the command loaded or last saved,
-  apart from the bounces that a retry lifts. A payment keeps its employee, period, batch, amount and
-  destination, and a bounce for some other reason never comes to count as only a merger.
-- No command saves books that name a missing deadline or batch, or that have two payments in one
-  batch for the same employee and period.
-
-**Totals**
-- Delivered, traveling, ready and stuck are each the right sum, for an employee and for a period,
-  with unsent money that a dispute holds up counted as stuck. Each period has one row, which counts
-  every employee, and the rows are in order of deadline.
+### Also proved
+- **Pay.** A contribution is the pay times the rate, to the nearest cent, with half a cent rounded
+  up. Recording the same row twice owes it once, and without `--amend`, no file changes recorded pay
+  or deadlines. No file adds dates or, without `--overlap`, overlaps that the rules above refuse.
+  Which ids count as one is only tested.
+- **Sending.** A new batch has all the money that's ready, once, and each line goes to the end of
+  its path. Money that has a choice and no dispute is stuck just for the three reasons above.
+  Without `--anyway`, nothing is sent until the books have taken a reply for every earlier batch.
+- **Replies.** The books take a reply just when it doesn't differ from them. Each payment then has
+  its own line's status, unless the service has gone back on it, and no other payment changes.
+- **Disputes.** Even with `--anyway`, nothing is sent for an employee's period that's in dispute, or
+  for one of theirs that overlaps it. A new dispute is saved before the next call to the service,
+  and no save ends one unless a reply for its own batch has agreed on that line.
+- **Mergers and retries.** Neither changes what's owed, delivered or in transit. No command saves
+  mergers that go in a circle. A retry lifts just the bounces already heard from its fund.
+- **The books.** No save loses a payment, or a bounce that hasn't been lifted.
+- **Totals.** Delivered, traveling, ready and stuck are each the right sum, for an employee and for
+  a period, and the periods are in order of deadline.
 
 ### Where the proofs stop
-- They're about what the books know. With `--anyway`, a closed account or a dispute that hasn't been
-  heard doesn't stop any money.
-- They're about one run, from the books that it loads and the date that it reads to the calls that
-  it makes. They don't cover the lock, the disk, the JSON on it or on the wire, or the clock.
-- They say what holds if a batch is submitted or the books are saved, and not that a batch gets
-  as far as the service, or that a command never panics or hangs.
+The proofs are about one run, and about what the books know. They don't cover news that hasn't been
+heard, the lock, the disk, the JSON on it or on the wire, or the clock. They say what holds if a
+batch is sent or the books are saved, but not that a `send` gets that far, or that a command never
+crashes or hangs.
 
-### Checked on every run
-As the books are read, each contribution has to add up, and each deadline and batch that's named has
-to be there. So does every list that the program has always written, even an empty one, and no
-mergers may go in a circle. If not, they're reported as damaged, and left alone.
+Each run also checks the books as it reads them. If they don't add up, lack a part or have mergers
+that go in a circle, it reports them as damaged, and leaves them alone.
 
 ### Only tested
-- Reading the CSV files, and so that a whole file that's loaded twice changes nothing, and that no
-  other file is refused as an overlap or for its dates. That includes turning a file's rows into its
-  mergers, and the line that's named for a circle.
-- That `choices` warns of just the rows that lead to a closed account.
-- That the report and the history show each line that's in dispute, and no other.
-- That books from before mergers or retries open, with their bounces.
-- Reading a fund's name, in a file or for `retry`, and so that case and spaces make no other fund.
-- The totals that `retry` and `send` print.
-- Writing and reading the books' file and the service's JSON, including that a reply is about the
-  batch that was asked for, and that what a poll hears is saved and used for the next batch.
-- That a dispute that the clerk was warned of outlasts a kill, a power cut or a failing disk, and
-  that a closed account outlasts a kill.
-- That polling gives up on a service that hangs.
-- The options, the local date, the exit codes, and the text of the report, the history and the list
-  of mergers, "done", "DISPUTED" and "OVERDUE" included.
-- That nothing is lost or paid twice across kills, power cuts, lost replies and runs that overlap,
-  by simulation against a fake service. It has never met a real one.
-- That every cent arrives in the end. Random stories that span months compare each batch with a
-  model's, through future choices, mergers, retries, late and short returns, disputes, outages and
-  `--anyway`.
-- That a year of fortnightly pay goes through, for 5,000 employees in one batch and for 1,000 in 26.
-  By hand, with 5,000 either way, each command took under two seconds. Polling grows with the
-  history: after five such years, a `send` to a local service took five seconds.
-- That a year of returns for 250 of those 5,000 follows a chain of 2,000 mergers.
-- That one retry frees a year of returns for those 5,000, apart from the closed accounts.
-- That replies which are flawed in one line of such a year still close 5,000 accounts.
+- Tests cover reading the options, the date, the CSV files and funds' names, and that no good file
+  is refused. They cover reading and writing the books, older ones included, and the service's JSON.
+- They cover the exit codes and all that's printed, including the warnings from `choices`, the marks
+  on disputed lines and the totals from `send` and `retry`, and giving up on a service that hangs.
+- Simulations check that nothing is lost or paid twice across kills, power cuts, lost replies and
+  runs that overlap. They use a fake service, and the program has never met a real one.
+- Random stories that span months compare each batch with a separate model's, and check that every
+  cent arrives in the end.
+- The built program runs a year of fortnightly pay for up to 5,000 employees, through returns,
+  disputes, mergers, a retry and flawed replies. Each command takes a few seconds at most.
+
+The tests of whole commands are in src/scenes/, and the large runs are in test/run.py. To check
+everything, run `stet prove --thorough`, and then `stet test --thorough --scripts`.
