@@ -225,8 +225,9 @@ A LINE has `employee`, `period_start`, `period_end`, `fund`, `account` and `cent
 answered with `{"batch": N, "status": "withdrawn"}`, or with
 `{"batch": N, "status": "accepted", "lines": [LINE, …]}`, where each line also has:
 - `status`: `pending`, `delivered` or `bounced`. It only moves in that order, and may skip a step.
-- If it bounced, a `reason` (`account_closed`, `fund_merged` or anything else), perhaps a `note`, and
-  `returned_cents`, which is how much is back so far. The return is confirmed when that equals `cents`.
+- If it bounced, a `reason` (`account_closed`, `fund_merged` or anything else), perhaps a `note`,
+  and `returned_cents`, which is how much is back so far. The return is confirmed when that equals
+  `cents`, and the money stays in transit while it's short or over.
 
 ## What's proved and what's tested
 Stet's prover checks the program's code for every input, while a test tries only some. SPEC.md has
@@ -237,10 +238,10 @@ three rules, and the heart of each is proved:
    only if the service says that all of it is back, or that its batch was withdrawn. That happens
    once, and under its original period. A batch is saved before it's sent, and no later run sends it
    again. That this survives crashes and lost replies is only tested.
-3. **A fund that closed an account isn't tried again.** A line that says so, and matches one that
-   was sent, is saved before the next call to the service. No later save loses it, and no `send`
-   pays that employee's money to or through that fund. Finding such lines in a reply that can't be
-   read whole is only tested.
+3. **A fund that closed an account isn't tried again.** If a line says so, and matches one that
+   was sent, the account is saved as closed before the next call to the service. No later save loses
+   that, and no `send` pays an employee's money to or through a fund that the books have as closed
+   for them. Finding such lines in a reply that can't be read whole is only tested.
 
 ### Also proved
 - **Pay.** A contribution is the pay times the rate, to the nearest cent, with half a cent rounded
@@ -248,10 +249,12 @@ three rules, and the heart of each is proved:
   or deadlines. No file adds dates or, without `--overlap`, overlaps that the rules above refuse.
   Which ids count as one is only tested.
 - **Sending.** A new batch has all the money that's ready, once, and each line goes to the end of
-  its path. Money that has a choice and no dispute is stuck just for the three reasons above.
-  Without `--anyway`, nothing is sent until the books have taken a reply for every earlier batch.
-- **Replies.** The books take a reply just when it doesn't differ from them. Each payment then has
-  its own line's status, unless the service has gone back on it, and no other payment changes.
+  its path. Money that has a choice, and that no dispute holds up, is stuck just for the reasons
+  under "Freeing stuck money". Without `--anyway`, nothing is sent until the books have taken a
+  reply for every earlier batch.
+- **Replies.** Once a reply has been read, the books take it just when it doesn't differ from them.
+  Each payment in its batch then has its own line's status, unless the service has gone back on it,
+  and no other payment changes.
 - **Disputes.** Even with `--anyway`, nothing is sent for an employee's period that's in dispute, or
   for one of theirs that overlaps it. A new dispute is saved before the next call to the service,
   and no save ends one unless a reply for its own batch has agreed on that line.
@@ -271,8 +274,10 @@ Each run also checks the books as it reads them. If they don't add up, lack a pa
 that go in a circle, it reports them as damaged, and leaves them alone.
 
 ### Only tested
-- Tests cover reading the options, the date, the CSV files and funds' names, and that no good file
-  is refused. They cover reading and writing the books, older ones included, and the service's JSON.
+- Tests cover reading the options, the date, the CSV files and funds' names, and so that no good
+  file is refused, and that a whole file that's loaded twice changes nothing.
+- They cover reading and writing the books, older ones included, and the service's JSON, and that
+  all that a poll hears is saved.
 - They cover the exit codes and all that's printed, including the warnings from `choices`, the marks
   on disputed lines and the totals from `send` and `retry`, and giving up on a service that hangs.
 - Simulations check that nothing is lost or paid twice across kills, power cuts, lost replies and
